@@ -1,0 +1,71 @@
+// The negotiation: up to twelve proposals, and the envoy's answer to each.
+import ./contract { Contract }
+import ./counteroffer { counteroffer }
+import ./envoy { Envoy, Reaction }
+
+pub const max_exchanges = 12
+
+const opening_reserve = 18
+
+// `offer` is her standing offer once she has answered.
+pub data Exchange { proposal: Contract, reaction: Reaction, offer: Contract }
+
+pub type Talks {
+  pub readonly envoy: Envoy,
+  pub readonly offer: Contract,
+  pub readonly exchanges: List<Exchange>,
+}
+  claim @exchanges.size <= 12
+  claim @envoy.accepts(@offer)
+  claim every exchange in @exchanges {
+    exchange.reaction.is_yes == @envoy.accepts(exchange.proposal) and @envoy.accepts(exchange.offer)
+  }
+
+pub fn Talks.new(envoy: Envoy) -> Talks {
+  claim result.envoy == envoy and result.exchanges.is_empty()
+
+  offer = counteroffer(envoy, Contract.all(:even), opening_reserve, false)
+  Talks { envoy, offer, exchanges: [] }
+}
+
+pub fn Talks.exchanges_left(self) -> Size { max_exchanges - @exchanges.size }
+
+// A proposal that she accepts becomes her standing offer. One that she refuses gets a counteroffer,
+// which is more generous the closer the islands are. Returns none if the talks are over.
+pub fn Talks.propose(edit self, proposal: Contract) -> Reaction? {
+  claim @envoy == old @envoy
+  claim (result is none) == (old @exchanges.size == 12)
+  claim if result is none { identical(self, old self) }
+  claim if result is some(reaction) {
+    @exchanges == old @exchanges + [Exchange { proposal, reaction, offer: @offer }]
+  }
+
+  claim if result is some(reaction) and reaction.is_yes { @offer == proposal }
+
+  // She never rejects her standing offer, or one that she made in an earlier exchange.
+  claim if result is some(reaction) and proposal == old @offer { reaction.is_yes }
+  claim if result is some(reaction) {
+    every earlier in old @exchanges { earlier.offer != proposal or reaction.is_yes }
+  }
+
+  // She never changes her mind about a package.
+  claim if result is some(reaction) {
+    every earlier in old @exchanges {
+      earlier.proposal != proposal or earlier.reaction.is_yes == reaction.is_yes
+    }
+  }
+
+  if @exchanges_left() == 0 { return none }
+  reaction = @envoy.reaction(proposal)
+  @offer = if reaction.is_yes {
+    proposal
+  } else {
+    counteroffer(@envoy, proposal, @exchanges_left() - 1, is_fudging(@exchanges.size + 1))
+  }
+
+  @exchanges.push(Exchange { proposal, reaction, offer: @offer })
+  reaction
+}
+
+// She reaches for vague words now and then, and always when time is short.
+fn is_fudging(exchange_number: Int) -> Bool { exchange_number % 3 == 2 or exchange_number >= 10 }
