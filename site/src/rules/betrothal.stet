@@ -1,0 +1,46 @@
+// A betrothal's number decides what the Queen and the envoy want, so a game can be played again or
+// passed to a friend.
+import random { Rng }
+import ./contract { Contract }
+import ./envoy { Envoy }
+import ./queen { Queen, best_plain_bargain, favor }
+import ./stakes { Stakes, Weight }
+
+pub const max_number = 9999
+
+pub type Number = Int where 1 <= it <= max_number, "Choose a number from 1 to 9999."
+
+pub data Betrothal { queen: Queen, envoy: Envoy, best_bargain: Contract }
+
+pub fn Betrothal.new(number: Number) -> Betrothal {
+  // Every game can be won.
+  claim result.envoy.accepts(result.best_bargain)
+  claim result.queen.mood(result.best_bargain) == :delighted
+
+  var rng = random.new(number)
+  envoy = random_envoy(edit rng)
+  stakes = stakes_unlike(envoy.stakes, edit rng)
+  best_bargain = best_plain_bargain(stakes, envoy)
+  Betrothal { queen: Queen { stakes, hope: favor(stakes, best_bargain) }, envoy, best_bargain }
+}
+
+// Halving everything costs any envoy 42, so the player has to find a real trade.
+fn random_envoy(edit rng: Rng) -> Envoy {
+  stakes = random_stakes(edit rng)
+  sticking_point = stakes.dearest_first()[rng.below(4)]
+  Envoy { stakes, sticking_point, allowance: u8(32 + rng.below(7)) }
+}
+
+fn random_stakes(edit rng: Rng) -> Stakes {
+  var weights: [Weight; 6] = [1, 2, 3, 4, 5, 6]
+  rng.shuffle(edit weights)
+  Stakes { weights }
+}
+
+// Realms that want just the same things have nothing to trade, so this draws until they differ.
+fn stakes_unlike(other: Stakes, edit rng: Rng) -> Stakes {
+  loop {
+    stakes = random_stakes(edit rng)
+    if stakes.distance(other) >= 10 { return stakes }
+  }
+}

@@ -1,0 +1,65 @@
+// The Queen of Larkmoor, whom the player has to please. Her priorities are no secret.
+import ./contract { Contract, Term, Topic, plain_terms }
+import ./envoy { Envoy }
+import ./stakes { Stakes }
+
+// How far short of her hope the Queen can be and still be content.
+const patience = 8
+
+// `hope` is the favor that delights her.
+pub data Queen { stakes: Stakes, hope: Int }
+
+pub type Mood = displeased | content | delighted
+
+// Like the envoy, she expects vague words to be read her way. That's what makes them tempting.
+table gain(term: Term) -> Int {
+  :larkmoor         => 4
+  :vague            => 3
+  :even or :missing => 2
+  :brume            => 0
+}
+
+pub fn clause_favor(stakes: Stakes, topic: Topic, term: Term) -> Int {
+  stakes.weight(topic) * gain(term)
+}
+
+pub fn favor(stakes: Stakes, package: Contract) -> Int {
+  Topic.all.sum(topic => clause_favor(stakes, topic, package.term(topic)))
+}
+
+pub fn Queen.least_acceptable(self) -> Int { @hope - patience }
+
+pub fn Queen.mood(self, package: Contract) -> Mood {
+  won = favor(@stakes, package)
+  if won >= @hope {
+    :delighted
+  } else if won >= @least_acceptable() {
+    :content
+  } else {
+    :displeased
+  }
+}
+
+// Of the contracts in plain words that the envoy would sign, this is the Queen's favorite. A tie
+// goes to the one that's kinder to Brume.
+pub fn best_plain_bargain(stakes: Stakes, envoy: Envoy) -> Contract {
+  claim envoy.accepts(result)
+
+  var best = Contract.all(:brume)
+  for package in plain_contracts() {
+    if not envoy.accepts(package) { continue }
+    lead = favor(stakes, package) - favor(stakes, best)
+    if lead > 0 or (lead == 0 and envoy.cost(package) < envoy.cost(best)) { best = package }
+  }
+
+  best
+}
+
+fn plain_contracts() -> List<Contract> {
+  var contracts: List<Contract> = [Contract.all(:even)]
+  for topic in Topic.all {
+    contracts = contracts.flat_map(draft => plain_terms.map(term => draft.amended(topic, term)))
+  }
+
+  contracts
+}

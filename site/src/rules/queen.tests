@@ -1,0 +1,23 @@
+import ./samples { sample_envoy }
+
+const her_stakes = Stakes { weights: [6, 5, 4, 3, 2, 1] }
+
+test "her favor is the sum of what each clause gains" {
+  package = Contract { terms: [:larkmoor, :vague, :even, :missing, :brume, :even] }
+  expect favor(her_stakes, package) == 24 + 15 + 8 + 6 + 0 + 2
+}
+
+test "she's delighted at her hope, and content within eight of it" {
+  moods = [42, 43, 50, 51].map(hope => Queen { stakes: her_stakes, hope }.mood(Contract.all(:even)))
+  expect moods == [:delighted, :content, :content, :displeased]
+}
+
+test "the best bargain trades what she doesn't care about for what she does" {
+  best = best_plain_bargain(her_stakes, sample_envoy())
+  expect best.terms == [:larkmoor, :larkmoor, :larkmoor, :even, :brume, :brume]
+}
+
+test "every plain contract is searched" {
+  expect Set.of(plain_contracts()).size == 729
+  expect plain_contracts().all(package => package.count(:vague) + package.count(:missing) == 0)
+}
