@@ -1,0 +1,54 @@
+// How the contract is brought to bear on an event. Only this file can make a Dispute.
+import ./almanac { Event }
+import ./contract { Contract, Term, Topic }
+import ./incident { Way }
+import ./readings { Readings, rival_readings }
+import ./wording { clause }
+
+pub type Dispute {
+  pub readonly event: Event,
+  pub readonly term: Term,
+  // This is none if the contract is silent.
+  pub readonly citation: Text?,
+  pub readonly readings: Readings?,
+  pub readonly way: Way,
+}
+
+// Plain words are enforced as they stand. Otherwise the dispute goes `way_if_open`.
+pub fn Dispute.new(signed: Contract, event: Event, way_if_open: Way) -> Dispute {
+  claim result.event == event
+  claim is_true_to(result, signed)
+
+  topic = event.incident.topic
+  term = signed.term(topic)
+  Dispute {
+    event,
+    term,
+    citation: clause(signed, topic),
+    readings: rival_readings(topic, term),
+    way: plain_way(term) else way_if_open,
+  }
+}
+
+pub fn Dispute.topic(self) -> Topic { @event.incident.topic }
+
+pub fn Dispute.outcome(self) -> Str { @event.incident.outcome(@way) }
+
+pub table plain_way(term: Term) -> Way? {
+  :larkmoor          => Way.larkmoor
+  :even              => Way.even
+  :brume             => Way.brume
+  :vague or :missing => none
+}
+
+// The dispute cites the signed clause word for word, has rival readings just when that clause is
+// vague or missing, and never goes against plain words.
+pub spec fn is_true_to(dispute: Dispute, signed: Contract) -> Bool {
+  term = signed.term(dispute.topic())
+  dispute.term == term
+    and dispute.citation == clause(signed, dispute.topic())
+    and (dispute.readings is not none) == (term == :vague or term == :missing)
+    and (term != :larkmoor or dispute.way == :larkmoor)
+    and (term != :even or dispute.way == :even)
+    and (term != :brume or dispute.way == :brume)
+}
