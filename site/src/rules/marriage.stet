@@ -1,0 +1,72 @@
+// Married life under a signed contract, told as the pages of an album.
+import ./almanac { Event, last_year }
+import ./betrothal { Betrothal }
+import ./contract { Contract }
+import ./dispute { Dispute, is_true_to }
+import ./incident { Way }
+import ./temper { Pressure, Temper, worst_blow }
+
+pub const wedding_bond = 60
+
+// How well the islands hold together. At 0 they undock.
+pub type Bond = Int where 0 <= it <= 100
+
+// `change` is what this page did to the bond, and `bond` is where it left it.
+pub data Page { dispute: Dispute, temper: Temper, change: Int, bond: Bond }
+
+pub type Ending = golden | weathered | cold | undocked
+
+pub type Marriage { pub readonly signed: Contract, pub readonly pages: List<Page> }
+  claim every page in @pages { is_true_to(page.dispute, @signed) }
+  // Nothing happens after an undocking.
+  claim every i in 1..@pages.size { @pages[i - 1].bond > 0 }
+
+pub fn Marriage.new(betrothal: Betrothal, signed: Contract, events: [Event]) -> Marriage {
+  claim result.signed == signed
+  claim result.pages.size <= events.size
+  claim every i, page in result.pages { page.dispute.event == events[i] }
+
+  // Only an undocking cuts the story short, and it never comes before the sixth event.
+  claim result.pages.size == events.size or (result.bond() == 0 and result.pages.size >= 6)
+
+  var marriage = Marriage { signed, pages: [] }
+  for event in events {
+    invariant marriage.bond() >= wedding_bond - worst_blow * marriage.pages.size
+
+    marriage.pages.push(marriage.next_page(betrothal, event))
+    if marriage.bond() == 0 { break }
+  }
+
+  marriage
+}
+
+fn Marriage.next_page(self, betrothal: Betrothal, event: Event) -> Page {
+  topic = event.incident.topic
+  pressure = Pressure {
+    larkmoor_stake: betrothal.queen.stakes.weight(topic),
+    brume_stake: betrothal.envoy.stakes.weight(topic),
+    force: event.force,
+    grudges: @pages.count(page => page.temper.is_quarrel and page.dispute.topic() == topic),
+    bond: @bond(),
+  }
+
+  (temper, change) = pressure.response(@signed.term(topic))
+  dispute = Dispute(@signed, event, if temper.is_quarrel { pressure.victor() } else { Way.even })
+  bond = (@bond() + change).clamp(0, 100)
+  Page { dispute, temper, change: bond - @bond(), bond }
+}
+
+pub fn Marriage.bond(self) -> Bond { @pages.last()?.bond else wedding_bond }
+
+pub fn Marriage.ending(self) -> Ending {
+  match @bond() {
+    0 => :undocked
+    1..=39 => :cold
+    40..=69 => :weathered
+    else => :golden
+  }
+}
+
+pub fn Marriage.years(self) -> Int {
+  if @pages.last() is some(last) and last.bond == 0 { last.dispute.event.year } else { last_year }
+}

@@ -1,0 +1,45 @@
+// In betrothal 7, the Queen's stakes are 4 5 2 6 3 1, and the envoy's are 1 6 3 4 2 5.
+import ./almanac { forty_years }
+import ./betrothal { Number }
+
+const bargain = Contract { terms: [:larkmoor, :brume, :brume, :larkmoor, :larkmoor, :brume] }
+const seventh = Betrothal(7)
+
+fn wed(signed: Contract) -> Marriage { Marriage(seventh, signed, forty_years(7)) }
+
+test "a clause that was traded away rankles only where the loser cares" {
+  marriage = wed(bargain)
+  bonds = [62, 64, 66, 61, 63, 65, 67, 63, 65, 67, 69, 65, 59, 54, 56, 58, 60, 62]
+  expect marriage.pages.map(page => Int(page.bond)) == bonds
+  quarrels = marriage.pages.filter(page => page.temper == :resentful)
+  expect quarrels.map(page => page.dispute.topic()) == [:shadow, :shadow, :rain, :shadow, :rain]
+  expect marriage.ending() == :weathered and marriage.years() == 40
+}
+
+test "quarrels over vague words grow worse, and the realms win them by turns" {
+  quarrels = wed(bargain.amended(:shadow, :vague)).pages.filter(page => page.temper == :bitter)
+  expect quarrels.map(page => page.change) == [-9, -9, -11]
+  expect quarrels.map(page => page.dispute.way) == [:larkmoor, :brume, :larkmoor]
+}
+
+test "vague words on a small matter are read generously" {
+  page = wed(bargain.amended(:altitude, :vague)).pages[0]
+  expect page.temper == :generous and page.dispute.way == :even and page.bond == 63
+}
+
+test "with no contract at all, the islands undock" {
+  marriage = wed(Contract.all(:missing))
+  expect marriage.pages.map(page => page.change) == [-8, -6, -8, -11, -8, -7, -8, -4]
+  expect marriage.ending() == :undocked and marriage.years() == 16
+}
+
+test "the best plain bargain lasts the forty years" {
+  number: Number = each(1..=60)
+  betrothal = Betrothal(number)
+  expect Marriage(betrothal, betrothal.best_bargain, forty_years(number)).bond() >= 40
+}
+
+test "the changes add up to the bond" (signed: Contract) {
+  marriage = wed(signed)
+  expect 60 + marriage.pages.sum(page => page.change) == marriage.bond()
+}
