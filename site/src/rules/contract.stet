@@ -1,5 +1,6 @@
 // A contract gives one term to each of six topics. A draft, an offer and the signed parchment are
 // all Contracts.
+import json { Json }
 
 pub table Topic | title: Str    | numeral: Str | noun: Str {
   altitude      | "Altitude"    | "I"          | "altitude"
@@ -13,10 +14,12 @@ pub table Topic | title: Str    | numeral: Str | noun: Str {
 // The first three are plain words, which favor one realm or neither. The player speaks for
 // Larkmoor, and the envoy for Brume.
 pub type Term = larkmoor | even | brume | vague | missing
+pub Term is Json
 
 pub const plain_terms = [Term.larkmoor, Term.even, Term.brume]
 
 pub data Contract { terms: [Term; 6] }
+pub Contract is Json
 
 pub fn Contract.all(term: Term) -> Contract {
   claim every topic: Topic { result.term(topic) == term }
