@@ -25,6 +25,8 @@
   color: var(--moonlight);
 }
 
+p { margin: 0 }
+
 .paper {
   padding: 1rem 1.25rem;
   border-radius: var(--radius);
@@ -44,3 +46,10 @@
 @media (prefers-reduced-motion: reduce) {
   * { animation: none !important; transition: none !important }
 }
+
+/* Each term has the same color wherever it's shown. */
+.term-larkmoor { --term: #a8580f; --term-tint: #f8dcab }
+.term-even { --term: #35703f; --term-tint: #d5e6c3 }
+.term-brume { --term: #35599a; --term-tint: #cfddf2 }
+.term-vague { --term: #7a4a9c; --term-tint: #e6d4f0 }
+.term-missing { --term: #625d57; --term-tint: #e4ded3 }

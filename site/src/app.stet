@@ -1,3 +1,4 @@
+import ./bargaining/hall { Hall }
 import ./play
 import ./title { Title }
 
@@ -5,7 +6,17 @@ view Page() {
   <div class="storybook light">
     match play.stage {
       :title => <Title/>
-      else => <h1>"Betrothal no. {play.number}"</h1>
+      else => <Frame><Hall/></Frame>
     }
+  </div>
+}
+
+view Frame(children: view()) {
+  <div class="frame">
+    <header>
+      <h1>"The Marriage of Two Islands"</h1>
+      <span>"Betrothal no. {play.number}"</span>
+    </header>
+    children()
   </div>
 }

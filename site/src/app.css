@@ -1,0 +1,4 @@
+.frame { width: min(76rem, 100% - 1.5rem); margin: auto; padding-bottom: 1.5rem }
+
+header { display: flex; flex-wrap: wrap; gap: 0 1rem; align-items: center; padding: 0.6rem 0.2rem }
+h1 { margin-right: auto; color: var(--gold); font-size: 1.3rem; font-style: italic; font-weight: 400; letter-spacing: 0 }

@@ -1,0 +1,15 @@
+main {
+  display: grid;
+  grid-template-columns: minmax(0, 5fr) minmax(0, 7fr);
+  grid-template-rows: auto auto 1fr;
+  gap: 0.9rem 1.1rem;
+  align-items: start;
+}
+
+.window { aspect-ratio: 800 / 440; overflow: hidden; border-radius: var(--radius) }
+.draft { grid-area: 1 / 2 / span 3 }
+
+@media (max-width: 1100px) {
+  main { grid-template: none / minmax(0, 1fr); max-width: 44rem; margin: auto }
+  .draft { grid-area: auto }
+}

@@ -1,0 +1,81 @@
+.parchment { padding-bottom: 0 }
+
+header { display: flex; flex-wrap: wrap; gap: 0 1rem; align-items: baseline; justify-content: space-between; padding-bottom: 0.5rem }
+h2 { font-size: 1.5rem; font-style: italic; font-weight: 400 }
+header p { color: var(--faded-ink); font-size: 0.85rem }
+header .seal { margin-left: 0.6rem; vertical-align: -2px }
+.diamond { color: #b5621b }
+
+.article {
+  display: grid;
+  grid-template-columns: 8rem 1fr;
+  gap: 0.35rem 0.5rem;
+  padding: 0.8rem 0 0.6rem;
+  border-top: 1px solid var(--paper-edge);
+}
+
+.heading { grid-row: span 2 }
+h3 { font-size: 1.05rem }
+h3 span { color: var(--wax) }
+
+.choices { display: grid; grid-template-columns: repeat(5, 1fr); gap: 0.3rem }
+
+.choice {
+  position: relative;
+  display: flex;
+  align-items: center;
+  justify-content: center;
+  width: auto;
+  min-height: 2rem;
+  padding: 0.1rem 0.2rem;
+  border: 1px solid var(--paper-edge);
+  border-radius: var(--radius);
+  background: #fffcf3;
+  color: var(--term);
+  font-size: 0.88rem;
+  line-height: 1.05;
+  text-align: center;
+  transition: background 0.15s;
+}
+
+.choice:hover { background: var(--term-tint) }
+.choice:has(:checked) { border-color: var(--term); background: var(--term); color: white }
+.choice:has(:focus-visible) { outline: 2px solid var(--ink); outline-offset: 1px }
+.choice input { position: absolute; inset: 0; width: 100%; height: 100%; margin: 0; opacity: 0; cursor: pointer }
+
+.seal {
+  display: inline-block;
+  width: 15px;
+  height: 15px;
+  border: 4px double #dbe7fa;
+  border-radius: 50%;
+  background: #24427c;
+  box-shadow: 0 0 0 1px #24427c;
+}
+
+.choice .seal { position: absolute; top: -9px; right: -3px; pointer-events: none }
+
+.wording { font-size: 0.95rem; font-style: italic; line-height: 1.3 }
+
+footer {
+  position: sticky;
+  bottom: 0;
+  display: grid;
+  grid-template-columns: 1fr 13rem;
+  gap: 0.4rem 1.5rem;
+  align-items: center;
+  margin: 0 -1.25rem;
+  padding: 0.8rem 1.25rem 0.6rem;
+  border-top: 3px double var(--paper-edge);
+  border-radius: 0 0 var(--radius) var(--radius);
+  background: #f4e8ca;
+}
+
+.proposal { display: grid; gap: 0.2rem; color: var(--faded-ink); text-align: center }
+
+@media (max-width: 640px) {
+  .article, footer { grid-template-columns: 1fr }
+  .heading { display: flex; grid-row: auto; align-items: center; justify-content: space-between }
+  .choice { min-height: 2.6rem; font-size: 0.8rem }
+  .wording { min-height: 2.6em }
+}

@@ -1,0 +1,72 @@
+// The draft of the contract, which the player amends and proposes.
+import ../pips { Pips }
+import ../play
+import ../rules/contract { Term, Topic }
+import ../rules/game { Obstacle }
+import ../rules/wording { clause, gist }
+import ./favor_meter { FavorMeter }
+
+pub view Parchment() {
+  <section class="paper parchment" aria-label="Your draft">
+    <header>
+      <h2>"Articles of Marriage"</h2>
+      <p>
+        <span class="diamond">"◆"</span>
+        " what your Queen cares about "
+        <i class="seal"></i>
+        " the envoy’s offer"
+      </p>
+    </header>
+    for topic in Topic.all { <Article topic={topic}/> }
+    <footer><FavorMeter/><Proposal/></footer>
+  </section>
+}
+
+view Article(topic: Topic) {
+  <div class="article topic-{topic.name}" role="radiogroup" aria-label={topic.title}>
+    <div class="heading">
+      <h3><span>"{topic.numeral}. "</span>{topic.title}</h3>
+      <Pips who="The Queen" weight={play.parties.queen.stakes.weight(topic)}/>
+    </div>
+    <div class="choices">
+      for term in Term.all { <Choice topic={topic} term={term}/> }
+    </div>
+    <p class="wording">{clause(play.draft, topic) else "(The contract says nothing of this.)"}</p>
+  </div>
+}
+
+view Choice(topic: Topic, term: Term) {
+  <label class="choice term-{term.name}">
+    <input
+      type="radio"
+      name={topic.name}
+      checked={play.draft.term(topic) == term}
+      on.change={play.amend(topic, term)}
+    />
+    <span>{gist(topic, term)}</span>
+    if play.talks.offer.term(topic) == term {
+      <i class="seal" role="img" aria-label="her offer"></i>
+    }
+  </label>
+}
+
+view Proposal() {
+  live obstacle = game.obstacle(play.talks, play.draft)
+
+  <div class="proposal">
+    <button class="primary" disabled={@obstacle is not none} on.click={play.propose()}>
+      "Propose these terms"
+    </button>
+    <small>{advice(@obstacle, play.talks.exchanges_left())}</small>
+  </div>
+}
+
+fn advice(obstacle: Obstacle?, exchanges_left: Int) -> Text {
+  match obstacle {
+    some(:out_of_time) => "The talks are over."
+    some(:already_offered) => "This is her offer. You can sign it."
+    some(:already_refused) => "She has refused these terms."
+    none if exchanges_left == 1 => "Last one! Her answer is final."
+    none => "{exchanges_left} exchanges left"
+  }
+}

@@ -1,0 +1,45 @@
+import test_tabs { css }
+import ../steps { draft, open_talks }
+
+with test_tabs
+
+test "the articles show the Queen's stakes and the envoy's offer" {
+  tab = open_talks()
+  expect Topic.all.map(topic => tab.count(css(".topic-{topic.name} .lit"))) == [4, 5, 2, 6, 3, 1]
+  expect tab.texts(css(".choice:has(.seal) span"))
+    == ["Level", "Mostly theirs", "Their heirs", "Swap at noon", "Split the bill", "They steer"]
+}
+
+test "choosing a term rewrites its clause, and the draft outlasts a reload" {
+  tab = open_talks()
+  draft(tab, [:larkmoor, :vague, :missing, :brume, :even, :even])
+  tab.reload()
+  expect tab.is_checked("We ride high")
+  expect tab.texts(css(".wording"))[..4] == [
+    "Larkmoor shall ride one hundred fathoms above Brume, in every season.",
+    "The rain shall be shared as need and affection may suggest.",
+    "(The contract says nothing of this.)",
+    "Whenever one island must lie in the other’s shadow, it shall be Larkmoor.",
+  ]
+}
+
+test "the meter adds up the Queen's favor" {
+  tab = open_talks()
+  expect tab.is_visible("Favor 42. She is content at 44, and delighted at 52.")
+  expect tab.texts(css(".favor b")) == ["displeased"]
+  expect tab.attribute(css(".fill"), "style") == "width: 50%;"
+  tab.click("We steer")
+  expect tab.texts(css(".favor b")) == ["content"]
+  tab.click("We ride high")
+  expect tab.is_visible("Favor 52. She is content at 44, and delighted at 52.")
+  expect tab.texts(css(".favor b")) == ["delighted"]
+}
+
+test "a double click spends one exchange" {
+  tab = open_talks()
+  expect tab.is_visible("12 exchanges left")
+  tab.double_click("Propose these terms")
+  expect tab.is_visible("She has refused these terms.") and tab.is_disabled("Propose these terms")
+  tab.click("We steer")
+  expect tab.is_visible("11 exchanges left")
+}
