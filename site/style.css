@@ -20,6 +20,9 @@
 }
 
 .storybook {
+  --secondary: #ecdcb4;
+  --border: var(--paper-edge);
+
   min-height: 100dvh;
   background: radial-gradient(120% 70% at 50% 0, #39406e, transparent) no-repeat var(--night);
   color: var(--moonlight);

@@ -1,7 +1,7 @@
 // The game in progress. It's kept in the browser, so it outlasts a reload.
 import storage
 import ./rules/betrothal { Betrothal, Number }
-import ./rules/contract { Term, Topic }
+import ./rules/contract { Contract, Term, Topic }
 import ./rules/game { Game }
 
 live saved = storage.slot("game", Game {})
@@ -17,5 +17,7 @@ pub fn begin(chosen: Number) { @saved.set(Game { number: chosen, stage: :talks }
 pub fn amend(topic: Topic, term: Term) {
   @saved.change(it => it.draft = it.draft.amended(topic, term))
 }
+
+pub fn redraft(package: Contract) { @saved.change(it => it.draft = package) }
 
 pub fn propose() { @saved.change(it => it.propose()) }

@@ -1,10 +1,12 @@
 // The screen on which the talks are held.
 import ../art/sky { Sky }
+import ./audience { Audience }
 import ./parchment { Parchment }
 
 pub view Hall() {
   <main>
     <div class="window"><Sky/></div>
+    <Audience/>
     <div class="draft"><Parchment/></div>
   </main>
 }

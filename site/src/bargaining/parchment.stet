@@ -54,11 +54,17 @@ view Proposal() {
   live obstacle = game.obstacle(play.talks, play.draft)
 
   <div class="proposal">
-    <button class="primary" disabled={@obstacle is not none} on.click={play.propose()}>
+    <button class="primary" disabled={@obstacle is not none} on.click={propose()}>
       "Propose these terms"
     </button>
     <small>{advice(@obstacle, play.talks.exchanges_left())}</small>
   </div>
+}
+
+// On a narrow screen the envoy is above the parchment, where her answer would be missed.
+fn propose() {
+  play.propose()
+  Window.scroll_into_view("envoy")
 }
 
 fn advice(obstacle: Obstacle?, exchanges_left: Int) -> Text {

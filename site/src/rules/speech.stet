@@ -1,0 +1,48 @@
+// What the envoy says. Her manner varies, but every hint in it comes from her hidden priorities.
+import ./contract { Contract }
+import ./envoy { Envoy, Reaction }
+import ./talks { Exchange, Talks }
+
+const greeting = "Brume greets Larkmoor, and will shortly collide with it. My offer is marked with my seal. I may not tell you what my king cares about, but I am told that I have an honest face."
+
+// Her answer to the latest proposal, or her greeting if there hasn't been one.
+pub fn latest(talks: Talks) -> Text {
+  exchange = talks.exchanges.last() else return greeting
+  opening = remark(exchange.reaction, talks.exchanges.size % 3)
+  if exchange.reaction.is_yes { return opening }
+  "{opening} {complaint(talks.envoy, exchange.proposal)} {suggestion(exchange)}"
+}
+
+table remark(reaction: Reaction, turn: Int) -> Str {
+  :eager     | 0 => "Oh! Yes. That is, Brume consents, with a heavy heart. Do you have a pen?"
+  :eager     | 1 => "Agreed, agreed. Let us sign before you read it again."
+  :eager     | _ => "How very generous. I shall probably be made a duchess."
+  :grudging  | 0 => "I can sign that. I shall have to lie down afterward."
+  :grudging  | 1 => "Very well. You have wrung out of me nearly all that there is."
+  :grudging  | _ => "Yes, just. My king will throw something, but it will be something soft."
+  :tempted   | 0 => "My hand was halfway to the ink."
+  :tempted   | 1 => "So very nearly."
+  :tempted   | _ => "A feather less, and I could carry it home."
+  :cool      | 0 => "I am afraid that we are still some way apart."
+  :cool      | 1 => "No, I think not."
+  :cool      | _ => "It is beautifully spelled, but no."
+  :affronted | 0 => "I would sooner walk home."
+  :affronted | 1 => "Is this a wedding or a siege?"
+  :affronted | _ => "I shall assume that the wind got at your papers."
+}
+
+fn complaint(envoy: Envoy, proposal: Contract) -> Text {
+  if proposal.term(envoy.sticking_point) == :vague {
+    return "Vague words on {envoy.sticking_point.noun} are as bad to me as giving in."
+  }
+
+  "What you ask on {envoy.sorest(proposal).noun} pains me most."
+}
+
+fn suggestion(exchange: Exchange) -> Text {
+  changed = exchange.offer.differences(exchange.proposal)
+  match changed.first_where(topic => exchange.offer.term(topic) == :vague) {
+    some(topic) => "Need we be so very precise about {topic.noun}?"
+    none => "Let me amend it for you."
+  }
+}
