@@ -1,3 +1,4 @@
+import widgets/tooltips
 import ./bargaining/hall { Hall }
 import ./play
 import ./title { Title }
@@ -8,6 +9,7 @@ view Page() {
       :title => <Title/>
       else => <Frame><Hall/></Frame>
     }
+    <tooltips.Tooltips/>
   </div>
 }
 

@@ -7,9 +7,9 @@ main {
 }
 
 .window { aspect-ratio: 800 / 440; overflow: hidden; border-radius: var(--radius) }
-.draft { grid-area: 1 / 2 / span 3 }
+.draft { position: sticky; top: 0.5rem; grid-area: 1 / 2 / span 3 }
 
 @media (max-width: 1100px) {
   main { grid-template: none / minmax(0, 1fr); max-width: 44rem; margin: auto }
-  .draft { grid-area: auto }
+  .draft { position: static; grid-area: auto }
 }

@@ -1,6 +1,7 @@
 // The screen on which the talks are held.
 import ../art/sky { Sky }
 import ./audience { Audience }
+import ./minutes { Minutes }
 import ./parchment { Parchment }
 
 pub view Hall() {
@@ -8,5 +9,6 @@ pub view Hall() {
     <div class="window"><Sky/></div>
     <Audience/>
     <div class="draft"><Parchment/></div>
+    <Minutes/>
   </main>
 }

@@ -16,7 +16,7 @@ header .seal { margin-left: 0.6rem; vertical-align: -2px }
 
 .heading { grid-row: span 2 }
 h3 { font-size: 1.05rem }
-h3 span { color: var(--wax) }
+h3 span { margin-right: 0.4rem; color: var(--wax) }
 
 .choices { display: grid; grid-template-columns: repeat(5, 1fr); gap: 0.3rem }
 

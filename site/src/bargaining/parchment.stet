@@ -4,6 +4,7 @@ import ../play
 import ../rules/contract { Term, Topic }
 import ../rules/game { Obstacle }
 import ../rules/wording { clause, gist }
+import ../topic_icon { TopicIcon }
 import ./favor_meter { FavorMeter }
 
 pub view Parchment() {
@@ -25,7 +26,7 @@ pub view Parchment() {
 view Article(topic: Topic) {
   <div class="article topic-{topic.name}" role="radiogroup" aria-label={topic.title}>
     <div class="heading">
-      <h3><span>"{topic.numeral}. "</span>{topic.title}</h3>
+      <h3><span><TopicIcon topic={topic}/></span>{topic.title}</h3>
       <Pips who="The Queen" weight={play.parties.queen.stakes.weight(topic)}/>
     </div>
     <div class="choices">

@@ -1,0 +1,26 @@
+.minutes { padding: 0 0.25rem; font-size: 0.92rem }
+.minutes h2 { margin-bottom: 0.3rem; color: var(--gold) }
+p { color: #cfd0e3; font-style: italic }
+
+ol { margin: 0; padding: 0; list-style: none }
+li { display: flex; gap: 0.5rem; align-items: center; margin: 0; padding: 0.25rem 0; border-top: 1px solid #ffffff1a }
+.count { min-width: 1.1rem; color: var(--gold) }
+.verdict { flex: 1; line-height: 1 }
+.yes { color: #a9dd9b }
+
+.package { display: flex; flex: none; gap: 2px; width: auto }
+.package:hover { filter: brightness(1.2) }
+
+.package span {
+  display: grid;
+  place-items: center;
+  width: min(1.35rem, 4.8vw);
+  aspect-ratio: 1;
+  border-radius: 3px;
+  background: var(--term);
+  color: white;
+  font-size: 0.75rem;
+}
+
+.package .term-vague { border-radius: 50% }
+.package .term-missing { background: none; color: #ffffff70 }
