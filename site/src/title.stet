@@ -1,4 +1,5 @@
 // The first screen, which sets the scene and chooses a betrothal.
+import ./art/scene { Scene }
 import ./art/sky { Sky }
 import ./play
 import ./rules/betrothal { Number, max_number }
@@ -9,7 +10,7 @@ pub view Title() {
   <main class="title">
     <div class="vista">
       <h1><small>"The Marriage of "</small>"Two Islands"</h1>
-      <Sky/>
+      <Sky shown={Scene { distance: 230 }} label="Two floating islands"/>
     </div>
     <form class="paper" on.submit={if @number is some(chosen) { play.begin(chosen) }}>
       <p class="lead">

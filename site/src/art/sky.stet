@@ -1,21 +1,31 @@
 // The picture of the two islands in their sky. Its x runs outward from the middle, and the backdrop
 // spills past the view box, so that it fills a frame of any shape.
+import ./emblems { Crown, Moorings, RainCloud, Sail, Sun }
 import ./islands { Brume, Larkmoor }
+import ./scene { Scene }
 
-pub view Sky() {
-  <svg class="sky" viewBox="-400 0 800 440" role="img" aria-label="Two floating islands">
-    <Sun/>
+pub view Sky(shown: Scene, label: Str) {
+  <svg class="sky" viewBox="-400 0 800 440" role="img" aria-label={label}>
+    <Sun shown={shown}/>
     <CloudSea/>
-    <g transform="translate(-230 240)"><g class="afloat"><Larkmoor/></g></g>
-    <g transform="translate(230 240)"><g class="afloat offbeat"><Brume/></g></g>
+    <RainCloud shown={shown}/>
+    <g class="afloat">
+      <Moorings shown={shown}/>
+      <Berth shown={shown} side={-1}><Larkmoor/></Berth>
+      <Berth shown={shown} side={1}><Brume/></Berth>
+      <Crown shown={shown}/>
+    </g>
   </svg>
 }
 
-view Sun() {
-  <g class="sun" transform="translate(0 60)">
-    <circle r="62" opacity="0.15"/>
-    <circle r="44" opacity="0.3"/>
-    <circle r="29"/>
+view Berth(shown: Scene, side: Int, children: view()) {
+  <g
+    class="berth"
+    class.shaded={shown.is_shaded(side)}
+    style.translate="{side * shown.distance}px {shown.lawn(side)}px"
+  >
+    <Sail shown={shown} side={side}/>
+    children()
   </g>
 }
 

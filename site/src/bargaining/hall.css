@@ -6,7 +6,8 @@ main {
   align-items: start;
 }
 
-.window { aspect-ratio: 800 / 440; overflow: hidden; border-radius: var(--radius) }
+.window { position: relative; aspect-ratio: 800 / 440; overflow: hidden; border-radius: var(--radius) }
+.window p { position: absolute; inset: auto 0.7rem 0.2rem; display: flex; justify-content: space-between; color: var(--ink); font-size: 0.85rem; font-style: italic }
 .draft { position: sticky; top: 0.5rem; grid-area: 1 / 2 / span 3 }
 
 @media (max-width: 1100px) {

@@ -1,0 +1,28 @@
+// What a picture of the islands shows, and where its parts go.
+import ../rules/contract { Contract, Term, Topic }
+
+// How far each island's middle is from the middle of the picture, once they've docked.
+pub const docked = 172
+
+pub data Scene { terms: Contract = Contract.all(:missing), distance: Int = docked }
+
+// Larkmoor is on the left, and Brume on the right.
+pub table side(term: Term) -> Int {
+  :larkmoor => -1
+  :brume    => 1
+  else      => 0
+}
+
+pub fn Scene.favored_side(self, topic: Topic) -> Int { side(@terms.term(topic)) }
+
+// Returns the y of the lawn of the island on that side.
+pub fn Scene.lawn(self, island_side: Int) -> Int {
+  255 - 26 * island_side * @favored_side(:altitude)
+}
+
+pub fn Scene.is_shaded(self, island_side: Int) -> Bool { @favored_side(:shadow) == -island_side }
+
+// The islands drift closer with each exchange.
+pub fn of_talks(draft: Contract, exchanges_left: Int) -> Scene {
+  Scene { terms: draft, distance: docked + 4 + 5 * exchanges_left }
+}
