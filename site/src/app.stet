@@ -1,5 +1,7 @@
+import widgets/dialog
 import widgets/tooltips
 import ./bargaining/hall { Hall }
+import ./married/years { Years }
 import ./play
 import ./title { Title }
 
@@ -7,8 +9,10 @@ view Page() {
   <div class="storybook light">
     match play.stage {
       :title => <Title/>
-      else => <Frame><Hall/></Frame>
+      :talks => <Frame><Hall/></Frame>
+      :married | :album => <Frame><Years/></Frame>
     }
+    <dialog.ConfirmDialog/>
     <tooltips.Tooltips/>
   </div>
 }

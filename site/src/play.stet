@@ -11,6 +11,8 @@ pub live stage = @saved.value.stage
 pub live draft = @saved.value.draft
 pub live parties = Betrothal(@number)
 pub live talks = @saved.value.talks()
+pub live life = @saved.value.marriage()
+pub live pages_turned = min(@saved.value.pages_turned, @life.pages.size)
 
 pub fn begin(chosen: Number) { @saved.set(Game { number: chosen, stage: :talks }) }
 
@@ -21,3 +23,11 @@ pub fn amend(topic: Topic, term: Term) {
 pub fn redraft(package: Contract) { @saved.change(it => it.draft = package) }
 
 pub fn propose() { @saved.change(it => it.propose()) }
+
+pub fn sign() { @saved.change(it => it.wed(is_eloping: false)) }
+
+pub fn elope() { @saved.change(it => it.wed(is_eloping: true)) }
+
+pub fn turn_page() { @saved.change(it => it.turn_page()) }
+
+pub fn turn_back() { @saved.change(it => it.turn_back()) }

@@ -20,3 +20,18 @@ pub fn propose(tab: BrowserTab, terms: [Term; 6]) {
   draft(tab, terms)
   tab.click("Propose these terms")
 }
+
+// The best plain bargain, which costs the envoy 28 and wins 52 of the Queen's favor.
+pub const bargain: [Term; 6] = [:larkmoor, :brume, :brume, :larkmoor, :larkmoor, :brume]
+
+pub fn open_wedding(terms: [Term; 6]) -> BrowserTab {
+  tab = open_talks()
+  propose(tab, terms)
+  tab.click("Sign her offer")
+  tab.click("Sign and seal")
+  tab
+}
+
+pub fn turn_pages(tab: BrowserTab, count: Int) {
+  for _ in 0..count { tab.click("Turn the page") }
+}

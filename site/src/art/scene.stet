@@ -1,5 +1,7 @@
 // What a picture of the islands shows, and where its parts go.
 import ../rules/contract { Contract, Term, Topic }
+import ../rules/incident { Way }
+import ../rules/marriage { Page }
 
 // How far each island's middle is from the middle of the picture, once they've docked.
 pub const docked = 172
@@ -25,4 +27,17 @@ pub fn Scene.is_shaded(self, island_side: Int) -> Bool { @favored_side(:shadow) 
 // The islands drift closer with each exchange.
 pub fn of_talks(draft: Contract, exchanges_left: Int) -> Scene {
   Scene { terms: draft, distance: docked + 4 + 5 * exchanges_left }
+}
+
+pub fn of_wedding(signed: Contract) -> Scene { Scene { terms: signed } }
+
+// The clause in dispute is drawn as it was settled.
+pub fn of_page(signed: Contract, told: Page) -> Scene {
+  Scene { terms: signed.amended(told.dispute.topic(), as_term(told.dispute.way)) }
+}
+
+table as_term(way: Way) -> Term {
+  :larkmoor => :larkmoor
+  :even     => :even
+  :brume    => :brume
 }

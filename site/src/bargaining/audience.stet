@@ -4,6 +4,7 @@ import ../play
 import ../rules/speech
 import ../rules/talks { Exchange }
 import ../term_tag { TermTag }
+import ./signing { Signing }
 
 pub view Audience() {
   live last = play.talks.exchanges.last()
@@ -37,12 +38,18 @@ view Amendments(exchange: Exchange) {
 }
 
 view StandingOffer() {
+  var is_signing = false
   live offer = play.talks.offer
+  live is_time = play.draft == @offer or play.talks.exchanges_left() == 0
 
   <footer>
     <small>"Her offer leaves your Queen " <b>{play.parties.queen.mood(@offer).name}</b>"."</small>
     <button class="small" disabled={play.draft == @offer} on.click={play.redraft(@offer)}>
       "Copy to draft"
     </button>
+    <button class="small" class.primary={@is_time} on.click={@is_signing = true}>
+      "Sign her offer"
+    </button>
   </footer>
+  if @is_signing { <Signing on.close={@is_signing = false}/> }
 }

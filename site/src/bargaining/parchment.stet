@@ -70,7 +70,7 @@ fn propose() {
 
 fn advice(obstacle: Obstacle?, exchanges_left: Int) -> Text {
   match obstacle {
-    some(:out_of_time) => "The talks are over."
+    some(:out_of_time) => "Time is up. Sign her offer."
     some(:already_offered) => "This is her offer. You can sign it."
     some(:already_refused) => "She has refused these terms."
     none if exchanges_left == 1 => "Last one! Her answer is final."

@@ -8,9 +8,14 @@ const greeting = "Brume greets Larkmoor, and will shortly collide with it. My of
 // Her answer to the latest proposal, or her greeting if there hasn't been one.
 pub fn latest(talks: Talks) -> Text {
   exchange = talks.exchanges.last() else return greeting
-  opening = remark(exchange.reaction, talks.exchanges.size % 3)
+  said = answer(talks.envoy, exchange, talks.exchanges.size % 3)
+  if talks.exchanges_left() == 0 { "{said} And now we have run out of sky." } else { said }
+}
+
+fn answer(envoy: Envoy, exchange: Exchange, turn: Int) -> Text {
+  opening = remark(exchange.reaction, turn)
   if exchange.reaction.is_yes { return opening }
-  "{opening} {complaint(talks.envoy, exchange.proposal)} {suggestion(exchange)}"
+  "{opening} {complaint(envoy, exchange.proposal)} {suggestion(exchange)}"
 }
 
 table remark(reaction: Reaction, turn: Int) -> Str {

@@ -1,0 +1,34 @@
+// The last look at the envoy's offer before it's signed.
+import widgets/dialog
+import ../deed { Deed }
+import ../play
+
+pub view Signing(on.close) {
+  live offer = play.talks.offer
+
+  <dialog.Dialog class="paper" aria-label="Sign the contract" on.close={on.close()}>
+    <h2>"Read it before you sign"</h2>
+    <Deed terms={@offer}/>
+    <p class="caution">
+      if play.draft != @offer { <b>"This is her offer, and not your draft. "</b> }
+      "Your Queen will be {play.parties.queen.mood(@offer).name}."
+    </p>
+    <footer>
+      <button class="link" on.click={await elope()}>"Marry with no contract"</button>
+      <button autofocus on.click={on.close()}>"Not yet"</button>
+      <button class="primary" on.click={play.sign()}>"Sign and seal"</button>
+    </footer>
+  </dialog.Dialog>
+}
+
+fn elope() {
+  detail = "All six articles will be left out, and open to any reading."
+  if await dialog.confirm(
+    "Tear up her offer?",
+    detail: detail,
+    accept: "Tear it up",
+    is_destructive: true,
+  ) {
+    play.elope()
+  }
+}

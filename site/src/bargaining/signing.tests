@@ -1,0 +1,68 @@
+import test_tabs { css, open_tab }
+import ../rules/contract { Term }
+import ../steps { open_talks }
+
+with test_tabs
+
+test "what's signed is her offer, whatever the draft says" {
+  tab = open_talks()
+  tab.click("We ride high")
+  tab.click("Sign her offer")
+  expect tab.texts(css(".caution"))
+    == ["This is her offer, and not your draft. Your Queen will be displeased."]
+  offered = tab.texts(css(".deed dd"))
+  expect offered[0]
+    == "The islands shall ride level, doorstep to doorstep, and rise and sink as one."
+  tab.click("Sign and seal")
+  expect tab.is_visible("With a Slight Bump")
+  expect tab.texts(css(".deed dd")) == offered
+}
+
+test "the player can back out of signing, and of tearing the offer up" {
+  tab = open_talks()
+  tab.click("Sign her offer")
+  tab.click("Marry with no contract")
+  tab.click("Cancel")
+  tab.click("Not yet")
+  expect tab.count(css(".deed")) == 0 and tab.is_visible("12 exchanges left")
+}
+
+test "marrying with no contract leaves every article out" {
+  tab = open_talks()
+  tab.click("Sign her offer")
+  tab.click("Marry with no contract")
+  tab.click("Tear it up")
+  expect tab.texts(css(".deed dd")) == ["(Left out.)"; 6]
+}
+
+test "after twelve exchanges there is only her last offer to sign" {
+  tab = open_talks()
+  tab.click("Mostly ours")
+  for exchange in 0..12 {
+    tab.click(css(".topic-altitude .term-{Term.all[exchange % 4].name} input"))
+    tab.click(css(".topic-moorings .term-{Term.all[exchange / 4].name} input"))
+    expect tab.is_visible("Last one! Her answer is final.") == (exchange == 11)
+    tab.click("Propose these terms")
+  }
+
+  tab.click("We steer")
+  expect tab.is_disabled("Propose these terms")
+  expect tab.has_text(css(".speech"), "we have run out of sky")
+  tab.click("Sign her offer")
+  tab.click("Sign and seal")
+  expect tab.is_visible("With a Slight Bump")
+}
+
+test "two tabs share one game, and it's signed only once" {
+  first = open_talks()
+  second = open_tab("/")
+  second.click("Propose these terms")
+  expect first.texts(css(".verdict")) == ["Refused"]
+  first.click("Sign her offer")
+  second.click("Sign her offer")
+  second.click("Marry with no contract")
+  first.click("Sign and seal")
+  signed = first.texts(css(".deed dd"))
+  second.click("Tear it up")
+  expect not signed.has("(Left out.)") and second.texts(css(".deed dd")) == signed
+}

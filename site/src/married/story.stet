@@ -1,0 +1,58 @@
+// One page of married life: what happened, what the contract said, and what came of it.
+import ../rules/dispute { Dispute }
+import ../rules/incident { Way }
+import ../rules/marriage { Page }
+import ../rules/temper { Temper }
+
+pub view Story(told: Page) {
+  dispute = told.dispute
+
+  <article class="story" class.quarrel={told.temper.is_quarrel}>
+    <header>
+      <p class="eyebrow">"Year {dispute.event.year}"</p>
+      <h2>{dispute.event.incident.title}</h2>
+    </header>
+    <p>{dispute.event.incident.trouble}</p>
+    <Citation dispute={dispute}/>
+    if dispute.readings is some(readings) {
+      <div class="readings">
+        <p class="term-larkmoor"><b>"Larkmoor’s reading "</b>{readings.larkmoor}</p>
+        <p class="term-brume"><b>"Brume’s reading "</b>{readings.brume}</p>
+      </div>
+    }
+    <p class="outcome">{dispute.outcome()}</p>
+    <footer>
+      <b class="stamp">{stamp(told)}</b>
+      <small>{moral(told.temper, dispute.way)}</small>
+    </footer>
+  </article>
+}
+
+view Citation(dispute: Dispute) {
+  topic = dispute.topic()
+
+  <figure class="term-{dispute.term.name}">
+    <figcaption>"Article {topic.numeral}, {topic.title}"</figcaption>
+    match dispute.citation {
+      some(words) => <blockquote>{words}</blockquote>
+      none => <p class="silence">
+        "The clerks search both sides of the parchment. It says nothing."
+      </p>
+    }
+  </figure>
+}
+
+fn stamp(told: Page) -> Text {
+  if told.temper.is_quarrel { "Quarrel −{-told.change}" } else { "Accommodation +{told.change}" }
+}
+
+table moral(temper: Temper, way: Way) -> Str {
+  :gracious  | :even     => "Fair shares leave nothing to resent."
+  :gracious  | :larkmoor => "Brume keeps its word with good grace."
+  :gracious  | :brume    => "Larkmoor keeps its word with good grace."
+  :resentful | :larkmoor => "The words are plain, and Brume resents them."
+  :resentful | _         => "The words are plain, and Larkmoor resents them."
+  :generous  | _         => "There was goodwill enough to meet halfway."
+  :bitter    | :larkmoor => "Larkmoor forces its reading. Brume will remember."
+  :bitter    | _         => "Brume forces its reading. Larkmoor will remember."
+}

@@ -1,0 +1,41 @@
+import test_tabs { css }
+import ../steps { bargain, open_wedding, turn_pages }
+
+with test_tabs
+
+test "a plain clause is quoted, and has no rival readings even in a quarrel" {
+  tab = open_wedding(bargain)
+  turn_pages(tab, 4)
+  expect tab.texts(css(".story h2")) == ["The New Spires"]
+  expect tab.texts(css("figcaption")) == ["Article IV, Shadow"]
+  expect tab.texts(css("blockquote"))
+    == ["Whenever one island must lie in the other’s shadow, it shall be Brume."]
+  expect tab.count(css(".readings")) == 0
+  expect tab.has_text(css(".outcome"), "The shade falls on Brume")
+  expect tab.texts(css(".story footer > *"))
+    == ["Quarrel −5", "The words are plain, and Brume resents them."]
+}
+
+test "a vague clause is quoted and a missing one isn't, and both are read two ways" {
+  tab = open_wedding([:vague, :brume, :missing, :larkmoor, :larkmoor, :brume])
+  turn_pages(tab, 1)
+  expect tab.texts(css("blockquote"))
+    == ["Each island shall keep such height as befits its dignity."]
+  expect tab.texts(css(".readings p")) == [
+    "Larkmoor’s reading Dignity comes with age, and ours is the older crown.",
+    "Brume’s reading Dignity is a matter of bearing, and they have a pig in their coat of arms.",
+  ]
+  expect tab.texts(css(".stamp")) == ["Accommodation +3"]
+  turn_pages(tab, 1)
+  expect tab.count(css("blockquote")) == 0 and tab.count(css(".silence")) == 1
+  expect tab.count(css(".readings p")) == 2
+}
+
+test "the pages turn back, and a reload keeps the place" {
+  tab = open_wedding(bargain)
+  expect tab.is_disabled("Back")
+  turn_pages(tab, 3)
+  tab.click("Back")
+  tab.reload()
+  expect tab.texts(css(".story header > *")) == ["Year 4", "Tansy Is Born"]
+}
