@@ -35,7 +35,7 @@ pub view Crown(shown: Scene) {
     shown={shown}
     topic={Topic.inheritance}
     reach={shown.distance + 7 * side - 3}
-    y={if side == 0 { 208 } else { shown.lawn(side) - 136 }}
+    y={if side == 0 { 192 } else { shown.lawn(side) - 136 }}
   >
     <path class="crown" d="M-15 10l-5-22 11 9 9-15 9 15 11-9-5 22z"/>
     <circle fill="#b5323a" cy="3" r="3"/>

@@ -1,12 +1,19 @@
 // What a picture of the islands shows, and where its parts go.
 import ../rules/contract { Contract, Term, Topic }
-import ../rules/incident { Way }
+import ../rules/incident { Way, Weather }
 import ../rules/marriage { Page }
 
 // How far each island's middle is from the middle of the picture, once they've docked.
 pub const docked = 172
 
-pub data Scene { terms: Contract = Contract.all(:missing), distance: Int = docked }
+pub type Pose = absent | together | apart
+
+pub data Scene {
+  terms: Contract = Contract.all(:missing),
+  distance: Int = docked,
+  weather: Weather = :fair,
+  couple: Pose = :absent,
+}
 
 // Larkmoor is on the left, and Brume on the right.
 pub table side(term: Term) -> Int {
@@ -29,11 +36,17 @@ pub fn of_talks(draft: Contract, exchanges_left: Int) -> Scene {
   Scene { terms: draft, distance: docked + 4 + 5 * exchanges_left }
 }
 
-pub fn of_wedding(signed: Contract) -> Scene { Scene { terms: signed } }
+pub fn of_wedding(signed: Contract) -> Scene {
+  Scene { terms: signed, weather: :fireworks, couple: :together }
+}
 
 // The clause in dispute is drawn as it was settled.
 pub fn of_page(signed: Contract, told: Page) -> Scene {
-  Scene { terms: signed.amended(told.dispute.topic(), as_term(told.dispute.way)) }
+  Scene {
+    terms: signed.amended(told.dispute.topic(), as_term(told.dispute.way)),
+    weather: told.dispute.event.incident.weather,
+    couple: if told.temper.is_quarrel { :apart } else { :together },
+  }
 }
 
 table as_term(way: Way) -> Term {

@@ -2,8 +2,17 @@
   display: block;
   width: 100%;
   height: 100%;
-  background: linear-gradient(#6fa9d8, #bcd9e6 50%, #fbdcb4 88%);
+  background: linear-gradient(var(--air));
 }
+
+.sky-fair { --air: #6fa9d8, #bcd9e6 50%, #fbdcb4 88% }
+.sky-gale { --air: #4f8794, #a5c4bb 55%, #e4e3bd; --cloud: #e3ece2; --gloom: 6% }
+.sky-thunder { --air: #2f3656, #5b6485 60%, #8f8fa3; --cloud: #767d9a; --gloom: 22%; --sun: transparent }
+.sky-blizzard { --air: #6d82a8, #a9b9d2 55%, #d5deea; --cloud: #eef3fa; --gloom: 8%; --sun: #eef3fa }
+.sky-drought { --air: #e58f4b, #f5c477 50%, #fbe6b0; --cloud: #ecc88d; --sun: #fffbe8 }
+.sky-fog { --air: #929ca6, #c3c8c8 55%, #dddcd4; --cloud: #e9e9e4; --sun: #f3f0e088 }
+.sky-lanterns { --air: #2b2a63, #7a4f8f 55%, #f09a7d; --cloud: #e9b3ad; --gloom: 14%; --sun: #fdf0dc }
+.sky-fireworks { --air: #1c2a66, #56559c 55%, #f2b377; --cloud: #f3cfb2; --gloom: 8%; --sun: transparent }
 
 .berth { transition: translate 1.2s ease-in-out }
 .shaded { --shade: 38% }

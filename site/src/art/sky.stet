@@ -1,12 +1,15 @@
 // The picture of the two islands in their sky. Its x runs outward from the middle, and the backdrop
 // spills past the view box, so that it fills a frame of any shape.
+import ./couple { Couple }
 import ./emblems { Crown, Moorings, RainCloud, Sail, Sun }
 import ./islands { Brume, Larkmoor }
 import ./scene { Scene }
+import ./weather { WeatherBehind, WeatherInFront }
 
 pub view Sky(shown: Scene, label: Str) {
-  <svg class="sky" viewBox="-400 0 800 440" role="img" aria-label={label}>
+  <svg class="sky sky-{shown.weather.name}" viewBox="-400 0 800 440" role="img" aria-label={label}>
     <Sun shown={shown}/>
+    <WeatherBehind kind={shown.weather}/>
     <CloudSea/>
     <RainCloud shown={shown}/>
     <g class="afloat">
@@ -14,7 +17,9 @@ pub view Sky(shown: Scene, label: Str) {
       <Berth shown={shown} side={-1}><Larkmoor/></Berth>
       <Berth shown={shown} side={1}><Brume/></Berth>
       <Crown shown={shown}/>
+      <Couple shown={shown}/>
     </g>
+    <WeatherInFront kind={shown.weather}/>
   </svg>
 }
 

@@ -1,5 +1,5 @@
 import test_tabs { BrowserTab, css }
-import ../steps { draft, open_talks }
+import ../steps { bargain, draft, open_talks, open_wedding, turn_pages }
 
 with test_tabs
 
@@ -24,4 +24,21 @@ test "each exchange brings the islands closer" {
   tab = open_talks()
   tab.click("Propose these terms")
   expect place(tab, ".berth:has(.brume)") == "translate: 231px 255px;"
+}
+
+test "the picture shows each year's weather, and how the couple took it" {
+  tab = open_wedding(bargain)
+  turn_pages(tab, 1)
+  expect tab.count(css(".snow")) > 0 and tab.count(css(".heart")) == 1
+  turn_pages(tab, 3)
+  expect tab.count(css(".snow")) == 0 and tab.count(css(".gust")) > 0
+  expect tab.count(css(".heart")) == 0 and tab.count(css(".huff")) == 2
+}
+
+test "a vague clause is drawn as its quarrel was settled" {
+  tab = open_wedding([:larkmoor, :brume, :brume, :vague, :larkmoor, :brume])
+  turn_pages(tab, 4)
+  expect tab.count(css(".shaded .brume")) == 1
+  turn_pages(tab, 4)
+  expect tab.count(css(".shaded .larkmoor")) == 1
 }

@@ -1,7 +1,7 @@
 // Something that happens to the married islands, and puts one clause to work.
 import ./contract { Topic }
 
-pub type Weather = fair | gale | thunder | blizzard | drought | fog | lanterns
+pub type Weather = fair | gale | thunder | blizzard | drought | fog | lanterns | fireworks
 
 // Whose way an incident goes.
 pub type Way = larkmoor | even | brume
