@@ -11,6 +11,7 @@ main {
 .drawer { font-size: 0.92rem }
 h2 { margin-bottom: 0.5em; font-size: 1.6em; font-style: italic; font-weight: 400; line-height: 1.1 }
 h2 + p { line-height: 1.35 }
+section .eyebrow { margin: 0.3rem 0; color: var(--gold) }
 
 nav { display: flex; gap: 0.5rem; align-items: start }
 nav .primary { flex: 1 }

@@ -4,6 +4,8 @@ import ../art/scene
 import ../art/sky { Sky }
 import ../deed { Deed }
 import ../play
+import ../rules/marriage { wedding_bond }
+import ./bond_chart { BondChart }
 import ./story { Story }
 
 pub view Years() {
@@ -21,6 +23,10 @@ pub view Years() {
       </div>
     </div>
     <Controls/>
+    <section>
+      <h3 class="eyebrow">"The bond stands at {@told?.bond else wedding_bond}"</h3>
+      <BondChart pages={play.life.pages[..play.pages_turned]}/>
+    </section>
   </main>
 }
 
