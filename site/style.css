@@ -28,7 +28,7 @@
   color: var(--moonlight);
 }
 
-p { margin: 0 }
+h1, h2, h3, p { margin: 0 }
 
 .paper {
   padding: 1rem 1.25rem;

@@ -37,17 +37,20 @@ pub fn of_talks(draft: Contract, exchanges_left: Int) -> Scene {
 }
 
 pub fn of_wedding(signed: Contract) -> Scene {
-  Scene { terms: signed, weather: :fireworks, couple: :together }
+  Scene { terms: without_rain(signed), weather: :fireworks, couple: :together }
 }
 
 // The clause in dispute is drawn as it was settled.
 pub fn of_page(signed: Contract, told: Page) -> Scene {
   Scene {
-    terms: signed.amended(told.dispute.topic(), as_term(told.dispute.way)),
+    terms: without_rain(signed).amended(told.dispute.topic(), as_term(told.dispute.way)),
     weather: told.dispute.event.incident.weather,
     couple: if told.temper.is_quarrel { :apart } else { :together },
   }
 }
+
+// The years bring their own weather, so the rain cloud is drawn only when it's in dispute.
+fn without_rain(signed: Contract) -> Contract { signed.amended(:rain, :missing) }
 
 table as_term(way: Way) -> Term {
   :larkmoor => :larkmoor

@@ -11,8 +11,8 @@
 .sky-blizzard { --air: #6d82a8, #a9b9d2 55%, #d5deea; --cloud: #eef3fa; --gloom: 8%; --sun: #eef3fa }
 .sky-drought { --air: #e58f4b, #f5c477 50%, #fbe6b0; --cloud: #ecc88d; --sun: #fffbe8 }
 .sky-fog { --air: #929ca6, #c3c8c8 55%, #dddcd4; --cloud: #e9e9e4; --sun: #f3f0e088 }
-.sky-lanterns { --air: #2b2a63, #7a4f8f 55%, #f09a7d; --cloud: #e9b3ad; --gloom: 14%; --sun: #fdf0dc }
-.sky-fireworks { --air: #1c2a66, #56559c 55%, #f2b377; --cloud: #f3cfb2; --gloom: 8%; --sun: transparent }
+.sky-lanterns { --air: #2b2a63, #96609a 50%, #f09a7d; --cloud: #e9b3ad; --gloom: 14%; --sun: #fdf0dc }
+.sky-fireworks { --air: #2c2560, #a06a9a 50%, #f2b377 85%; --cloud: #f3cfb2; --gloom: 8%; --sun: transparent }
 
 .berth { transition: translate 1.2s ease-in-out }
 .shaded { --shade: 38% }

@@ -1,6 +1,7 @@
 .minutes { padding: 0 0.25rem; font-size: 0.92rem }
 .minutes h2 { margin-bottom: 0.3rem; color: var(--gold) }
 p { color: #cfd0e3; font-style: italic }
+.heads { display: flex; justify-content: space-between; padding-left: 1.6rem }
 
 ol { margin: 0; padding: 0; list-style: none }
 li { display: flex; gap: 0.5rem; align-items: center; margin: 0; padding: 0.25rem 0; border-top: 1px solid #ffffff1a }

@@ -12,6 +12,8 @@ pub view Minutes() {
         "Nothing has been proposed yet. Give way where your Queen cares least, and watch what the envoy takes back. "
         "Vague words please everyone today, but someone will have to live by them."
       </p>
+    } else {
+      <p class="heads"><span>"You proposed"</span><span>"She countered"</span></p>
     }
     <ol>
       for i in reverse 0..play.talks.exchanges.size {
