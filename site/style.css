@@ -46,6 +46,8 @@ h1, h2, h3, p { margin: 0 }
   text-transform: uppercase;
 }
 
+.still * { animation-play-state: paused !important }
+
 @media (prefers-reduced-motion: reduce) {
   * { animation: none !important; transition: none !important }
 }

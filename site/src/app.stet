@@ -1,5 +1,6 @@
 import widgets/dialog
 import widgets/tooltips
+import ./album/album { Album }
 import ./bargaining/hall { Hall }
 import ./married/years { Years }
 import ./play
@@ -10,7 +11,8 @@ view Page() {
     match play.stage {
       :title => <Title/>
       :talks => <Frame><Hall/></Frame>
-      :married | :album => <Frame><Years/></Frame>
+      :married => <Frame><Years/></Frame>
+      :album => <Frame><Album/></Frame>
     }
     <dialog.ConfirmDialog/>
     <tooltips.Tooltips/>

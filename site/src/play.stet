@@ -12,6 +12,7 @@ pub live draft = @saved.value.draft
 pub live parties = Betrothal(@number)
 pub live talks = @saved.value.talks()
 pub live life = @saved.value.marriage()
+pub live best_life = @saved.value.marriage_under(@parties.best_bargain)
 pub live pages_turned = min(@saved.value.pages_turned, @life.pages.size)
 
 pub fn begin(chosen: Number) { @saved.set(Game { number: chosen, stage: :talks }) }
@@ -31,3 +32,5 @@ pub fn elope() { @saved.change(it => it.wed(is_eloping: true)) }
 pub fn turn_page() { @saved.change(it => it.turn_page()) }
 
 pub fn turn_back() { @saved.change(it => it.turn_back()) }
+
+pub fn skip_to_album() { @saved.change(it => it.skip_to_album()) }

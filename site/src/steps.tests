@@ -35,3 +35,9 @@ pub fn open_wedding(terms: [Term; 6]) -> BrowserTab {
 pub fn turn_pages(tab: BrowserTab, count: Int) {
   for _ in 0..count { tab.click("Turn the page") }
 }
+
+pub fn open_album(terms: [Term; 6]) -> BrowserTab {
+  tab = open_wedding(terms)
+  tab.click("Skip to the album")
+  tab
+}

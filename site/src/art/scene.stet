@@ -1,7 +1,7 @@
 // What a picture of the islands shows, and where its parts go.
 import ../rules/contract { Contract, Term, Topic }
 import ../rules/incident { Way, Weather }
-import ../rules/marriage { Page }
+import ../rules/marriage { Ending, Page }
 
 // How far each island's middle is from the middle of the picture, once they've docked.
 pub const docked = 172
@@ -46,6 +46,16 @@ pub fn of_page(signed: Contract, told: Page) -> Scene {
     terms: without_rain(signed).amended(told.dispute.topic(), as_term(told.dispute.way)),
     weather: told.dispute.event.incident.weather,
     couple: if told.temper.is_quarrel { :apart } else { :together },
+  }
+}
+
+pub fn of_ending(signed: Contract, ending: Ending) -> Scene {
+  terms = without_rain(signed)
+  match ending {
+    :golden => Scene { terms, weather: :fireworks, couple: :together }
+    :weathered => Scene { terms, weather: :lanterns, couple: :together }
+    :cold => Scene { terms, weather: :blizzard, couple: :apart }
+    :undocked => Scene { distance: 260, weather: :thunder, couple: :apart }
   }
 }
 

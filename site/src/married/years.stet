@@ -54,5 +54,13 @@ view Controls() {
     <button class="primary" autofocus on.click={play.turn_page()}>
       if @is_last { "Open the album" } else { "Turn the page" }
     </button>
+    <button
+      class="icon"
+      aria-label="Skip to the album"
+      data-tip="Skip to the album"
+      on.click={play.skip_to_album()}
+    >
+      <Icon name={icons.skip_forward}/>
+    </button>
   </nav>
 }

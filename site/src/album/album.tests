@@ -1,0 +1,37 @@
+import test_tabs { css }
+import ../rules/contract { Term }
+import ../steps { bargain, open_album, open_wedding, turn_pages }
+
+with test_tabs
+
+test "the last page leads to the album, which sums up the forty years" {
+  tab = open_wedding(bargain)
+  turn_pages(tab, 18)
+  tab.click("Open the album")
+  expect tab.texts(css(".finale header > *")) == ["After 40 years", "A Weathered Peace"]
+  expect tab.texts(css(".tally dd")) == ["13", "5", "62"]
+  expect tab.has_text(css(".epitaph"), "your Queen delighted. You are made a duke.")
+  expect tab.has_text(css(".finale figcaption"), "You found the best bargain")
+  expect tab.count(css(".photograph")) == 18 and tab.count(css(".finale .planks")) == 1
+}
+
+test "an undocking ends the album early, and the chart shows what might have been" {
+  tab = open_album([Term.missing; 6])
+  expect tab.texts(css(".finale header > *")) == ["After 16 years", "The Undocking"]
+  expect tab.texts(css(".tally dd")) == ["0", "8", "0"]
+  expect tab.count(css(".photograph")) == 8 and tab.count(css(".finale .planks")) == 0
+  expect (tab.attribute(css(".bond"), "points") else "").ends_with(" 208,100")
+  expect (tab.attribute(css(".rival"), "points") else "").ends_with(" 481,38")
+}
+
+test "every dispute in the album quotes the deed, and only open clauses have readings" {
+  tab = open_wedding([:vague, :brume, :missing, :larkmoor, :even, :brume])
+  deed = tab.texts(css(".deed dd"))
+  tab.click("Skip to the album")
+
+  // These are the articles that the storms test, in order. The three births have nothing to quote.
+  articles = [0, 5, 3, 1, 4, 3, 0, 4, 5, 1, 3, 1, 5, 0, 4]
+  expect tab.texts(css("blockquote")) == articles.map(article => deed[article])
+  read_two_ways = tab.texts(css(".story:has(.readings) .eyebrow"))
+  expect read_two_ways == ["Year 2", "Year 4", "Year 15", "Year 18", "Year 32", "Year 36"]
+}

@@ -1,0 +1,48 @@
+// How the marriage ended, and how it compares with the best that plain words could have won.
+import ../art/scene
+import ../art/sky { Sky }
+import ../married/bond_chart { BondChart }
+import ../play
+import ../rules/verdict
+
+pub view Finale() {
+  live ending = play.life.ending()
+  live mood = play.parties.queen.mood(play.life.signed)
+
+  <div class="finale">
+    <div class="window">
+      <Sky shown={scene.of_ending(play.life.signed, @ending)} label="The islands at the end"/>
+    </div>
+    <section class="paper">
+      <header>
+        <p class="eyebrow">"After {play.life.years()} years"</p>
+        <h2>{verdict.title(@ending)}</h2>
+      </header>
+      <p>{verdict.closing(@ending)}</p>
+      <Tally/>
+      <p class="epitaph">
+        "The contract left your Queen {@mood.name}. {verdict.epitaph(@mood, @ending)}"
+      </p>
+    </section>
+    <figure>
+      <BondChart pages={play.life.pages} rival={play.best_life.pages}/>
+      <figcaption>
+        if play.life.signed == play.parties.best_bargain {
+          "You found the best bargain for your Queen that could be had in plain words."
+        } else {
+          "The dashed line is the bond under your Queen’s best bargain in plain words."
+        }
+      </figcaption>
+    </figure>
+  </div>
+}
+
+view Tally() {
+  live quarrels = play.life.pages.count(told => told.temper.is_quarrel)
+
+  <dl class="tally">
+    <div><dt>"Accommodations"</dt><dd>"{play.life.pages.size - @quarrels}"</dd></div>
+    <div><dt>"Quarrels"</dt><dd>"{@quarrels}"</dd></div>
+    <div><dt>"Final bond"</dt><dd>"{play.life.bond()}"</dd></div>
+  </dl>
+}
