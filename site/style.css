@@ -38,6 +38,8 @@ h1, h2, h3, p { margin: 0 }
   color: var(--ink);
 }
 
+.paper :is(div:has(> table), table, thead, tr, th, td) { background: none }
+
 .eyebrow {
   color: var(--faded-ink);
   font-size: 0.75rem;

@@ -1,14 +1,42 @@
 // The anniversary album, which is the last screen.
+import widgets/tabs
 import ../art/scene
 import ../art/sky { Sky }
+import ../deed { Deed }
 import ../married/story { Story }
 import ../play
 import ./finale { Finale }
+import ./secret_papers { SecretPapers }
+
+table Part    | label: Str {
+  photographs | "The album"
+  contract    | "The contract"
+  secrets     | "Her secrets"
+}
 
 pub view Album() {
+  var part = Part.photographs
+
   <main>
     <Finale/>
-    <Photographs/>
+    <div class="dividers dark">
+      <tabs.Tabs
+        id="keepsakes"
+        aria-label="Keepsakes"
+        items={Part.all}
+        selected={@part}
+        on.select={@part = value}
+      >
+        view label(item) { {item.label} }
+      </tabs.Tabs>
+    </div>
+    <tabs.Panel id="keepsakes">
+      match @part {
+        :photographs => <Photographs/>
+        :contract => <div class="paper contract"><Deed terms={play.life.signed}/></div>
+        :secrets => <SecretPapers/>
+      }
+    </tabs.Panel>
   </main>
 }
 

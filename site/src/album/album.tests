@@ -34,4 +34,6 @@ test "every dispute in the album quotes the deed, and only open clauses have rea
   expect tab.texts(css("blockquote")) == articles.map(article => deed[article])
   read_two_ways = tab.texts(css(".story:has(.readings) .eyebrow"))
   expect read_two_ways == ["Year 2", "Year 4", "Year 15", "Year 18", "Year 32", "Year 36"]
+  tab.click("The contract")
+  expect tab.texts(css(".deed dd")) == deed
 }

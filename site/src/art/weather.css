@@ -8,7 +8,7 @@
 .rain, .snow, .gust, .mist, .dust, .lantern, .star { animation-delay: inherit }
 
 .thunderhead { fill: #262c47 }
-.bolt { fill: #fff3a8; animation: strike 4s infinite }
+.bolt { fill: #fff3a8; animation: strike 4s -0.3s infinite }
 .burst { stroke-width: 2.5; stroke-linecap: round; animation: burst 2.8s ease-out infinite }
 
 @keyframes pass {

@@ -1,0 +1,88 @@
+// The envoy's priorities, published at last, so that the player can check each of her answers.
+import fields
+import extra/data_table
+import ../pips { Pips }
+import ../play
+import ../rules/contract { Topic }
+import ../rules/stakes { Weight }
+import ../rules/wording { gist }
+
+pub data TopicRow { title: Text, queen: Weight, envoy: Weight, signed: Text, cost: Int, best: Text }
+pub TopicRow is fields.Fields
+
+pub data ExchangeRow { number: Int, cost: Int, answer: Text }
+pub ExchangeRow is fields.Fields
+
+pub view SecretPapers() {
+  live envoy = play.parties.envoy
+
+  <section class="paper">
+    <h2>"Found in the envoy’s hat"</h2>
+    <p class="orders">
+      "“Murk: for each article, multiply how much we care by 4 if they get their way, by 2 if it is halved, and by 1 if it is vague or left out. "
+      "But vague words on " <b>{@envoy.sticking_point.noun}</b> " count as 4. "
+      "Sign anything that comes to " <b>"{@envoy.allowance}"</b> " or less. Then eat this.”"
+    </p>
+    <Priorities/>
+    <h3>"How she judged your proposals"</h3>
+    <Judgments/>
+  </section>
+}
+
+view Priorities() {
+  live columns = [
+    data_table.column("title", "Article"),
+    data_table.column("queen", "Larkmoor cared"),
+    data_table.column("envoy", "Brume cared"),
+    data_table.column("best", "Best plain bargain", sortable: false),
+    data_table.column("signed", "Your contract", sortable: false),
+    data_table.column("cost", "Cost to her", numeric: true),
+  ]
+  live rows = Topic.all.map(topic => topic_row(topic))
+  live table = data_table.table(@rows, row => row.title, @columns)
+
+  <data_table.Table table={@table} label="Priorities" class="priorities">
+    view cell(row, field) {
+      match field {
+        "queen" => <Pips who="Larkmoor" weight={row.queen}/>
+        "envoy" => <span class="term-brume"><Pips who="Brume" weight={row.envoy}/></span>
+        else => "{@table.cell_text(row, field)}"
+      }
+    }
+  </data_table.Table>
+}
+
+fn topic_row(topic: Topic) -> TopicRow {
+  term = play.life.signed.term(topic)
+  TopicRow {
+    title: topic.title,
+    queen: play.parties.queen.stakes.weight(topic),
+    envoy: play.parties.envoy.stakes.weight(topic),
+    signed: gist(topic, term),
+    cost: play.parties.envoy.clause_cost(topic, term),
+    best: gist(topic, play.parties.best_bargain.term(topic)),
+  }
+}
+
+view Judgments() {
+  live columns = [
+    data_table.column("number", "Exchange"),
+    data_table.column("answer", "Her answer"),
+    data_table.column("cost", "Cost to her", numeric: true),
+  ]
+  live rows = List.filled_by(play.talks.exchanges.size, index => exchange_row(index))
+  live table = data_table.table(@rows, row => "{row.number}", @columns)
+
+  <data_table.Table
+    table={@table}
+    label="Judgments"
+    class="judgments"
+    empty="You never proposed anything."
+  />
+}
+
+fn exchange_row(index: Int) -> ExchangeRow {
+  exchange = play.talks.exchanges[index]
+  cost = play.parties.envoy.cost(exchange.proposal)
+  ExchangeRow { number: index + 1, cost, answer: exchange.reaction.label }
+}
