@@ -1,11 +1,11 @@
 // The screen on which the forty years go by, a page at a time.
-import icons { Icon }
 import ../art/scene
 import ../art/sky { Sky }
 import ../deed { Deed }
 import ../play
 import ../rules/marriage { wedding_bond }
 import ./bond_chart { BondChart }
+import ./controls { Controls }
 import ./story { Story }
 
 pub view Years() {
@@ -37,30 +37,4 @@ view Wedding() {
     "The islands touch, and Wren and Osric are married on the new bridge. The contract goes in a drawer, where everyone hopes that it will stay."
   </p>
   <div class="drawer"><Deed terms={play.life.signed}/></div>
-}
-
-view Controls() {
-  live is_last = play.pages_turned >= play.life.pages.size
-
-  <nav aria-label="The years">
-    <button
-      class="icon"
-      aria-label="Back"
-      disabled={play.pages_turned == 0}
-      on.click={play.turn_back()}
-    >
-      <Icon name={icons.chevron_left}/>
-    </button>
-    <button class="primary" autofocus on.click={play.turn_page()}>
-      if @is_last { "Open the album" } else { "Turn the page" }
-    </button>
-    <button
-      class="icon"
-      aria-label="Skip to the album"
-      data-tip="Skip to the album"
-      on.click={play.skip_to_album()}
-    >
-      <Icon name={icons.skip_forward}/>
-    </button>
-  </nav>
 }
