@@ -2,3 +2,4 @@
 
 header { display: flex; flex-wrap: wrap; gap: 0 1rem; align-items: center; padding: 0.6rem 0.2rem }
 h1 { margin-right: auto; color: var(--gold); font-size: 1.3rem; font-style: italic; font-weight: 400; letter-spacing: 0 }
+.link { color: var(--gold) }

@@ -7,7 +7,13 @@ import ./play
 import ./title { Title }
 
 view Page() {
-  <div class="storybook light">
+  task start_each_page_at_its_top {
+    restart on play.stage, play.pages_turned
+
+    Window.scroll_to("top")
+  }
+
+  <div id="top" class="storybook light">
     match play.stage {
       :title => <Title/>
       :talks => <Frame><Hall/></Frame>
@@ -24,7 +30,15 @@ view Frame(children: view()) {
     <header>
       <h1>"The Marriage of Two Islands"</h1>
       <span>"Betrothal no. {play.number}"</span>
+      <button class="link" on.click={await leave()}>"New betrothal"</button>
     </header>
     children()
   </div>
+}
+
+fn leave() {
+  detail = "Its talks, its contract and its album will be lost."
+  if await dialog.confirm("Leave this betrothal?", detail: detail, accept: "Leave it") {
+    play.leave()
+  }
 }

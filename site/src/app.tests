@@ -1,4 +1,5 @@
-import test_tabs { open_tab }
+import test_tabs { css, open_tab }
+import ./steps { bargain, open_album, open_talks }
 
 with test_tabs
 
@@ -15,4 +16,59 @@ test "a betrothal needs a number from 1 to 9999" {
   expect not tab.is_disabled("Receive the envoy")
   tab.type("Betrothal no.", each("", "0", "10000", "seven"))
   expect tab.is_disabled("Receive the envoy")
+}
+
+test "a game in progress is left only if the player confirms it" {
+  tab = open_talks()
+  tab.click("Propose these terms")
+  tab.click("New betrothal")
+  tab.click("Cancel")
+  expect tab.count(css(".verdict")) == 1
+  tab.click("New betrothal")
+  tab.click("Leave it")
+  tab.click("Receive the envoy")
+  expect tab.is_visible("12 exchanges left")
+}
+
+test "a finished betrothal can be negotiated again from the start" {
+  tab = open_album(bargain)
+  tab.click("Negotiate again")
+  tab.click("Cancel")
+  expect tab.is_visible("A Weathered Peace")
+  tab.click("Negotiate again")
+  tab.click("Turn back")
+  expect tab.is_visible("Betrothal no. 7") and tab.is_visible("12 exchanges left")
+}
+
+test "a save that can't be read leads to the title screen" {
+  tab = open_talks()
+  tab.store(:local, "game", each("nonsense", `{"number":0,"stage":"talks"}`))
+  tab.reload()
+  expect tab.is_visible("Receive the envoy")
+}
+
+test "every screen fits a phone" {
+  set_time_limit(120s)
+  tab = open_tab("/")
+  tab.resize(360, 740)
+  steps = [
+    "Receive the envoy",
+    "Propose these terms",
+    "Sign her offer",
+    "Sign and seal",
+    "Turn the page",
+    "Skip to the album",
+    "Her secrets",
+    "New betrothal",
+    "Leave it",
+  ]
+  for step in steps {
+    tab.click(step)
+    expect not tab.overflows_horizontally(css("html"))
+  }
+}
+
+test "clicking at random breaks nothing" {
+  set_time_limit(120s)
+  open_talks().run_random_steps(150)
 }

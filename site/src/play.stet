@@ -17,6 +17,8 @@ pub live pages_turned = min(@saved.value.pages_turned, @life.pages.size)
 
 pub fn begin(chosen: Number) { @saved.set(Game { number: chosen, stage: :talks }) }
 
+pub fn leave() { @saved.set(Game {}) }
+
 pub fn amend(topic: Topic, term: Term) {
   @saved.change(it => it.draft = it.draft.amended(topic, term))
 }

@@ -16,6 +16,7 @@ section.paper {
 
 h2 { color: var(--wax); font-size: 2.3em; font-style: italic; font-weight: 400; line-height: 1.15 }
 .epitaph { font-style: italic }
+footer { display: grid; gap: 0.3rem; justify-items: center; color: var(--faded-ink) }
 
 .tally { display: flex; gap: 0.5rem; justify-content: space-around; margin: 0; padding: 0.8rem 0; border-block: 1px solid var(--paper-edge) }
 .tally div { display: flex; flex-direction: column-reverse }

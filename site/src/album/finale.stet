@@ -1,4 +1,5 @@
 // How the marriage ended, and how it compares with the best that plain words could have won.
+import widgets/dialog
 import ../art/scene
 import ../art/sky { Sky }
 import ../married/bond_chart { BondChart }
@@ -23,6 +24,10 @@ pub view Finale() {
       <p class="epitaph">
         "The contract left your Queen {@mood.name}. {verdict.epitaph(@mood, @ending)}"
       </p>
+      <footer>
+        <button class="primary" on.click={await negotiate_again()}>"Negotiate again"</button>
+        <small>"You’ll meet the same envoy, and the same storms."</small>
+      </footer>
     </section>
     <figure>
       <BondChart pages={play.life.pages} rival={play.best_life.pages}/>
@@ -35,6 +40,17 @@ pub view Finale() {
       </figcaption>
     </figure>
   </div>
+}
+
+// On a phone this button can appear under a finger that's still turning pages, so it asks first.
+fn negotiate_again() {
+  if await dialog.confirm(
+    "Turn back the years?",
+    detail: "This album will be lost.",
+    accept: "Turn back",
+  ) {
+    play.begin(play.number)
+  }
 }
 
 view Tally() {
