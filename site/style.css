@@ -30,7 +30,7 @@
 
 h1, h2, h3, p { margin: 0 }
 
-.paper {
+:where(.paper) {
   padding: 1rem 1.25rem;
   border-radius: var(--radius);
   background: var(--paper);

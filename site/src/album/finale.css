@@ -1,7 +1,7 @@
 .finale { display: grid; grid-template-columns: minmax(0, 7fr) minmax(0, 5fr); gap: 0.8rem 1.1rem }
 .window { aspect-ratio: 800 / 440; overflow: hidden; border-radius: var(--radius) }
 
-section.paper {
+section {
   display: grid;
   grid-area: 1 / 2 / span 2;
   gap: 1.3rem;
@@ -28,5 +28,5 @@ figcaption { color: #b9bbd4; font-size: 0.9rem; font-style: italic; text-align: 
 
 @media (max-width: 900px) {
   .finale { grid-template-columns: minmax(0, 1fr); max-width: 40rem; margin: auto }
-  section.paper { grid-area: auto; padding: 1.8rem 1.6rem; font-size: 1rem }
+  section { grid-area: auto; padding: 1.8rem 1.6rem; font-size: 1rem }
 }

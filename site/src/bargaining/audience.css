@@ -22,4 +22,6 @@ footer small { flex: 1 1 9rem; color: var(--faded-ink); line-height: 1.15 }
 
 @media (max-width: 640px) {
   section { grid-template-columns: 4.2rem 1fr }
+  footer small { flex-basis: 100% }
+  footer button { flex: 1 }
 }

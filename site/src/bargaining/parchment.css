@@ -43,6 +43,9 @@ h3 span { margin-right: 0.4rem; color: var(--wax) }
 .choice:has(:focus-visible) { outline: 2px solid var(--ink); outline-offset: 1px }
 .choice input { position: absolute; inset: 0; width: 100%; height: 100%; margin: 0; opacity: 0; cursor: pointer }
 
+/* This keeps a focused choice from hiding under the footer. */
+.choice input { scroll-margin-bottom: 12rem }
+
 .seal {
   display: inline-block;
   width: 15px;

@@ -73,7 +73,7 @@ fn advice(obstacle: Obstacle?, exchanges_left: Int) -> Text {
     some(:out_of_time) => "Time is up. Sign her offer."
     some(:already_offered) => "This is her offer. You can sign it."
     some(:already_refused) => "She has refused these terms."
-    none if exchanges_left == 1 => "Last one! Her answer is final."
+    none if exchanges_left == 1 => "Last one! A no may cost you her present offer."
     none => "{exchanges_left} exchanges left"
   }
 }

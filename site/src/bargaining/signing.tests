@@ -41,7 +41,7 @@ test "after twelve exchanges there is only her last offer to sign" {
   for exchange in 0..12 {
     tab.click(css(".topic-altitude .term-{Term.all[exchange % 4].name} input"))
     tab.click(css(".topic-moorings .term-{Term.all[exchange / 4].name} input"))
-    expect tab.is_visible("Last one! Her answer is final.") == (exchange == 11)
+    expect tab.is_visible("Last one! A no may cost you her present offer.") == (exchange == 11)
     tab.click("Propose these terms")
   }
 

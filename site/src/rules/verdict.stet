@@ -13,7 +13,7 @@ pub table closing(ending: Ending) -> Str {
   :golden    => "By the fortieth anniversary, roses have grown right over the moorings. Children have to be told in school that there were ever two islands."
   :weathered => "At the fortieth anniversary there are certain subjects that nobody raises. But the chains are sound, and Wren and Osric dance until two."
   :cold      => "The fortieth anniversary is marked by an exchange of lawyers’ letters. The chains hold, mostly from rust. Wren and Osric meet on the bridge after dark."
-  :undocked  => "One morning the chains are unhooked, and nobody hooks them up again. Wren and Osric wave until each is a speck. Both islands keep a copy of the contract."
+  :undocked  => "One morning the chains are unhooked, and nobody hooks them up again. Wren and Osric wave until each is a speck. Each island keeps half of the bridge."
 }
 
 pub table epitaph(mood: Mood, ending: Ending) -> Str {
