@@ -33,7 +33,15 @@ test "with no contract at all, the islands undock" {
   expect marriage.ending() == :undocked and marriage.years() == 16
 }
 
-test "the best plain bargain lasts the forty years" {
+test "the best plain bargain lasts the forty years in every betrothal" {
+  set_time_limit(120s)
+  for number in 1..=9999 {
+    betrothal = Betrothal(number)
+    expect Marriage(betrothal, betrothal.best_bargain, forty_years(number)).years() == 40
+  }
+}
+
+test "in the first sixty betrothals, the best plain bargain doesn't even go cold" {
   number: Number = each(1..=60)
   betrothal = Betrothal(number)
   expect Marriage(betrothal, betrothal.best_bargain, forty_years(number)).bond() >= 40
@@ -42,4 +50,12 @@ test "the best plain bargain lasts the forty years" {
 test "the changes add up to the bond" (signed: Contract) {
   marriage = wed(signed)
   expect 60 + marriage.pages.sum(page => page.change) == marriage.bond()
+}
+
+test "the ending follows the final bond" {
+  marriage = wed(bargain)
+  endings = [0, 1, 39, 40, 69, 70].map(
+    bond => Marriage { signed: bargain, pages: [Page { ..marriage.pages[0], bond }] }.ending()
+  )
+  expect endings == [:undocked, :cold, :cold, :weathered, :weathered, :golden]
 }

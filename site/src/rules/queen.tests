@@ -21,3 +21,15 @@ test "every plain contract is searched" {
   expect Set.of(plain_contracts()).size == 729
   expect plain_contracts().all(package => package.count(:vague) + package.count(:missing) == 0)
 }
+
+test "no plain contract that the envoy accepts beats the best bargain" (
+  wanted: Stakes,
+  other: Envoy,
+  picks: [u8; 6],
+) {
+  var package = Contract.all(:even)
+  for i, topic in Topic.all { package = package.amended(topic, plain_terms[picks[i] % 3]) }
+  best = best_plain_bargain(wanted, other)
+  expect best.count(:vague) + best.count(:missing) == 0
+  expect not other.accepts(package) or favor(wanted, package) <= favor(wanted, best)
+}
