@@ -19,6 +19,7 @@ test "an undocking ends the album early, and the chart shows what might have bee
   tab = open_album([Term.missing; 6])
   expect tab.texts(css(".finale header > *")) == ["After 16 years", "The Undocking"]
   expect tab.texts(css(".tally dd")) == ["0", "8", "0"]
+  expect tab.has_text(css(".epitaph"), "displeased. Each island says that you came from the other")
   expect tab.count(css(".photograph")) == 8 and tab.count(css(".finale .planks")) == 0
   expect (tab.attribute(css(".bond"), "points") else "").ends_with(" 208,100")
   expect (tab.attribute(css(".rival"), "points") else "").ends_with(" 481,38")

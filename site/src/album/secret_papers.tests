@@ -19,6 +19,8 @@ test "her papers account for every answer that she gave" {
   expect tab.texts(css(".priorities tr:first-child td"))[3..5] == ["We ride high", "Level"]
   pips = List.filled_by(6, row => tab.count(css("tr:nth-child({row + 1}) .term-brume .lit")))
   expect pips == [1, 6, 3, 4, 2, 5]
+  ours = List.filled_by(6, row => tab.count(css("tr:nth-child({row + 1}) td:nth-child(2) .lit")))
+  expect ours == [4, 5, 2, 6, 3, 1]
 }
 
 test "the papers say so if nothing was proposed" {

@@ -21,6 +21,8 @@ test "a proposal that she accepts becomes her offer" {
   expect tab.count(css(".amendments .tag")) == 0
   expect tab.is_visible("Her offer leaves your Queen delighted.")
   expect tab.is_visible("This is her offer. You can sign it.")
+  tab.click("They get sun")
+  expect tab.is_visible("Her offer leaves your Queen delighted.")
 }
 
 test "she suggests vague words, but not at her sticking point" {

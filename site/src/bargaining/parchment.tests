@@ -28,6 +28,8 @@ test "the meter adds up the Queen's favor" {
   expect tab.is_visible("Favor 42. She is content at 44, and delighted at 52.")
   expect tab.texts(css(".favor b")) == ["displeased"]
   expect tab.attribute(css(".fill"), "style") == "width: 50%;"
+  expect tab.attribute(css(".track i:first-of-type"), "style") == "left: 52%;"
+  expect tab.attribute(css(".track i:last-of-type"), "style") == "left: 61%;"
   tab.click("We steer")
   expect tab.texts(css(".favor b")) == ["content"]
   tab.click("We ride high")
