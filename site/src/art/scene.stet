@@ -33,7 +33,7 @@ pub fn Scene.is_shaded(self, island_side: Int) -> Bool { @favored_side(:shadow) 
 
 // The islands drift closer with each exchange.
 pub fn of_talks(draft: Contract, exchanges_left: Int) -> Scene {
-  Scene { terms: draft, distance: docked + 4 + 5 * exchanges_left }
+  Scene { terms: draft, distance: docked + 4 + 4 * exchanges_left }
 }
 
 pub fn of_wedding(signed: Contract) -> Scene {

@@ -11,9 +11,9 @@ test "the picture follows the draft" {
   expect tab.count(css(".chain.larkmoors")) == 1
 
   draft(tab, [:larkmoor, :brume, :vague, :brume, :brume, :larkmoor])
-  expect place(tab, ".berth:has(.larkmoor)") == "translate: -236px 229px;"
-  expect place(tab, ".berth:has(.brume)") == "translate: 236px 281px;"
-  expect place(tab, ".emblem-rain") == "translate: 151px 108px;"
+  expect place(tab, ".berth:has(.larkmoor)") == "translate: -224px 229px;"
+  expect place(tab, ".berth:has(.brume)") == "translate: 224px 281px;"
+  expect place(tab, ".emblem-rain") == "translate: 139px 108px;"
   expect tab.count(css(".wandering .crown")) == 1
   expect tab.count(css(".shaded")) == 1 and tab.count(css(".shaded .larkmoor")) == 1
   expect tab.count(css(".chain.larkmoors")) == 2
@@ -23,7 +23,7 @@ test "the picture follows the draft" {
 test "each exchange brings the islands closer" {
   tab = open_talks()
   tab.click("Propose these terms")
-  expect place(tab, ".berth:has(.brume)") == "translate: 231px 255px;"
+  expect place(tab, ".berth:has(.brume)") == "translate: 220px 255px;"
 }
 
 test "the picture shows each year's weather, and how the couple took it" {
