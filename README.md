@@ -27,11 +27,12 @@ The rules are in `site/src/rules`, which has no vars or views. These are **prove
 | Each dispute cites the signed clause on its topic, word for word. Only a clause that was left out has nothing to cite. | `marriage.stet`, `dispute.stet`, `wording.stet` |
 | A dispute has rival readings exactly when its clause is vague or missing. Under a plain clause, it goes the way that was agreed. | `marriage.stet`, `dispute.stet` |
 | Only an undocking cuts the story short, and it can't come before the sixth event. | `marriage.stet` |
-| Every betrothal has a contract that the envoy accepts and that delights the Queen. | `betrothal.stet` |
+| Every betrothal has a contract that the envoy accepts and that delights the Queen, since her hopes are set by one. | `betrothal.stet` |
 
 These are **only tested**:
 
 - That the page shows what the rules worked out: the quotations, the figures, the chart and the pictures. So are saving, two tabs at once, and fitting a phone.
+- That a saved game replays to the same talks, and that each term has the right words. The parchment and the disputes get those words from one table.
 - That the envoy always finds a counteroffer, and that her hints are true.
 - That the first six events cover all six articles, so that even the shortest marriage tests each one.
 - The sums behind her costs, the Queen's favor and the bond.

@@ -23,3 +23,10 @@ test "a page that's turned by hand gets its full time, and playing ends at the a
   wait(5m)
   expect tab.is_visible("A Weathered Peace")
 }
+
+test "Enter turns the pages, straight after the signing" {
+  tab = open_wedding(bargain)
+  tab.press("enter")
+  tab.press("enter")
+  expect tab.is_visible("Tansy Is Born")
+}
