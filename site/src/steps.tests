@@ -1,11 +1,11 @@
-// Steps that the page tests share. They all play betrothal 7, in which the Queen's stakes are
+// Steps that the page tests share. Most of them play betrothal 7, in which the Queen's stakes are
 // 4 5 2 6 3 1. The envoy's are 1 6 3 4 2 5, her allowance is 32, and she sticks at inheritance.
 import test_tabs { BrowserTab, css, open_tab }
 import ./rules/contract { Term, Topic }
 
-pub fn open_talks() -> BrowserTab {
+pub fn open_talks(number: Int = 7) -> BrowserTab {
   tab = open_tab("/")
-  tab.type("Betrothal no.", "7")
+  tab.type("Betrothal no.", "{number}")
   tab.click("Receive the envoy")
   tab
 }

@@ -1,6 +1,8 @@
 import test_tabs { css }
+import ../rules/almanac { forty_years }
+import ../rules/betrothal { Number }
 import ../rules/contract { Term }
-import ../steps { bargain, open_album, open_wedding, turn_pages }
+import ../steps { bargain, open_album, open_talks, open_wedding, turn_pages }
 
 with test_tabs
 
@@ -37,4 +39,15 @@ test "every dispute in the album quotes the deed, and only open clauses have rea
   expect read_two_ways == ["Year 2", "Year 4", "Year 15", "Year 18", "Year 32", "Year 36"]
   tab.click("The contract")
   expect tab.texts(css(".deed dd")) == deed
+}
+
+test "each betrothal's album has its own storms and births" {
+  number: Number = each(1, 2026, 9999)
+  tab = open_talks(number)
+  for step in ["Sign her offer", "Sign and seal", "Skip to the album"] { tab.click(step) }
+  events = forty_years(number)
+  expect tab.is_visible("Betrothal no. {number}")
+  expect tab.texts(css(".story .eyebrow")) == events.map(it => "Year {it.year}")
+  expect tab.texts(css(".story h2")) == events.map(it => it.incident.title)
+  expect tab.texts(css(".story header + p")) == events.map(it => it.incident.trouble)
 }

@@ -1,18 +1,44 @@
-import test_tabs { css }
+import test_tabs { BrowserTab, css }
+import ../rules/contract { Term }
 import ../steps { open_talks, propose }
 
 with test_tabs
+
+fn sign_and_open_papers(tab: BrowserTab) {
+  for step in ["Sign her offer", "Sign and seal", "Skip to the album", "Her secrets"] {
+    tab.click(step)
+  }
+}
+
+// Works out a cost as a player would, from nothing but what her papers show.
+fn cost_by_the_papers(tab: BrowserTab, terms: [Term; 6]) -> Int {
+  nouns = ["altitude", "the rain", "inheritance", "the shadow", "the moorings", "the helm"]
+  var total = 0
+  for row, term in terms {
+    factor = match term {
+      :larkmoor => 4
+      :even => 2
+      :vague if tab.texts(css(".orders b"))[0] == nouns[row] => 4
+      :vague | :missing => 1
+      :brume => 0
+    }
+
+    total += factor * tab.count(css("tr:nth-child({row + 1}) .term-brume .lit"))
+  }
+
+  total
+}
 
 test "her papers account for every answer that she gave" {
   tab = open_talks()
   tab.click("Propose these terms")
   propose(tab, [:vague, :brume, :vague, :larkmoor, :even, :brume])
   propose(tab, [:even, :brume, :vague, :larkmoor, :missing, :brume])
-  for step in ["Sign her offer", "Sign and seal", "Skip to the album", "Her secrets"] {
-    tab.click(step)
-  }
-
+  sign_and_open_papers(tab)
   expect tab.texts(css(".orders b")) == ["inheritance", "32"]
+  expect tab.texts(css(".orders")) == [
+    "“Murk: for each article, multiply how much we care by 4 if they get their way, by 2 if it is halved, and by 1 if it is vague or left out. But vague words on inheritance count as 4. Sign anything that comes to 32 or less. Then eat this.”",
+  ]
   expect tab.texts(css(".judgments td"))
     == ["1", "Refused", "42", "2", "Refused, narrowly", "33", "3", "Accepted, just", "32"]
   expect tab.texts(css(".priorities td:last-child")) == ["2", "0", "12", "16", "2", "0"]
@@ -25,9 +51,31 @@ test "her papers account for every answer that she gave" {
 
 test "the papers say so if nothing was proposed" {
   tab = open_talks()
-  for step in ["Sign her offer", "Sign and seal", "Skip to the album", "Her secrets"] {
-    tab.click(step)
+  sign_and_open_papers(tab)
+  expect tab.is_visible("You never proposed anything.")
+}
+
+test "in other betrothals too, a player can work out her answers from her papers" {
+  tab = open_talks(each(1, 2026, 9999))
+  packages: List<[Term; 6]> = [
+    [:larkmoor, :brume, :larkmoor, :brume, :brume, :larkmoor],
+    [:larkmoor, :even, :brume, :larkmoor, :even, :brume],
+    [:brume, :vague, :vague, :vague, :even, :missing],
+    [:larkmoor, :larkmoor, :larkmoor, :brume, :vague, :brume],
+    [:larkmoor, :brume, :brume, :larkmoor, :larkmoor, :brume],
+  ]
+  var answers = List<Text>()
+  for terms in packages {
+    propose(tab, terms)
+    answers.push(tab.texts(css(".answer h2 b"))[0])
   }
 
-  expect tab.is_visible("You never proposed anything.")
+  sign_and_open_papers(tab)
+  allowance = tab.texts(css(".orders b"))[1].to_int() else panic("her limit isn't a number")
+  expect tab.texts(css(".judgments td:nth-child(2)")) == answers
+  for i, terms in packages {
+    cost = cost_by_the_papers(tab, terms)
+    expect answers[i].starts_with("Accepted") == (cost <= allowance)
+    expect tab.texts(css(".judgments td:last-child"))[i] == "{cost}"
+  }
 }

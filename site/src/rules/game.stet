@@ -36,6 +36,11 @@ pub fn obstacle(talks: Talks, draft: Contract) -> Obstacle? {
 }
 
 pub fn Game.talks(self) -> Talks {
+  // This betrothal's own envoy hears the player's proposals, in the order that they were made.
+  claim result.envoy == Betrothal(@number).envoy
+  claim result.exchanges.size == min(@proposals.size, 12)
+  claim every i, exchange in result.exchanges { exchange.proposal == @proposals[i] }
+
   var talks = Talks(Betrothal(@number).envoy)
   for proposal in @proposals { _ = talks.propose(proposal) }
   talks
@@ -44,11 +49,17 @@ pub fn Game.talks(self) -> Talks {
 pub fn Game.marriage(self) -> Marriage {
   // What gets signed is the standing offer, and never a draft that the envoy hasn't seen.
   claim result.signed == if @has_eloped { Contract.all(:missing) } else { @talks().offer }
+  claim result == @marriage_under(result.signed)
 
   @marriage_under(if @has_eloped { Contract.all(:missing) } else { @talks().offer })
 }
 
 pub fn Game.marriage_under(self, contract: Contract) -> Marriage {
+  // Whatever the contract, it meets this betrothal's own weather and its own two realms.
+  claim result.signed == contract
+  claim every i, page in result.pages { page.dispute.event == forty_years(@number)[i] }
+  claim result == Marriage(Betrothal(@number), contract, forty_years(@number))
+
   Marriage(Betrothal(@number), contract, forty_years(@number))
 }
 
