@@ -2,9 +2,9 @@
 import storage
 import ./rules/betrothal { Betrothal, Number }
 import ./rules/contract { Contract, Term, Topic }
-import ./rules/game { Game }
+import ./rules/game { Game, no_game }
 
-live saved = storage.slot("game", Game {})
+live saved = storage.slot("game", no_game)
 
 pub live number = @saved.value.number
 pub live stage = @saved.value.stage
@@ -15,15 +15,15 @@ pub live life = @saved.value.marriage()
 pub live best_life = @saved.value.marriage_under(@parties.best_bargain)
 pub live pages_turned = min(@saved.value.pages_turned, @life.pages.size)
 
-pub fn begin(chosen: Number) { @saved.set(Game { number: chosen, stage: :talks }) }
+pub fn begin(chosen: Number) { @saved.set(Game(chosen)) }
 
-pub fn leave() { @saved.set(Game {}) }
+pub fn leave() { @saved.set(no_game) }
 
 pub fn amend(topic: Topic, term: Term) {
-  @saved.change(it => it.draft = it.draft.amended(topic, term))
+  @saved.change(it => it.redraft(it.draft.amended(topic, term)))
 }
 
-pub fn redraft(package: Contract) { @saved.change(it => it.draft = package) }
+pub fn redraft(package: Contract) { @saved.change(it => it.redraft(package)) }
 
 pub fn propose() { @saved.change(it => it.propose()) }
 

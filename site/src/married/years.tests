@@ -50,3 +50,14 @@ test "the chart draws the bond only as far as the story has got" {
   expect tab.attribute(css(".bond"), "points") == "0,40 26,38 52,36 78,34 104,39"
   expect tab.attribute(css(".chart .quarrel"), "cx") == "104"
 }
+
+test "turning back leaves the contract as it was signed" {
+  tab = open_wedding(bargain)
+  deed = tab.texts(css(".deed dd"))
+  turn_pages(tab, 2)
+  tab.click("Back")
+  expect tab.texts(css("blockquote"))
+    == ["Larkmoor shall ride one hundred fathoms above Brume, in every season."]
+  tab.click("Back")
+  expect tab.texts(css(".deed dd")) == deed
+}

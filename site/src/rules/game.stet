@@ -10,22 +10,47 @@ import ./talks { Talks }
 pub type Stage = title | talks | married | album
 pub Stage is Json
 
-pub data Game {
-  number: Number = 1,
-  stage: Stage = :title,
-  draft: Contract = Contract.all(:even),
-  proposals: List<Contract> = [],
+// Other files can't write these fields, so the claims below cover every move, even a new one.
+pub type Game {
+  pub readonly number: Number = 1,
+  pub readonly stage: Stage = :title,
+  pub readonly draft: Contract = Contract.all(:even),
+  pub readonly proposals: List<Contract> = [],
   // The couple married with no contract at all.
-  has_eloped: Bool = false,
-  pages_turned: Size = 0,
+  pub readonly has_eloped: Bool = false,
+  pub readonly pages_turned: Size = 0,
 }
+  // No move swaps the envoy, goes back to an earlier stage or takes back a proposal.
+  claim every method { @number == old @number and Int(@stage) >= Int(old @stage) }
+  claim every method {
+    @proposals == old @proposals or @proposals == old @proposals + [old @draft]
+  }
+  // After the wedding, nothing that the contract is worked out from can change.
+  claim every method {
+    old @stage == :talks or (@proposals == old @proposals and @has_eloped == old @has_eloped)
+  }
 
 pub Game is Json
+
+pub const no_game = Game {}
+
+pub fn Game.new(number: Number) -> Game {
+  claim result.number == number and result.stage == :talks and result.proposals.is_empty()
+
+  Game { number, stage: :talks }
+}
 
 // Why proposing a draft would be no use.
 pub type Obstacle = out_of_time | already_offered | already_refused
 
 pub fn obstacle(talks: Talks, draft: Contract) -> Obstacle? {
+  spec was_refused = not talks.envoy.accepts(draft)
+    and any past in talks.exchanges { past.proposal == draft }
+  claim (result is none) == (talks.exchanges.size < 12 and draft != talks.offer and not was_refused)
+  claim if result == Obstacle.out_of_time { talks.exchanges.size == 12 }
+  claim if result == Obstacle.already_offered { draft == talks.offer }
+  claim if result == Obstacle.already_refused { was_refused }
+
   if talks.exchanges_left() == 0 { return Obstacle.out_of_time }
   if draft == talks.offer { return Obstacle.already_offered }
   if talks.exchanges.any(past => past.proposal == draft and not past.reaction.is_yes) {
@@ -63,15 +88,29 @@ pub fn Game.marriage_under(self, contract: Contract) -> Marriage {
   Marriage(Betrothal(@number), contract, forty_years(@number))
 }
 
+pub fn Game.redraft(edit self, package: Contract) {
+  claim identical(self, Game { ..old self, draft: package })
+
+  @draft = package
+}
+
 pub fn Game.propose(edit self) {
   // The talks can't be reopened after the wedding.
   claim if old @stage != :talks { identical(self, old self) }
+
+  // An exchange is spent just when that's of some use.
+  spec is_useful = old @stage == :talks and obstacle(old @talks(), old @draft) is none
+  claim @proposals.size == old @proposals.size + if is_useful { 1 } else { 0 }
+  claim identical(self, Game { ..old self, proposals: @proposals })
 
   if @stage == :talks and obstacle(@talks(), @draft) is none { @proposals.push(@draft) }
 }
 
 pub fn Game.wed(edit self, is_eloping: Bool) {
   claim if old @stage != :talks { identical(self, old self) }
+  claim if old @stage == :talks {
+    identical(self, Game { ..old self, stage: :married, has_eloped: is_eloping })
+  }
 
   if @stage != :talks { return }
   @stage = :married
@@ -85,9 +124,18 @@ pub fn Game.turn_page(edit self) {
 }
 
 pub fn Game.turn_back(edit self) {
+  claim identical(self, Game { ..old self, pages_turned: @pages_turned })
+
   if @stage == :married and @pages_turned > 0 { @pages_turned -= 1 }
 }
 
 pub fn Game.skip_to_album(edit self) {
   if @stage == :married { @stage = :album }
+}
+
+// So the claims on Game, that these fields stay as they are, keep the signed contract as it is.
+pub proof fn the_same_choices_sign_the_same_contract(one: Game, other: Game) {
+  require one.number == other.number and one.proposals == other.proposals
+  require one.has_eloped == other.has_eloped
+  claim one.marriage().signed == other.marriage().signed
 }

@@ -29,3 +29,42 @@ test "the pages turn from the wedding to the album" {
   game.turn_page()
   expect game.stage == :album
 }
+
+type Move = redraft(Contract) | propose | wed(Bool) | turn | back | skip
+
+fn make(edit game: Game, move: Move) {
+  match move {
+    :redraft(package) => game.redraft(package)
+    :propose => game.propose()
+    :wed(is_eloping) => game.wed(is_eloping)
+    :turn => game.turn_page()
+    :back => game.turn_back()
+    :skip => game.skip_to_album()
+  }
+}
+
+fn reloaded(game: Game) -> Game {
+  json.try_decode<Game>(json.encode(game)) else panic("a saved game can't be read")
+}
+
+test "the offer that was on the table is the contract, whatever is done after the wedding" (
+  number: Number,
+  packages: List<Contract>,
+  moves: List<Move>,
+) {
+  var game = Game(number)
+  for package in packages {
+    game.redraft(package)
+    game.propose()
+  }
+
+  held = game.talks()
+  game.wed(false)
+  lived = game.marriage()
+  expect lived.signed == held.offer
+  for move in moves {
+    make(edit game, move)
+    game = reloaded(game)
+    expect game.talks() == held and game.marriage() == lived
+  }
+}
