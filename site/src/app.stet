@@ -6,6 +6,11 @@ import ./married/years { Years }
 import ./play
 import ./title { Title }
 
+// No game is thrown away, and no offer torn up, until the player has said yes to a question.
+claim before play.leave(_) { dialog.confirm returned true }
+claim before play.negotiate_again(_) { dialog.confirm returned true }
+claim before play.elope(_) { dialog.confirm returned true }
+
 view Page() {
   task start_each_page_at_its_top {
     restart on play.stage, play.pages_turned
@@ -37,8 +42,9 @@ view Frame(children: view()) {
 }
 
 fn leave() {
+  asked_about = play.number
   detail = "Its talks, its contract and its album will be lost."
   if await dialog.confirm("Leave this betrothal?", detail: detail, accept: "Leave it") {
-    play.leave()
+    play.leave(asked_about)
   }
 }

@@ -72,3 +72,28 @@ test "clicking at random breaks nothing" {
   set_time_limit(120s)
   open_talks().run_random_steps(150)
 }
+
+test "a question left open in one tab can't undo a betrothal that another has begun since" {
+  (asking, yes): (List<Text>, Text) = each(
+    (["New betrothal"], "Leave it"),
+    (["Sign her offer", "Marry with no contract"], "Tear it up"),
+    (["Sign her offer", "Sign and seal", "Skip to the album", "Negotiate again"], "Turn back"),
+  )
+  first = open_talks()
+  for step in asking { first.click(step) }
+  second = open_tab("/")
+  for step in ["New betrothal", "Leave it"] { second.click(step) }
+  second.type("Betrothal no.", "2026")
+  for step in ["Receive the envoy", "Propose these terms"] { second.click(step) }
+  first.click(yes)
+  expect second.is_visible("Betrothal no. 2026") and second.count(css(".verdict")) == 1
+}
+
+test "turning back the years in two tabs starts the talks only once" {
+  first = open_album(bargain)
+  first.click("Negotiate again")
+  second = open_tab("/")
+  for step in ["Negotiate again", "Turn back", "Propose these terms"] { second.click(step) }
+  first.click("Turn back")
+  expect second.count(css(".verdict")) == 1
+}

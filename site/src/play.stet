@@ -15,9 +15,23 @@ pub live life = @saved.value.marriage()
 pub live best_life = @saved.value.marriage_under(@parties.best_bargain)
 pub live pages_turned = min(@saved.value.pages_turned, @life.pages.size)
 
-pub fn begin(chosen: Number) { @saved.set(Game(chosen)) }
+pub fn begin(chosen: Number) {
+  @saved.change(it => if it.stage == :title { it = Game(chosen) })
+}
 
-pub fn leave() { @saved.set(no_game) }
+// The player is asked before each of these three, and meanwhile another tab may begin a new game.
+// So each is told which betrothal the question was about.
+pub fn leave(asked_about: Number) {
+  @saved.change(it => if it.number == asked_about { it = no_game })
+}
+
+pub fn negotiate_again(asked_about: Number) {
+  @saved.change(it => if it.number == asked_about and it.stage == :album { it = Game(asked_about) })
+}
+
+pub fn elope(asked_about: Number) {
+  @saved.change(it => if it.number == asked_about { it.wed(is_eloping: true) })
+}
 
 pub fn amend(topic: Topic, term: Term) {
   @saved.change(it => it.redraft(it.draft.amended(topic, term)))
@@ -28,8 +42,6 @@ pub fn redraft(package: Contract) { @saved.change(it => it.redraft(package)) }
 pub fn propose() { @saved.change(it => it.propose()) }
 
 pub fn sign() { @saved.change(it => it.wed(is_eloping: false)) }
-
-pub fn elope() { @saved.change(it => it.wed(is_eloping: true)) }
 
 pub fn turn_page() { @saved.change(it => it.turn_page()) }
 

@@ -44,12 +44,13 @@ pub view Finale() {
 
 // On a phone this button can appear under a finger that's still turning pages, so it asks first.
 fn negotiate_again() {
+  asked_about = play.number
   if await dialog.confirm(
     "Turn back the years?",
     detail: "This album will be lost.",
     accept: "Turn back",
   ) {
-    play.begin(play.number)
+    play.negotiate_again(asked_about)
   }
 }
 

@@ -22,6 +22,7 @@ pub view Signing(on.close) {
 }
 
 fn elope() {
+  asked_about = play.number
   detail = "All six articles will be left out, and open to any reading."
   if await dialog.confirm(
     "Tear up her offer?",
@@ -29,6 +30,6 @@ fn elope() {
     accept: "Tear it up",
     is_destructive: true,
   ) {
-    play.elope()
+    play.elope(asked_about)
   }
 }
