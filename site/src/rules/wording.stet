@@ -8,6 +8,31 @@ pub fn clause(contract: Contract, topic: Topic) -> Text? {
   words(topic, contract.term(topic))
 }
 
+// A one-sided clause gives the advantage to the realm that won it.
+claim every topic: Topic {
+  ours = clause(Contract.all(:larkmoor), topic) else ""
+  theirs = clause(Contract.all(:brume), topic) else ""
+  ours.contains(advantage(topic, "Larkmoor", "Brume"))
+    and theirs.contains(advantage(topic, "Brume", "Larkmoor"))
+}
+
+// A clause's words don't depend on the rest of the contract.
+pub proof fn the_same_term_has_the_same_words(one: Contract, other: Contract, topic: Topic) {
+  claim if one.term(topic) == other.term(topic) { clause(one, topic) == clause(other, topic) }
+}
+
+// What it means to win each topic. This only checks the table below, so don't build that from it.
+fn advantage(topic: Topic, winner: Str, loser: Str) -> Text {
+  match topic {
+    :altitude => "{winner} shall ride one hundred fathoms above {loser}"
+    :rain => "{winner} shall draw eight and {loser} two"
+    :inheritance => "heir to {winner} first"
+    :shadow => "shadow, it shall be {loser}"
+    :moorings => "{loser} shall mend and pay"
+    :helm => "{winner}’s pilot shall set the course, and {loser} shall follow"
+  }
+}
+
 table words(topic: Topic, term: Term) -> Text? {
   :altitude    | :larkmoor => "Larkmoor shall ride one hundred fathoms above Brume, in every season."
   :altitude    | :even     => "The islands shall ride level, doorstep to doorstep, and rise and sink as one."
