@@ -18,6 +18,7 @@ pub type Dispute {
 pub fn Dispute.new(signed: Contract, event: Event, way_if_open: Way) -> Dispute {
   claim result.event == event
   claim is_true_to(result, signed)
+  claim if result.readings is not none { result.way == way_if_open }
 
   topic = event.incident.topic
   term = signed.term(topic)
@@ -32,7 +33,13 @@ pub fn Dispute.new(signed: Contract, event: Event, way_if_open: Way) -> Dispute 
 
 pub fn Dispute.topic(self) -> Topic { @event.incident.topic }
 
-pub fn Dispute.outcome(self) -> Str { @event.incident.outcome(@way) }
+pub fn Dispute.outcome(self) -> Str {
+  claim if @way == :larkmoor { result == @event.incident.if_larkmoor }
+  claim if @way == :even { result == @event.incident.if_even }
+  claim if @way == :brume { result == @event.incident.if_brume }
+
+  @event.incident.outcome(@way)
+}
 
 pub table plain_way(term: Term) -> Way? {
   :larkmoor          => Way.larkmoor
@@ -41,12 +48,14 @@ pub table plain_way(term: Term) -> Way? {
   :vague or :missing => none
 }
 
-// The dispute cites the signed clause word for word, has rival readings just when that clause is
+// The dispute cites the signed clause word for word, has that clause's rival readings just when it's
 // vague or missing, and never goes against plain words.
 pub spec fn is_true_to(dispute: Dispute, signed: Contract) -> Bool {
-  term = signed.term(dispute.topic())
+  topic = dispute.event.incident.topic
+  term = signed.term(topic)
   dispute.term == term
-    and dispute.citation == clause(signed, dispute.topic())
+    and dispute.citation == clause(signed, topic)
+    and dispute.readings == rival_readings(topic, term)
     and (dispute.readings is not none) == (term == :vague or term == :missing)
     and (term != :larkmoor or dispute.way == :larkmoor)
     and (term != :even or dispute.way == :even)

@@ -14,6 +14,18 @@ pub fn rival_readings(topic: Topic, term: Term) -> Readings? {
   }
 }
 
+// Neither realm ever argues that it should pay for the moorings itself.
+claim every term: Term {
+  if rival_readings(:moorings, term) is some(argued) {
+    names_only(argued.larkmoor, "Brume", "Larkmoor")
+      and names_only(argued.brume, "Larkmoor", "Brume")
+  }
+}
+
+fn names_only(reading: Str, payer: Str, speaker: Str) -> Bool {
+  reading.contains(payer) and not reading.contains(speaker)
+}
+
 fn of_vague_words(topic: Topic) -> Readings {
   match topic {
     :altitude => Readings {
