@@ -22,8 +22,21 @@ fn fudged(envoy: Envoy, draft: Contract) -> Contract {
 // Moves one clause Brume's way. That's the mildest move that meets the limit, or if none does, the
 // one that comes closest.
 fn tightened(envoy: Envoy, draft: Contract, limit: Int) -> Contract {
+  proved require envoy.cost(draft) > 0
+  claim envoy.cost(result) < envoy.cost(draft)
+  claim never panics
+
   moves = Topic.all.flat_map(topic => [draft.amended(topic, :even), draft.amended(topic, :brume)])
   choices = cheaper_than(draft, envoy, moves)
+
+  // There's always a choice, since taking back her sorest clause saves her something.
+  spec sorest = envoy.sorest(draft)
+  spec taken_back = draft.amended(sorest, :brume)
+  prove envoy.clause_cost(sorest, draft.term(sorest)) > 0
+  prove envoy.cost(taken_back) < envoy.cost(draft)
+  prove moves.has(taken_back)
+  prove choices.has(taken_back)
+
   enough = choices.filter(choice => envoy.cost(choice) <= limit)
   if enough.max_by(choice => envoy.cost(choice)) is some(mildest) { return mildest }
   cheapest(envoy, choices) else panic("a draft that costs anything has a clause to take back")

@@ -48,8 +48,8 @@ pub table plain_way(term: Term) -> Way? {
   :vague or :missing => none
 }
 
-// The dispute cites the signed clause word for word, has that clause's rival readings just when it's
-// vague or missing, and never goes against plain words.
+// The dispute cites the signed clause word for word, has that clause's rival readings just when
+// it's vague or missing, and never goes against plain words.
 pub spec fn is_true_to(dispute: Dispute, signed: Contract) -> Bool {
   topic = dispute.event.incident.topic
   term = signed.term(topic)

@@ -21,18 +21,42 @@ table concession(term: Term, is_sticking_point: Bool) -> Int {
   :larkmoor          | _    => 4
 }
 
+// Her orders, as the album publishes them. They check the table above, so keep the two apart.
+spec fn ordered_cost(envoy: Envoy, topic: Topic, term: Term) -> Int {
+  care = envoy.stakes.weights[Int(topic)]
+  if term == :larkmoor or (term == :vague and topic == envoy.sticking_point) { return care * 4 }
+  if term == :even { return care * 2 }
+  if term == :vague or term == :missing { care } else { 0 }
+}
+
+spec fn ordered_total(envoy: Envoy, package: Contract) -> Int {
+  Topic.all.sum(topic => ordered_cost(envoy, topic, package.terms[Int(topic)]))
+}
+
 pub fn Envoy.clause_cost(self, topic: Topic, term: Term) -> Int {
+  claim result == ordered_cost(self, topic, term)
+
   @stakes.weight(topic) * concession(term, topic == @sticking_point)
 }
 
 pub fn Envoy.cost(self, package: Contract) -> Int {
+  claim result == ordered_total(self, package)
+
   Topic.all.sum(topic => @clause_cost(topic, package.term(topic)))
 }
 
-pub fn Envoy.accepts(self, package: Contract) -> Bool { @cost(package) <= @allowance }
+pub fn Envoy.accepts(self, package: Contract) -> Bool {
+  claim result == (ordered_total(self, package) <= @allowance)
+
+  @cost(package) <= @allowance
+}
 
 // The clause that costs her most. She names it when she refuses a package.
 pub fn Envoy.sorest(self, package: Contract) -> Topic {
+  claim every other: Topic {
+    @clause_cost(other, package.term(other)) <= @clause_cost(result, package.term(result))
+  }
+
   Topic.all.max_by(topic => @clause_cost(topic, package.term(topic))) else panic("no topics")
 }
 
@@ -58,4 +82,11 @@ pub fn Envoy.reaction(self, package: Contract) -> Reaction {
 // The player is never punished for being generous.
 pub proof fn giving_in_never_loses_a_deal(envoy: Envoy, package: Contract, topic: Topic) {
   claim if envoy.accepts(package) { envoy.accepts(package.amended(topic, :brume)) }
+}
+
+// Her face is honest: of two packages, the cheaper never gets the worse reaction.
+pub proof fn a_cheaper_package_is_never_taken_worse(envoy: Envoy, cheap: Contract, dear: Contract) {
+  claim if envoy.cost(cheap) <= envoy.cost(dear) {
+    Int(envoy.reaction(cheap)) <= Int(envoy.reaction(dear))
+  }
 }

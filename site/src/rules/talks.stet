@@ -20,9 +20,13 @@ pub type Talks {
   claim every exchange in @exchanges {
     exchange.reaction.is_yes == @envoy.accepts(exchange.proposal) and @envoy.accepts(exchange.offer)
   }
+  // How warmly she answers doesn't depend on the exchange either.
+  claim every exchange in @exchanges { exchange.reaction == @envoy.reaction(exchange.proposal) }
 
 pub fn Talks.new(envoy: Envoy) -> Talks {
   claim result.envoy == envoy and result.exchanges.is_empty()
+  claim never panics
+  claim terminates
 
   offer = counteroffer(envoy, Contract.all(:even), opening_reserve, false)
   Talks { envoy, offer, exchanges: [] }
@@ -33,6 +37,10 @@ pub fn Talks.exchanges_left(self) -> Size { max_exchanges - @exchanges.size }
 // A proposal that she accepts becomes her standing offer. One that she refuses gets a counteroffer,
 // which is more generous the closer the islands are. Returns none if the talks are over.
 pub fn Talks.propose(edit self, proposal: Contract) -> Reaction? {
+  // She always has an answer, and a counteroffer if it's no.
+  claim never panics
+  claim terminates
+
   claim @envoy == old @envoy
   claim (result is none) == (old @exchanges.size == 12)
   claim if result is none { identical(self, old self) }
