@@ -3,7 +3,7 @@
 import random { Rng }
 import ./contract { Contract }
 import ./envoy { Envoy }
-import ./queen { Queen, best_plain_bargain, favor }
+import ./queen { Queen, best_plain_bargain, favor, is_plain }
 import ./stakes { Stakes, Weight }
 
 pub const max_number = 9999
@@ -16,6 +16,14 @@ pub fn Betrothal.new(number: Number) -> Betrothal {
   // Every game can be won.
   claim result.envoy.accepts(result.best_bargain)
   claim result.queen.mood(result.best_bargain) == :delighted
+
+  // The album calls it her best bargain in plain words.
+  claim is_plain(result.best_bargain)
+  claim every other: Contract {
+    if is_plain(other) and result.envoy.accepts(other) {
+      favor(result.queen.stakes, other) <= favor(result.queen.stakes, result.best_bargain)
+    }
+  }
 
   var rng = random.new(number)
   envoy = random_envoy(edit rng)

@@ -43,10 +43,18 @@ pub fn Queen.mood(self, package: Contract) -> Mood {
 // Of the contracts in plain words that the envoy would sign, this is the Queen's favorite. A tie
 // goes to the one that's kinder to Brume.
 pub fn best_plain_bargain(stakes: Stakes, envoy: Envoy) -> Contract {
-  claim envoy.accepts(result)
+  claim envoy.accepts(result) and is_plain(result)
+  claim every other: Contract {
+    if is_plain(other) and envoy.accepts(other) { favor(stakes, other) <= favor(stakes, result) }
+  }
 
   var best = Contract.all(:brume)
-  for package in plain_contracts() {
+  packages = plain_contracts()
+  for at, package in packages {
+    invariant every seen in packages[..at] {
+      if envoy.accepts(seen) { favor(stakes, seen) <= favor(stakes, best) }
+    }
+
     if not envoy.accepts(package) { continue }
     lead = favor(stakes, package) - favor(stakes, best)
     if lead > 0 or (lead == 0 and envoy.cost(package) < envoy.cost(best)) { best = package }
@@ -55,11 +63,43 @@ pub fn best_plain_bargain(stakes: Stakes, envoy: Envoy) -> Contract {
   best
 }
 
+pub spec fn is_plain(package: Contract) -> Bool {
+  every topic: Topic {
+    package.term(topic) != :vague and package.term(topic) != :missing
+  }
+}
+
 fn plain_contracts() -> List<Contract> {
+  claim every package in result { is_plain(package) }
+  claim every package: Contract {
+    if is_plain(package) { result.has(package) }
+  }
+
   var contracts: List<Contract> = [Contract.all(:even)]
-  for topic in Topic.all {
+  for at, topic in Topic.all {
+    invariant every package: Contract {
+      if is_plain(package) and is_halved_from(package, at) { contracts.has(package) }
+    }
+
+    spec drafts = contracts
     contracts = contracts.flat_map(draft => plain_terms.map(term => draft.amended(topic, term)))
+    prove every package: Contract {
+      if is_plain(package) and is_halved_from(package, at + 1) { contracts.has(package) }
+    } by {
+      // Each package comes from the draft in which this topic was still halved.
+      if is_plain(package) and is_halved_from(package, at + 1) {
+        source = package.amended(topic, :even)
+        prove is_plain(source) and is_halved_from(source, at)
+        prove drafts.has(source)
+        prove source.amended(topic, package.term(topic)) == package
+        prove plain_terms.map(term => source.amended(topic, term)).has(package)
+      }
+    }
   }
 
   contracts
+}
+
+spec fn is_halved_from(package: Contract, first: Int) -> Bool {
+  every topic: Topic { Int(topic) < first or package.term(topic) == :even }
 }
