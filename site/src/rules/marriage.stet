@@ -20,6 +20,16 @@ pub type Marriage { pub readonly signed: Contract, pub readonly pages: List<Page
   claim every page in @pages { is_true_to(page.dispute, @signed) }
   // Nothing happens after an undocking.
   claim every i in 1..@pages.size { @pages[i - 1].bond > 0 }
+  claim every page in @pages { is_fairly_told(page) }
+
+// What a page says of how the realms took a dispute agrees with the dispute. Nobody forces a
+// reading of plain words, nobody quarrels over equal shares, and only a quarrel weakens the bond.
+spec fn is_fairly_told(page: Page) -> Bool {
+  (page.temper is :generous | :bitter) == (page.dispute.readings is not none)
+    and (page.temper != :generous or page.dispute.way == :even)
+    and (page.dispute.way != :even or not page.temper.is_quarrel)
+    and page.temper.is_quarrel == (page.change < 0)
+}
 
 pub fn Marriage.new(betrothal: Betrothal, signed: Contract, events: [Event]) -> Marriage {
   claim result.signed == signed
@@ -28,6 +38,11 @@ pub fn Marriage.new(betrothal: Betrothal, signed: Contract, events: [Event]) -> 
 
   // Only an undocking cuts the story short, and it never comes before the sixth event.
   claim result.pages.size == events.size or (result.bond() == 0 and result.pages.size >= 6)
+
+  // Each page's change is what it did to the bond.
+  claim every i, page in result.pages {
+    page.bond == page.change + if i == 0 { 60 } else { result.pages[i - 1].bond }
+  }
 
   var marriage = Marriage { signed, pages: [] }
   for event in events {
@@ -59,6 +74,8 @@ fn Marriage.next_page(self, betrothal: Betrothal, event: Event) -> Page {
 pub fn Marriage.bond(self) -> Bond { @pages.last()?.bond else wedding_bond }
 
 pub fn Marriage.ending(self) -> Ending {
+  claim (result == :undocked) == any page in @pages { page.bond == 0 }
+
   match @bond() {
     0 => :undocked
     1..=39 => :cold

@@ -59,3 +59,42 @@ test "the ending follows the final bond" {
   )
   expect endings == [:undocked, :cold, :cold, :weathered, :weathered, :golden]
 }
+
+// The sums of married life, written out flat. It shares no code with temper.stet, which it checks.
+fn plain_model(parties: Betrothal, signed: Contract, events: [Event]) -> List<(Int, Way)> {
+  var told = List<(Int, Way)>(), bond = 60, quarrels = [0; 6]
+  for event in events {
+    i = Int(event.incident.topic)
+    (ours, theirs) = (parties.queen.stakes.weights[i], parties.envoy.stakes.weights[i])
+    term = signed.terms[i]
+    var change = 3, way = Way.even
+    if term is :larkmoor | :brume {
+      way = if term == :larkmoor { :larkmoor } else { :brume }
+      sting = event.force + quarrels[i] + if term == :larkmoor { theirs } else { ours }
+      change = if sting >= 7 { 3 - sting } else { 2 }
+    } else if term != :even {
+      heat = (ours + theirs) / 2
+        + event.force
+        + 2 * quarrels[i]
+        + if term == :vague { 0 } else { 2 }
+      if heat > 3 + bond / 20 {
+        change = -min(heat, 11)
+        turns = if ours > theirs { [Way.larkmoor, Way.brume] } else { [Way.brume, Way.larkmoor] }
+        way = turns[quarrels[i] % 2]
+      }
+    }
+
+    if change < 0 { quarrels[i] += 1 }
+    bond = max(0, min(100, bond + change))
+    told.push((bond, way))
+    if bond == 0 { break }
+  }
+
+  told
+}
+
+test "any marriage agrees with a plain model" (number: Number, signed: Contract) {
+  (parties, events) = (Betrothal(number), forty_years(number))
+  told = Marriage(parties, signed, events).pages.map(page => (Int(page.bond), page.dispute.way))
+  expect told == plain_model(parties, signed, events)
+}
