@@ -1,3 +1,5 @@
+import ./contract { Term }
+
 const fresh = Game { number: 7, stage: :talks }
 
 test "an exchange isn't spent on a draft that she has refused, or on her own offer" {
@@ -67,4 +69,51 @@ test "the offer that was on the table is the contract, whatever is done after th
     game = reloaded(game)
     expect game.talks() == held and game.marriage() == lived
   }
+}
+
+// A save holds only choices, and a number may have been given to a friend. So if either of the next
+// two tests fails, a change has rewritten games that people already have.
+test "a game that was saved by the first version still has its contract and its ending" {
+  text = """
+    \{"number":2026,"stage":"married","has_eloped":false,"pages_turned":3,
+    "draft":\{"terms":["larkmoor","even","brume","vague","missing","even"]},
+    "proposals":[\{"terms":["even","even","even","even","even","even"]},
+    \{"terms":["larkmoor","larkmoor","larkmoor","larkmoor","larkmoor","larkmoor"]}]}
+    """
+  game = json.try_decode<Game>(text) else panic("an old save can't be read")
+  expect game.stage == :married and game.pages_turned == 3
+  expect game.marriage().signed.terms == [:brume, :brume, :larkmoor, :vague, :larkmoor, :brume]
+  expect game.marriage().bond() == 17
+}
+
+fn mix(edit sum: Int, number: Int) { sum = (sum * 131 + number) % 1_000_000_007 }
+
+test "every number keeps its realms, its counteroffers and its weather" {
+  set_time_limit(120s)
+  var realms = 0, offers = 0, weather = 0
+  for number in 1..=9999 {
+    parties = Betrothal(number)
+    mix(edit realms, parties.envoy.allowance)
+    mix(edit realms, Int(parties.envoy.sticking_point))
+    for weight in parties.queen.stakes.weights { mix(edit realms, weight) }
+    for weight in parties.envoy.stakes.weights { mix(edit realms, weight) }
+
+    var held = Talks(parties.envoy)
+    for term in held.offer.terms { mix(edit offers, Int(term)) }
+    for turn in 0..12 {
+      _ = held.propose(Contract.all(Term.all[(number + turn) % 5]))
+      for term in held.offer.terms { mix(edit offers, Int(term)) }
+    }
+
+    for event in forty_years(number) {
+      for byte in "{event.year} {event.force} {event.incident.title}".bytes {
+        mix(edit weather, byte)
+      }
+    }
+  }
+
+  // These are checksums of what the first version gave.
+  expect realms == 708813040
+  expect offers == 530484503
+  expect weather == 990774236
 }
