@@ -51,3 +51,19 @@ test "each betrothal's album has its own storms and births" {
   expect tab.texts(css(".story h2")) == events.map(it => it.incident.title)
   expect tab.texts(css(".story header + p")) == events.map(it => it.incident.trouble)
 }
+
+test "each ending has its own title and closing words, and an epitaph for the Queen's mood" {
+  (terms, title, closing, epitaph): ([Term; 6], Text, Text, Text) = each(
+    ([:even, :even, :brume, :even, :even, :brume], "One Country", "roses", "never forgave you"),
+    ([:vague, :brume, :missing, :larkmoor, :even, :brume], "One Country", "roses", "pear"),
+    ([:larkmoor, :brume, :brume, :vague, :larkmoor, :brume], "A Weathered Peace", "dance", "bench"),
+    ([Term.vague; 6], "Separate Breakfasts", "rust", "knighted"),
+    ([Term.brume; 6], "Separate Breakfasts", "rust", "distant cloud"),
+    ([Term.missing; 6], "The Undocking", "unhooked", "the other one"),
+  )
+  tab = open_album(terms)
+  expect tab.texts(css(".finale h2")) == [title]
+  expect tab.has_text(css(".finale header + p"), closing)
+  expect tab.has_text(css(".epitaph"), epitaph)
+  expect tab.has_text(css(".finale figcaption"), "The dashed line is")
+}
