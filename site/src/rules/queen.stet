@@ -77,6 +77,7 @@ fn plain_contracts() -> List<Contract> {
 
   var contracts: List<Contract> = [Contract.all(:even)]
   for at, topic in Topic.all {
+    // Every plain way to settle the topics so far is listed, with the rest still halved.
     invariant every package: Contract {
       if is_plain(package) and is_halved_from(package, at) { contracts.has(package) }
     }
