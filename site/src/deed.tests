@@ -75,3 +75,17 @@ test "each vague clause is signed and quoted too, and every dispute reads it two
   expect_signed_and_quoted(tab, articles.map(article => Text(promised(article))))
   expect tab.count(css(".readings")) == tab.count(css(".story"))
 }
+
+test "before it's signed, the deed marks just the vague articles" {
+  tab = open_talks()
+  draft(tab, [:vague, :brume, :missing, :larkmoor, :even, :brume])
+  for step in ["Propose these terms", "Sign her offer"] { tab.click(step) }
+  expect tab.texts(css(".deed dt")) == [
+    "I. Altitude (vague)",
+    "II. Rain",
+    "III. Inheritance",
+    "IV. Shadow",
+    "V. Moorings",
+    "VI. Helm",
+  ]
+}

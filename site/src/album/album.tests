@@ -1,7 +1,8 @@
 import test_tabs { css }
 import ../rules/almanac { forty_years }
-import ../rules/betrothal { Number }
+import ../rules/betrothal { Betrothal, Number }
 import ../rules/contract { Term }
+import ../rules/marriage { Marriage }
 import ../steps { bargain, open_album, open_talks, open_wedding, turn_pages }
 
 with test_tabs
@@ -41,7 +42,7 @@ test "every dispute in the album quotes the deed, and only open clauses have rea
   expect tab.texts(css(".deed dd")) == deed
 }
 
-test "each betrothal's album has its own storms and births" {
+test "each betrothal's album has its own events and dashed line, and leads back to its talks" {
   number: Number = each(1, 2026, 9999)
   tab = open_talks(number)
   for step in ["Sign her offer", "Sign and seal", "Skip to the album"] { tab.click(step) }
@@ -50,6 +51,14 @@ test "each betrothal's album has its own storms and births" {
   expect tab.texts(css(".story .eyebrow")) == events.map(it => "Year {it.year}")
   expect tab.texts(css(".story h2")) == events.map(it => it.incident.title)
   expect tab.texts(css(".story header + p")) == events.map(it => it.incident.trouble)
+
+  parties = Betrothal(number)
+  best = Marriage(parties, parties.best_bargain, events).pages
+  points = best.map(it => "{it.dispute.event.year * 13},{100 - it.bond}").join(" ")
+  expect tab.attribute(css(".rival"), "points") == "0,40 {points}"
+
+  for step in ["Negotiate again", "Turn back"] { tab.click(step) }
+  expect tab.is_visible("Betrothal no. {number}") and tab.is_visible("12 exchanges left")
 }
 
 test "each ending has its own title and closing words, and an epitaph for the Queen's mood" {
@@ -66,4 +75,6 @@ test "each ending has its own title and closing words, and an epitaph for the Qu
   expect tab.has_text(css(".finale header + p"), closing)
   expect tab.has_text(css(".epitaph"), epitaph)
   expect tab.has_text(css(".finale figcaption"), "The dashed line is")
+  are_together = title == "One Country" or title == "A Weathered Peace"
+  expect tab.count(css(".finale .heart")) == if are_together { 1 } else { 0 }
 }

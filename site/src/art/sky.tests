@@ -14,6 +14,7 @@ test "the picture follows the draft" {
   expect place(tab, ".berth:has(.larkmoor)") == "translate: -224px 229px;"
   expect place(tab, ".berth:has(.brume)") == "translate: 224px 281px;"
   expect place(tab, ".emblem-rain") == "translate: 139px 108px;"
+  expect place(tab, ".placed:has(.sun)") == "translate: 330px 56px;"
   expect tab.count(css(".wandering .crown")) == 1
   expect tab.count(css(".shaded")) == 1 and tab.count(css(".shaded .larkmoor")) == 1
   expect tab.count(css(".chain.larkmoors")) == 2

@@ -1,5 +1,6 @@
 import test_tabs { css }
-import ../steps { open_talks, propose }
+import ../rules/contract { Term }
+import ../steps { bargain, open_talks, propose }
 
 with test_tabs
 
@@ -40,4 +41,21 @@ test "her offer can be copied to the draft" {
   tab.click("Copy to draft")
   expect tab.is_checked("Their heirs her offer") and tab.is_checked("Level her offer")
   expect tab.is_disabled("Propose these terms")
+}
+
+test "her face falls as the packages cost her more" {
+  tab = open_talks()
+
+  // These cost her 0, 28, 34, 42 and 84, and her allowance is 32.
+  packages: List<[Term; 6]> = [
+    [Term.brume; 6],
+    bargain,
+    [:even, :even, :even, :brume, :even, :even],
+    [Term.even; 6],
+    [Term.larkmoor; 6],
+  ]
+  for i, smile in [12, 2, -2, -4, -10] {
+    propose(tab, packages[i])
+    expect (tab.attribute(css(".mouth"), "d") else "").ends_with("q8 {smile} 16 0")
+  }
 }
