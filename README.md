@@ -19,32 +19,52 @@ The rules are in `site/src/rules`, which has no vars or views. These are **prove
 
 | Rule | Where |
 |-|-|
-| The envoy's priorities never change during the talks. She says yes exactly when they allow a package, so the same package always gets the same yes or no. | `talks.stet` |
+| A game meets its own betrothal's envoy and weather. She hears your saved proposals in the order that you made them. | `game.stet` |
+| The envoy's priorities never change during the talks. She says yes exactly when the sum in her secret orders allows a package, and the same package always gets the same reaction. | `talks.stet`, `envoy.stet` |
 | She never rejects her standing offer, or one that she made in an earlier exchange. | `talks.stet` |
-| Giving her an article never turns a yes into a no. | `envoy.stet` |
-| She answers twelve proposals, and no more. | `talks.stet` |
-| The marriage is lived under her standing offer, unless you tore it up. After the wedding, proposing or signing again changes nothing. | `game.stet` |
+| Giving her an article never turns a yes into a no, and a package that costs her less never gets a worse reaction. | `envoy.stet` |
+| She answers twelve proposals, and no more. Her search for an offer or a counteroffer always ends, and always finds one that she accepts. | `talks.stet`, `counteroffer.stet` |
+| While exchanges are left, any draft can be proposed but her standing offer and those that she has refused. | `game.stet` |
+| The marriage is lived under her standing offer, unless you tore it up. No move after the wedding changes that contract, whether it's Back or one that's added later. | `game.stet` |
 | Each dispute cites the signed clause on its topic, word for word. Only a clause that was left out has nothing to cite. | `marriage.stet`, `dispute.stet`, `wording.stet` |
-| A dispute has rival readings exactly when its clause is vague or missing. Under a plain clause, it goes the way that was agreed. | `marriage.stet`, `dispute.stet` |
+| Each one-sided clause has the phrase that gives the advantage to the realm that won it, such as "Larkmoor’s pilot shall set the course". | `wording.stet` |
+| A dispute has rival readings exactly when its clause is vague or missing, and they're that clause's own. On the moorings, each realm's reading names only the other realm. | `marriage.stet`, `dispute.stet`, `readings.stet` |
+| Under a plain clause, a dispute goes the way that was agreed, and tells the outcome that its story lists for that way. | `marriage.stet`, `dispute.stet` |
+| Equal shares never cause a quarrel. Every quarrel weakens the bond and nothing else does, by just the amount on its page. | `marriage.stet` |
 | Only an undocking cuts the story short, and it can't come before the sixth event. | `marriage.stet` |
-| Every betrothal has a contract that the envoy accepts and that delights the Queen, since her hopes are set by one. | `betrothal.stet` |
+| Every betrothal has a plain contract that the envoy accepts and that delights the Queen, since her hopes are set by it. No plain contract that the envoy accepts wins more favor. | `betrothal.stet`, `queen.stet` |
+| The page leaves a betrothal, negotiates it again or tears up an offer only after you've said yes to a question. | `site/src/app.stet` |
 
-These are **only tested**:
+**Where the proofs stop:**
 
-- That the page shows what the rules worked out: the quotations, the figures, the chart and the pictures. So are saving, two tabs at once, and fitting a phone.
-- That a saved game replays to the same talks, and that each term has the right words. The parchment and the disputes get those words from one table.
-- That the envoy always finds a counteroffer, and that her hints are true.
-- That the first six events cover all six articles, so that even the shortest marriage tests each one.
-- The sums behind her costs, the Queen's favor and the bond.
-- That the "best plain bargain" is plain, is the best, and lasts the forty years in all 9,999 betrothals.
+- They can't read English. They say which text is used, and not what it means.
+- They say nothing of what a view draws, or of which values `play.stet` hands to the views. That file can also replace a whole game, which isn't a move.
+- They take it that drawing a betrothal and its weather returns.
+- The last one rests on Stet's experimental model of a page, and doesn't say which question was asked.
 
-That each story's prose agrees with its clause was checked by reading, and is tested for just a few of them.
+These are **only tested, in every case:**
+
+- That all 26 stories test their own articles and go the way that their clauses say, and that all 24 readings argue their own realm's side. Each is checked by a key phrase, and a new story fails until it has one. So are the envoy's remarks and the epitaphs. The rest of that prose was only read.
+- That each of the 24 clauses has the exact words that its button promises, on the parchment, in the deed and in the album.
+- That each of the 9,999 betrothals can be drawn, that its first six events cover all six articles, and that its best plain bargain lasts the forty years.
+- That each number keeps the realms and the weather that it had in the first version, by a checksum.
+
+These are **only tested, on examples or generated games:**
+
+- That the page shows what the rules worked out: the stories, the figures, the chart and the pictures. Most of those tests play betrothal 7. In three others, the events are read back, and the envoy's answers are worked out again from her published papers.
+- Saving, two tabs at once, and fitting a phone.
+- That a saved game replays to the same talks, and that her counteroffers are still those of the first version. A save holds only your choices, so changing them would rewrite a signed contract.
+- That the envoy's hints are true.
+- The sums behind the Queen's favor, and how far each dispute moves the bond. That's compared with a plain model, along with who wins each quarrel.
+
+These are **checked at run time:** a typed number or a saved game that's out of range is refused, and any index or sum that the compiler couldn't prove safe has a guard.
 
 ## Where the brief was silent
 
 - Besides altitude, rain, inheritance and shadow, there are articles on the moorings and the helm, which leave more to trade.
 - Signing doesn't use up an exchange. The page won't spend one on her standing offer, or on a package that she has already refused.
 - A plain clause can still cause a quarrel, if it takes something that the loser cares about. That quarrel has no rival readings.
+- If another tab moves on to a different betrothal while a question is open, saying yes to it does nothing. Nor does "Turn back", if the talks have already begun again.
 
 ## Stet's parts
 
