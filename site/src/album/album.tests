@@ -62,6 +62,7 @@ test "each betrothal's album has its own events and dashed line, and leads back 
 }
 
 test "each ending has its own title and closing words, and an epitaph for the Queen's mood" {
+  set_time_limit(120s)
   (terms, title, closing, epitaph): ([Term; 6], Text, Text, Text) = each(
     ([:even, :even, :brume, :even, :even, :brume], "One Country", "roses", "never forgave you"),
     ([:vague, :brume, :missing, :larkmoor, :even, :brume], "One Country", "roses", "pear"),

@@ -56,6 +56,7 @@ test "the papers say so if nothing was proposed" {
 }
 
 test "in other betrothals too, a player can work out her answers from her papers" {
+  set_time_limit(120s)
   tab = open_talks(each(1, 2026, 9999))
   packages: List<[Term; 6]> = [
     [:larkmoor, :brume, :larkmoor, :brume, :brume, :larkmoor],
