@@ -97,3 +97,25 @@ test "turning back the years in two tabs starts the talks only once" {
   first.click("Turn back")
   expect second.count(css(".verdict")) == 1
 }
+
+test "a question left open can't undo a second try at the same betrothal" {
+  (asking, yes, meanwhile): (List<Text>, Text, List<Text>) = each(
+    (["New betrothal"], "Leave it", []),
+    (["Sign her offer", "Marry with no contract"], "Tear it up", []),
+    (
+      ["Sign her offer", "Sign and seal", "Skip to the album", "Negotiate again"],
+      "Turn back",
+      ["Sign her offer", "Sign and seal", "Skip to the album"],
+    ),
+  )
+  first = open_talks()
+  for step in asking { first.click(step) }
+  second = open_tab("/")
+  for step in ["New betrothal", "Leave it"] { second.click(step) }
+  second.type("Betrothal no.", "7")
+  for step in ["Receive the envoy", "Propose these terms"] { second.click(step) }
+  for step in meanwhile { second.click(step) }
+  second_try = second.stored(:local, "game")
+  first.click(yes)
+  expect second.stored(:local, "game") == second_try
+}

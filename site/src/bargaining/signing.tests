@@ -1,5 +1,7 @@
+import json
 import test_tabs { css, open_tab }
-import ../rules/contract { Term }
+import ../rules/contract { Contract, Term }
+import ../rules/game { Game }
 import ../steps { open_talks }
 
 with test_tabs
@@ -65,4 +67,20 @@ test "two tabs share one game, and it's signed only once" {
   signed = first.texts(css(".deed dd"))
   second.click("Tear it up")
   expect not signed.has("(Left out.)") and second.texts(css(".deed dd")) == signed
+}
+
+test "a tab that slept through an exchange doesn't sign an offer that it never showed" {
+  tab = open_talks()
+  tab.click("Sign her offer")
+  var newer = Game(7)
+  newer.redraft(Contract.all(:brume))
+  newer.propose()
+  tab.store(:local, "game", json.encode(newer), is_heard: false)
+  tab.click("Sign and seal")
+  expect tab.is_visible("Read it before you sign")
+
+  offered = tab.texts(css(".deed dd"))
+  expect offered[0] == "Brume shall ride one hundred fathoms above Larkmoor, in every season."
+  tab.click("Sign and seal")
+  expect tab.is_visible("With a Slight Bump") and tab.texts(css(".deed dd")) == offered
 }
