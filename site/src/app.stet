@@ -4,12 +4,16 @@ import ./album/album { Album }
 import ./bargaining/hall { Hall }
 import ./married/years { Years }
 import ./play
+import ./rules/moves
 import ./title { Title }
 
 // No game is thrown away, and no offer torn up, until the player has said yes to a question.
-claim before play.leave(_) { dialog.confirm returned true }
-claim before play.negotiate_again(_) { dialog.confirm returned true }
-claim before play.elope(_) { dialog.confirm returned true }
+claim before moves.make(_, _, move) {
+  if moves.needs_a_yes(move) { dialog.confirm returned true }
+}
+
+// Nothing is saved except by a move.
+claim never uses Storage.set except [play.make_as_of]
 
 view Page() {
   task start_each_page_at_its_top {
@@ -42,9 +46,9 @@ view Frame(children: view()) {
 }
 
 fn leave() {
-  asked_about = play.number
+  asked_about = play.shown
   detail = "Its talks, its contract and its album will be lost."
   if await dialog.confirm("Leave this betrothal?", detail: detail, accept: "Leave it") {
-    play.leave(asked_about)
+    play.make_as_of(asked_about, :leave)
   }
 }

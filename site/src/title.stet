@@ -12,7 +12,7 @@ pub view Title() {
       <h1><small>"The Marriage of "</small>"Two Islands"</h1>
       <Sky shown={Scene { distance: 230 }} label="Two floating islands"/>
     </div>
-    <form class="paper" on.submit={if @number is some(chosen) { play.begin(chosen) }}>
+    <form class="paper" on.submit={if @number is some(chosen) { play.make(:begin(chosen)) }}>
       <p class="lead">
         "Sunny Larkmoor and foggy Brume are drifting together, so Princess Wren is to marry Prince Osric. "
         "They are quite fond of each other. The rest is paperwork, and you speak for Larkmoor."

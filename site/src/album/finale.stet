@@ -44,13 +44,13 @@ pub view Finale() {
 
 // On a phone this button can appear under a finger that's still turning pages, so it asks first.
 fn negotiate_again() {
-  asked_about = play.number
+  asked_about = play.shown
   if await dialog.confirm(
     "Turn back the years?",
     detail: "This album will be lost.",
     accept: "Turn back",
   ) {
-    play.negotiate_again(asked_about)
+    play.make_as_of(asked_about, :negotiate_again)
   }
 }
 

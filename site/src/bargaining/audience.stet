@@ -44,7 +44,7 @@ view StandingOffer() {
 
   <footer>
     <small>"Her offer leaves your Queen " <b>{play.parties.queen.mood(@offer).name}</b>"."</small>
-    <button class="small" disabled={play.draft == @offer} on.click={play.redraft(@offer)}>
+    <button class="small" disabled={play.draft == @offer} on.click={play.make(:redraft(@offer))}>
       "Copy to draft"
     </button>
     <button class="small" class.primary={@is_time} on.click={@is_signing = true}>

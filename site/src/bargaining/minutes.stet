@@ -41,7 +41,7 @@ view Package(name: Str, package: Contract) {
     class="plain package"
     aria-label="Copy to draft: {name}"
     data-tip="{name}. {@terms} Click to copy it to your draft."
-    on.click={play.redraft(package)}
+    on.click={play.make(:redraft(package))}
   >
     for topic in Topic.all {
       <span class="term-{package.term(topic).name}"><TopicIcon topic={topic}/></span>

@@ -42,7 +42,7 @@ view Choice(topic: Topic, term: Term) {
       type="radio"
       name={topic.name}
       checked={play.draft.term(topic) == term}
-      on.change={play.amend(topic, term)}
+      on.change={play.make(:redraft(play.draft.amended(topic, term)))}
     />
     <span>{gist(topic, term)}</span>
     if play.talks.offer.term(topic) == term {
@@ -64,7 +64,7 @@ view Proposal() {
 
 // On a narrow screen the envoy is above the parchment, where her answer would be missed.
 fn propose() {
-  play.propose()
+  play.make(:propose)
   Window.scroll_into_view("envoy")
 }
 

@@ -16,13 +16,13 @@ pub view Signing(on.close) {
     <footer>
       <button class="link" on.click={await elope()}>"Marry with no contract"</button>
       <button autofocus on.click={on.close()}>"Not yet"</button>
-      <button class="primary" on.click={play.sign()}>"Sign and seal"</button>
+      <button class="primary" on.click={play.make(:sign)}>"Sign and seal"</button>
     </footer>
   </dialog.Dialog>
 }
 
 fn elope() {
-  asked_about = play.number
+  asked_about = play.shown
   detail = "All six articles will be left out, and open to any reading."
   if await dialog.confirm(
     "Tear up her offer?",
@@ -30,6 +30,6 @@ fn elope() {
     accept: "Tear it up",
     is_destructive: true,
   ) {
-    play.elope(asked_about)
+    play.make_as_of(asked_about, :elope)
   }
 }

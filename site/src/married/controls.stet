@@ -13,7 +13,7 @@ pub view Controls() {
     restart on play.pages_turned
 
     await sleep(reading_time)
-    play.turn_page()
+    play.make(:turn_page)
   }
 
   <nav aria-label="The years">
@@ -21,11 +21,11 @@ pub view Controls() {
       class="icon"
       aria-label="Back"
       disabled={play.pages_turned == 0}
-      on.click={play.turn_back()}
+      on.click={play.make(:turn_back)}
     >
       <Icon name={icons.chevron_left}/>
     </button>
-    <button class="primary" autofocus on.click={play.turn_page()}>
+    <button class="primary" autofocus on.click={play.make(:turn_page)}>
       if @is_last { "Open the album" } else { "Turn the page" }
       if @is_playing {
         <i key={play.pages_turned} style.animation-duration="{reading_time.ms()}ms"></i>
@@ -38,7 +38,7 @@ pub view Controls() {
       class="icon"
       aria-label="Skip to the album"
       data-tip="Skip to the album"
-      on.click={play.skip_to_album()}
+      on.click={play.make(:skip_to_album)}
     >
       <Icon name={icons.skip_forward}/>
     </button>

@@ -1,0 +1,71 @@
+// Everything that a player can do to the saved game.
+import ./betrothal { Number }
+import ./contract { Contract }
+import ./game { Game, no_game }
+
+pub type Move =
+  | begin(Number)
+  | redraft(Contract)
+  | propose
+  | sign
+  | elope
+  | turn_page
+  | turn_back
+  | skip_to_album
+  | negotiate_again
+  | leave
+
+// These moves throw something away, so the page has to ask first.
+pub spec fn needs_a_yes(move: Move) -> Bool { move is :elope | :negotiate_again | :leave }
+
+// Tabs share the saved game, so it may have moved on from `seen`, which is what the player was
+// looking at when they chose the move. Returns false if it has.
+pub fn make(edit saved: Game, seen: Game, move: Move) -> Bool {
+  spec was = old saved
+
+  // Nothing that was made in another tab is lost or acted on unseen.
+  claim if was.number != seen.number or was.proposals != seen.proposals or was.draft != seen.draft {
+    not result
+  }
+
+  claim if (was.stage == :talks) != (seen.stage == :talks) or was.has_eloped != seen.has_eloped {
+    not result
+  }
+
+  claim result or identical(saved, was)
+  claim if was == seen { result }
+
+  // What's signed is the offer that the player read.
+  claim if move == :sign and result and was.stage == :talks {
+    saved.stage == :married and saved.marriage().signed == seen.talks().offer
+  }
+
+  // Without a yes, no move drops a betrothal or a proposal, tears up an offer or undoes a wedding.
+  claim if not needs_a_yes(move) and was.stage != :title {
+    saved.number == was.number
+      and Int(saved.stage) >= Int(was.stage)
+      and (saved.proposals == was.proposals or saved.proposals == was.proposals + [seen.draft])
+      and (was.has_eloped or not saved.has_eloped)
+  }
+
+  // For as long as a marriage is kept, its contract stays as it was signed.
+  claim if was.stage is :married | :album and saved.stage is :married | :album {
+    saved.marriage().signed == was.marriage().signed
+  }
+
+  if move is :elope | :negotiate_again | :leave and saved.number != seen.number { return false }
+  match move {
+    :begin(number) => if saved.stage == :title { saved = Game(number) }
+    :redraft(package) => saved.redraft(package)
+    :propose => saved.propose()
+    :sign => saved.wed(is_eloping: false)
+    :elope => saved.wed(is_eloping: true)
+    :turn_page => saved.turn_page()
+    :turn_back => saved.turn_back()
+    :skip_to_album => saved.skip_to_album()
+    :negotiate_again => if saved.stage == :album { saved = Game(saved.number) }
+    :leave => saved = no_game
+  }
+
+  true
+}
