@@ -25,7 +25,7 @@ The rules are in `site/src/rules`, which has no vars or views. These are **prove
 | Giving her an article never turns a yes into a no, and a package that costs her less never gets a worse reaction. | `envoy.stet` |
 | She answers twelve proposals, and no more. Her search for an offer or a counteroffer always ends, and always finds one that she accepts. | `talks.stet`, `counteroffer.stet` |
 | While exchanges are left, any draft can be proposed but her standing offer and those that she has refused. | `game.stet` |
-| The marriage is lived under her standing offer, unless you tore it up. No move after the wedding changes that contract, whether it's Back or one that's added later. | `game.stet` |
+| The marriage is lived under her standing offer, unless you tore it up. No move after the wedding changes that contract, whether it's Back or one that's added later. | `game.stet`, `moves.stet` |
 | Each dispute cites the signed clause on its topic, word for word. Only a clause that was left out has nothing to cite. | `marriage.stet`, `dispute.stet`, `wording.stet` |
 | Each one-sided clause has the phrase that gives the advantage to the realm that won it, such as "Larkmoor’s pilot shall set the course". | `wording.stet` |
 | A dispute has rival readings exactly when its clause is vague or missing, and they're that clause's own. On the moorings, each realm's reading names only the other realm. | `marriage.stet`, `dispute.stet`, `readings.stet` |
@@ -33,12 +33,13 @@ The rules are in `site/src/rules`, which has no vars or views. These are **prove
 | Equal shares never cause a quarrel. Every quarrel weakens the bond and nothing else does, by just the amount on its page. | `marriage.stet` |
 | Only an undocking cuts the story short, and it can't come before the sixth event. | `marriage.stet` |
 | Every betrothal has a plain contract that the envoy accepts and that delights the Queen, since her hopes are set by it. No plain contract that the envoy accepts wins more favor. | `betrothal.stet`, `queen.stet` |
-| The page leaves a betrothal, negotiates it again or tears up an offer only after you've said yes to a question. | `site/src/app.stet` |
+| A move changes nothing if the saved game's number, draft, proposals or wedding aren't those of the game that it was chosen in. So what's signed is that game's offer. | `moves.stet` |
+| The page saves only by making a move. It drops a betrothal or a proposal, tears up an offer or undoes a wedding only after you've said yes to a question. | `moves.stet`, `site/src/app.stet` |
 
 **Where the proofs stop:**
 
 - They can't read English. They say which text is used, and not what it means.
-- They say nothing of what a view draws, or of which values `play.stet` hands to the views. That file can also replace a whole game, which isn't a move.
+- They say nothing of what a view draws, or of which values `play.stet` hands to the views. Nor do they say that a button makes the right move, or passes the game that was on the screen.
 - They take it that drawing a betrothal and its weather returns.
 - The last one rests on Stet's experimental model of a page, and doesn't say which question was asked.
 
@@ -64,15 +65,15 @@ These are **checked at run time:** a typed number or a saved game that's out of 
 - Besides altitude, rain, inheritance and shadow, there are articles on the moorings and the helm, which leave more to trade.
 - Signing doesn't use up an exchange. The page won't spend one on her standing offer, or on a package that she has already refused.
 - A plain clause can still cause a quarrel, if it takes something that the loser cares about. That quarrel has no rival readings.
-- If another tab moves on to a different betrothal while a question is open, saying yes to it does nothing. Nor does "Turn back", if the talks have already begun again.
+- If another tab changes the game while a question is open, or while this tab is frozen, your yes or your next move isn't carried out. The page says so, and shows the game as it now is. Turning pages doesn't count as a change.
 
 ## Stet's parts
 
-The page uses the starter's look, icons, the dialog, tabs and tooltips widgets, and extra/data_table for the envoy's papers. It leaves out:
+The page uses the starter's look, icons, the dialog, tabs, toasts and tooltips widgets, and extra/data_table for the envoy's papers. It leaves out:
 
 - **extra/data_table, for the minutes,** which are a short log of buttons whose order must stay as it is.
 - **extra/diff_view,** since a counteroffer swaps whole clauses, and a diff of their words would only be noise.
-- **widgets/toasts,** since the envoy's answer has to stay on the screen.
+- **widgets/toasts, for the envoy's answer,** which has to stay on the screen.
 - **widgets/shortcuts,** since each screen has only a few buttons, and Enter already turns the page.
 
 The drawings are in `site/src/art`, and the screens in `bargaining`, `married` and `album` beside it.

@@ -1,4 +1,5 @@
 import widgets/dialog
+import widgets/toasts
 import widgets/tooltips
 import ./album/album { Album }
 import ./bargaining/hall { Hall }
@@ -30,6 +31,7 @@ view Page() {
       :album => <Frame><Album/></Frame>
     }
     <dialog.ConfirmDialog/>
+    <toasts.ToastList/>
     <tooltips.Tooltips/>
   </div>
 }

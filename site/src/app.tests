@@ -1,5 +1,5 @@
-import test_tabs { css, open_tab }
-import ./steps { bargain, open_album, open_talks }
+import test_tabs { css, open_tab, wait }
+import ./steps { bargain, open_album, open_talks, open_wedding }
 
 with test_tabs
 
@@ -118,4 +118,14 @@ test "a question left open can't undo a second try at the same betrothal" {
   second_try = second.stored(:local, "game")
   first.click(yes)
   expect second.stored(:local, "game") == second_try
+  expect first.is_visible("That wasn’t done, because the game has moved on in another tab.")
+}
+
+test "a yes still counts if Play has only turned pages since the question" {
+  tab = open_wedding(bargain)
+  for step in ["Play", "New betrothal"] { tab.click(step) }
+  wait(each(15s, 5m))
+  expect not tab.is_visible("With a Slight Bump")
+  tab.click("Leave it")
+  expect tab.is_visible("Receive the envoy")
 }

@@ -1,5 +1,6 @@
 // The game in progress. It's kept in the browser, so it outlasts a reload.
 import storage
+import widgets/toasts
 import ./rules/betrothal { Betrothal }
 import ./rules/game { Game, no_game }
 import ./rules/moves { Move }
@@ -20,5 +21,7 @@ pub fn make(move: Move) { make_as_of(@shown, move) }
 
 // A move that waits for a yes passes the game that was shown when the question was asked.
 pub fn make_as_of(take seen: Game, move: Move) {
-  _ = @saved.change(it => moves.make(edit it, seen, move))
+  if not @saved.change(it => moves.make(edit it, seen, move)) {
+    toasts.show("That wasn’t done, because the game has moved on in another tab.", kind: :warning)
+  }
 }

@@ -36,8 +36,10 @@ pub fn make(edit saved: Game, seen: Game, move: Move) -> Bool {
   claim if was == seen { result }
 
   // What's signed is the offer that the player read.
-  claim if move == :sign and result and was.stage == :talks {
-    saved.stage == :married and saved.marriage().signed == seen.talks().offer
+  spec has_signed = move == :sign and result and was.stage == :talks
+  claim if has_signed { saved.stage == :married }
+  claim if saved.marriage() returns life {
+    if seen.talks() returns held { not has_signed or life.signed == held.offer }
   }
 
   // Without a yes, no move drops a betrothal or a proposal, tears up an offer or undoes a wedding.
@@ -53,7 +55,7 @@ pub fn make(edit saved: Game, seen: Game, move: Move) -> Bool {
     saved.marriage().signed == was.marriage().signed
   }
 
-  if move is :elope | :negotiate_again | :leave and saved.number != seen.number { return false }
+  if has_moved_on(saved, seen) { return false }
   match move {
     :begin(number) => if saved.stage == :title { saved = Game(number) }
     :redraft(package) => saved.redraft(package)
@@ -68,4 +70,14 @@ pub fn make(edit saved: Game, seen: Game, move: Move) -> Bool {
   }
 
   true
+}
+
+// Reading on doesn't count, since Play turns the pages even while a question is open.
+fn has_moved_on(saved: Game, seen: Game) -> Bool {
+  are_both_wed = saved.stage is :married | :album and seen.stage is :married | :album
+  saved.number != seen.number
+    or saved.draft != seen.draft
+    or saved.proposals != seen.proposals
+    or saved.has_eloped != seen.has_eloped
+    or (saved.stage != seen.stage and not are_both_wed)
 }
