@@ -80,3 +80,10 @@ test "in other betrothals too, a player can work out her answers from her papers
     expect tab.texts(css(".judgments td:last-child"))[i] == "{cost}"
   }
 }
+
+test "her papers say what was in a proposal that she refused" {
+  tab = open_talks()
+  propose(tab, [:even, :larkmoor, :even, :even, :even, :even])
+  sign_and_open_papers(tab)
+  expect tab.has_text(css(".judgments"), "Mostly ours")
+}
