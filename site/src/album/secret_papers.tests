@@ -1,5 +1,8 @@
-import test_tabs { BrowserTab, css }
-import ../rules/contract { Term }
+import json
+import test_tabs { BrowserTab, css, open_blank_tab }
+import ../rules/betrothal { Number }
+import ../rules/contract { Contract, Term }
+import ../rules/game { Game }
 import ../steps { open_talks, propose }
 
 with test_tabs
@@ -86,4 +89,45 @@ test "her papers say what was in a proposal that she refused" {
   propose(tab, [:even, :larkmoor, :even, :even, :even, :even])
   sign_and_open_papers(tab)
   expect tab.has_text(css(".judgments"), "Mostly ours")
+}
+
+fn proposal_by_the_papers(tab: BrowserTab, row: Int) -> Contract {
+  tags = tab.texts(css(".judgments tbody tr:nth-child({row + 1}) .tag"))
+  expect tags.size == 6
+  var proposal = Contract.all(:even)
+  for i, topic in Topic.all {
+    term = Term.all.first_where(it => tags[i] == "{topic.title}: {gist(topic, it)}")
+    proposal = proposal.amended(topic, term else panic("a tag names no term"))
+  }
+
+  proposal
+}
+
+test "after any talks, her papers alone are enough to check every answer" (
+  number: Number,
+  packages: [Contract; 3],
+) {
+  set_time_limit(120s)
+  var played = Game(number)
+  for package in packages {
+    played.redraft(package)
+    played.propose()
+  }
+
+  played.wed(false)
+  played.skip_to_album()
+  tab = open_blank_tab()
+  tab.store(:local, "game", json.encode(played))
+  tab.visit("/")
+  tab.click("Her secrets")
+
+  allowance = tab.texts(css(".orders b"))[1].to_int() else panic("her limit isn't a number")
+  answers = tab.texts(css(".judgments td:nth-child(2)"))
+  costs = tab.texts(css(".judgments td:last-child"))
+  proposals = List.filled_by(answers.size, row => proposal_by_the_papers(tab, row))
+  expect proposals == played.proposals
+  for row, proposal in proposals {
+    cost = cost_by_the_papers(tab, proposal.terms)
+    expect costs[row] == "{cost}" and answers[row].starts_with("Accepted") == (cost <= allowance)
+  }
 }
