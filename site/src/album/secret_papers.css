@@ -2,3 +2,4 @@ section { max-width: 54rem; margin: auto; display: grid; grid-template-columns: 
 h2 { font-size: 1.6rem; font-style: italic; font-weight: 400 }
 h3 { margin-top: 0.8rem; font-size: 1.2rem; font-style: italic; font-weight: 400 }
 .orders { max-width: 44rem; color: #24427c; font-size: 1.1rem; font-style: italic }
+.terms { display: flex; flex-wrap: wrap; gap: 0.25rem; padding-block: 0.3rem }

@@ -6,6 +6,7 @@ import ../play
 import ../rules/contract { Topic }
 import ../rules/stakes { Weight }
 import ../rules/wording { gist }
+import ../term_tag { TermTag }
 
 pub data TopicRow { title: Text, queen: Weight, envoy: Weight, signed: Text, cost: Int, best: Text }
 pub TopicRow is fields.Fields
@@ -68,6 +69,7 @@ view Judgments() {
   live columns = [
     data_table.column("number", "Exchange"),
     data_table.column("answer", "Her answer"),
+    data_table.column("proposal", "You proposed", has_data: false),
     data_table.column("cost", "Cost to her", numeric: true),
   ]
   live rows = List.filled_by(play.talks.exchanges.size, index => exchange_row(index))
@@ -78,7 +80,24 @@ view Judgments() {
     label="Judgments"
     class="judgments"
     empty="You never proposed anything."
-  />
+  >
+    view cell(row, field) {
+      match field {
+        "proposal" => <Proposal number={row.number}/>
+        else => "{@table.cell_text(row, field)}"
+      }
+    }
+  </data_table.Table>
+}
+
+view Proposal(number: Int) {
+  exchange = play.talks.exchanges.get(number - 1) else return
+
+  <div class="terms">
+    for topic in Topic.all {
+      <TermTag topic={topic} term={exchange.proposal.term(topic)}/>
+    }
+  </div>
 }
 
 fn exchange_row(index: Int) -> ExchangeRow {

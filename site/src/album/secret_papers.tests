@@ -1,4 +1,5 @@
 import json
+import random
 import test_tabs { BrowserTab, css, open_blank_tab }
 import ../rules/betrothal { Number }
 import ../rules/contract { Contract, Term }
@@ -42,7 +43,7 @@ test "her papers account for every answer that she gave" {
   expect tab.texts(css(".orders")) == [
     "“Murk: for each article, multiply how much we care by 4 if they get their way, by 2 if it is halved, and by 1 if it is vague or left out. But vague words on inheritance count as 4. Sign anything that comes to 32 or less. Then eat this.”",
   ]
-  expect tab.texts(css(".judgments td"))
+  expect tab.texts(css(".judgments td:not(:has(.tag))"))
     == ["1", "Refused", "42", "2", "Refused, narrowly", "33", "3", "Accepted, just", "32"]
   expect tab.texts(css(".priorities td:last-child")) == ["2", "0", "12", "16", "2", "0"]
   expect tab.texts(css(".priorities tr:first-child td"))[3..5] == ["We ride high", "Level"]
@@ -103,14 +104,17 @@ fn proposal_by_the_papers(tab: BrowserTab, row: Int) -> Contract {
   proposal
 }
 
-test "after any talks, her papers alone are enough to check every answer" (
-  number: Number,
-  packages: [Contract; 3],
-) {
+test "after any talks, her papers alone are enough to check every answer" {
   set_time_limit(120s)
-  var played = Game(number)
-  for package in packages {
-    played.redraft(package)
+
+  // An album is slow to draw, so this draws a few long talks in place of many short ones.
+  number: Number = each(1..=6)
+  var played = Game(number), rng = random.new(number)
+  for _ in 0..12 {
+    for topic in Topic.all {
+      played.redraft(played.draft.amended(topic, Term.all[rng.below(5)]))
+    }
+
     played.propose()
   }
 
