@@ -3,7 +3,7 @@ import ../rules/almanac { forty_years }
 import ../rules/betrothal { Betrothal, Number }
 import ../rules/contract { Term }
 import ../rules/marriage { Marriage }
-import ../steps { bargain, open_album, open_talks, open_wedding, turn_pages }
+import ../steps { bargain, open_album, open_talks, open_wedding, propose, turn_pages }
 
 with test_tabs
 
@@ -78,4 +78,12 @@ test "each ending has its own title and closing words, and an epitaph for the Qu
   expect tab.has_text(css(".finale figcaption"), "The dashed line is")
   are_together = title == "One Country" or title == "A Weathered Peace"
   expect tab.count(css(".finale .heart")) == if are_together { 1 } else { 0 }
+}
+
+test "a plain bargain that ties for the best is credited too" {
+  tab = open_talks(1)
+  propose(tab, [:even, :brume, :larkmoor, :brume, :larkmoor, :even])
+  for step in ["Sign her offer", "Sign and seal", "Skip to the album"] { tab.click(step) }
+  expect tab.has_text(css(".epitaph"), "your Queen delighted")
+  expect tab.has_text(css(".finale figcaption"), "You found the best bargain")
 }
