@@ -32,7 +32,7 @@ pub view Finale() {
     <figure>
       <BondChart pages={play.life.pages} rival={play.best_life.pages}/>
       <figcaption>
-        if play.life.signed == play.parties.best_bargain {
+        if play.parties.is_best_plain_bargain(play.life.signed) {
           "You found the best bargain for your Queen that could be had in plain words."
         } else {
           "The dashed line is the bond under your Queen’s best bargain in plain words."

@@ -10,26 +10,36 @@ pub const max_number = 9999
 
 pub type Number = Int where 1 <= it <= max_number, "Choose a number from 1 to 9999."
 
-pub data Betrothal { queen: Queen, envoy: Envoy, best_bargain: Contract }
-
-pub fn Betrothal.new(number: Number) -> Betrothal {
+pub type Betrothal {
+  pub readonly queen: Queen,
+  pub readonly envoy: Envoy,
+  pub readonly best_bargain: Contract,
+}
   // Every game can be won.
-  claim result.envoy.accepts(result.best_bargain)
-  claim result.queen.mood(result.best_bargain) == :delighted
+  claim @queen.mood(@best_bargain) == :delighted
+  claim is_unbeaten(@best_bargain, @queen, @envoy)
 
-  // The album calls it her best bargain in plain words.
-  claim is_plain(result.best_bargain)
-  claim every other: Contract {
-    if is_plain(other) and result.envoy.accepts(other) {
-      favor(result.queen.stakes, other) <= favor(result.queen.stakes, result.best_bargain)
+// The envoy would sign this plain bargain, and no other such bargain wins more favor.
+spec fn is_unbeaten(bargain: Contract, queen: Queen, envoy: Envoy) -> Bool {
+  is_plain(bargain) and envoy.accepts(bargain) and every other: Contract {
+    if is_plain(other) and envoy.accepts(other) {
+      favor(queen.stakes, other) <= favor(queen.stakes, bargain)
     }
   }
+}
 
+pub fn Betrothal.new(number: Number) -> Betrothal {
   var rng = random.new(number)
   envoy = random_envoy(edit rng)
   stakes = stakes_unlike(envoy.stakes, edit rng)
   best_bargain = best_plain_bargain(stakes, envoy)
   Betrothal { queen: Queen { stakes, hope: favor(stakes, best_bargain) }, envoy, best_bargain }
+}
+
+pub fn Betrothal.is_best_plain_bargain(self, bargain: Contract) -> Bool {
+  claim result == is_unbeaten(bargain, @queen, @envoy)
+
+  bargain == @best_bargain
 }
 
 // Halving everything costs any envoy 42, so the player has to find a real trade.
