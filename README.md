@@ -32,7 +32,7 @@ The rules are in `site/src/rules`, which has no vars or views. These are **prove
 | Under a plain clause, a dispute goes the way that was agreed, and tells the outcome that its story lists for that way. | `marriage.stet`, `dispute.stet` |
 | Equal shares never cause a quarrel. Every quarrel weakens the bond and nothing else does, by just the amount on its page. | `marriage.stet` |
 | Only an undocking cuts the story short, and it can't come before the sixth event. | `marriage.stet` |
-| Every betrothal has a plain contract that the envoy accepts and that delights the Queen, since her hopes are set by it. No plain contract that the envoy accepts wins more favor. | `betrothal.stet`, `queen.stet` |
+| Every betrothal has a plain contract that the envoy accepts and that delights the Queen, since her hopes are set by it. No plain contract that the envoy accepts wins more favor. A contract counts as the best plain bargain exactly when it's plain, acceptable and wins as much. | `betrothal.stet`, `queen.stet` |
 | A move changes nothing if the saved game's number, draft, proposals or wedding aren't those of the game that it was chosen in. So what's signed is that game's offer. | `moves.stet` |
 | The page saves only by making a move. It drops a betrothal or a proposal, tears up an offer or undoes a wedding only after you've said yes to a question. | `moves.stet`, `site/src/app.stet` |
 

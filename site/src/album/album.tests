@@ -86,4 +86,5 @@ test "a plain bargain that ties for the best is credited too" {
   for step in ["Sign her offer", "Sign and seal", "Skip to the album"] { tab.click(step) }
   expect tab.has_text(css(".epitaph"), "your Queen delighted")
   expect tab.has_text(css(".finale figcaption"), "You found the best bargain")
+  expect tab.has_text(css(".finale figcaption"), "The dashed line is the bond under another")
 }

@@ -34,6 +34,9 @@ pub view Finale() {
       <figcaption>
         if play.parties.is_best_plain_bargain(play.life.signed) {
           "You found the best bargain for your Queen that could be had in plain words."
+          if play.life.signed != play.parties.best_bargain {
+            " The dashed line is the bond under another that pleases her as much."
+          }
         } else {
           "The dashed line is the bond under your Queen’s best bargain in plain words."
         }

@@ -1,7 +1,7 @@
 // A betrothal's number decides what the Queen and the envoy want, so a game can be played again or
 // passed to a friend.
 import random { Rng }
-import ./contract { Contract }
+import ./contract { Contract, Topic, plain_terms }
 import ./envoy { Envoy }
 import ./queen { Queen, best_plain_bargain, favor, is_plain }
 import ./stakes { Stakes, Weight }
@@ -39,7 +39,9 @@ pub fn Betrothal.new(number: Number) -> Betrothal {
 pub fn Betrothal.is_best_plain_bargain(self, bargain: Contract) -> Bool {
   claim result == is_unbeaten(bargain, @queen, @envoy)
 
-  bargain == @best_bargain
+  Topic.all.all(topic => plain_terms.has(bargain.term(topic)))
+    and @envoy.accepts(bargain)
+    and favor(@queen.stakes, bargain) == favor(@queen.stakes, @best_bargain)
 }
 
 // Halving everything costs any envoy 42, so the player has to find a real trade.
