@@ -84,3 +84,10 @@ test "a tab that slept through an exchange doesn't sign an offer that it never s
   tab.click("Sign and seal")
   expect tab.is_visible("With a Slight Bump") and tab.texts(css(".deed dd")) == offered
 }
+
+test "on a small phone, the offer to be signed opens at its first article" {
+  tab = open_talks()
+  tab.resize(375, 553)
+  tab.click("Sign her offer")
+  expect tab.bounding_box(css(".deed div:first-child")).y >= 0.0
+}
