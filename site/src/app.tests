@@ -47,24 +47,40 @@ test "a save that can't be read leads to the title screen" {
   expect tab.is_visible("Receive the envoy")
 }
 
+// These presses visit every screen.
+const tour = [
+  "Receive the envoy",
+  "Propose these terms",
+  "Sign her offer",
+  "Sign and seal",
+  "Turn the page",
+  "Skip to the album",
+  "Her secrets",
+  "New betrothal",
+  "Leave it",
+]
+
 test "every screen fits a phone" {
   set_time_limit(120s)
   tab = open_tab("/")
   tab.resize(360, 740)
-  steps = [
-    "Receive the envoy",
-    "Propose these terms",
-    "Sign her offer",
-    "Sign and seal",
-    "Turn the page",
-    "Skip to the album",
-    "Her secrets",
-    "New betrothal",
-    "Leave it",
-  ]
-  for step in steps {
+  for step in tour {
     tab.click(step)
     expect not tab.overflows_horizontally(css("html"))
+  }
+}
+
+test "in a short window, every screen and every dialog opens at its top" {
+  set_time_limit(120s)
+  (width, height) = each((375, 553), (844, 340), (1200, 400))
+  tab = open_tab("/")
+  tab.set_reduced_motion(true)
+  tab.resize(width, height)
+  for step in tour {
+    tab.click(step)
+    if step == "Propose these terms" or step == "Her secrets" { continue }  // These open nothing.
+    heading = if tab.count(css("dialog")) > 0 { "dialog h2" } else { "h1" }
+    expect tab.bounding_box(css(heading)).y >= 0.0
   }
 }
 
