@@ -7,7 +7,8 @@ pub view Signing(on.close) {
   live offer = play.talks.offer
 
   <dialog.Dialog class="paper" aria-label="Sign the contract" on.close={on.close()}>
-    <h2>"Read it before you sign"</h2>
+    // If the focus began on a button, a short window would open scrolled down to it.
+    <h2 tabindex="-1" autofocus>"Read it before you sign"</h2>
     <Deed terms={@offer}/>
     <p class="caution">
       if play.draft != @offer { <b>"This is her offer, and not your draft. "</b> }
@@ -15,7 +16,7 @@ pub view Signing(on.close) {
     </p>
     <footer>
       <button class="link" on.click={await elope()}>"Marry with no contract"</button>
-      <button autofocus on.click={on.close()}>"Not yet"</button>
+      <button on.click={on.close()}>"Not yet"</button>
       <button class="primary" on.click={play.make(:sign)}>"Sign and seal"</button>
     </footer>
   </dialog.Dialog>

@@ -91,3 +91,12 @@ test "on a small phone, the offer to be signed opens at its first article" {
   tab.click("Sign her offer")
   expect tab.bounding_box(css(".deed div:first-child")).y >= 0.0
 }
+
+test "a second Enter doesn't sign, and Tab reaches the button that does" {
+  tab = open_talks()
+  tab.press_in("Sign her offer", "enter")
+  tab.press("enter")
+  expect tab.texts(css("dialog h2")) == ["Read it before you sign"]
+  for key in ["tab", "tab", "tab", "enter"] { tab.press(key) }
+  expect tab.is_visible("With a Slight Bump")
+}
