@@ -88,3 +88,8 @@ test "a plain bargain that ties for the best is credited too" {
   expect tab.has_text(css(".finale figcaption"), "You found the best bargain")
   expect tab.has_text(css(".finale figcaption"), "The dashed line is the bond under another")
 }
+
+test "the bond after a quarrel can be read without a mouse" {
+  tab = open_album(bargain)
+  expect tab.has_text(css(".photographs .paper", showing: "The New Spires"), "61")
+}
