@@ -84,6 +84,15 @@ test "in a short window, every screen and every dialog opens at its top" {
   }
 }
 
+// The album's tests check that what the dots say is also written out.
+test "the keyboard can reach every tooltip but those on the chart's dots" {
+  tab = open_tab("/")
+  for step in tour {
+    tab.click(step)
+    expect tab.count(css("[data-tip]:not(button)")) == tab.count(css(".chart circle[data-tip]"))
+  }
+}
+
 test "clicking at random breaks nothing" {
   set_time_limit(120s)
   open_talks().run_random_steps(150)

@@ -93,3 +93,16 @@ test "the bond after a quarrel can be read without a mouse" {
   tab = open_album(bargain)
   expect tab.has_text(css(".photographs .paper", showing: "The New Spires"), "61")
 }
+
+test "all that a dot of the chart tells a mouse is written beside its photograph" {
+  tab = open_album(each(bargain, [Term.vague; 6], [Term.missing; 6]))
+  titles = tab.texts(css(".photographs h2"))
+  captions = tab.texts(css(".photographs .caption"))
+  expect captions.size == tab.count(css(".chart [data-tip]"))
+  for i, title in titles {
+    bond = captions[i].strip_prefix("The bond stood at ") else panic("a caption has no bond")
+
+    // The first dot is the wedding's.
+    expect tab.attribute(css(".chart circle:nth-of-type({i + 2})"), "data-tip") == "{title}: {bond}"
+  }
+}
