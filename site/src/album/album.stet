@@ -51,6 +51,7 @@ view Photographs() {
           />
         </div>
         <Story told={told}/>
+        <p class="caption eyebrow">"The bond stood at {told.bond}"</p>
       </div>
     }
   </div>
