@@ -61,3 +61,11 @@ test "turning back leaves the contract as it was signed" {
   tab.click("Back")
   expect tab.texts(css(".deed dd")) == deed
 }
+
+test "Back works in a save whose place is past the last page" {
+  tab = open_wedding(bargain)
+  tab.store(:local, "game", `{"number":7,"stage":"married","has_eloped":true,"pages_turned":500}`)
+  expect tab.texts(css(".story .eyebrow")) == ["Year 16"]
+  tab.click("Back")
+  expect tab.texts(css(".story .eyebrow")) == ["Year 15"]
+}
