@@ -15,7 +15,7 @@ pub live parties = Betrothal(@number)
 pub live talks = @shown.talks()
 pub live life = @shown.marriage()
 pub live best_life = @shown.marriage_under(@parties.best_bargain)
-pub live pages_turned = min(@shown.pages_turned, @life.pages.size)
+pub live pages_turned = @shown.open_page()
 
 pub fn make(move: Move) { make_as_of(@shown, move) }
 

@@ -117,14 +117,26 @@ pub fn Game.wed(edit self, is_eloping: Bool) {
   @has_eloped = is_eloping
 }
 
+// The page that's shown, where the wedding is 0. A save may name one that's past the end.
+pub fn Game.open_page(self) -> Size { min(@pages_turned, @marriage().pages.size) }
+
 // Turning past the last page opens the album.
 pub fn Game.turn_page(edit self) {
+  claim if old @stage == :married {
+    if old @open_page() == old @marriage().pages.size {
+      @stage == :album
+    } else {
+      @stage == :married and @pages_turned == old @open_page() + 1
+    }
+  }
+
   if @stage != :married { return }
   if @pages_turned < @marriage().pages.size { @pages_turned += 1 } else { @stage = :album }
 }
 
 pub fn Game.turn_back(edit self) {
   claim identical(self, Game { ..old self, pages_turned: @pages_turned })
+  claim if old @stage == :married { @pages_turned == max(0, old @open_page() - 1) }
 
   if @stage == :married and @pages_turned > 0 { @pages_turned -= 1 }
 }
