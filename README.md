@@ -58,7 +58,7 @@ These are **only tested, on examples or generated games:**
 - That the envoy's hints are true.
 - The sums behind the Queen's favor, and how far each dispute moves the bond. That's compared with a plain model, along with who wins each quarrel.
 
-These are **checked at run time:** a typed number or a saved game that's out of range is refused, and any index or sum that the compiler couldn't prove safe has a guard.
+These are **checked at run time:** a betrothal number that's out of range is refused, whether it's typed or saved. A save's proposals after the twelfth are ignored, and a place past the last page is taken as the last. Any index or sum that the compiler couldn't prove safe has a guard.
 
 ## Where the brief was silent
 

@@ -138,7 +138,7 @@ pub fn Game.turn_back(edit self) {
   claim identical(self, Game { ..old self, pages_turned: @pages_turned })
   claim if old @stage == :married { @pages_turned == max(0, old @open_page() - 1) }
 
-  if @stage == :married and @pages_turned > 0 { @pages_turned -= 1 }
+  if @stage == :married and @open_page() > 0 { @pages_turned = @open_page() - 1 }
 }
 
 pub fn Game.skip_to_album(edit self) {
