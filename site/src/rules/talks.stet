@@ -22,6 +22,11 @@ pub type Talks {
   }
   // How warmly she answers doesn't depend on the exchange either.
   claim every exchange in @exchanges { exchange.reaction == @envoy.reaction(exchange.proposal) }
+  // Her standing offer is the one in the latest minutes, and a yes takes the proposal as it stands.
+  claim if @exchanges.last() is some(latest) { @offer == latest.offer }
+  claim every exchange in @exchanges {
+    not exchange.reaction.is_yes or exchange.offer == exchange.proposal
+  }
 
 pub fn Talks.new(envoy: Envoy) -> Talks {
   claim result.envoy == envoy and result.exchanges.is_empty()
