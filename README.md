@@ -4,12 +4,18 @@ Two floating kingdoms are drifting together. Negotiate their wedding contract, a
 
 It's a page of HTML and SVG, written in Stet, whose pages are experimental. Run `stet run --watch`, and open the address that it prints.
 
+## Questions for the owner
+
+- **Should a deal that she has accepted stay open to sign?** Today a refusal replaces it with her counteroffer. Getting it back costs an exchange, and after the twelfth it's gone, though the page warns of that. The alternative is to let the player sign anything that she has ever agreed to, which makes the last proposal free of risk.
+- **Must a signed contract outlast a retuning of the game?** Today a save holds only the player's choices, so a version with other counteroffers would show another contract. Only tests stand in the way. The alternative is to save the signed terms too.
+- **Should a marriage with no contract have words of its own?** Today it's told as a contract with all six articles left out, so "the contract goes in a drawer" even after the offer was torn up.
+
 ## How to play
 
 1. **Bargain.** You speak for Larkmoor. Each of six articles can go your way, go Brume's way, be halved, be vague or be left out. You know what your Queen cares about, and have twelve proposals in which to learn what Brume's envoy does. A package that she accepts becomes her standing offer. One that she refuses gets a counteroffer, which replaces it.
 2. **Sign** her standing offer whenever you like, or tear it up and marry with no contract. Vague words please both sides, since each expects them to be read its own way.
 3. **Live with it.** Up to eighteen events put the contract to work. Accommodations strengthen the bond between the islands, and quarrels weaken it. At zero, they undock.
-4. **Open the album,** which also has the envoy's secret orders, so that you can check every answer she gave.
+4. **Open the album,** which also has the envoy's secret orders and your proposals, so that you can check every answer she gave.
 
 A betrothal's number decides the Queen, the envoy and the weather, so you can try one again or give it to a friend. The browser keeps one game, which its tabs share.
 
@@ -21,7 +27,7 @@ The rules are in `site/src/rules`, which has no vars or views. These are **prove
 |-|-|
 | A game meets its own betrothal's envoy and weather. She hears your saved proposals in the order that you made them. | `game.stet` |
 | The envoy's priorities never change during the talks. She says yes exactly when the sum in her secret orders allows a package, and the same package always gets the same reaction. | `talks.stet`, `envoy.stet` |
-| She never rejects her standing offer, or one that she made in an earlier exchange. | `talks.stet` |
+| She never rejects her standing offer, or one that she made in an earlier exchange. Once she has answered, her standing offer is the one in her latest answer, which is your own proposal if she said yes. | `talks.stet` |
 | Giving her an article never turns a yes into a no, and a package that costs her less never gets a worse reaction. | `envoy.stet` |
 | She answers twelve proposals, and no more. Her search for an offer or a counteroffer always ends, and always finds one that she accepts. | `talks.stet`, `counteroffer.stet` |
 | While exchanges are left, any draft can be proposed but her standing offer and those that she has refused. | `game.stet` |
@@ -33,15 +39,16 @@ The rules are in `site/src/rules`, which has no vars or views. These are **prove
 | Equal shares never cause a quarrel. Every quarrel weakens the bond and nothing else does, by just the amount on its page. | `marriage.stet` |
 | Only an undocking cuts the story short, and it can't come before the sixth event. | `marriage.stet` |
 | Every betrothal has a plain contract that the envoy accepts and that delights the Queen, since her hopes are set by it. No plain contract that the envoy accepts wins more favor. A contract counts as the best plain bargain exactly when it's plain, acceptable and wins as much. | `betrothal.stet`, `queen.stet` |
+| Turning a page, or turning back, moves by one from the page that's open. Turning past the last opens the album. | `game.stet` |
 | A move changes nothing if the saved game's number, draft, proposals or wedding aren't those of the game that it was chosen in. So what's signed is that game's offer. | `moves.stet` |
-| The page saves only by making a move. It drops a betrothal or a proposal, tears up an offer or undoes a wedding only after you've said yes to a question. | `moves.stet`, `site/src/app.stet` |
+| The page saves in only one function. A move drops a betrothal or a proposal, tears up an offer or undoes a wedding only after you've said yes to a question. | `moves.stet`, `site/src/app.stet` |
 
 **Where the proofs stop:**
 
 - They can't read English. They say which text is used, and not what it means.
 - They say nothing of what a view draws, or of which values `play.stet` hands to the views. Nor do they say that a button makes the right move, or passes the game that was on the screen.
 - They take it that drawing a betrothal and its weather returns.
-- The last one rests on Stet's experimental model of a page, and doesn't say which question was asked.
+- The last one rests on Stet's experimental model of a page, and doesn't say which question was asked, or that `make_as_of`, the function that saves, does nothing but make the move.
 
 These are **only tested, in every case:**
 
@@ -52,8 +59,8 @@ These are **only tested, in every case:**
 
 These are **only tested, on examples or generated games:**
 
-- That the page shows what the rules worked out: the stories, the figures, the chart and the pictures. Most of those tests play betrothal 7. In three others, the events are read back, and the envoy's answers are worked out again from her published papers.
-- Saving, two tabs at once, and fitting a phone.
+- That the page shows what the rules worked out: the stories, the figures, the chart and the pictures. Most of those tests play betrothal 7. In three others, the events are read back, and the envoy's answers are worked out again from her published papers. So are those of six generated talks.
+- Saving, two tabs at once, fitting a phone, opening each screen at its top, and that no tooltip is for the mouse alone.
 - That a saved game replays to the same talks, and that her counteroffers are still those of the first version. A save holds only your choices, so changing them would rewrite a signed contract.
 - That the envoy's hints are true.
 - The sums behind the Queen's favor, and how far each dispute moves the bond. That's compared with a plain model, along with who wins each quarrel.

@@ -13,7 +13,7 @@ claim before moves.make(_, _, move) {
   if moves.needs_a_yes(move) { dialog.confirm returned true }
 }
 
-// Nothing is saved except by a move.
+// Only the function that makes a move can save.
 claim never uses Storage.set except [play.make_as_of]
 
 view Page() {

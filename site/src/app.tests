@@ -154,3 +154,13 @@ test "a yes still counts if Play has only turned pages since the question" {
   tab.click("Leave it")
   expect tab.is_visible("Receive the envoy")
 }
+
+test "a save that fails isn't mistaken for another tab's move" {
+  tab = open_talks()
+  tab.set_storage_full(true)
+  for step in ["Propose these terms", "We steer", "Propose these terms"] { tab.click(step) }
+  tab.set_storage_full(false)
+  for step in ["Mostly ours", "Propose these terms"] { tab.click(step) }
+  tab.reload()
+  expect tab.count(css(".verdict")) == 3
+}

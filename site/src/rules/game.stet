@@ -10,7 +10,7 @@ import ./talks { Talks }
 pub type Stage = title | talks | married | album
 pub Stage is Json
 
-// Other files can't write these fields, so the claims below cover every move, even a new one.
+// Other files can't write these fields, and the claims below cover every method, even a new one.
 pub type Game {
   pub readonly number: Number = 1,
   pub readonly stage: Stage = :title,
