@@ -6,9 +6,7 @@ It's a page of HTML and SVG, written in Stet, whose pages are experimental. Run 
 
 ## Questions for the owner
 
-- **Should a deal that she has accepted stay open to sign?** Today a refusal replaces it with her counteroffer. Getting it back costs an exchange, and after the twelfth it's gone, though the page warns of that. The alternative is to let the player sign anything that she has ever agreed to, which makes the last proposal free of risk.
-- **Must a signed contract outlast a retuning of the game?** Today a save holds only the player's choices, so a version with other counteroffers would show another contract. Only tests stand in the way. The alternative is to save the signed terms too.
-- **Should a marriage with no contract have words of its own?** Today it's told as a contract with all six articles left out, so "the contract goes in a drawer" even after the offer was torn up.
+- **Should "New betrothal" still name a contract when there's none?** The ticket gives its warning word for word, as "Its talks, its contract and its album will be lost." So it says that on every screen, even in the talks and after an elopement. The alternative is to leave out "its contract" until one is signed.
 
 ## How to play
 
@@ -66,6 +64,17 @@ These are **only tested, on examples or generated games:**
 - The sums behind the Queen's favor, and how far each dispute moves the bond. That's compared with a plain model, along with who wins each quarrel.
 
 These are **checked at run time:** a betrothal number that's out of range is refused, whether it's typed or saved. A save's proposals after the twelfth are ignored, and a place past the last page is taken as the last. Any index or sum that the compiler couldn't prove safe has a guard.
+
+## What the owner has settled
+
+- Only her standing offer can be signed. The twelfth proposal is meant to be a gamble, and the page warns of it.
+- A signed contract must outlast later versions, and a saved game reopens with the same answers, contract, events and bond. A save doesn't hold the terms, so the draws and her counteroffers in the twelve exchanges are fixed for good. Keep the tests in `rules/game.tests` that pin them.
+- The page tells of a signed contract exactly when you signed one. An elopement has its own words at the wedding, at each dispute, in the finale and in the keepsakes, and has no deed. Its events, readings, bond, ending and Queen's mood are those of a contract with all six articles left out. If you sign such a contract, it's still told as one.
+- The minutes give each refusal the hint that she spoke then, and it never changes. It shows without hovering, and tells nothing that she didn't say. An acceptance has none.
+- The number of exchanges left shows throughout the talks, as well as any advice.
+- An accommodation that adds nothing says that the bond is full.
+- A move that's refused as stale changes nothing.
+- Each of the three questions that throw something away says what will be lost, and a no changes nothing.
 
 ## Where the brief was silent
 
