@@ -1,4 +1,6 @@
+import random
 import ./contract { Term }
+import ./samples { random_package }
 
 const fresh = Game { number: 7, stage: :talks }
 
@@ -71,8 +73,8 @@ test "the offer that was on the table is the contract, whatever is done after th
   }
 }
 
-// A save holds only choices, and a number may have been given to a friend. So if either of the next
-// two tests fails, a change has rewritten games that people already have.
+// A save holds only choices, and a number may have been given to a friend. So if any of the next
+// three tests fails, a change has rewritten games that people already have.
 test "a game that was saved by the first version still has its contract and its ending" {
   text = """
     \{"number":2026,"stage":"married","has_eloped":false,"pages_turned":3,
@@ -116,4 +118,26 @@ test "every number keeps its realms, its counteroffers and its weather" {
   expect realms == 708813040
   expect offers == 530484503
   expect weather == 990774236
+}
+
+test "every number keeps its answers, and the bond under what was signed or torn up" {
+  set_time_limit(120s)
+  var answers = 0, bonds = 0
+  for number in 1..=9999 {
+    parties = Betrothal(number)
+    var held = Talks(parties.envoy), rng = random.new(number)
+    for _ in 0..12 { _ = held.propose(random_package(edit rng)) }
+    for exchange in held.exchanges {
+      mix(edit answers, Int(exchange.reaction))
+      for term in exchange.offer.terms { mix(edit answers, Int(term)) }
+    }
+
+    events = forty_years(number)
+    for terms in [held.offer, Contract.all(:missing)] {
+      for page in Marriage(parties, terms, events).pages { mix(edit bonds, page.bond) }
+    }
+  }
+
+  expect answers == 147604550
+  expect bonds == 536526660
 }

@@ -1,8 +1,16 @@
 // Values that several files' tests share.
+import random { Rng }
+import ./contract { Contract, Term, Topic }
 import ./envoy { Envoy }
 import ./stakes { Stakes }
 
 // She cares least for altitude and most for the helm, and won't have the rain left vague.
 pub fn sample_envoy(allowance: u8 = 34) -> Envoy {
   Envoy { stakes: Stakes { weights: [1, 2, 3, 4, 5, 6] }, sticking_point: :rain, allowance }
+}
+
+pub fn random_package(edit rng: Rng) -> Contract {
+  var package = Contract.all(:even)
+  for topic in Topic.all { package = package.amended(topic, Term.all[rng.below(5)]) }
+  package
 }
