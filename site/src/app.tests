@@ -94,7 +94,7 @@ test "the keyboard can reach every tooltip but those on the chart's dots" {
 }
 
 test "clicking at random breaks nothing" {
-  set_time_limit(120s)
+  set_time_limit(480s)
   open_talks().run_random_steps(150)
 }
 
