@@ -1,5 +1,6 @@
-import test_tabs { css, open_tab, wait }
-import ./steps { bargain, open_album, open_talks, open_wedding }
+import test_tabs { BrowserTab, css, open_tab, wait }
+import ./rules/contract { Term }
+import ./steps { bargain, elope, open_album, open_talks, open_wedding, propose }
 
 with test_tabs
 
@@ -163,4 +164,68 @@ test "a save that fails isn't mistaken for another tab's move" {
   for step in ["Mostly ours", "Propose these terms"] { tab.click(step) }
   tab.reload()
   expect tab.count(css(".verdict")) == 3
+}
+
+// Betrothal 7 goes this way whether its six articles were left out or never written.
+fn expect_the_first_quarrel(tab: BrowserTab) {
+  expect tab.texts(css(".story .eyebrow")) == ["Year 2"]
+  expect tab.texts(css(".readings p")) == [
+    "Larkmoor’s reading We were higher on the wedding morning, so higher we stay.",
+    "Brume’s reading We were higher by the wedding night, and nobody objected.",
+  ]
+  expect tab.texts(css(".stamp")) == ["Quarrel −8"]
+}
+
+fn expect_the_undocking(tab: BrowserTab) {
+  expect tab.texts(css(".finale header > *")) == ["After 16 years", "The Undocking"]
+  expect tab.texts(css(".tally dd")) == ["0", "8", "0"]
+}
+
+test "an elopement has words of its own, from the wedding to the keepsakes" {
+  tab = open_talks()
+  elope(tab)
+  expect tab.has_text(css(".leaf"), "There is no contract")
+  expect not tab.has_text(css(".leaf"), "drawer") and tab.count(css(".deed")) == 0
+
+  tab.click("Turn the page")
+  expect_the_first_quarrel(tab)
+  expect tab.texts(css(".story figure > *"))
+    == ["Altitude", "Nothing was ever signed. The clerks consult the ceiling."]
+
+  tab.click("Skip to the album")
+  if each(false, true) { tab.reload() }
+  expect_the_undocking(tab)
+  expect tab.texts(css(".epitaph")) == [
+    "The elopement left your Queen displeased. Each island says that you came from the other one.",
+  ]
+  expect tab.texts(css(".silence"))
+    == ["Nothing was ever signed. The clerks consult the ceiling."; 8]
+  tab.click("The confetti")
+  expect tab.has_text(css(".confetti"), "There is no contract") and tab.count(css(".deed")) == 0
+  tab.click("Her secrets")
+  expect tab.texts(css(".priorities th"))
+    == ["Article", "Larkmoor cared", "Brume cared", "Best plain bargain"]
+}
+
+test "a contract that leaves out all six articles is still told as a contract" {
+  tab = open_talks()
+  propose(tab, [Term.missing; 6])
+  expect tab.texts(css(".verdict")) == ["Accepted gladly"]
+  for step in ["Sign her offer", "Sign and seal"] { tab.click(step) }
+  expect tab.has_text(css(".leaf"), "The contract goes in a drawer")
+  expect tab.texts(css(".deed dd")) == ["(Left out.)"; 6]
+
+  tab.click("Turn the page")
+  expect_the_first_quarrel(tab)
+  expect tab.texts(css(".story figure > *"))
+    == ["Article I, Altitude", "The clerks search both sides of the parchment. It says nothing."]
+
+  tab.click("Skip to the album")
+  if each(false, true) { tab.reload() }
+  expect_the_undocking(tab)
+  expect tab.has_text(css(".epitaph"), "The contract left your Queen displeased.")
+  tab.click("The contract")
+  expect tab.texts(css(".deed dd")) == ["(Left out.)"; 6]
+  tab.click("Her secrets")
+  expect tab.texts(css(".priorities th"))[4..] == ["Your contract", "Cost to her"]
 }

@@ -32,6 +32,10 @@ pub fn open_wedding(terms: [Term; 6]) -> BrowserTab {
   tab
 }
 
+pub fn elope(tab: BrowserTab) {
+  for step in ["Sign her offer", "Marry with no contract", "Tear it up"] { tab.click(step) }
+}
+
 pub fn turn_pages(tab: BrowserTab, count: Int) {
   for _ in 0..count { tab.click("Turn the page") }
 }
