@@ -1,5 +1,10 @@
-import test_tabs { BrowserTab, css, open_tab, wait }
+import json
+import random
+import test_tabs { BrowserTab, css, open_blank_tab, open_tab, wait }
+import ./rules/betrothal { Number }
 import ./rules/contract { Term }
+import ./rules/game { Game }
+import ./rules/samples { random_package, tells_of_a_contract }
 import ./steps { bargain, elope, open_album, open_talks, open_wedding, propose }
 
 with test_tabs
@@ -228,4 +233,42 @@ test "a contract that leaves out all six articles is still told as a contract" {
   expect tab.texts(css(".deed dd")) == ["(Left out.)"; 6]
   tab.click("Her secrets")
   expect tab.texts(css(".priorities th"))[4..] == ["Your contract", "Cost to her"]
+}
+
+test "every screen after the talks tells of a contract exactly when one was signed" {
+  set_time_limit(120s)
+
+  // In no. 14, an elopement leaves the Queen content.
+  number: Number = each(1, 14, 2026)
+  is_signed = each(false, true)
+  var played = Game(number), rng = random.new(number)
+  for _ in 0..rng.below(13) {
+    played.redraft(random_package(edit rng))
+    played.propose()
+  }
+
+  tab = open_blank_tab()
+  tab.store(:local, "game", json.encode(played))
+  tab.visit("/")
+  if is_signed {
+    for step in ["Sign her offer", "Sign and seal"] { tab.click(step) }
+  } else {
+    elope(tab)
+  }
+
+  while tab.count(css(".finale")) == 0 {
+    expect tells_of_a_contract(tab.screen()) == is_signed
+    tab.click(css("nav .primary"))
+  }
+
+  tab.reload()
+  keepsakes = tab.texts(css("[role=tab]"))
+  expect keepsakes.size == 3
+  for keepsake in keepsakes {
+    tab.click(keepsake)
+    expect tells_of_a_contract(tab.screen()) == is_signed
+    for part in [".finale", "[role=tabpanel]"] {
+      expect tells_of_a_contract(tab.texts(css(part))[0]) == is_signed
+    }
+  }
 }

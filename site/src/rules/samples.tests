@@ -14,3 +14,15 @@ pub fn random_package(edit rng: Rng) -> Contract {
   for topic in Topic.all { package = package.amended(topic, Term.all[rng.below(5)]) }
   package
 }
+
+// Whether the text has a word that belongs to a signed contract, other than to deny that there's one.
+pub fn tells_of_a_contract(text: Str) -> Bool {
+  var rest = text.lower_ascii()
+  for denial in ["no contract", "nothing was ever signed", "nobody signed"] {
+    rest = rest.replace(denial, "")
+  }
+
+  signs = ["contract", "signed", "parchment", "drawer", "clause", "left out", " shall ", "promised"]
+  signs.any(sign => rest.contains(sign))
+    or Topic.all.any(topic => text.contains("Article {topic.numeral}"))
+}
