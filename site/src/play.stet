@@ -13,6 +13,7 @@ pub live stage = @shown.stage
 pub live draft = @shown.draft
 pub live parties = Betrothal(@number)
 pub live talks = @shown.talks()
+pub live signed_contract = @shown.signed_contract()
 pub live life = @shown.marriage()
 pub live best_life = @shown.marriage_under(@parties.best_bargain)
 pub live pages_turned = @shown.open_page()

@@ -8,10 +8,13 @@ import ../play
 import ./finale { Finale }
 import ./secret_papers { SecretPapers }
 
-table Part    | label: Str {
-  photographs | "The album"
-  contract    | "The contract"
-  secrets     | "Her secrets"
+type Part = photographs | contract | secrets
+
+table title(part: Part, is_signed: Bool) -> Str {
+  :photographs | _     => "The album"
+  :contract    | true  => "The contract"
+  :contract    | false => "The confetti"
+  :secrets     | _     => "Her secrets"
 }
 
 pub view Album() {
@@ -27,17 +30,28 @@ pub view Album() {
         selected={@part}
         on.select={@part = value}
       >
-        view label(item) { {item.label} }
+        view label(item) { {title(item, play.signed_contract is not none)} }
       </tabs.Tabs>
     </div>
     <tabs.Panel id="keepsakes">
       match @part {
         :photographs => <Photographs/>
-        :contract => <div class="paper contract"><Deed terms={play.life.signed}/></div>
+        :contract => <ContractOrConfetti/>
         :secrets => <SecretPapers/>
       }
     </tabs.Panel>
   </main>
+}
+
+view ContractOrConfetti() {
+  if play.signed_contract is some(terms) {
+    <div class="paper contract"><Deed terms={terms}/></div>
+  } else {
+    <p class="paper confetti">
+      "There is no contract. Pressed between these pages is a handful of confetti, which used to be the envoy’s offer. "
+      "She has written twice to ask for it back."
+    </p>
+  }
 }
 
 view Photographs() {

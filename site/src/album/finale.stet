@@ -9,6 +9,7 @@ import ../rules/verdict
 pub view Finale() {
   live ending = play.life.ending()
   live mood = play.parties.queen.mood(play.life.signed)
+  live cause = if play.signed_contract is none { "elopement" } else { "contract" }
 
   <div class="finale">
     <div class="window">
@@ -22,7 +23,7 @@ pub view Finale() {
       <p>{verdict.closing(@ending)}</p>
       <Tally/>
       <p class="epitaph">
-        "The contract left your Queen {@mood.name}. {verdict.epitaph(@mood, @ending)}"
+        "The {@cause} left your Queen {@mood.name}. {verdict.epitaph(@mood, @ending)}"
       </p>
       <footer>
         <button class="primary" on.click={await negotiate_again()}>"Negotiate again"</button>

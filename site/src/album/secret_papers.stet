@@ -31,14 +31,7 @@ pub view SecretPapers() {
 }
 
 view Priorities() {
-  live columns = [
-    data_table.column("title", "Article"),
-    data_table.column("queen", "Larkmoor cared"),
-    data_table.column("envoy", "Brume cared"),
-    data_table.column("best", "Best plain bargain", sortable: false),
-    data_table.column("signed", "Your contract", sortable: false),
-    data_table.column("cost", "Cost to her", numeric: true),
-  ]
+  live columns = topic_columns(play.signed_contract is not none)
   live rows = Topic.all.map(topic => topic_row(topic))
   live table = data_table.table(@rows, row => row.title, @columns)
 
@@ -51,6 +44,21 @@ view Priorities() {
       }
     }
   </data_table.Table>
+}
+
+fn topic_columns(is_signed: Bool) -> List<data_table.Column> {
+  var columns: List<data_table.Column> = [
+    data_table.column("title", "Article"),
+    data_table.column("queen", "Larkmoor cared"),
+    data_table.column("envoy", "Brume cared"),
+    data_table.column("best", "Best plain bargain", sortable: false),
+  ]
+  if is_signed {
+    columns.push(data_table.column("signed", "Your contract", sortable: false))
+    columns.push(data_table.column("cost", "Cost to her", numeric: true))
+  }
+
+  columns
 }
 
 fn topic_row(topic: Topic) -> TopicRow {

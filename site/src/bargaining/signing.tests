@@ -29,12 +29,15 @@ test "the player can back out of signing, and of tearing the offer up" {
   expect tab.count(css(".deed")) == 0 and tab.is_visible("12 exchanges left")
 }
 
-test "marrying with no contract leaves every article out" {
+test "marrying with no contract leaves no deed, and every article open to two readings" {
   tab = open_talks()
   tab.click("Sign her offer")
   tab.click("Marry with no contract")
   tab.click("Tear it up")
-  expect tab.texts(css(".deed dd")) == ["(Left out.)"; 6]
+  expect tab.is_visible("With a Slight Bump") and tab.count(css(".deed")) == 0
+  tab.click("Skip to the album")
+  expect Set.of(tab.texts(css(".story:has(.readings) figcaption"))).size == 6
+  expect tab.count(css("blockquote")) == 0
 }
 
 test "after twelve exchanges there is only her last offer to sign" {

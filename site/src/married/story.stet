@@ -1,4 +1,5 @@
 // One page of married life: what happened, what the contract said, and what came of it.
+import ../play
 import ../rules/dispute { Dispute }
 import ../rules/incident { Way }
 import ../rules/marriage { Page }
@@ -32,12 +33,17 @@ view Citation(dispute: Dispute) {
   topic = dispute.topic()
 
   <figure class="term-{dispute.term.name}">
-    <figcaption>"Article {topic.numeral}, {topic.title}"</figcaption>
-    match dispute.citation {
-      some(words) => <blockquote>{words}</blockquote>
-      none => <p class="silence">
-        "The clerks search both sides of the parchment. It says nothing."
-      </p>
+    if play.signed_contract is none {
+      <figcaption>{topic.title}</figcaption>
+      <p class="silence">"Nothing was ever signed. The clerks consult the ceiling."</p>
+    } else {
+      <figcaption>"Article {topic.numeral}, {topic.title}"</figcaption>
+      match dispute.citation {
+        some(words) => <blockquote>{words}</blockquote>
+        none => <p class="silence">
+          "The clerks search both sides of the parchment. It says nothing."
+        </p>
+      }
     }
   </figure>
 }

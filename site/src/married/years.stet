@@ -33,8 +33,15 @@ pub view Years() {
 view Wedding() {
   <p class="eyebrow">"The wedding day"</p>
   <h2>"With a Slight Bump"</h2>
-  <p>
-    "The islands touch, and Wren and Osric are married on the new bridge. The contract goes in a drawer, where everyone hopes that it will stay."
-  </p>
-  <div class="drawer"><Deed terms={play.life.signed}/></div>
+  if play.signed_contract is some(terms) {
+    <p>
+      "The islands touch, and Wren and Osric are married on the new bridge. The contract goes in a drawer, where everyone hopes that it will stay."
+    </p>
+    <div class="drawer"><Deed terms={terms}/></div>
+  } else {
+    <p>
+      "The islands touch, and Wren and Osric are married on the new bridge before the lawyers can get their boots on. "
+      "There is no contract. The envoy’s offer is thrown as confetti, and everyone says that love will find a way."
+    </p>
+  }
 }

@@ -71,6 +71,13 @@ pub fn Game.talks(self) -> Talks {
   talks
 }
 
+// There's none before the wedding, or after an elopement.
+pub fn Game.signed_contract(self) -> Contract? {
+  if @stage is :title | :talks or @has_eloped { return none }
+  @talks().offer
+}
+
+// An elopement is lived as if all six articles had been left out.
 pub fn Game.marriage(self) -> Marriage {
   // What gets signed is the standing offer, and never a draft that the envoy hasn't seen.
   claim result.signed == if @has_eloped { Contract.all(:missing) } else { @talks().offer }

@@ -42,6 +42,15 @@ pub fn make(edit saved: Game, seen: Game, move: Move) -> Bool {
     if seen.talks() returns held { not has_signed or life.signed == held.offer }
   }
 
+  // Signing makes a contract, even one that leaves everything out, and no other move does.
+  claim if saved.signed_contract() returns deed {
+    if seen.talks() returns held { not has_signed or deed == held.offer }
+  }
+
+  claim if saved.signed_contract() returns deed {
+    has_signed or deed is none or deed == was.signed_contract()
+  }
+
   // Without a yes, no move drops a betrothal or a proposal, tears up an offer or undoes a wedding.
   claim if not needs_a_yes(move) and was.stage != :title {
     saved.number == was.number
@@ -53,6 +62,7 @@ pub fn make(edit saved: Game, seen: Game, move: Move) -> Bool {
   // For as long as a marriage is kept, its contract stays as it was signed.
   claim if was.stage is :married | :album and saved.stage is :married | :album {
     saved.marriage().signed == was.marriage().signed
+      and saved.signed_contract() == was.signed_contract()
   }
 
   if has_moved_on(saved, seen) { return false }

@@ -15,12 +15,12 @@ pub fn random_package(edit rng: Rng) -> Contract {
   package
 }
 
-// Whether the text has a word that belongs to a signed contract, other than to deny that there's one.
+// Whether the text has a word that belongs to a signed contract.
 pub fn tells_of_a_contract(text: Str) -> Bool {
+  denials = ["no contract", "nothing was ever signed", "nobody signed"]
+  of_the_talks = ["vague or left out", ": left out"]  // These are in her orders and your proposals.
   var rest = text.lower_ascii()
-  for denial in ["no contract", "nothing was ever signed", "nobody signed"] {
-    rest = rest.replace(denial, "")
-  }
+  for harmless in denials[..] + of_the_talks { rest = rest.replace(harmless, "") }
 
   signs = ["contract", "signed", "parchment", "drawer", "clause", "left out", " shall ", "promised"]
   signs.any(sign => rest.contains(sign))
