@@ -13,8 +13,8 @@ claim before moves.make(_, _, move) {
   if moves.needs_a_yes(move) { dialog.confirm returned true }
 }
 
-// Only the function that makes a move can save.
-claim never uses Storage.set except [play.make_as_of]
+// Only the function that makes a move can save, so the code that reports a refusal can't.
+claim never uses Storage.set except [play.make_and_save]
 
 view Page() {
   task start_each_page_at_its_top {

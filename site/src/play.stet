@@ -22,7 +22,12 @@ pub fn make(move: Move) { make_as_of(@shown, move) }
 
 // A move that waits for a yes passes the game that was shown when the question was asked.
 pub fn make_as_of(take seen: Game, move: Move) {
-  if not @saved.change(it => moves.make(edit it, seen, move)) {
+  if not make_and_save(seen, move) {
     toasts.show("That wasn’t done, because the game has moved on in another tab.", kind: :warning)
   }
+}
+
+// Only this function may save, so it has to do nothing else. Returns false if the move is stale.
+fn make_and_save(take seen: Game, move: Move) -> Bool {
+  @saved.change(it => moves.make(edit it, seen, move))
 }

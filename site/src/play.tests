@@ -1,0 +1,66 @@
+import json
+import test_tabs { BrowserTab, css, open_blank_tab, open_tab }
+import ./rules/contract { Contract }
+import ./steps { open_talks }
+
+with test_tabs
+
+const not_done = "That wasn’t done, because the game has moved on in another tab."
+
+test "a frozen tab's proposal is refused, and costs no exchange" {
+  first = open_talks()
+  before = first.stored(:local, "game")
+  second = open_tab("/")
+  second.click(css(".choice span", text: "They steer"))
+
+  // A test can't freeze a tab, so this takes the change back, and makes it again unheard.
+  after = second.stored(:local, "game")
+  first.store(:local, "game", before)
+  first.store(:local, "game", after, is_heard: false)
+  expect first.is_checked("Take turns")
+
+  first.click("Propose these terms")
+  expect first.is_visible(not_done)
+  for tab in [first, second] {
+    tab.reload()
+    expect tab.count(css(".minutes li")) == 0 and tab.is_visible("12 exchanges left")
+    expect tab.is_checked("They steer her offer")
+  }
+}
+
+fn game_after(made: [Move]) -> Game {
+  var game = no_game
+  for move in made { _ = moves.make(edit game, copy game, move) }
+  game
+}
+
+test "a stale move of any kind is refused, and leaves the save as it was" {
+  set_time_limit(120s)
+  (so_far, presses): (List<Move>, List<Text>) = each(
+    ([], ["Receive the envoy"]),
+    ([:begin(7)], ["We steer"]),
+    ([:begin(7)], ["Copy to draft"]),
+    ([:begin(7), :propose], ["Copy to draft: Her counteroffer 1"]),
+    ([:begin(7)], ["Propose these terms"]),
+    ([:begin(7)], ["Sign her offer", "Sign and seal"]),
+    ([:begin(7)], ["Sign her offer", "Marry with no contract", "Tear it up"]),
+    ([:begin(7)], ["New betrothal", "Leave it"]),
+    ([:begin(7), :sign], ["Turn the page"]),
+    ([:begin(7), :sign, :turn_page], ["Back"]),
+    ([:begin(7), :sign], ["Skip to the album"]),
+    ([:begin(7), :elope, :skip_to_album], ["Negotiate again", "Turn back"]),
+  )
+
+  // A stray change may only show at one stage, so the other tab has reached each in turn.
+  begun: List<Move> = [:begin(7), :redraft(Contract.all(:vague))]
+  since: List<Move> = each([], [:sign, :turn_page], [:elope, :skip_to_album])
+  newer = json.encode(game_after(begun + since))
+
+  tab = open_blank_tab()
+  tab.store(:local, "game", json.encode(game_after(so_far)))
+  tab.visit("/")
+  tab.store(:local, "game", newer, is_heard: false)
+  for press in presses { tab.click(press) }
+  expect tab.is_visible(not_done)
+  expect tab.stored(:local, "game") == newer
+}
