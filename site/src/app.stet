@@ -13,6 +13,24 @@ claim before moves.make(_, _, move) {
   if moves.needs_a_yes(move) { dialog.confirm returned true }
 }
 
+// That question was the move's own, and said what would be lost.
+claim before moves.make(_, _, move) {
+  match move {
+    :negotiate_again => was_agreed("Turn back the years?", "This album will be lost.")
+    :leave =>
+      was_agreed("Leave this betrothal?", "Its talks, its contract and its album will be lost.")
+    :elope => was_agreed(
+      "Tear up her offer?",
+      "All six articles will be left out, and open to any reading.",
+    )
+    else => not moves.needs_a_yes(move)
+  }
+}
+
+spec fn was_agreed(question: Str, loss: Str) -> Bool {
+  dialog.confirm(title: question, detail: loss) returned true
+}
+
 // Only the function that makes a move can save, so the code that reports a refusal can't.
 claim never uses Storage.set except [play.make_and_save]
 

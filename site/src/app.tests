@@ -46,6 +46,35 @@ test "a finished betrothal can be negotiated again from the start" {
   expect tab.is_visible("Betrothal no. 7") and tab.is_visible("12 exchanges left")
 }
 
+test "each question says what will be lost, and a no changes nothing" {
+  set_time_limit(120s)
+  to_album: List<Text> = ["Sign her offer", "Sign and seal", "Skip to the album"]
+  (steps, button, question, loss): (List<Text>, Text, Text, Text) = each(
+    (to_album, "Negotiate again", "Turn back the years?", "This album will be lost."),
+    (
+      to_album,
+      "New betrothal",
+      "Leave this betrothal?",
+      "Its talks, its contract and its album will be lost.",
+    ),
+    (
+      ["Sign her offer"],
+      "Marry with no contract",
+      "Tear up her offer?",
+      "All six articles will be left out, and open to any reading.",
+    ),
+  )
+  tab = open_talks()
+  tab.click("Propose these terms")
+  tab.click("We steer")
+  for step in steps { tab.click(step) }
+  (saved, shown) = (tab.stored(:local, "game"), tab.screen())
+  tab.click(button)
+  expect tab.is_visible(question) and tab.is_visible(loss)
+  if each(true, false) { tab.click("Cancel") } else { tab.press("escape") }
+  expect tab.stored(:local, "game") == saved and tab.screen() == shown
+}
+
 test "a save that can't be read leads to the title screen" {
   tab = open_talks()
   tab.store(:local, "game", each("nonsense", `{"number":0,"stage":"talks"}`))
