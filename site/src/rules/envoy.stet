@@ -51,13 +51,40 @@ pub fn Envoy.accepts(self, package: Contract) -> Bool {
   @cost(package) <= @allowance
 }
 
-// The clause that costs her most. She names it when she refuses a package.
+// The clause that costs her most.
 pub fn Envoy.sorest(self, package: Contract) -> Topic {
   claim every other: Topic {
     @clause_cost(other, package.term(other)) <= @clause_cost(result, package.term(result))
   }
 
   Topic.all.max_by(topic => @clause_cost(topic, package.term(topic))) else panic("no topics")
+}
+
+// What she gives away when she refuses a package.
+pub type Hint = pains_most(Topic) | must_not_be_vague(Topic)
+
+pub fn Envoy.hint(self, package: Contract) -> Hint? {
+  claim (result is none) == @accepts(package)
+
+  // A hint never misleads: it's borne out by her orders.
+  claim if result is some(:pains_most(named)) {
+    every other: Topic {
+      ordered_cost(self, other, package.term(other))
+        <= ordered_cost(self, named, package.term(named))
+    }
+  }
+
+  claim if result is some(:must_not_be_vague(named)) {
+    package.term(named) == :vague
+      and ordered_cost(self, named, :vague) == ordered_cost(self, named, :larkmoor)
+  }
+
+  // Vague words at her sticking point come first, even if another clause costs her more.
+  claim if result is some(:pains_most(_)) { package.term(@sticking_point) != :vague }
+
+  if @accepts(package) { return none }
+  if package.term(@sticking_point) == :vague { return Hint.must_not_be_vague(@sticking_point) }
+  Hint.pains_most(@sorest(package))
 }
 
 // Her face gives away roughly how far a package is from her limit.

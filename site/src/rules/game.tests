@@ -120,9 +120,9 @@ test "every number keeps its realms, its counteroffers and its weather" {
   expect weather == 990774236
 }
 
-test "every number keeps its answers, and the bond under what was signed or torn up" {
+test "every number keeps its answers, its hints, and the bond under what was signed or torn up" {
   set_time_limit(120s)
-  var answers = 0, bonds = 0
+  var answers = 0, hints = 0, bonds = 0
   for number in 1..=9999 {
     parties = Betrothal(number)
     var held = Talks(parties.envoy), rng = random.new(number)
@@ -130,6 +130,8 @@ test "every number keeps its answers, and the bond under what was signed or torn
     for exchange in held.exchanges {
       mix(edit answers, Int(exchange.reaction))
       for term in exchange.offer.terms { mix(edit answers, Int(term)) }
+      if exchange.hint is some(:pains_most(topic)) { mix(edit hints, Int(topic)) }
+      if exchange.hint is some(:must_not_be_vague(topic)) { mix(edit hints, 6 + Int(topic)) }
     }
 
     events = forty_years(number)
@@ -139,5 +141,6 @@ test "every number keeps its answers, and the bond under what was signed or torn
   }
 
   expect answers == 147604550
+  expect hints == 417032965
   expect bonds == 536526660
 }

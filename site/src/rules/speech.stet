@@ -1,6 +1,5 @@
 // What the envoy says. Her manner varies, but every hint in it comes from her hidden priorities.
-import ./contract { Contract }
-import ./envoy { Envoy, Reaction }
+import ./envoy { Hint, Reaction }
 import ./talks { Exchange, Talks }
 
 const greeting = "Brume greets Larkmoor, and will shortly collide with it. My offer is marked with my seal. I may not tell you what my king cares about, but I am told that I have an honest face."
@@ -8,14 +7,14 @@ const greeting = "Brume greets Larkmoor, and will shortly collide with it. My of
 // Her answer to the latest proposal, or her greeting if there hasn't been one.
 pub fn latest(talks: Talks) -> Text {
   exchange = talks.exchanges.last() else return greeting
-  said = answer(talks.envoy, exchange, talks.exchanges.size % 3)
+  said = answer(exchange, talks.exchanges.size % 3)
   if talks.exchanges_left() == 0 { "{said} And now we have run out of sky." } else { said }
 }
 
-fn answer(envoy: Envoy, exchange: Exchange, turn: Int) -> Text {
+fn answer(exchange: Exchange, turn: Int) -> Text {
   opening = remark(exchange.reaction, turn)
-  if exchange.reaction.is_yes { return opening }
-  "{opening} {complaint(envoy, exchange.proposal)} {suggestion(exchange)}"
+  hint = exchange.hint else return opening
+  "{opening} {complaint(hint)} {suggestion(exchange)}"
 }
 
 table remark(reaction: Reaction, turn: Int) -> Str {
@@ -36,12 +35,11 @@ table remark(reaction: Reaction, turn: Int) -> Str {
   :affronted | _ => "I shall assume that the wind got at your papers."
 }
 
-fn complaint(envoy: Envoy, proposal: Contract) -> Text {
-  if proposal.term(envoy.sticking_point) == :vague {
-    return "Vague words on {envoy.sticking_point.noun} are as bad to me as giving in."
+fn complaint(hint: Hint) -> Text {
+  match hint {
+    :pains_most(topic) => "What you ask on {topic.noun} pains me most."
+    :must_not_be_vague(topic) => "Vague words on {topic.noun} are as bad to me as giving in."
   }
-
-  "What you ask on {envoy.sorest(proposal).noun} pains me most."
 }
 
 fn suggestion(exchange: Exchange) -> Text {

@@ -1,4 +1,5 @@
-import ./contract { Topic }
+import ./contract { Contract, Topic }
+import ./envoy { Envoy }
 import ./samples { sample_envoy }
 
 const nouns = ["altitude", "the rain", "inheritance", "the shadow", "the moorings", "the helm"]

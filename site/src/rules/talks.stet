@@ -1,14 +1,14 @@
 // The negotiation: up to twelve proposals, and the envoy's answer to each.
 import ./contract { Contract }
 import ./counteroffer { counteroffer }
-import ./envoy { Envoy, Reaction }
+import ./envoy { Envoy, Hint, Reaction }
 
 pub const max_exchanges = 12
 
 const opening_reserve = 18
 
 // `offer` is her standing offer once she has answered.
-pub data Exchange { proposal: Contract, reaction: Reaction, offer: Contract }
+pub data Exchange { proposal: Contract, reaction: Reaction, hint: Hint?, offer: Contract }
 
 pub type Talks {
   pub readonly envoy: Envoy,
@@ -22,6 +22,8 @@ pub type Talks {
   }
   // How warmly she answers doesn't depend on the exchange either.
   claim every exchange in @exchanges { exchange.reaction == @envoy.reaction(exchange.proposal) }
+  // A hint is about its own exchange's proposal, so nothing that's said later can change it.
+  claim every exchange in @exchanges { exchange.hint == @envoy.hint(exchange.proposal) }
   // Her standing offer is the one in the latest minutes, and a yes takes the proposal as it stands.
   claim if @exchanges.last() is some(latest) { @offer == latest.offer }
   claim every exchange in @exchanges {
@@ -50,7 +52,9 @@ pub fn Talks.propose(edit self, proposal: Contract) -> Reaction? {
   claim (result is none) == (old @exchanges.size == 12)
   claim if result is none { identical(self, old self) }
   claim if result is some(reaction) {
-    @exchanges == old @exchanges + [Exchange { proposal, reaction, offer: @offer }]
+    @exchanges
+      == old @exchanges
+        + [Exchange { proposal, reaction, hint: @envoy.hint(proposal), offer: @offer }]
   }
 
   claim if result is some(reaction) and reaction.is_yes { @offer == proposal }
@@ -76,7 +80,7 @@ pub fn Talks.propose(edit self, proposal: Contract) -> Reaction? {
     counteroffer(@envoy, proposal, @exchanges_left() - 1, is_fudging(@exchanges.size + 1))
   }
 
-  @exchanges.push(Exchange { proposal, reaction, offer: @offer })
+  @exchanges.push(Exchange { proposal, reaction, hint: @envoy.hint(proposal), offer: @offer })
   reaction
 }
 
