@@ -4,18 +4,19 @@ p { color: #cfd0e3; font-style: italic }
 .heads { display: flex; justify-content: space-between; padding-left: 1.6rem }
 
 ol { margin: 0; padding: 0; list-style: none }
-li { display: flex; gap: 0.5rem; align-items: center; margin: 0; padding: 0.25rem 0; border-top: 1px solid #ffffff1a }
+li { display: grid; grid-template-columns: auto auto 1fr auto; gap: 0.25rem 0.5rem; align-items: center; margin: 0; padding: 0.25rem 0; border-top: 1px solid #ffffff1a }
 .count { min-width: 1.1rem; color: var(--gold) }
-.verdict { flex: 1; line-height: 1 }
-.yes { color: #a9dd9b }
+.verdict { line-height: 1 }
+.yes { grid-column: span 2; color: #a9dd9b }
+.hint { grid-column: 2 / -1; line-height: 1.15 }
 
-.package { display: flex; flex: none; gap: 2px; width: auto }
+.package { display: flex; gap: 2px; width: auto }
 .package:hover { filter: brightness(1.2) }
 
 .package span {
   display: grid;
   place-items: center;
-  width: min(1.35rem, 4.8vw);
+  width: min(1.35rem, 8vw - 0.7rem);
   aspect-ratio: 1;
   border-radius: 3px;
   background: var(--term);

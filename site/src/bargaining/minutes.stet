@@ -1,6 +1,7 @@
 // The record of the talks, newest first. Any package in it can be copied back to the draft.
 import ../play
 import ../rules/contract { Contract, Topic }
+import ../rules/envoy { Hint }
 import ../rules/wording { gist }
 import ../topic_icon { TopicIcon }
 
@@ -27,10 +28,18 @@ pub view Minutes() {
           if not exchange.reaction.is_yes {
             <Package name="Her counteroffer {i + 1}" package={exchange.offer}/>
           }
+          if exchange.hint is some(hint) { <p class="hint">{reported(hint)}</p> }
         </li>
       }
     </ol>
   </section>
+}
+
+fn reported(hint: Hint) -> Text {
+  match hint {
+    :pains_most(topic) => "She said that {topic.noun} pained her most."
+    :must_not_be_vague(topic) => "To her, vague words on {topic.noun} are as bad as giving in."
+  }
 }
 
 view Package(name: Str, package: Contract) {

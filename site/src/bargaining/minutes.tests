@@ -1,6 +1,8 @@
-import test_tabs { css }
+import random
+import test_tabs { BrowserTab, css }
 import ../rules/contract { Term }
-import ../steps { open_talks, propose }
+import ../rules/samples { random_package }
+import ../steps { bargain, open_talks, propose }
 
 with test_tabs
 
@@ -24,4 +26,69 @@ test "a refusal is recorded with both packages" {
   expect tab.count(css(".package:last-of-type .term-brume")) == 2
   tip = tab.attribute("Copy to draft: Her counteroffer 1", "data-tip") else ""
   expect tip.contains("Altitude: Level. Rain: Mostly theirs. Inheritance: Joint heirs.")
+}
+
+// The hints in each exchange's row, oldest first.
+fn minuted_hints(tab: BrowserTab) -> List<List<Text>> {
+  rows = tab.count(css(".minutes li"))
+  List.filled_by(rows, i => tab.texts(css(".minutes li:nth-last-child({i + 1}) .hint")))
+}
+
+test "each refusal keeps its hint, and an acceptance has none" {
+  tab = open_talks()
+  propose(tab, [Term.even; 6])
+
+  // The shadow costs her 16 here, and inheritance only 12.
+  propose(tab, [:larkmoor, :even, :vague, :larkmoor, :even, :brume])
+  propose(tab, bargain)
+  if each(false, true) { tab.reload() }
+  expect tab.texts(css(".verdict")) == ["Accepted, just", "Refused", "Refused"]
+  expect minuted_hints(tab) == [
+    ["She said that the rain pained her most."],
+    ["To her, vague words on inheritance are as bad as giving in."],
+    [],
+  ]
+  expect not tab.has_text(css(".minutes"), "shadow")
+}
+
+// What a clerk would write down from her speech alone.
+fn hints_heard(speech: Str) -> List<Text> {
+  var heard = List<Text>()
+  for topic in Topic.all {
+    if speech.contains("on {topic.noun} pains me most") {
+      heard.push("She said that {topic.noun} pained her most.")
+    }
+
+    if speech.contains("Vague words on {topic.noun} are as bad") {
+      heard.push("To her, vague words on {topic.noun} are as bad as giving in.")
+    }
+  }
+
+  heard
+}
+
+test "after every exchange of any talks, the minutes have just the hints that she spoke" {
+  set_time_limit(120s)
+  number = each(1, 7, 2026)
+  tab = open_talks(number)
+  var heard = List<List<Text>>(), rng = random.new(number)
+  for _ in 0..12 {
+    propose(tab, random_package(edit rng).terms)
+    heard.push(hints_heard(tab.texts(css(".speech"))[0]))
+    expect minuted_hints(tab) == heard
+  }
+
+  expect heard.sum(it => it.size) == tab.count(css(".verdict:not(.yes)"))
+  tab.reload()
+  expect minuted_hints(tab) == heard
+}
+
+test "on a small phone, the longer kind of hint fits beneath its packages" {
+  set_time_limit(120s)
+  tab = open_talks()
+  tab.resize(320, 740)
+  propose(tab, [:larkmoor, :larkmoor, :vague, :larkmoor, :even, :brume])
+  hint = tab.bounding_box(css(".hint"))
+  for package in tab.bounding_boxes(css(".package")) { expect package.y + package.height <= hint.y }
+  for part in ["html", ".minutes", ".hint"] { expect not tab.overflows_horizontally(css(part)) }
 }
