@@ -75,10 +75,14 @@ footer {
 }
 
 .proposal { display: grid; gap: 0.2rem; color: var(--faded-ink); text-align: center }
+.proposal small { line-height: 1.2 }
+.advice { grid-column: 1 / -1 }
 
 @media (max-width: 640px) {
   .article, footer { grid-template-columns: 1fr }
   .heading { display: flex; grid-row: auto; align-items: center; justify-content: space-between }
   .choice { min-height: 2.6rem; font-size: 0.8rem }
   .wording { min-height: 2.6em }
+  .proposal { grid-template-columns: 1fr auto; column-gap: 0.6rem; align-items: center }
+  .proposal small { font-size: 0.85rem }
 }

@@ -53,12 +53,14 @@ view Choice(topic: Topic, term: Term) {
 
 view Proposal() {
   live obstacle = game.obstacle(play.talks, play.draft)
+  live left = play.talks.exchanges_left()
 
   <div class="proposal">
     <button class="primary" disabled={@obstacle is not none} on.click={propose()}>
       "Propose these terms"
     </button>
-    <small>{advice(@obstacle, play.talks.exchanges_left())}</small>
+    <small>"{@left.with_noun("exchange", "exchanges")} left"</small>
+    if advice(@obstacle, @left) is some(words) { <small class="advice">{words}</small> }
   </div>
 }
 
@@ -68,12 +70,12 @@ fn propose() {
   Window.scroll_into_view("envoy")
 }
 
-fn advice(obstacle: Obstacle?, exchanges_left: Int) -> Text {
+fn advice(obstacle: Obstacle?, exchanges_left: Int) -> Text? {
   match obstacle {
     some(:out_of_time) => "Time is up. Sign her offer."
     some(:already_offered) => "This is her offer. You can sign it."
     some(:already_refused) => "She has refused these terms."
     none if exchanges_left == 1 => "Last one! A no may cost you her present offer."
-    none => "{exchanges_left} exchanges left"
+    none => none
   }
 }

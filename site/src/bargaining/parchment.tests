@@ -1,5 +1,5 @@
 import test_tabs { css }
-import ../steps { draft, open_talks }
+import ../steps { bargain, draft, open_talks }
 
 with test_tabs
 
@@ -44,4 +44,40 @@ test "a double click spends one exchange" {
   expect tab.is_visible("She has refused these terms.") and tab.is_disabled("Propose these terms")
   tab.click("We steer")
   expect tab.is_visible("11 exchanges left")
+}
+
+test "after an answer, the exchanges left show as well as the advice" {
+  tab = open_talks()
+  steps.propose(tab, [Term.even; 6])
+  expect tab.is_visible("She has refused these terms.") and tab.is_visible("11 exchanges left")
+  steps.propose(tab, [:larkmoor, :even, :vague, :larkmoor, :even, :brume])
+  steps.propose(tab, bargain)
+  expect tab.is_visible("This is her offer. You can sign it.")
+    and tab.is_visible("9 exchanges left")
+}
+
+test "the exchanges left show before and after each of the twelve" {
+  set_time_limit(120s)
+  tab = open_talks()
+  tab.click("Mostly ours")
+  var shown = List<Text>()
+  for exchange in 0..12 {
+    tab.click(css(".topic-altitude .term-{Term.all[exchange % 4].name} input"))
+    tab.click(css(".topic-moorings .term-{Term.all[exchange / 4].name} input"))
+    shown.push(tab.texts(css(".proposal small")).join(". "))
+    tab.click("Propose these terms")
+    shown.push(tab.texts(css(".proposal small")).join(". "))
+  }
+
+  for spent in 0..10 {
+    expect shown[2 * spent] == "{12 - spent} exchanges left"
+    expect shown[2 * spent + 1] == "{11 - spent} exchanges left. She has refused these terms."
+  }
+
+  expect shown[20..] == [
+    "2 exchanges left",
+    "1 exchange left. She has refused these terms.",
+    "1 exchange left. Last one! A no may cost you her present offer.",
+    "0 exchanges left. Time is up. Sign her offer.",
+  ]
 }
