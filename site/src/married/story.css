@@ -19,12 +19,14 @@ footer { display: flex; gap: 0.8em; align-items: center; margin-top: auto; color
 
 .stamp {
   flex: none;
+  max-width: 14.5em;
   padding: 0.3em 0.6em;
   border: 3px double;
   border-radius: 4px;
   color: var(--verdict);
   font-size: 0.72em;
   letter-spacing: 0.06em;
+  text-align: center;
   text-transform: uppercase;
   rotate: -3deg;
 }

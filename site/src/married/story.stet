@@ -49,7 +49,8 @@ view Citation(dispute: Dispute) {
 }
 
 fn stamp(told: Page) -> Text {
-  if told.temper.is_quarrel { "Quarrel −{-told.change}" } else { "Accommodation +{told.change}" }
+  if told.temper.is_quarrel { return "Quarrel −{-told.change}" }
+  if told.change == 0 { "Accommodation: the bond is full" } else { "Accommodation +{told.change}" }
 }
 
 table moral(temper: Temper, way: Way) -> Str {

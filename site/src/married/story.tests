@@ -1,7 +1,7 @@
 import test_tabs { css }
 import ../rules/contract { Contract, Term }
 import ../rules/game { Game }
-import ../steps { open_album }
+import ../steps { open_album, open_wedding }
 
 with test_tabs
 
@@ -41,4 +41,24 @@ test "every story in the album shows what the rules worked out" {
   expect tab.texts(css(".readings .term-brume")) == argued.map(it => "Brume’s reading {it.brume}")
   expect tab.texts(css(".outcome")) == pages.map(it => Text(it.dispute.outcome()))
   expect tab.texts(css(".story footer small")) == pages.map(expected_moral)
+}
+
+test "an accommodation that adds nothing says that the bond is full" {
+  set_time_limit(120s)
+  tab = open_wedding([:even, :even, :even, :even, :even, :brume])
+  var years = List<Text>(), stamps = List<Text>()
+  for page in 0..18 {
+    tab.click("Turn the page")
+    years.append(tab.texts(css(".story .eyebrow")))
+    stamps.append(tab.texts(css(".stamp")))
+    expect tab.is_visible("The bond stands at 100") == (page >= 13)
+    expect not tab.screen().contains("+0")
+  }
+
+  expect years[13..] == ["Year 30", "Year 32", "Year 34", "Year 36", "Year 37"]
+  expect stamps[13] == "Accommodation +3"
+  expect stamps[14..] == ["Accommodation: the bond is full"; 4]
+  tab.click("Open the album")
+  expect tab.texts(css(".stamp")) == stamps and not tab.screen().contains("+0")
+  expect tab.texts(css(".tally dd")) == ["18", "0", "100"]
 }

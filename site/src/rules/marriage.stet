@@ -21,6 +21,8 @@ pub type Marriage { pub readonly signed: Contract, pub readonly pages: List<Page
   // Nothing happens after an undocking.
   claim every i in 1..@pages.size { @pages[i - 1].bond > 0 }
   claim every page in @pages { is_fairly_told(page) }
+  // A page adds nothing only if the bond is full.
+  claim every page in @pages { page.change != 0 or page.bond == 100 }
 
 // What a page says of how the realms took a dispute agrees with the dispute. Nobody forces a
 // reading of plain words, nobody quarrels over equal shares, and only a quarrel weakens the bond.
