@@ -10,7 +10,7 @@ It's a page of HTML and SVG, written in Stet, whose pages are experimental. Run 
 
 ## How to play
 
-1. **Bargain.** You speak for Larkmoor. Each of six articles can go your way, go Brume's way, be halved, be vague or be left out. You know what your Queen cares about, and have twelve proposals in which to learn what Brume's envoy does. A package that she accepts becomes her standing offer. One that she refuses gets a counteroffer, which replaces it.
+1. **Bargain.** You speak for Larkmoor. Each of six articles can go your way, go Brume's way, be halved, be vague or be left out. You know what your Queen cares about, and have twelve proposals in which to learn what Brume's envoy does. A package that she accepts becomes her standing offer. One that she refuses gets a counteroffer, which replaces it, and a hint, which the minutes keep.
 2. **Sign** her standing offer whenever you like, or tear it up and marry with no contract. Vague words please both sides, since each expects them to be read its own way.
 3. **Live with it.** Up to eighteen events put the contract to work. Accommodations strengthen the bond between the islands, and quarrels weaken it. At zero, they undock.
 4. **Open the album,** which also has the envoy's secret orders and your proposals, so that you can check every answer she gave.
@@ -26,46 +26,54 @@ The rules are in `site/src/rules`, which has no vars or views. These are **prove
 | A game meets its own betrothal's envoy and weather. She hears your saved proposals in the order that you made them. | `game.stet` |
 | The envoy's priorities never change during the talks. She says yes exactly when the sum in her secret orders allows a package, and the same package always gets the same reaction. | `talks.stet`, `envoy.stet` |
 | She never rejects her standing offer, or one that she made in an earlier exchange. Once she has answered, her standing offer is the one in her latest answer, which is your own proposal if she said yes. | `talks.stet` |
+| Every refusal is recorded with a hint, no acceptance is, and later exchanges don't change it. Her orders bear it out: it names her sticking point if you left that vague, and otherwise an article that cost her most. | `talks.stet`, `envoy.stet` |
 | Giving her an article never turns a yes into a no, and a package that costs her less never gets a worse reaction. | `envoy.stet` |
 | She answers twelve proposals, and no more. Her search for an offer or a counteroffer always ends, and always finds one that she accepts. | `talks.stet`, `counteroffer.stet` |
 | While exchanges are left, any draft can be proposed but her standing offer and those that she has refused. | `game.stet` |
 | The marriage is lived under her standing offer, unless you tore it up. No move after the wedding changes that contract, whether it's Back or one that's added later. | `game.stet`, `moves.stet` |
+| Signing gives the game a signed contract, even if every article is left out. No other move does, so an elopement has none. | `moves.stet` |
 | Each dispute cites the signed clause on its topic, word for word. Only a clause that was left out has nothing to cite. | `marriage.stet`, `dispute.stet`, `wording.stet` |
 | Each one-sided clause has the phrase that gives the advantage to the realm that won it, such as "Larkmoor’s pilot shall set the course". | `wording.stet` |
 | A dispute has rival readings exactly when its clause is vague or missing, and they're that clause's own. On the moorings, each realm's reading names only the other realm. | `marriage.stet`, `dispute.stet`, `readings.stet` |
 | Under a plain clause, a dispute goes the way that was agreed, and tells the outcome that its story lists for that way. | `marriage.stet`, `dispute.stet` |
-| Equal shares never cause a quarrel. Every quarrel weakens the bond and nothing else does, by just the amount on its page. | `marriage.stet` |
+| Equal shares never cause a quarrel. Every quarrel weakens the bond and nothing else does, by just the amount on its page. A page adds nothing only if the bond is full. | `marriage.stet` |
 | Only an undocking cuts the story short, and it can't come before the sixth event. | `marriage.stet` |
 | Every betrothal has a plain contract that the envoy accepts and that delights the Queen, since her hopes are set by it. No plain contract that the envoy accepts wins more favor. A contract counts as the best plain bargain exactly when it's plain, acceptable and wins as much. | `betrothal.stet`, `queen.stet` |
 | Turning a page, or turning back, moves by one from the page that's open. Turning past the last opens the album. | `game.stet` |
 | A move changes nothing if the saved game's number, draft, proposals or wedding aren't those of the game that it was chosen in. So what's signed is that game's offer. | `moves.stet` |
-| The page saves in only one function. A move drops a betrothal or a proposal, tears up an offer or undoes a wedding only after you've said yes to a question. | `moves.stet`, `site/src/app.stet` |
+| The page saves in only one function. A move drops a betrothal or a proposal, tears up an offer or undoes a wedding only after you've said yes to that move's own question, with its exact words about what will be lost. | `moves.stet`, `site/src/app.stet` |
 
 **Where the proofs stop:**
 
 - They can't read English. They say which text is used, and not what it means.
 - They say nothing of what a view draws, or of which values `play.stet` hands to the views. Nor do they say that a button makes the right move, or passes the game that was on the screen.
 - They take it that drawing a betrothal and its weather returns.
-- The last one rests on Stet's experimental model of a page, and doesn't say which question was asked, or that `make_as_of`, the function that saves, does nothing but make the move.
+- The last one rests on Stet's experimental model of a page, and doesn't say that `make_and_save`, the one-line function that saves, does nothing but make the move.
 
 These are **only tested, in every case:**
 
 - That all 26 stories test their own articles and go the way that their clauses say, and that all 24 readings argue their own realm's side. Each is checked by a key phrase, and a new story fails until it has one. So are the envoy's remarks and the epitaphs. The rest of that prose was only read.
 - That each of the 24 clauses has the exact words that its button promises, on the parchment, in the deed and in the album.
 - That each of the 9,999 betrothals can be drawn, that its first six events cover all six articles, and that its best plain bargain lasts the forty years.
+- That in none of the 9,999 elopements do the stories, the readings or the verdict tell of a contract. That goes by a list of telltale words.
 - That each number keeps the realms and the weather that it had in the first version, by a checksum.
 
 These are **only tested, on examples or generated games:**
 
 - That the page shows what the rules worked out: the stories, the figures, the chart and the pictures. Most of those tests play betrothal 7. In three others, the events are read back, and the envoy's answers are worked out again from her published papers. So are those of six generated talks.
 - Saving, two tabs at once, fitting a phone, opening each screen at its top, and that no tooltip is for the mouse alone.
-- That a saved game replays to the same talks, and that her counteroffers are still those of the first version. A save holds only your choices, so changing them would rewrite a signed contract.
-- That the envoy's hints are true.
+- That each kind of move, made in a stale tab, leaves the save as it was. So does a no to each question.
+- That each screen from the wedding on tells of a contract exactly when one was signed, by the same telltale words.
+- That a saved game replays to the same talks, and that her answers, hints and counteroffers and the bond haven't changed, by checksums over sample talks in every betrothal.
+- That she speaks the hint that's recorded, and that the minutes show the one that she spoke.
+- That the page shows the exchanges left, and says when the bond is full.
 - The sums behind the Queen's favor, and how far each dispute moves the bond. That's compared with a plain model, along with who wins each quarrel.
 
 These are **checked at run time:** a betrothal number that's out of range is refused, whether it's typed or saved. A save's proposals after the twelfth are ignored, and a place past the last page is taken as the last. Any index or sum that the compiler couldn't prove safe has a guard.
 
 ## What the owner has settled
+
+These must always hold. The lists above say how far each is proved or tested.
 
 - Only her standing offer can be signed. The twelfth proposal is meant to be a gamble, and the page warns of it.
 - A signed contract must outlast later versions, and a saved game reopens with the same answers, contract, events and bond. A save doesn't hold the terms, so the draws and her counteroffers in the twelve exchanges are fixed for good. Keep the tests in `rules/game.tests` that pin them.
