@@ -6,7 +6,7 @@ It's a page of HTML and SVG, written in Stet, whose pages are experimental. Run 
 
 ## Questions for the owner
 
-- **Should "New betrothal" still name a contract when there's none?** The ticket gives its warning word for word, as "Its talks, its contract and its album will be lost." So it says that on every screen, even in the talks and after an elopement. The alternative is to leave out "its contract" until one is signed.
+- **Should "Skip to the album" ask about an anniversary that the islands won't reach?** It doesn't, since nothing would be lost. So a sharp player can tell, a few pages early, that an undocking is coming.
 
 ## How to play
 
@@ -76,13 +76,28 @@ These are **checked at run time:** a betrothal number that's out of range is ref
 These must always hold. The lists above say how far each is proved or tested.
 
 - Only her standing offer can be signed. The twelfth proposal is meant to be a gamble, and the page warns of it.
-- A signed contract must outlast later versions, and a saved game reopens with the same answers, contract, events and bond. A save doesn't hold the terms, so the draws and her counteroffers in the twelve exchanges are fixed for good. Keep the tests in `rules/game.tests` that pin them.
-- The page tells of a signed contract exactly when you signed one. An elopement has its own words at the wedding, at each dispute, in the finale and in the keepsakes, and has no deed. Its events, readings, bond, ending and Queen's mood are those of a contract with all six articles left out. If you sign such a contract, it's still told as one.
+- The envoy answers twelve proposals at most in a whole game, all by the same priorities.
+- Nothing that you do at an anniversary changes an earlier page, or anything that you signed before.
+- Each dispute cites the clause in force in its year, and has rival readings exactly when that's vague or missing.
+- A signed contract must outlast later versions of the page, and a saved game reopens with the same answers, contract, codicils, events and bond. A save doesn't hold the terms, so the draws and her counteroffers in the twelve exchanges are fixed for good. Keep the tests in `rules/game.tests` that pin them.
+- A page tells of a signed contract exactly when you had signed one by then. Until you do, an elopement has its own words at the wedding, at each dispute and anniversary, in the finale and in the keepsakes, and has no deed. Its events, readings, bond, ending and Queen's mood are those of a contract with all six articles left out. If you sign such a contract, it's still told as one.
 - The minutes give each refusal the hint that she spoke then, and it never changes. It shows without hovering, and tells nothing that she didn't say. An acceptance has none.
 - The number of exchanges left shows throughout the talks, as well as any advice.
 - An accommodation that adds nothing says that the bond is full.
 - A move that's refused as stale changes nothing.
-- Each of the three questions that throw something away says what will be lost, and a no changes nothing.
+- Each of the four questions that throw something away says what will be lost, and a no changes nothing. "New betrothal" names a contract only if you've signed one.
+
+## The anniversaries
+
+- **The pages.** Years 13 and 26 each have a page between the events, unless the islands have undocked. It shows the terms in force, and a ledger of each article's net change to the bond so far. You send for the envoy, or let things stand.
+- **The talks resume.** The twelve exchanges last a lifetime. Her priorities, standing offer, minutes and exchange numbers carry on, and she answers as she would have before the wedding. Your draft starts as the terms in force. You can sign her standing offer, even with no exchanges left, unless it's the contract in force. Or you can still let things stand, and spent exchanges stay spent.
+- **Settling.** Signing, or letting things stand, settles an anniversary for good. Back shows what was decided. Neither turning pages nor Play passes an unsettled one. While one is unsettled or still to come, "Skip to the album" asks first, and a yes lets them stand.
+- **A codicil** governs later events only. Signing doesn't move the bond, and earlier quarrels still count against their article. A dispute names the codicil that last changed its clause. A clause that's struck out is told as that, and counts as left out. Each picture shows the terms of its own year.
+- **After an elopement,** she brings a copy of the offer that you tore up. What you sign then is a first contract, and not a codicil. The keepsakes have both confetti and deed.
+- **The Queen** judges the whole marriage, by the average, rounded down, of her favor for the terms in force from the wedding, from year 13 and from year 26. After an undocking, the last terms count for what's left. At an anniversary, each favor and mood is what she'd end with if those terms lasted.
+- **The album** has the anniversaries in their places, and the final ledger. They aren't accommodations or quarrels. The deed stays as first signed, followed by each codicil's year and changed clauses. Her secrets say when each proposal was made, and what each signed version cost her. The dashed line is still the best plain bargain, never amended. "You found the best bargain" needs such a bargain in force throughout.
+- **Readings.** Each article's first, second and third events have their own pairs of rival readings.
+- **Saves.** A reload keeps all this, even in mid-talks. An older save reopens on the same event, or album, with the same figures, and the anniversaries behind it were let stand.
 
 ## Where the brief was silent
 
