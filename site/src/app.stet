@@ -14,11 +14,12 @@ claim before moves.make(_, _, move) {
 }
 
 // That question was the move's own, and said what would be lost.
-claim before moves.make(_, _, move) {
+claim before moves.make(_, seen, move) {
   match move {
     :negotiate_again => was_agreed("Turn back the years?", "This album will be lost.")
-    :leave =>
+    :leave if seen.has_signed() =>
       was_agreed("Leave this betrothal?", "Its talks, its contract and its album will be lost.")
+    :leave => was_agreed("Leave this betrothal?", "Its talks and its album will be lost.")
     :elope => was_agreed(
       "Tear up her offer?",
       "All six articles will be left out, and open to any reading.",
@@ -67,7 +68,12 @@ view Frame(children: view()) {
 
 fn leave() {
   asked_about = play.shown
-  detail = "Its talks, its contract and its album will be lost."
+  detail = if asked_about.has_signed() {
+    "Its talks, its contract and its album will be lost."
+  } else {
+    "Its talks and its album will be lost."
+  }
+
   if await dialog.confirm("Leave this betrothal?", detail: detail, accept: "Leave it") {
     play.make_as_of(asked_about, :leave)
   }

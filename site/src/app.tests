@@ -57,6 +57,13 @@ test "each question says what will be lost, and a no changes nothing" {
       "Leave this betrothal?",
       "Its talks, its contract and its album will be lost.",
     ),
+    ([], "New betrothal", "Leave this betrothal?", "Its talks and its album will be lost."),
+    (
+      ["Sign her offer", "Marry with no contract", "Tear it up"],
+      "New betrothal",
+      "Leave this betrothal?",
+      "Its talks and its album will be lost.",
+    ),
     (
       ["Sign her offer"],
       "Marry with no contract",

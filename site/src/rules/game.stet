@@ -71,9 +71,11 @@ pub fn Game.talks(self) -> Talks {
   talks
 }
 
+pub fn Game.has_signed(self) -> Bool { @stage is :married | :album and not @has_eloped }
+
 // There's none before the wedding, or after an elopement.
 pub fn Game.signed_contract(self) -> Contract? {
-  if @stage is :title | :talks or @has_eloped { return none }
+  if not @has_signed() { return none }
   @talks().offer
 }
 
