@@ -12,12 +12,24 @@ pub const last_year = 40
 // The years fall into three ages, and each age tests every topic once.
 const years_in_an_age = 13
 
+// The wedding opens age 0, and an anniversary opens each of the others.
+pub type Age = Int where 0 <= it <= 2
+
+pub fn opening_year(age: Age) -> Int { age * years_in_an_age }
+
 const names: List<Text> = ["Linnet", "Sorrel", "Merle", "Robin", "Tansy", "Pipit", "Teal", "Avery"]
 
 // How hard an incident presses on people's tempers.
 pub type Force = Int where 1 <= it <= 4
 
 pub data Event { year: Int, incident: Incident, force: Force }
+
+pub fn Event.age(self) -> Age {
+  claim (result == 0) == (@year < 13) and (result == 2) == (@year >= 26)
+
+  if @year < opening_year(1) { return 0 }
+  if @year < opening_year(2) { 1 } else { 2 }
+}
 
 pub fn forty_years(number: Number) -> List<Event> {
   var rng = random.stream(number, 1)

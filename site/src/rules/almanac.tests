@@ -6,6 +6,8 @@ test "in every betrothal, each age tests every topic once" {
     for age in events.chunks(6) {
       expect Set.of(age.map(event => event.incident.topic)).size == 6
     }
+
+    for i, event in events { expect event.age() == i / 6 and event.year is not 13 | 26 }
   }
 }
 

@@ -26,7 +26,7 @@ pub fn Dispute.new(signed: Contract, event: Event, way_if_open: Way) -> Dispute 
     event,
     term,
     citation: clause(signed, topic),
-    readings: rival_readings(topic, term),
+    readings: rival_readings(topic, term, event.age()),
     way: plain_way(term) else way_if_open,
   }
 }
@@ -55,7 +55,7 @@ pub spec fn is_true_to(dispute: Dispute, signed: Contract) -> Bool {
   term = signed.term(topic)
   dispute.term == term
     and dispute.citation == clause(signed, topic)
-    and dispute.readings == rival_readings(topic, term)
+    and dispute.readings == rival_readings(topic, term, dispute.event.age())
     and (dispute.readings is not none) == (term == :vague or term == :missing)
     and (term != :larkmoor or dispute.way == :larkmoor)
     and (term != :even or dispute.way == :even)

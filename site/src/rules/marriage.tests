@@ -22,6 +22,11 @@ test "quarrels over vague words grow worse, and the realms win them by turns" {
   expect quarrels.map(page => page.dispute.way) == [:larkmoor, :brume, :larkmoor]
 }
 
+test "no two events of a marriage have the same readings" {
+  argued = wed(Contract.all(:vague)).pages.filter_map(page => page.dispute.readings)
+  expect Set.of(argued).size == 18
+}
+
 test "vague words on a small matter are read generously" {
   page = wed(bargain.amended(:altitude, :vague)).pages[0]
   expect page.temper == :generous and page.dispute.way == :even and page.bond == 63
