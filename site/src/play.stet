@@ -4,6 +4,7 @@ import widgets/toasts
 import ./rules/betrothal { Betrothal }
 import ./rules/game { Game, no_game }
 import ./rules/moves { Move }
+import ./rules/versions { Versions }
 
 live saved = storage.slot("game", no_game)
 
@@ -15,7 +16,8 @@ pub live parties = Betrothal(@number)
 pub live talks = @shown.talks()
 pub live signed_contract = @shown.signed_contract()
 pub live life = @shown.marriage()
-pub live best_life = @shown.marriage_under(@parties.best_bargain)
+pub live versions = @life.versions
+pub live best_life = @shown.marriage_under(Versions.unamended(@parties.best_bargain))
 pub live pages_turned = @shown.open_page()
 
 pub fn make(move: Move) { make_as_of(@shown, move) }

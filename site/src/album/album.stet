@@ -60,7 +60,7 @@ view Photographs() {
       <div class="paper">
         <div class="photograph still">
           <Sky
-            shown={scene.of_page(play.life.signed, told)}
+            shown={scene.of_page(play.versions, told)}
             label="The islands in year {told.dispute.event.year}"
           />
         </div>

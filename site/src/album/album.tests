@@ -3,6 +3,7 @@ import ../rules/almanac { forty_years }
 import ../rules/betrothal { Betrothal, Number }
 import ../rules/contract { Term }
 import ../rules/marriage { Marriage }
+import ../rules/versions { Versions }
 import ../steps { bargain, open_album, open_talks, open_wedding, propose, turn_pages }
 
 with test_tabs
@@ -53,7 +54,7 @@ test "each betrothal's album has its own events and dashed line, and leads back 
   expect tab.texts(css(".story header + p")) == events.map(it => it.incident.trouble)
 
   parties = Betrothal(number)
-  best = Marriage(parties, parties.best_bargain, events).pages
+  best = Marriage(parties, Versions.unamended(parties.best_bargain), events).pages
   points = best.map(it => "{it.dispute.event.year * 13},{100 - it.bond}").join(" ")
   expect tab.attribute(css(".rival"), "points") == "0,40 {points}"
 

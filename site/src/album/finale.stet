@@ -8,12 +8,12 @@ import ../rules/verdict
 
 pub view Finale() {
   live ending = play.life.ending()
-  live mood = play.parties.queen.mood(play.life.signed)
+  live mood = play.parties.queen.mood(play.versions.terms(0))
   live cause = if play.signed_contract is none { "elopement" } else { "contract" }
 
   <div class="finale">
     <div class="window">
-      <Sky shown={scene.of_ending(play.life.signed, @ending)} label="The islands at the end"/>
+      <Sky shown={scene.of_ending(play.versions.terms(2), @ending)} label="The islands at the end"/>
     </div>
     <section class="paper">
       <header>
@@ -33,9 +33,9 @@ pub view Finale() {
     <figure>
       <BondChart pages={play.life.pages} rival={play.best_life.pages}/>
       <figcaption>
-        if play.parties.is_best_plain_bargain(play.life.signed) {
+        if play.parties.is_best_plain_bargain(play.versions.terms(0)) {
           "You found the best bargain for your Queen that could be had in plain words."
-          if play.life.signed != play.parties.best_bargain {
+          if play.versions.terms(0) != play.parties.best_bargain {
             " The dashed line is the bond under another that pleases her as much."
           }
         } else {

@@ -62,7 +62,7 @@ fn topic_columns(is_signed: Bool) -> List<data_table.Column> {
 }
 
 fn topic_row(topic: Topic) -> TopicRow {
-  term = play.life.signed.term(topic)
+  term = play.versions.terms(0).term(topic)
   TopicRow {
     title: topic.title,
     queen: play.parties.queen.stakes.weight(topic),

@@ -2,6 +2,7 @@
 import ../rules/contract { Contract, Term, Topic }
 import ../rules/incident { Way, Weather }
 import ../rules/marriage { Ending, Page }
+import ../rules/versions { Versions }
 
 // How far each island's middle is from the middle of the picture, once they've docked.
 pub const docked = 172
@@ -41,7 +42,8 @@ pub fn of_wedding(signed: Contract) -> Scene {
 }
 
 // The clause in dispute is drawn as it was settled.
-pub fn of_page(signed: Contract, told: Page) -> Scene {
+pub fn of_page(versions: Versions, told: Page) -> Scene {
+  signed = versions.terms(told.dispute.event.age())
   Scene {
     terms: without_rain(signed).amended(told.dispute.topic(), as_term(told.dispute.way)),
     weather: told.dispute.event.incident.weather,

@@ -1,6 +1,7 @@
 import test_tabs { css }
 import ../rules/contract { Contract, Term }
 import ../rules/game { Game }
+import ../rules/versions { Versions }
 import ../steps { open_album, open_wedding }
 
 with test_tabs
@@ -33,7 +34,7 @@ test "every story in the album shows what the rules worked out" {
     [:vague, :brume, :missing, :larkmoor, :even, :brume],
   )
   tab = open_album(terms)
-  pages = Game(7).marriage_under(Contract { terms }).pages
+  pages = Game(7).marriage_under(Versions.unamended(Contract { terms })).pages
   argued = pages.filter_map(it => it.dispute.readings)
   expect tab.texts(css("blockquote")) == pages.filter_map(it => it.dispute.citation)
   expect tab.texts(css(".readings .term-larkmoor"))

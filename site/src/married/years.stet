@@ -11,8 +11,8 @@ import ./story { Story }
 pub view Years() {
   live told = play.life.pages.get(play.pages_turned - 1)
   live shown = match @told {
-    some(latest) => scene.of_page(play.life.signed, latest)
-    none => scene.of_wedding(play.life.signed)
+    some(latest) => scene.of_page(play.versions, latest)
+    none => scene.of_wedding(play.versions.terms(0))
   }
 
   <main>

@@ -1,8 +1,13 @@
+import ./contract { Contract }
 import ./storms
 
 fn drought_under(term: Term) -> Dispute {
   signed = Contract.all(:even).amended(:rain, term)
-  Dispute(signed, Event { year: 5, incident: storms.all[4], force: 2 }, :larkmoor)
+  Dispute(
+    Versions.unamended(signed),
+    Event { year: 5, incident: storms.all[4], force: 2 },
+    :larkmoor,
+  )
 }
 
 test "a plain clause is quoted and enforced" {

@@ -6,6 +6,7 @@ import ./betrothal { Betrothal, Number }
 import ./contract { Contract }
 import ./marriage { Marriage }
 import ./talks { Talks }
+import ./versions { Versions }
 
 pub type Stage = title | talks | married | album
 pub Stage is Json
@@ -79,22 +80,22 @@ pub fn Game.signed_contract(self) -> Contract? {
   @talks().offer
 }
 
-// An elopement is lived as if all six articles had been left out.
 pub fn Game.marriage(self) -> Marriage {
   // What gets signed is the standing offer, and never a draft that the envoy hasn't seen.
-  claim result.signed == if @has_eloped { Contract.all(:missing) } else { @talks().offer }
-  claim result == @marriage_under(result.signed)
+  claim result.versions.terms(0)
+    == if @has_signed() { @talks().offer } else { Contract.all(:missing) }
+  claim result == @marriage_under(result.versions)
 
-  @marriage_under(if @has_eloped { Contract.all(:missing) } else { @talks().offer })
+  @marriage_under(Versions { signed: [@signed_contract(), none, none] })
 }
 
-pub fn Game.marriage_under(self, contract: Contract) -> Marriage {
-  // Whatever the contract, it meets this betrothal's own weather and its own two realms.
-  claim result.signed == contract
+pub fn Game.marriage_under(self, versions: Versions) -> Marriage {
+  // Whatever is signed, it meets this betrothal's own weather and its own two realms.
+  claim result.versions == versions
   claim every i, page in result.pages { page.dispute.event == forty_years(@number)[i] }
-  claim result == Marriage(Betrothal(@number), contract, forty_years(@number))
+  claim result == Marriage(Betrothal(@number), versions, forty_years(@number))
 
-  Marriage(Betrothal(@number), contract, forty_years(@number))
+  Marriage(Betrothal(@number), versions, forty_years(@number))
 }
 
 pub fn Game.redraft(edit self, package: Contract) {
@@ -157,6 +158,6 @@ pub fn Game.skip_to_album(edit self) {
 // So the claims on Game, that these fields stay as they are, keep the signed contract as it is.
 pub proof fn the_same_choices_sign_the_same_contract(one: Game, other: Game) {
   require one.number == other.number and one.proposals == other.proposals
-  require one.has_eloped == other.has_eloped
-  claim one.marriage().signed == other.marriage().signed
+  require one.has_signed() == other.has_signed()
+  claim one.marriage().versions == other.marriage().versions
 }

@@ -65,7 +65,7 @@ test "the offer that was on the table is the contract, whatever is done after th
   held = game.talks()
   game.wed(false)
   lived = game.marriage()
-  expect lived.signed == held.offer
+  expect lived.versions == Versions.unamended(held.offer)
   for move in moves {
     make(edit game, move)
     game = reloaded(game)
@@ -84,7 +84,8 @@ test "a game that was saved by the first version still has its contract and its 
     """
   game = json.try_decode<Game>(text) else panic("an old save can't be read")
   expect game.stage == :married and game.pages_turned == 3
-  expect game.marriage().signed.terms == [:brume, :brume, :larkmoor, :vague, :larkmoor, :brume]
+  expect game.marriage().versions.terms(0).terms
+    == [:brume, :brume, :larkmoor, :vague, :larkmoor, :brume]
   expect game.marriage().bond() == 17
 }
 
@@ -136,7 +137,9 @@ test "every number keeps its answers, its hints, and the bond under what was sig
 
     events = forty_years(number)
     for terms in [held.offer, Contract.all(:missing)] {
-      for page in Marriage(parties, terms, events).pages { mix(edit bonds, page.bond) }
+      for page in Marriage(parties, Versions.unamended(terms), events).pages {
+        mix(edit bonds, page.bond)
+      }
     }
   }
 

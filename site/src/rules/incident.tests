@@ -4,6 +4,7 @@ import ./births
 import ./contract { Contract, Term }
 import ./dispute { Dispute }
 import ./storms
+import ./versions { Versions }
 
 // A story's `trouble` has the words `at_stake`. Its even outcome has the words `shared`, and its
 // other two have the words `won`. Those are written once for both realms, so that a swap shows.
@@ -63,7 +64,7 @@ fn every_story() -> List<Incident> {
 
 fn told_under(story: Incident, term: Term) -> Text {
   signed = Contract.all(:missing).amended(story.topic, term)
-  Dispute(signed, Event { year: 1, incident: story, force: 1 }, :even).outcome()
+  Dispute(Versions.unamended(signed), Event { year: 1, incident: story, force: 1 }, :even).outcome()
 }
 
 test "every story tests its own article, and goes the way that a plain clause says" {

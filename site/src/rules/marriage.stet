@@ -1,10 +1,10 @@
-// Married life under a signed contract, told as the pages of an album.
+// Married life under what was signed, told as the pages of an album.
 import ./almanac { Event, last_year }
 import ./betrothal { Betrothal }
-import ./contract { Contract }
 import ./dispute { Dispute, is_true_to }
 import ./incident { Way }
 import ./temper { Pressure, Temper, worst_blow }
+import ./versions { Versions }
 
 pub const wedding_bond = 60
 
@@ -16,8 +16,8 @@ pub data Page { dispute: Dispute, temper: Temper, change: Int, bond: Bond }
 
 pub type Ending = golden | weathered | cold | undocked
 
-pub type Marriage { pub readonly signed: Contract, pub readonly pages: List<Page> }
-  claim every page in @pages { is_true_to(page.dispute, @signed) }
+pub type Marriage { pub readonly versions: Versions, pub readonly pages: List<Page> }
+  claim every page in @pages { is_true_to(page.dispute, @versions) }
   // Nothing happens after an undocking.
   claim every i in 1..@pages.size { @pages[i - 1].bond > 0 }
   claim every page in @pages { is_fairly_told(page) }
@@ -33,8 +33,8 @@ spec fn is_fairly_told(page: Page) -> Bool {
     and page.temper.is_quarrel == (page.change < 0)
 }
 
-pub fn Marriage.new(betrothal: Betrothal, signed: Contract, events: [Event]) -> Marriage {
-  claim result.signed == signed
+pub fn Marriage.new(betrothal: Betrothal, versions: Versions, events: [Event]) -> Marriage {
+  claim result.versions == versions
   claim result.pages.size <= events.size
   claim every i, page in result.pages { page.dispute.event == events[i] }
 
@@ -46,7 +46,7 @@ pub fn Marriage.new(betrothal: Betrothal, signed: Contract, events: [Event]) -> 
     page.bond == page.change + if i == 0 { 60 } else { result.pages[i - 1].bond }
   }
 
-  var marriage = Marriage { signed, pages: [] }
+  var marriage = Marriage { versions, pages: [] }
   for event in events {
     invariant marriage.bond() >= wedding_bond - worst_blow * marriage.pages.size
 
@@ -67,8 +67,8 @@ fn Marriage.next_page(self, betrothal: Betrothal, event: Event) -> Page {
     bond: @bond(),
   }
 
-  (temper, change) = pressure.response(@signed.term(topic))
-  dispute = Dispute(@signed, event, if temper.is_quarrel { pressure.victor() } else { Way.even })
+  (temper, change) = pressure.response(@versions.terms(event.age()).term(topic))
+  dispute = Dispute(@versions, event, if temper.is_quarrel { pressure.victor() } else { Way.even })
   bond = (@bond() + change).clamp(0, 100)
   Page { dispute, temper, change: bond - @bond(), bond }
 }

@@ -1,11 +1,14 @@
 // In betrothal 7, the Queen's stakes are 4 5 2 6 3 1, and the envoy's are 1 6 3 4 2 5.
 import ./almanac { forty_years }
 import ./betrothal { Number }
+import ./contract { Contract, Term }
 
 const bargain = Contract { terms: [:larkmoor, :brume, :brume, :larkmoor, :larkmoor, :brume] }
 const seventh = Betrothal(7)
 
-fn wed(signed: Contract) -> Marriage { Marriage(seventh, signed, forty_years(7)) }
+fn wed(signed: Contract) -> Marriage {
+  Marriage(seventh, Versions.unamended(signed), forty_years(7))
+}
 
 test "a clause that was traded away rankles only where the loser cares" {
   marriage = wed(bargain)
@@ -42,14 +45,16 @@ test "the best plain bargain lasts the forty years in every betrothal" {
   set_time_limit(120s)
   for number in 1..=9999 {
     betrothal = Betrothal(number)
-    expect Marriage(betrothal, betrothal.best_bargain, forty_years(number)).years() == 40
+    best = Versions.unamended(betrothal.best_bargain)
+    expect Marriage(betrothal, best, forty_years(number)).years() == 40
   }
 }
 
 test "in the first sixty betrothals, the best plain bargain doesn't even go cold" {
   number: Number = each(1..=60)
   betrothal = Betrothal(number)
-  expect Marriage(betrothal, betrothal.best_bargain, forty_years(number)).bond() >= 40
+  best = Versions.unamended(betrothal.best_bargain)
+  expect Marriage(betrothal, best, forty_years(number)).bond() >= 40
 }
 
 test "the changes add up to the bond" (signed: Contract) {
@@ -60,18 +65,22 @@ test "the changes add up to the bond" (signed: Contract) {
 test "the ending follows the final bond" {
   marriage = wed(bargain)
   endings = [0, 1, 39, 40, 69, 70].map(
-    bond => Marriage { signed: bargain, pages: [Page { ..marriage.pages[0], bond }] }.ending()
+    bond => Marriage { ..marriage, pages: [Page { ..marriage.pages[0], bond }] }.ending()
   )
   expect endings == [:undocked, :cold, :cold, :weathered, :weathered, :golden]
 }
 
 // The sums of married life, written out flat. It shares no code with temper.stet, which it checks.
-fn plain_model(parties: Betrothal, signed: Contract, events: [Event]) -> List<(Int, Way)> {
+fn plain_model(parties: Betrothal, signed: [Contract?; 3], events: [Event]) -> List<(Int, Way)> {
   var told = List<(Int, Way)>(), bond = 60, quarrels = [0; 6]
   for event in events {
     i = Int(event.incident.topic)
     (ours, theirs) = (parties.queen.stakes.weights[i], parties.envoy.stakes.weights[i])
-    term = signed.terms[i]
+    var term = Term.missing
+    for version, year in [0, 13, 26] {
+      if year < event.year and signed[version] is some(contract) { term = contract.terms[i] }
+    }
+
     var change = 3, way = Way.even
     if term is :larkmoor | :brume {
       way = if term == :larkmoor { :larkmoor } else { :brume }
@@ -98,8 +107,16 @@ fn plain_model(parties: Betrothal, signed: Contract, events: [Event]) -> List<(I
   told
 }
 
-test "any marriage agrees with a plain model" (number: Number, signed: Contract) {
+fn expect_as_modeled(number: Number, versions: Versions) {
   (parties, events) = (Betrothal(number), forty_years(number))
-  told = Marriage(parties, signed, events).pages.map(page => (Int(page.bond), page.dispute.way))
-  expect told == plain_model(parties, signed, events)
+  told = Marriage(parties, versions, events).pages.map(page => (Int(page.bond), page.dispute.way))
+  expect told == plain_model(parties, versions.signed, events)
+}
+
+test "any marriage agrees with a plain model" (number: Number, signed: Contract) {
+  expect_as_modeled(number, Versions.unamended(signed))
+}
+
+test "any marriage with codicils agrees with it too" (number: Number, versions: Versions) {
+  expect_as_modeled(number, versions)
 }

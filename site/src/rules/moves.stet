@@ -39,7 +39,7 @@ pub fn make(edit saved: Game, seen: Game, move: Move) -> Bool {
   spec has_signed = move == :sign and result and was.stage == :talks
   claim if has_signed { saved.stage == :married }
   claim if saved.marriage() returns life {
-    if seen.talks() returns held { not has_signed or life.signed == held.offer }
+    if seen.talks() returns held { not has_signed or life.versions.terms(0) == held.offer }
   }
 
   // Signing makes a contract, even one that leaves everything out, and no other move does.
@@ -61,7 +61,7 @@ pub fn make(edit saved: Game, seen: Game, move: Move) -> Bool {
 
   // For as long as a marriage is kept, its contract stays as it was signed.
   claim if was.stage is :married | :album and saved.stage is :married | :album {
-    saved.marriage().signed == was.marriage().signed
+    saved.marriage().versions == was.marriage().versions
       and saved.signed_contract() == was.signed_contract()
   }
 
