@@ -4,16 +4,20 @@ import ../art/scene
 import ../art/sky { Sky }
 import ../married/bond_chart { BondChart }
 import ../play
+import ../rules/almanac { all_ages }
 import ../rules/verdict
 
 pub view Finale() {
   live ending = play.life.ending()
-  live mood = play.parties.queen.mood(play.versions.terms(0))
+  live mood = play.parties.queen.mood_at(play.life.favor(play.parties.queen))
   live cause = if play.signed_contract is none { "elopement" } else { "contract" }
 
   <div class="finale">
     <div class="window">
-      <Sky shown={scene.of_ending(play.versions.terms(2), @ending)} label="The islands at the end"/>
+      <Sky
+        shown={scene.of_ending(play.versions.terms(play.life.last_age()), @ending)}
+        label="The islands at the end"
+      />
     </div>
     <section class="paper">
       <header>
@@ -33,9 +37,9 @@ pub view Finale() {
     <figure>
       <BondChart pages={play.life.pages} rival={play.best_life.pages}/>
       <figcaption>
-        if play.parties.is_best_plain_bargain(play.versions.terms(0)) {
+        if play.parties.is_best_throughout(play.versions) {
           "You found the best bargain for your Queen that could be had in plain words."
-          if play.versions.terms(0) != play.parties.best_bargain {
+          if all_ages.any(age => play.versions.terms(age) != play.parties.best_bargain) {
             " The dashed line is the bond under another that pleases her as much."
           }
         } else {

@@ -15,6 +15,8 @@ const years_in_an_age = 13
 // The wedding opens age 0, and an anniversary opens each of the others.
 pub type Age = Int where 0 <= it <= 2
 
+pub const all_ages: [Age; 3] = [0, 1, 2]
+
 pub fn opening_year(age: Age) -> Int { age * years_in_an_age }
 
 const names: List<Text> = ["Linnet", "Sorrel", "Merle", "Robin", "Tansy", "Pipit", "Teal", "Avery"]

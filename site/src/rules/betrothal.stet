@@ -1,10 +1,12 @@
 // A betrothal's number decides what the Queen and the envoy want, so a game can be played again or
 // passed to a friend.
 import random { Rng }
+import ./almanac { Age, all_ages }
 import ./contract { Contract, Topic, plain_terms }
 import ./envoy { Envoy }
 import ./queen { Queen, best_plain_bargain, favor, is_plain }
 import ./stakes { Stakes, Weight }
+import ./versions { Versions }
 
 pub const max_number = 9999
 
@@ -42,6 +44,12 @@ pub fn Betrothal.is_best_plain_bargain(self, bargain: Contract) -> Bool {
   Topic.all.all(topic => plain_terms.has(bargain.term(topic)))
     and @envoy.accepts(bargain)
     and favor(@queen.stakes, bargain) == favor(@queen.stakes, @best_bargain)
+}
+
+pub fn Betrothal.is_best_throughout(self, versions: Versions) -> Bool {
+  claim result == every age: Age { @is_best_plain_bargain(versions.terms(age)) }
+
+  all_ages.all(age => @is_best_plain_bargain(versions.terms(age)))
 }
 
 // Halving everything costs any envoy 42, so the player has to find a real trade.

@@ -1,8 +1,9 @@
 // Married life under what was signed, told as the pages of an album.
-import ./almanac { Event, last_year }
+import ./almanac { Age, Event, last_year }
 import ./betrothal { Betrothal }
 import ./dispute { Dispute, is_true_to }
 import ./incident { Way }
+import ./queen { Queen, lasting_favor }
 import ./temper { Pressure, Temper, worst_blow }
 import ./versions { Versions }
 
@@ -88,4 +89,13 @@ pub fn Marriage.ending(self) -> Ending {
 
 pub fn Marriage.years(self) -> Int {
   if @pages.last() is some(last) and last.bond == 0 { last.dispute.event.year } else { last_year }
+}
+
+pub fn Marriage.last_age(self) -> Age {
+  if @pages.last() is some(last) { last.dispute.event.age() } else { 0 }
+}
+
+// After an undocking, the last terms count for what's left.
+pub fn Marriage.favor(self, her: Queen) -> Int {
+  lasting_favor(her.stakes, @versions, @last_age(), @versions.terms(@last_age()))
 }

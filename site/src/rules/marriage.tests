@@ -70,6 +70,26 @@ test "the ending follows the final bond" {
   expect endings == [:undocked, :cold, :cold, :weathered, :weathered, :golden]
 }
 
+// The bargain wins 52 of her favor, vague words 63, and halves or nothing at all 42.
+test "the Queen averages the three ages, and the last terms count after an undocking" {
+  (signed, years, won): ([Contract?; 3], Int, Int) = each(
+    ([bargain, none, none], 40, 52),
+    ([bargain, Contract.all(:even), none], 40, 45),
+    ([bargain, none, Contract.all(:vague)], 40, 55),
+    ([none, bargain, none], 28, 48),
+    ([none, none, bargain], 16, 42),
+  )
+  lived = Marriage(seventh, Versions { signed }, forty_years(7))
+  expect lived.years() == years and lived.favor(seventh.queen) == won
+}
+
+test "the best bargain counts only if it was in force throughout" {
+  expect seventh.is_best_throughout(Versions.unamended(bargain))
+  var versions = Versions { signed: [bargain, bargain, bargain] }
+  versions.signed[each(0..=2)] = bargain.amended(:shadow, :even)
+  expect not seventh.is_best_throughout(versions)
+}
+
 // The sums of married life, written out flat. It shares no code with temper.stet, which it checks.
 fn plain_model(parties: Betrothal, signed: [Contract?; 3], events: [Event]) -> List<(Int, Way)> {
   var told = List<(Int, Way)>(), bond = 60, quarrels = [0; 6]

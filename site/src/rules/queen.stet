@@ -1,7 +1,9 @@
 // The Queen of Larkmoor, whom the player has to please. Her priorities are no secret.
+import ./almanac { Age, all_ages }
 import ./contract { Contract, Term, Topic, plain_terms }
 import ./envoy { Envoy }
 import ./stakes { Stakes }
+import ./versions { Versions }
 
 // How far short of her hope the Queen can be and still be content.
 const patience = 8
@@ -27,10 +29,24 @@ pub fn favor(stakes: Stakes, package: Contract) -> Int {
   Topic.all.sum(topic => clause_favor(stakes, topic, package.term(topic)))
 }
 
+// She judges the whole marriage. This is the favor that she ends with, if `terms` last from the
+// opening of `age`.
+pub fn lasting_favor(stakes: Stakes, past: Versions, age: Age, terms: Contract) -> Int {
+  spec at_wedding = favor(stakes, past.terms(0))
+  claim if age == 0 { result == favor(stakes, terms) }
+  claim if age == 1 { result == (at_wedding + 2 * favor(stakes, terms)) / 3 }
+  claim if age == 2 {
+    result == (at_wedding + favor(stakes, past.terms(1)) + favor(stakes, terms)) / 3
+  }
+
+  all_ages.sum(judged => favor(stakes, if judged < age { past.terms(judged) } else { terms })) / 3
+}
+
 pub fn Queen.least_acceptable(self) -> Int { @hope - patience }
 
-pub fn Queen.mood(self, package: Contract) -> Mood {
-  won = favor(@stakes, package)
+pub fn Queen.mood(self, package: Contract) -> Mood { @mood_at(favor(@stakes, package)) }
+
+pub fn Queen.mood_at(self, won: Int) -> Mood {
   if won >= @hope {
     :delighted
   } else if won >= @least_acceptable() {

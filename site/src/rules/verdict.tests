@@ -20,7 +20,8 @@ test "in no betrothal do an elopement's stories or its verdict tell of a contrac
     var eloped = Game(number)
     eloped.wed(is_eloping: true)
     life = eloped.marriage()
-    (mood, ending) = (Betrothal(number).queen.mood(life.versions.terms(0)), life.ending())
+    her = Betrothal(number).queen
+    (mood, ending) = (her.mood_at(life.favor(her)), life.ending())
     told.add("{title(ending)} {closing(ending)} {epitaph(mood, ending)}")
     for page in life.pages {
       incident = page.dispute.event.incident
