@@ -1,7 +1,7 @@
 // One play of the game, as it's saved. It holds only what the player chose. The envoy's answers and
 // the marriage are worked out again from that, so no saved text can make them break a rule.
 import json { Json }
-import ./almanac { forty_years }
+import ./almanac { Age, forty_years }
 import ./betrothal { Betrothal, Number }
 import ./contract { Contract }
 import ./marriage { Marriage }
@@ -11,27 +11,68 @@ import ./versions { Versions }
 pub type Stage = title | talks | married | album
 pub Stage is Json
 
+// How the wedding or an anniversary was settled. If anything was signed, it was her standing offer
+// after that many of the game's proposals.
+pub data Settlement { proposals_made: Size, is_signed: Bool }
+pub Settlement is Json
+
 // Other files can't write these fields, and the claims below cover every method, even a new one.
 pub type Game {
   pub readonly number: Number = 1,
   pub readonly stage: Stage = :title,
   pub readonly draft: Contract = Contract.all(:even),
   pub readonly proposals: List<Contract> = [],
-  // The couple married with no contract at all.
-  pub readonly has_eloped: Bool = false,
+  // There's one for each age so far, starting with the wedding's.
+  pub readonly settlements: List<Settlement> = [],
   pub readonly pages_turned: Size = 0,
 }
+  claim @settlements.size <= 3 and @settlements.is_empty() == (@stage is :title | :talks)
+  claim every settled in @settlements { settled.proposals_made <= @proposals.size }
   // No move swaps the envoy, goes back to an earlier stage or takes back a proposal.
   claim every method { @number == old @number and Int(@stage) >= Int(old @stage) }
   claim every method {
     @proposals == old @proposals or @proposals == old @proposals + [old @draft]
   }
-  // After the wedding, nothing that the contract is worked out from can change.
+  // What's settled stays settled.
   claim every method {
-    old @stage == :talks or (@proposals == old @proposals and @has_eloped == old @has_eloped)
+    every age, settled in old @settlements { @settlements.get(age) == settled }
   }
 
-pub Game is Json
+pub Game is Json {
+  is_saved = true
+  version = 2
+
+  fn upgrade(take old: GameV1) -> Game {
+    var settlements = List<Settlement>()
+    if old.stage is :married | :album {
+      settlements.push(Settlement {
+        proposals_made: old.proposals.size,
+        is_signed: not old.has_eloped,
+      })
+    }
+
+    Game {
+      number: old.number,
+      stage: old.stage,
+      draft: old.draft,
+      proposals: old.proposals,
+      settlements,
+      pages_turned: old.pages_turned,
+    }
+  }
+}
+
+// A game as it was saved before there were anniversaries.
+data GameV1 {
+  number: Number = 1,
+  stage: Stage = :title,
+  draft: Contract = Contract.all(:even),
+  proposals: List<Contract> = [],
+  has_eloped: Bool = false,
+  pages_turned: Size = 0,
+}
+
+pub GameV1 is Json
 
 pub const no_game = Game {}
 
@@ -67,26 +108,37 @@ pub fn Game.talks(self) -> Talks {
   claim result.exchanges.size == min(@proposals.size, 12)
   claim every i, exchange in result.exchanges { exchange.proposal == @proposals[i] }
 
-  var talks = Talks(Betrothal(@number).envoy)
-  for proposal in @proposals { _ = talks.propose(proposal) }
+  replayed(@number, @proposals)
+}
+
+fn replayed(number: Number, proposals: [Contract]) -> Talks {
+  claim result.envoy == Betrothal(number).envoy
+  claim result.exchanges.size == min(proposals.size, 12)
+  claim every i, exchange in result.exchanges { exchange.proposal == proposals[i] }
+
+  var talks = Talks(Betrothal(number).envoy)
+  for proposal in proposals { _ = talks.propose(proposal) }
   talks
 }
 
-pub fn Game.has_signed(self) -> Bool { @stage is :married | :album and not @has_eloped }
+pub fn Game.has_signed(self) -> Bool { @settlements.any(settled => settled.is_signed) }
 
-// There's none before the wedding, or after an elopement.
-pub fn Game.signed_contract(self) -> Contract? {
-  if not @has_signed() { return none }
-  @talks().offer
+// What gets signed is the standing offer, and never a draft that the envoy hasn't seen.
+pub fn Game.signed_in(self, age: Age) -> Contract? {
+  settled = try @settlements.get(age)
+  if not settled.is_signed { return none }
+  replayed(@number, @proposals[..settled.proposals_made]).offer
+}
+
+pub fn Game.versions(self) -> Versions {
+  Versions { signed: [@signed_in(0), @signed_in(1), @signed_in(2)] }
 }
 
 pub fn Game.marriage(self) -> Marriage {
-  // What gets signed is the standing offer, and never a draft that the envoy hasn't seen.
-  claim result.versions.terms(0)
-    == if @has_signed() { @talks().offer } else { Contract.all(:missing) }
+  claim every age: Age { result.versions.signed[age] == @signed_in(age) }
   claim result == @marriage_under(result.versions)
 
-  @marriage_under(Versions { signed: [@signed_contract(), none, none] })
+  @marriage_under(@versions())
 }
 
 pub fn Game.marriage_under(self, versions: Versions) -> Marriage {
@@ -119,12 +171,14 @@ pub fn Game.propose(edit self) {
 pub fn Game.wed(edit self, is_eloping: Bool) {
   claim if old @stage != :talks { identical(self, old self) }
   claim if old @stage == :talks {
-    identical(self, Game { ..old self, stage: :married, has_eloped: is_eloping })
+    identical(self, Game { ..old self, stage: :married, settlements: @settlements })
+      and @settlements
+        == [Settlement { proposals_made: @proposals.size, is_signed: not is_eloping }]
   }
 
   if @stage != :talks { return }
   @stage = :married
-  @has_eloped = is_eloping
+  @settlements.push(Settlement { proposals_made: @proposals.size, is_signed: not is_eloping })
 }
 
 // The page that's shown, where the wedding is 0. A save may name one that's past the end.
@@ -158,6 +212,6 @@ pub fn Game.skip_to_album(edit self) {
 // So the claims on Game, that these fields stay as they are, keep the signed contract as it is.
 pub proof fn the_same_choices_sign_the_same_contract(one: Game, other: Game) {
   require one.number == other.number and one.proposals == other.proposals
-  require one.has_signed() == other.has_signed()
+  require one.settlements == other.settlements
   claim one.marriage().versions == other.marriage().versions
 }

@@ -89,6 +89,16 @@ test "a game that was saved by the first version still has its contract and its 
   expect game.marriage().bond() == 17
 }
 
+test "a save can't have a wedding that's unsettled, or settled after proposals that it lacks" {
+  (settlements, is_read) = each(
+    (`[{"proposals_made":0,"is_signed":true}]`, true),
+    (`[{"proposals_made":1,"is_signed":true}]`, false),
+    (`[]`, false),
+  )
+  text = `{"stet_version":2,"stage":"married","settlements":` + settlements + "}"
+  expect (json.try_decode<Game>(text) is not none) == is_read
+}
+
 fn mix(edit sum: Int, number: Int) { sum = (sum * 131 + number) % 1_000_000_007 }
 
 test "every number keeps its realms, its counteroffers and its weather" {

@@ -28,7 +28,7 @@ pub fn make(edit saved: Game, seen: Game, move: Move) -> Bool {
     not result
   }
 
-  claim if (was.stage == :talks) != (seen.stage == :talks) or was.has_eloped != seen.has_eloped {
+  claim if (was.stage == :talks) != (seen.stage == :talks) or was.settlements != seen.settlements {
     not result
   }
 
@@ -43,12 +43,12 @@ pub fn make(edit saved: Game, seen: Game, move: Move) -> Bool {
   }
 
   // Signing makes a contract, even one that leaves everything out, and no other move does.
-  claim if saved.signed_contract() returns deed {
+  claim if saved.signed_in(0) returns deed {
     if seen.talks() returns held { not has_signed or deed == held.offer }
   }
 
-  claim if saved.signed_contract() returns deed {
-    has_signed or deed is none or deed == was.signed_contract()
+  claim if saved.signed_in(0) returns deed {
+    has_signed or deed is none or deed == was.signed_in(0)
   }
 
   // Without a yes, no move drops a betrothal or a proposal, tears up an offer or undoes a wedding.
@@ -56,13 +56,12 @@ pub fn make(edit saved: Game, seen: Game, move: Move) -> Bool {
     saved.number == was.number
       and Int(saved.stage) >= Int(was.stage)
       and (saved.proposals == was.proposals or saved.proposals == was.proposals + [seen.draft])
-      and (was.has_eloped or not saved.has_eloped)
+      and (has_signed or saved.settlements == was.settlements)
   }
 
   // For as long as a marriage is kept, its contract stays as it was signed.
   claim if was.stage is :married | :album and saved.stage is :married | :album {
-    saved.marriage().versions == was.marriage().versions
-      and saved.signed_contract() == was.signed_contract()
+    saved.marriage().versions == was.marriage().versions and saved.signed_in(0) == was.signed_in(0)
   }
 
   if has_moved_on(saved, seen) { return false }
@@ -88,6 +87,6 @@ fn has_moved_on(saved: Game, seen: Game) -> Bool {
   saved.number != seen.number
     or saved.draft != seen.draft
     or saved.proposals != seen.proposals
-    or saved.has_eloped != seen.has_eloped
+    or saved.settlements != seen.settlements
     or (saved.stage != seen.stage and not are_both_wed)
 }
