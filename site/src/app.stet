@@ -24,6 +24,10 @@ claim before moves.make(_, seen, move) {
       "Tear up her offer?",
       "All six articles will be left out, and open to any reading.",
     )
+    :skip_anniversaries => was_agreed(
+      "Skip to the album?",
+      "Things will stand as they are, and your chance to bargain at any anniversary that’s left will be lost.",
+    )
     else => not moves.needs_a_yes(move)
   }
 }

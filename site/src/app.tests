@@ -5,7 +5,7 @@ import ./rules/betrothal { Number }
 import ./rules/contract { Term }
 import ./rules/game { Game }
 import ./rules/samples { random_package, tells_of_a_contract }
-import ./steps { bargain, elope, open_album, open_talks, open_wedding, propose }
+import ./steps { bargain, elope, open_album, open_talks, open_wedding, propose, skip_anniversaries }
 
 with test_tabs
 
@@ -48,7 +48,7 @@ test "a finished betrothal can be negotiated again from the start" {
 
 test "each question says what will be lost, and a no changes nothing" {
   set_time_limit(120s)
-  to_album: List<Text> = ["Sign her offer", "Sign and seal", "Skip to the album"]
+  to_album: List<Text> = ["Sign her offer", "Sign and seal", "Skip to the album", "Let them stand"]
   (steps, button, question, loss): (List<Text>, Text, Text, Text) = each(
     (to_album, "Negotiate again", "Turn back the years?", "This album will be lost."),
     (
@@ -56,6 +56,12 @@ test "each question says what will be lost, and a no changes nothing" {
       "New betrothal",
       "Leave this betrothal?",
       "Its talks, its contract and its album will be lost.",
+    ),
+    (
+      ["Sign her offer", "Sign and seal"],
+      "Skip to the album",
+      "Skip to the album?",
+      "Things will stand as they are, and your chance to bargain at any anniversary that’s left will be lost.",
     ),
     ([], "New betrothal", "Leave this betrothal?", "Its talks and its album will be lost."),
     (
@@ -97,6 +103,7 @@ const tour = [
   "Sign and seal",
   "Turn the page",
   "Skip to the album",
+  "Let them stand",
   "Her secrets",
   "New betrothal",
   "Leave it",
@@ -144,7 +151,10 @@ test "a question left open in one tab can't undo a betrothal that another has be
   (asking, yes): (List<Text>, Text) = each(
     (["New betrothal"], "Leave it"),
     (["Sign her offer", "Marry with no contract"], "Tear it up"),
-    (["Sign her offer", "Sign and seal", "Skip to the album", "Negotiate again"], "Turn back"),
+    (
+      ["Sign her offer", "Sign and seal", "Skip to the album", "Let them stand", "Negotiate again"],
+      "Turn back",
+    ),
   )
   first = open_talks()
   for step in asking { first.click(step) }
@@ -170,9 +180,9 @@ test "a question left open can't undo a second try at the same betrothal" {
     (["New betrothal"], "Leave it", []),
     (["Sign her offer", "Marry with no contract"], "Tear it up", []),
     (
-      ["Sign her offer", "Sign and seal", "Skip to the album", "Negotiate again"],
+      ["Sign her offer", "Sign and seal", "Skip to the album", "Let them stand", "Negotiate again"],
       "Turn back",
-      ["Sign her offer", "Sign and seal", "Skip to the album"],
+      ["Sign her offer", "Sign and seal", "Skip to the album", "Let them stand"],
     ),
   )
   first = open_talks()
@@ -233,7 +243,7 @@ test "an elopement has words of its own, from the wedding to the keepsakes" {
   expect tab.texts(css(".story figure > *"))
     == ["Altitude", "Nothing was ever signed. The clerks consult the ceiling."]
 
-  tab.click("Skip to the album")
+  skip_anniversaries(tab)
   if each(false, true) { tab.reload() }
   expect_the_undocking(tab)
   expect tab.texts(css(".epitaph")) == [
@@ -261,7 +271,7 @@ test "a contract that leaves out all six articles is still told as a contract" {
   expect tab.texts(css(".story figure > *"))
     == ["Article I, Altitude", "The clerks search both sides of the parchment. It says nothing."]
 
-  tab.click("Skip to the album")
+  skip_anniversaries(tab)
   if each(false, true) { tab.reload() }
   expect_the_undocking(tab)
   expect tab.has_text(css(".epitaph"), "The contract left your Queen displeased.")
@@ -294,7 +304,9 @@ test "every screen after the talks tells of a contract exactly when one was sign
 
   while tab.count(css(".finale")) == 0 {
     expect tells_of_a_contract(tab.screen()) == is_signed
-    tab.click(css("nav .primary"))
+    tab.click(
+      if tab.is_disabled(css("#turn")) { css(".choice button:last-of-type") } else { css("#turn") }
+    )
   }
 
   tab.reload()

@@ -1,7 +1,7 @@
 // Follows every clause from its button, through the parchment and the deed, to its quotations.
 import test_tabs { BrowserTab, css }
 import ./rules/contract { Term }
-import ./steps { draft, open_talks }
+import ./steps { draft, open_talks, skip_anniversaries }
 
 with test_tabs
 
@@ -54,7 +54,7 @@ fn expect_signed_and_quoted(tab: BrowserTab, words: [Text]) {
     expect tab.texts(css(".deed dd")) == words
   }
 
-  tab.click("Skip to the album")
+  skip_anniversaries(tab)
   headings = List.filled_by(6, i => "Article {numerals[i]}, {articles[i]}")
   cited = tab.texts(css(".story figcaption")).map(it => headings.find(it) else panic("no article"))
   expect Set.of(cited).size == 6

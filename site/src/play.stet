@@ -19,6 +19,7 @@ pub live life = @shown.marriage()
 pub live versions = @life.versions
 pub live best_life = @shown.marriage_under(Versions.unamended(@parties.best_bargain))
 pub live pages_turned = @shown.open_page()
+pub live is_waiting = @shown.is_waiting()
 
 pub fn make(move: Move) { make_as_of(@shown, move) }
 

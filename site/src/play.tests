@@ -36,6 +36,8 @@ fn game_after(made: [Move]) -> Game {
 
 test "a stale move of any kind is refused, and leaves the save as it was" {
   set_time_limit(120s)
+  wed: List<Move> = [:begin(7), :sign]
+  to_year_13 = wed + [Move.turn_page; 7]
   (so_far, presses): (List<Move>, List<Text>) = each(
     ([], ["Receive the envoy"]),
     ([:begin(7)], ["We steer"]),
@@ -47,13 +49,15 @@ test "a stale move of any kind is refused, and leaves the save as it was" {
     ([:begin(7)], ["New betrothal", "Leave it"]),
     ([:begin(7), :sign], ["Turn the page"]),
     ([:begin(7), :sign, :turn_page], ["Back"]),
-    ([:begin(7), :sign], ["Skip to the album"]),
-    ([:begin(7), :elope, :skip_to_album], ["Negotiate again", "Turn back"]),
+    ([:begin(7), :sign], ["Skip to the album", "Let them stand"]),
+    (to_year_13, ["Let things stand"]),
+    (to_year_13 + [:let_stand] + [Move.turn_page; 7] + [:let_stand], ["Skip to the album"]),
+    ([:begin(7), :elope, :skip_anniversaries], ["Negotiate again", "Turn back"]),
   )
 
   // A stray change may only show at one stage, so the other tab has reached each in turn.
   begun: List<Move> = [:begin(7), :redraft(Contract.all(:vague))]
-  since: List<Move> = each([], [:sign, :turn_page], [:elope, :skip_to_album])
+  since: List<Move> = each([], [:sign, :turn_page], [:elope, :skip_anniversaries])
   newer = json.encode(game_after(begun + since))
 
   tab = open_blank_tab()

@@ -27,8 +27,7 @@ pub const bargain: [Term; 6] = [:larkmoor, :brume, :brume, :larkmoor, :larkmoor,
 pub fn open_wedding(terms: [Term; 6]) -> BrowserTab {
   tab = open_talks()
   propose(tab, terms)
-  tab.click("Sign her offer")
-  tab.click("Sign and seal")
+  sign(tab)
   tab
 }
 
@@ -36,12 +35,47 @@ pub fn elope(tab: BrowserTab) {
   for step in ["Sign her offer", "Marry with no contract", "Tear it up"] { tab.click(step) }
 }
 
+// Reads on by that many events, and lets things stand at any anniversary on the way.
 pub fn turn_pages(tab: BrowserTab, count: Int) {
-  for _ in 0..count { tab.click("Turn the page") }
+  for _ in 0..count {
+    tab.click("Turn the page")
+    if tab.count(css(".anniversary")) == 0 { continue }
+    for step in ["Let things stand", "Turn the page"] { tab.click(step) }
+  }
+}
+
+pub fn year(tab: BrowserTab) -> Text { tab.texts(css(".leaf .eyebrow"))[0] }
+
+pub fn turn_to(tab: BrowserTab, wanted: Int, button: Str = "Turn the page") {
+  while year(tab) != "Year {wanted}" { tab.click(button) }
+}
+
+pub fn skip_anniversaries(tab: BrowserTab) {
+  for step in ["Skip to the album", "Let them stand"] { tab.click(step) }
 }
 
 pub fn open_album(terms: [Term; 6]) -> BrowserTab {
   tab = open_wedding(terms)
-  tab.click("Skip to the album")
+  skip_anniversaries(tab)
   tab
+}
+
+pub fn expect_the_bargains_album(tab: BrowserTab) {
+  expect tab.texts(css(".tally dd")) == ["13", "5", "62"]
+  expect tab.has_text(css(".epitaph"), "your Queen delighted")
+  expect tab.has_text(css(".finale figcaption"), "You found the best bargain")
+}
+
+// She refuses each of these, since they ask for the rain.
+pub fn waste_exchanges(tab: BrowserTab, count: Int) {
+  draft(tab, [:even, :larkmoor, :even, :even, :even, :even])
+  for exchange in 0..count {
+    tab.click(css(".topic-altitude .term-{Term.all[exchange % 4].name} input"))
+    tab.click(css(".topic-moorings .term-{Term.all[exchange / 4].name} input"))
+    tab.click("Propose these terms")
+  }
+}
+
+pub fn sign(tab: BrowserTab) {
+  for step in ["Sign her offer", "Sign and seal"] { tab.click(step) }
 }

@@ -4,7 +4,9 @@ import ../rules/betrothal { Betrothal, Number }
 import ../rules/contract { Term }
 import ../rules/marriage { Marriage }
 import ../rules/versions { Versions }
-import ../steps { bargain, open_album, open_talks, open_wedding, propose, turn_pages }
+import ../steps {
+  bargain, open_album, open_talks, open_wedding, propose, skip_anniversaries, turn_pages,
+}
 
 with test_tabs
 
@@ -32,7 +34,7 @@ test "an undocking ends the album early, and the chart shows what might have bee
 test "every dispute in the album quotes the deed, and only open clauses have readings" {
   tab = open_wedding([:vague, :brume, :missing, :larkmoor, :even, :brume])
   deed = tab.texts(css(".deed dd"))
-  tab.click("Skip to the album")
+  skip_anniversaries(tab)
 
   // These are the articles that the storms test, in order. The three births have nothing to quote.
   articles = [0, 5, 3, 1, 4, 3, 0, 4, 5, 1, 3, 1, 5, 0, 4]
@@ -46,7 +48,10 @@ test "every dispute in the album quotes the deed, and only open clauses have rea
 test "each betrothal's album has its own events and dashed line, and leads back to its talks" {
   number: Number = each(1, 2026, 9999)
   tab = open_talks(number)
-  for step in ["Sign her offer", "Sign and seal", "Skip to the album"] { tab.click(step) }
+  for step in ["Sign her offer", "Sign and seal", "Skip to the album", "Let them stand"] {
+    tab.click(step)
+  }
+
   events = forty_years(number)
   expect tab.is_visible("Betrothal no. {number}")
   expect tab.texts(css(".story .eyebrow")) == events.map(it => "Year {it.year}")
@@ -84,7 +89,10 @@ test "each ending has its own title and closing words, and an epitaph for the Qu
 test "a plain bargain that ties for the best is credited too" {
   tab = open_talks(1)
   propose(tab, [:even, :brume, :larkmoor, :brume, :larkmoor, :even])
-  for step in ["Sign her offer", "Sign and seal", "Skip to the album"] { tab.click(step) }
+  for step in ["Sign her offer", "Sign and seal", "Skip to the album", "Let them stand"] {
+    tab.click(step)
+  }
+
   expect tab.has_text(css(".epitaph"), "your Queen delighted")
   expect tab.has_text(css(".finale figcaption"), "You found the best bargain")
   expect tab.has_text(css(".finale figcaption"), "The dashed line is the bond under another")

@@ -9,7 +9,9 @@ import ../steps { open_talks, propose }
 with test_tabs
 
 fn sign_and_open_papers(tab: BrowserTab) {
-  for step in ["Sign her offer", "Sign and seal", "Skip to the album", "Her secrets"] {
+  for step in [
+    "Sign her offer", "Sign and seal", "Skip to the album", "Let them stand", "Her secrets",
+  ] {
     tab.click(step)
   }
 }

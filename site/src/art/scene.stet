@@ -1,6 +1,7 @@
 // What a picture of the islands shows, and where its parts go.
 import ../rules/contract { Contract, Term, Topic }
 import ../rules/incident { Way, Weather }
+import ../rules/leaves { Leaf }
 import ../rules/marriage { Ending, Page }
 import ../rules/versions { Versions }
 
@@ -37,7 +38,15 @@ pub fn of_talks(draft: Contract, exchanges_left: Int) -> Scene {
   Scene { terms: draft, distance: docked + 4 + 4 * exchanges_left }
 }
 
-pub fn of_wedding(signed: Contract) -> Scene {
+pub fn of_leaf(versions: Versions, leaf: Leaf) -> Scene {
+  match leaf {
+    :wedding => of_feast(versions.terms(0))
+    :anniversary(age) => of_feast(versions.terms(age))
+    :event(told) => of_page(versions, told)
+  }
+}
+
+fn of_feast(signed: Contract) -> Scene {
   Scene { terms: without_rain(signed), weather: :fireworks, couple: :together }
 }
 

@@ -2,7 +2,7 @@ import json
 import test_tabs { css, open_tab }
 import ../rules/contract { Contract, Term }
 import ../rules/game { Game }
-import ../steps { open_talks }
+import ../steps { open_talks, skip_anniversaries }
 
 with test_tabs
 
@@ -35,7 +35,7 @@ test "marrying with no contract leaves no deed, and every article open to two re
   tab.click("Marry with no contract")
   tab.click("Tear it up")
   expect tab.is_visible("With a Slight Bump") and tab.count(css(".deed")) == 0
-  tab.click("Skip to the album")
+  skip_anniversaries(tab)
   expect Set.of(tab.texts(css(".story:has(.readings) figcaption"))).size == 6
   expect tab.count(css("blockquote")) == 0
 }

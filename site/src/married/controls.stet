@@ -1,15 +1,17 @@
 // The buttons that turn the pages, or let them turn by themselves.
 import icons { Icon }
+import widgets/dialog
 import ../play
 
 const reading_time = 14s
 
 pub view Controls() {
   var is_playing = false
-  live is_last = play.pages_turned == play.life.pages.size
+  live is_last = play.pages_turned == play.shown.last_page()
+  live is_turning = @is_playing and not play.is_waiting
 
   task turn_pages {
-    run while @is_playing
+    run while @is_turning
     restart on play.pages_turned
 
     await sleep(reading_time)
@@ -25,9 +27,15 @@ pub view Controls() {
     >
       <Icon name={icons.chevron_left}/>
     </button>
-    <button class="primary" autofocus on.click={play.make(:turn_page)}>
+    <button
+      id="turn"
+      class="primary"
+      autofocus
+      disabled={play.is_waiting}
+      on.click={play.make(:turn_page)}
+    >
       if @is_last { "Open the album" } else { "Turn the page" }
-      if @is_playing {
+      if @is_turning {
         <i key={play.pages_turned} style.animation-duration="{reading_time.ms()}ms"></i>
       }
     </button>
@@ -38,9 +46,19 @@ pub view Controls() {
       class="icon"
       aria-label="Skip to the album"
       data-tip="Skip to the album"
-      on.click={play.make(:skip_to_album)}
+      on.click={await skip_to_album()}
     >
       <Icon name={icons.skip_forward}/>
     </button>
   </nav>
+}
+
+fn skip_to_album() {
+  asked_about = play.shown
+  detail = "Things will stand as they are, and your chance to bargain at any anniversary that’s left will be lost."
+  if not asked_about.has_anniversary_left() {
+    play.make(:skip_to_album)
+  } else if await dialog.confirm("Skip to the album?", detail: detail, accept: "Let them stand") {
+    play.make_as_of(asked_about, :skip_anniversaries)
+  }
 }

@@ -1,5 +1,5 @@
 import test_tabs { wait }
-import ../steps { bargain, open_wedding }
+import ../steps { bargain, expect_the_bargains_album, open_wedding, turn_to, year }
 
 with test_tabs
 
@@ -20,6 +20,11 @@ test "a page that's turned by hand gets its full time, and playing ends at the a
   tab.click("Turn the page")
   wait(13s)
   expect tab.is_visible("The Turnip Hail")
+  for _ in 0..2 {
+    wait(5m)
+    tab.click("Let things stand")
+  }
+
   wait(5m)
   expect tab.is_visible("A Weathered Peace")
 }
@@ -29,4 +34,26 @@ test "Enter turns the pages, straight after the signing" {
   tab.press("enter")
   tab.press("enter")
   expect tab.is_visible("Tansy Is Born")
+}
+
+test "Play waits at each unsettled anniversary" {
+  tab = open_wedding(bargain)
+  tab.click("Play")
+  for expected in ["Year 13", "Year 26"] {
+    wait(1h)
+    expect year(tab) == expected
+    tab.click("Let things stand")
+  }
+}
+
+test "skipping asks first, until year 26 is settled" {
+  tab = open_wedding(bargain)
+  for reached in [2, 13, 15, 26] {
+    turn_to(tab, reached)
+    for step in ["Skip to the album", "Cancel"] { tab.click(step) }
+    if reached is 13 | 26 { tab.click("Let things stand") }
+  }
+
+  for step in ["Back", "Skip to the album"] { tab.click(step) }
+  expect_the_bargains_album(tab)
 }

@@ -2,7 +2,7 @@ import test_tabs { css }
 import ../rules/contract { Contract, Term }
 import ../rules/game { Game }
 import ../rules/versions { Versions }
-import ../steps { open_album, open_wedding }
+import ../steps { open_album, open_wedding, turn_pages }
 
 with test_tabs
 
@@ -49,7 +49,7 @@ test "an accommodation that adds nothing says that the bond is full" {
   tab = open_wedding([:even, :even, :even, :even, :even, :brume])
   var years = List<Text>(), stamps = List<Text>()
   for page in 0..18 {
-    tab.click("Turn the page")
+    turn_pages(tab, 1)
     years.append(tab.texts(css(".story .eyebrow")))
     stamps.append(tab.texts(css(".stamp")))
     expect tab.is_visible("The bond stands at 100") == (page >= 13)

@@ -3,29 +3,34 @@ import ../art/scene
 import ../art/sky { Sky }
 import ../deed { Deed }
 import ../play
+import ../rules/leaves
 import ../rules/marriage { wedding_bond }
+import ./anniversary { Anniversary }
 import ./bond_chart { BondChart }
 import ./controls { Controls }
 import ./story { Story }
 
 pub view Years() {
-  live told = play.life.pages.get(play.pages_turned - 1)
-  live shown = match @told {
-    some(latest) => scene.of_page(play.versions, latest)
-    none => scene.of_wedding(play.versions.terms(0))
-  }
+  live leaf = leaves.at(play.life, play.pages_turned)
+  live shown = scene.of_leaf(play.versions, @leaf)
+  live events_told = leaves.events_by(play.pages_turned)
+  live bond = play.life.pages.get(@events_told - 1)?.bond else wedding_bond
 
   <main>
     <div class="window"><Sky shown={@shown} label="The married islands"/></div>
     <div class="paper" aria-live="polite">
       <div class="leaf" key={play.pages_turned}>
-        if @told is some(latest) { <Story told={latest}/> } else { <Wedding/> }
+        match @leaf {
+          :wedding => <Wedding/>
+          :anniversary(age) => <Anniversary age={age}/>
+          :event(told) => <Story told={told}/>
+        }
       </div>
     </div>
     <Controls/>
     <section>
-      <h3 class="eyebrow">"The bond stands at {@told?.bond else wedding_bond}"</h3>
-      <BondChart pages={play.life.pages[..play.pages_turned]}/>
+      <h3 class="eyebrow">"The bond stands at {@bond}"</h3>
+      <BondChart pages={play.life.pages[..@events_told]}/>
     </section>
   </main>
 }

@@ -4,6 +4,7 @@ import json { Json }
 import ./almanac { Age, forty_years }
 import ./betrothal { Betrothal, Number }
 import ./contract { Contract }
+import ./leaves
 import ./marriage { Marriage }
 import ./talks { Talks }
 import ./versions { Versions }
@@ -42,13 +43,15 @@ pub Game is Json {
   is_saved = true
   version = 2
 
+  // The anniversaries behind the open page were let stand.
   fn upgrade(take old: GameV1) -> Game {
+    pages_turned = leaves.last_place(min(old.pages_turned, 18))
+    stood = Settlement { proposals_made: old.proposals.size, is_signed: false }
     var settlements = List<Settlement>()
     if old.stage is :married | :album {
-      settlements.push(Settlement {
-        proposals_made: old.proposals.size,
-        is_signed: not old.has_eloped,
-      })
+      settlements.push(Settlement { ..stood, is_signed: not old.has_eloped })
+      if old.stage == :album or pages_turned > leaves.opening_place(1) { settlements.push(stood) }
+      if old.stage == :album or pages_turned > leaves.opening_place(2) { settlements.push(stood) }
     }
 
     Game {
@@ -57,12 +60,12 @@ pub Game is Json {
       draft: old.draft,
       proposals: old.proposals,
       settlements,
-      pages_turned: old.pages_turned,
+      pages_turned,
     }
   }
 }
 
-// A game as it was saved before there were anniversaries.
+// A game as it was saved before there were anniversaries. Its pages were just the 18 events.
 data GameV1 {
   number: Number = 1,
   stage: Stage = :title,
@@ -181,21 +184,41 @@ pub fn Game.wed(edit self, is_eloping: Bool) {
   @settlements.push(Settlement { proposals_made: @proposals.size, is_signed: not is_eloping })
 }
 
-// The page that's shown, where the wedding is 0. A save may name one that's past the end.
-pub fn Game.open_page(self) -> Size { min(@pages_turned, @marriage().pages.size) }
+pub fn Game.last_page(self) -> Size { leaves.last_place(@marriage().pages.size) }
+
+// The place of the first anniversary that's unsettled. It's past the last page if there's none.
+fn Game.next_anniversary(self) -> Size { leaves.opening_place(@settlements.size) }
+
+pub fn Game.has_anniversary_left(self) -> Bool {
+  @stage == :married and @settlements.size < 3 and @next_anniversary() <= @last_page()
+}
+
+// Whether the page that's shown is an unsettled anniversary.
+pub fn Game.is_waiting(self) -> Bool {
+  @has_anniversary_left() and @open_page() == @next_anniversary()
+}
+
+// The page that's shown, where the wedding is 0. A save may name one that can't be reached.
+pub fn Game.open_page(self) -> Size {
+  // No page after an unsettled anniversary is ever shown.
+  claim result <= 7 * @settlements.size
+
+  min(@pages_turned, min(@next_anniversary(), @last_page()))
+}
 
 // Turning past the last page opens the album.
 pub fn Game.turn_page(edit self) {
-  claim if old @stage == :married {
-    if old @open_page() == old @marriage().pages.size {
+  claim if old @is_waiting() { identical(self, old self) }
+  claim if old @stage == :married and not old @is_waiting() {
+    if old @open_page() == old @last_page() {
       @stage == :album
     } else {
       @stage == :married and @pages_turned == old @open_page() + 1
     }
   }
 
-  if @stage != :married { return }
-  if @pages_turned < @marriage().pages.size { @pages_turned += 1 } else { @stage = :album }
+  if @stage != :married or @is_waiting() { return }
+  if @open_page() < @last_page() { @pages_turned = @open_page() + 1 } else { @stage = :album }
 }
 
 pub fn Game.turn_back(edit self) {
@@ -205,8 +228,19 @@ pub fn Game.turn_back(edit self) {
   if @stage == :married and @open_page() > 0 { @pages_turned = @open_page() - 1 }
 }
 
+// Any anniversaries that are left are let stand.
 pub fn Game.skip_to_album(edit self) {
-  if @stage == :married { @stage = :album }
+  if @stage != :married { return }
+  @let_stand()
+  @let_stand()
+  @stage = :album
+}
+
+// Settles the next anniversary, and shows its page, which another tab may have turned back from.
+pub fn Game.let_stand(edit self) {
+  if not @has_anniversary_left() { return }
+  @pages_turned = @next_anniversary()
+  @settlements.push(Settlement { proposals_made: @proposals.size, is_signed: false })
 }
 
 // So the claims on Game, that these fields stay as they are, keep the signed contract as it is.

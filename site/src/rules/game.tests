@@ -28,8 +28,11 @@ test "the pages turn from the wedding to the album" {
   expect game == fresh
   game.wed(true)
   game.turn_back()
-  for _ in 0..8 { game.turn_page() }
-  expect game.stage == :married and game.pages_turned == 8
+  for _ in 0..20 { game.turn_page() }
+  expect game.is_waiting() and game.pages_turned == 7
+  game.let_stand()
+  for _ in 0..2 { game.turn_page() }
+  expect game.stage == :married and game.pages_turned == 9 and not game.has_anniversary_left()
   game.turn_page()
   expect game.stage == :album
 }

@@ -1,6 +1,7 @@
 // Married life under what was signed, told as the pages of an album.
 import ./almanac { Age, Event, last_year }
 import ./betrothal { Betrothal }
+import ./contract { Topic }
 import ./dispute { Dispute, is_true_to }
 import ./incident { Way }
 import ./queen { Queen, lasting_favor }
@@ -98,4 +99,9 @@ pub fn Marriage.last_age(self) -> Age {
 // After an undocking, the last terms count for what's left.
 pub fn Marriage.favor(self, her: Queen) -> Int {
   lasting_favor(her.stakes, @versions, @last_age(), @versions.terms(@last_age()))
+}
+
+// An article's entry in the ledger.
+pub fn net_change(pages: [Page], topic: Topic) -> Int {
+  pages.sum(page => if page.dispute.topic() == topic { page.change } else { 0 })
 }

@@ -11,12 +11,16 @@ pub type Move =
   | elope
   | turn_page
   | turn_back
+  | let_stand
   | skip_to_album
+  | skip_anniversaries
   | negotiate_again
   | leave
 
 // These moves throw something away, so the page has to ask first.
-pub spec fn needs_a_yes(move: Move) -> Bool { move is :elope | :negotiate_again | :leave }
+pub spec fn needs_a_yes(move: Move) -> Bool {
+  move is :elope | :skip_anniversaries | :negotiate_again | :leave
+}
 
 // Tabs share the saved game, so it may have moved on from `seen`, which is what the player was
 // looking at when they chose the move. Returns false if it has.
@@ -56,7 +60,13 @@ pub fn make(edit saved: Game, seen: Game, move: Move) -> Bool {
     saved.number == was.number
       and Int(saved.stage) >= Int(was.stage)
       and (saved.proposals == was.proposals or saved.proposals == was.proposals + [seen.draft])
-      and (has_signed or saved.settlements == was.settlements)
+      and (was.stage != :talks or has_signed or saved.settlements.is_empty())
+  }
+
+  // Nor does one settle an anniversary that the player wasn't looking at, or leave one behind.
+  claim if not needs_a_yes(move) and was.stage == :married {
+    (saved.settlements == was.settlements or (move == :let_stand and seen.is_waiting()))
+      and (saved.stage != :album or not was.has_anniversary_left())
   }
 
   // For as long as a marriage is kept, its contract stays as it was signed.
@@ -73,7 +83,9 @@ pub fn make(edit saved: Game, seen: Game, move: Move) -> Bool {
     :elope => saved.wed(is_eloping: true)
     :turn_page => saved.turn_page()
     :turn_back => saved.turn_back()
-    :skip_to_album => saved.skip_to_album()
+    :let_stand => if seen.is_waiting() { saved.let_stand() }
+    :skip_to_album => if not saved.has_anniversary_left() { saved.skip_to_album() }
+    :skip_anniversaries => saved.skip_to_album()
     :negotiate_again => if saved.stage == :album { saved = Game(saved.number) }
     :leave => saved = no_game
   }

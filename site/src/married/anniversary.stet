@@ -1,0 +1,43 @@
+// The page between two ages, on which the player may bargain again.
+import ../play
+import ../rules/almanac { Age, opening_year }
+
+pub view Anniversary(age: Age) {
+  <article class="anniversary">
+    <header>
+      <p class="eyebrow">"Year {opening_year(age)}"</p>
+      <h2>{title(age)}</h2>
+    </header>
+    <p>
+      {festivities(age)}
+      if play.versions.before(age) is none {
+        " There is still no contract."
+      } else {
+        " The contract is fetched from its drawer."
+      }
+    </p>
+    if play.is_waiting { <Choice/> } else { <p class="decision">"You let things stand."</p> }
+  </article>
+}
+
+table title(age: Age) -> Str {
+  1    => "The Lace Anniversary"
+  else => "A Late Silver Anniversary"
+}
+
+table festivities(age: Age) -> Str {
+  1    => "Thirteen years is lace, which is mostly holes and holds together anyway. The clerks read out the ledger over the cake."
+  else => "The silver anniversary is held a year late, owing to the seating plan. It now takes two clerks to carry the ledger."
+}
+
+// The focus starts on neither button, so an Enter that was meant to turn a page decides nothing.
+view Choice() {
+  <div class="choice" role="group" aria-label="Your choice" tabindex="-1" autofocus>
+    <button on.click={let_stand()}>"Let things stand"</button>
+  </div>
+}
+
+fn let_stand() {
+  play.make(:let_stand)
+  Window.focus("turn")
+}
