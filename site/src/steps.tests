@@ -61,6 +61,7 @@ pub fn open_album(terms: [Term; 6]) -> BrowserTab {
 }
 
 pub fn expect_the_bargains_album(tab: BrowserTab) {
+  expect tab.texts(css(".final .ledger b")) == ["+6", "−7", "+6", "−15", "+6", "+6"]
   expect tab.texts(css(".tally dd")) == ["13", "5", "62"]
   expect tab.has_text(css(".epitaph"), "your Queen delighted")
   expect tab.has_text(css(".finale figcaption"), "You found the best bargain")

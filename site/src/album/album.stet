@@ -3,8 +3,12 @@ import widgets/tabs
 import ../art/scene
 import ../art/sky { Sky }
 import ../deed { Deed }
+import ../married/anniversary { Anniversary }
+import ../married/ledger { Ledger }
 import ../married/story { Story }
 import ../play
+import ../rules/almanac { opening_year }
+import ../rules/leaves { Leaf }
 import ./finale { Finale }
 import ./secret_papers { SecretPapers }
 
@@ -56,17 +60,39 @@ view ContractOrConfetti() {
 
 view Photographs() {
   <div class="photographs">
-    for i, told in play.life.pages key i {
+    for place in 1..=play.shown.last_page() {
+      leaf = leaves.at(play.life, place)
       <div class="paper">
-        <div class="photograph still">
-          <Sky
-            shown={scene.of_page(play.versions, told)}
-            label="The islands in year {told.dispute.event.year}"
-          />
-        </div>
-        <Story told={told}/>
-        <p class="caption eyebrow">"The bond stood at {told.bond}"</p>
+        match leaf {
+          :wedding => {}
+          :anniversary(age) => {
+            <Photograph leaf={leaf} year={opening_year(age)}/>
+            <Anniversary age={age}/>
+          }
+          :event(told) => {
+            <Photograph leaf={leaf} year={told.dispute.event.year}/>
+            <Story told={told}/>
+            <p class="caption eyebrow">"The bond stood at {told.bond}"</p>
+          }
+        }
       </div>
     }
+    <FinalLedger/>
   </div>
+}
+
+view Photograph(leaf: Leaf, year: Int) {
+  <div class="photograph still">
+    <Sky shown={scene.of_leaf(play.versions, leaf)} label="The islands in year {year}"/>
+  </div>
+}
+
+view FinalLedger() {
+  <section class="paper final">
+    <h2>"The Final Ledger"</h2>
+    <p>
+      "The clerks total what each article did to the bond, rule two lines under it, and go home."
+    </p>
+    <Ledger pages={play.life.pages}/>
+  </section>
 }

@@ -18,7 +18,7 @@ test "the last page leads to the album, which sums up the forty years" {
   expect tab.texts(css(".tally dd")) == ["13", "5", "62"]
   expect tab.has_text(css(".epitaph"), "your Queen delighted. You are made a duke.")
   expect tab.has_text(css(".finale figcaption"), "You found the best bargain")
-  expect tab.count(css(".photograph")) == 18 and tab.count(css(".finale .planks")) == 1
+  expect tab.count(css(".photograph")) == 20 and tab.count(css(".finale .planks")) == 1
 }
 
 test "an undocking ends the album early, and the chart shows what might have been" {
@@ -26,7 +26,7 @@ test "an undocking ends the album early, and the chart shows what might have bee
   expect tab.texts(css(".finale header > *")) == ["After 16 years", "The Undocking"]
   expect tab.texts(css(".tally dd")) == ["0", "8", "0"]
   expect tab.has_text(css(".epitaph"), "displeased. Each island says that you came from the other")
-  expect tab.count(css(".photograph")) == 8 and tab.count(css(".finale .planks")) == 0
+  expect tab.count(css(".photograph")) == 9 and tab.count(css(".finale .planks")) == 0
   expect (tab.attribute(css(".bond"), "points") else "").ends_with(" 208,100")
   expect (tab.attribute(css(".rival"), "points") else "").ends_with(" 481,38")
 }
@@ -105,7 +105,7 @@ test "the bond after a quarrel can be read without a mouse" {
 
 test "all that a dot of the chart tells a mouse is written beside its photograph" {
   tab = open_album(each(bargain, [Term.vague; 6], [Term.missing; 6]))
-  titles = tab.texts(css(".photographs h2"))
+  titles = tab.texts(css(".photographs .story h2"))
   captions = tab.texts(css(".photographs .caption"))
   expect captions.size == tab.count(css(".chart [data-tip]"))
   for i, title in titles {
@@ -114,4 +114,10 @@ test "all that a dot of the chart tells a mouse is written beside its photograph
     // The first dot is the wedding's.
     expect tab.attribute(css(".chart circle:nth-of-type({i + 2})"), "data-tip") == "{title}: {bond}"
   }
+}
+
+test "the anniversaries are in their places" {
+  years = open_album(bargain).texts(css(".photographs header .eyebrow"))
+  expect years[5..8] == ["Year 12", "Year 13", "Year 15"]
+  expect years[12..15] == ["Year 25", "Year 26", "Year 28"]
 }

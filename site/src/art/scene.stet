@@ -51,7 +51,7 @@ fn of_feast(signed: Contract) -> Scene {
 }
 
 // The clause in dispute is drawn as it was settled.
-pub fn of_page(versions: Versions, told: Page) -> Scene {
+fn of_page(versions: Versions, told: Page) -> Scene {
   signed = versions.terms(told.dispute.event.age())
   Scene {
     terms: without_rain(signed).amended(told.dispute.topic(), as_term(told.dispute.way)),

@@ -1,6 +1,7 @@
 // The page between two ages, on which the player may bargain again.
 import ../play
 import ../rules/almanac { Age, opening_year }
+import ./ledger { Ledger }
 
 pub view Anniversary(age: Age) {
   <article class="anniversary">
@@ -17,6 +18,11 @@ pub view Anniversary(age: Age) {
       }
     </p>
     if play.is_waiting { <Choice/> } else { <p class="decision">"You let things stand."</p> }
+    <Ledger
+      pages={play.life.pages.filter(told => told.dispute.event.age() < age)}
+      terms={play.versions.in_force(age)}
+      earlier={play.versions.before(age)}
+    />
   </article>
 }
 

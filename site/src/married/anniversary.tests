@@ -6,6 +6,21 @@ import ../steps {
 
 with test_tabs
 
+test "the page after year 12 shows the terms in force and the ledger so far" {
+  tab = open_wedding(bargain)
+  turn_to(tab, 12)
+  tab.click("Turn the page")
+  expect year(tab) == "Year 13" and tab.is_visible("The bond stands at 65")
+  expect tab.texts(css(".ledger td:first-child"))
+    == ["Altitude", "Rain", "Inheritance", "Shadow", "Moorings", "Helm"]
+  expect tab.texts(css(".ledger .gist"))
+    == ["We ride high", "Mostly theirs", "Their heirs", "We get sun", "They pay", "They steer"]
+  expect tab.texts(css(".ledger b")) == ["+2", "+2", "+2", "−5", "+2", "+2"]
+  tab.click("Let things stand")
+  turn_to(tab, 26)
+  expect tab.texts(css(".ledger b")) == ["+4", "−2", "+4", "−9", "+4", "+4"]
+}
+
 test "an anniversary has to be settled before the page turns, and can't be reopened" {
   tab = open_wedding(bargain)
   for _ in 0..10 { tab.press("enter") }

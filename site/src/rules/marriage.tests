@@ -60,6 +60,7 @@ test "in the first sixty betrothals, the best plain bargain doesn't even go cold
 test "the changes add up to the bond" (signed: Contract) {
   marriage = wed(signed)
   expect 60 + marriage.pages.sum(page => page.change) == marriage.bond()
+  expect 60 + Topic.all.sum(topic => net_change(marriage.pages, topic)) == marriage.bond()
 }
 
 test "the ending follows the final bond" {
