@@ -15,6 +15,7 @@ pub data Scene {
   distance: Int = docked,
   weather: Weather = :fair,
   couple: Pose = :absent,
+  has_bunting: Bool = false,
 }
 
 // Larkmoor is on the left, and Brume on the right.
@@ -40,14 +41,18 @@ pub fn of_talks(draft: Contract, exchanges_left: Int) -> Scene {
 
 pub fn of_leaf(versions: Versions, leaf: Leaf) -> Scene {
   match leaf {
-    :wedding => of_feast(versions.terms(0))
-    :anniversary(age) => of_feast(versions.terms(age))
+    :wedding => of_wedding(versions.terms(0))
+    :anniversary(age) => of_anniversary(versions.terms(age))
     :event(told) => of_page(versions, told)
   }
 }
 
-fn of_feast(signed: Contract) -> Scene {
+fn of_wedding(signed: Contract) -> Scene {
   Scene { terms: without_rain(signed), weather: :fireworks, couple: :together }
+}
+
+pub fn of_anniversary(terms: Contract) -> Scene {
+  Scene { terms, couple: :together, has_bunting: true }
 }
 
 // The clause in dispute is drawn as it was settled.

@@ -1,5 +1,6 @@
 // The picture of the two islands in their sky. Its x runs outward from the middle, and the backdrop
 // spills past the view box, so that it fills a frame of any shape.
+import ./bunting { Bunting }
 import ./couple { Couple }
 import ./emblems { Crown, Moorings, RainCloud, Sail, Sun }
 import ./islands { Brume, Larkmoor }
@@ -16,6 +17,7 @@ pub view Sky(shown: Scene, label: Str) {
       <Moorings shown={shown}/>
       <Berth shown={shown} side={-1}><Larkmoor/></Berth>
       <Berth shown={shown} side={1}><Brume/></Berth>
+      if shown.has_bunting { <Bunting shown={shown}/> }
       <Crown shown={shown}/>
       <Couple shown={shown}/>
     </g>

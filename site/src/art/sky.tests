@@ -43,3 +43,11 @@ test "a vague clause is drawn as its quarrel was settled" {
   turn_pages(tab, 4)
   expect tab.count(css(".shaded .larkmoor")) == 1
 }
+
+test "only an anniversary has bunting" {
+  tab = open_wedding(bargain)
+  turn_pages(tab, 6)
+  expect tab.count(css(".bunting")) == 0
+  tab.click("Turn the page")
+  expect tab.count(css(".bunting")) == 1 and tab.count(css(".shaded .brume")) == 1
+}
