@@ -25,10 +25,13 @@ pub type Game {
   pub readonly proposals: List<Contract> = [],
   // There's one for each age so far, starting with the wedding's.
   pub readonly settlements: List<Settlement> = [],
+  // The talks have resumed, at the first anniversary that's unsettled.
+  pub readonly is_envoy_back: Bool = false,
   pub readonly pages_turned: Size = 0,
 }
   claim @settlements.size <= 3 and @settlements.is_empty() == (@stage is :title | :talks)
   claim every settled in @settlements { settled.proposals_made <= @proposals.size }
+  claim if @is_envoy_back { @stage == :married and @settlements.size < 3 }
   // No move swaps the envoy, goes back to an earlier stage or takes back a proposal.
   claim every method { @number == old @number and Int(@stage) >= Int(old @stage) }
   claim every method {
@@ -153,6 +156,13 @@ pub fn Game.marriage_under(self, versions: Versions) -> Marriage {
   Marriage(Betrothal(@number), versions, forty_years(@number))
 }
 
+pub fn Game.is_bargaining(self) -> Bool { @stage == :talks or @is_envoy_back }
+
+// The latest version that has been signed.
+pub fn Game.contract(self) -> Contract? { @versions().in_force(2) }
+
+pub fn Game.can_sign(self) -> Bool { @is_bargaining() and @contract() != @talks().offer }
+
 pub fn Game.redraft(edit self, package: Contract) {
   claim identical(self, Game { ..old self, draft: package })
 
@@ -160,15 +170,15 @@ pub fn Game.redraft(edit self, package: Contract) {
 }
 
 pub fn Game.propose(edit self) {
-  // The talks can't be reopened after the wedding.
-  claim if old @stage != :talks { identical(self, old self) }
+  // After the wedding, nothing can be proposed until the envoy is sent for.
+  claim if old @stage != :talks and not old @is_envoy_back { identical(self, old self) }
 
   // An exchange is spent just when that's of some use.
-  spec is_useful = old @stage == :talks and obstacle(old @talks(), old @draft) is none
+  spec is_useful = old @is_bargaining() and obstacle(old @talks(), old @draft) is none
   claim @proposals.size == old @proposals.size + if is_useful { 1 } else { 0 }
   claim identical(self, Game { ..old self, proposals: @proposals })
 
-  if @stage == :talks and obstacle(@talks(), @draft) is none { @proposals.push(@draft) }
+  if @is_bargaining() and obstacle(@talks(), @draft) is none { @proposals.push(@draft) }
 }
 
 pub fn Game.wed(edit self, is_eloping: Bool) {
@@ -193,9 +203,9 @@ pub fn Game.has_anniversary_left(self) -> Bool {
   @stage == :married and @settlements.size < 3 and @next_anniversary() <= @last_page()
 }
 
-// Whether the page that's shown is an unsettled anniversary.
+// Whether what's shown is an unsettled anniversary, or its talks.
 pub fn Game.is_waiting(self) -> Bool {
-  @has_anniversary_left() and @open_page() == @next_anniversary()
+  @is_envoy_back or (@has_anniversary_left() and @open_page() == @next_anniversary())
 }
 
 // The page that's shown, where the wedding is 0. A save may name one that can't be reached.
@@ -231,16 +241,29 @@ pub fn Game.turn_back(edit self) {
 // Any anniversaries that are left are let stand.
 pub fn Game.skip_to_album(edit self) {
   if @stage != :married { return }
-  @let_stand()
-  @let_stand()
+  @settle_anniversary(is_signed: false)
+  @settle_anniversary(is_signed: false)
   @stage = :album
 }
 
+pub fn Game.send_for_envoy(edit self) {
+  spec may_send = old @has_anniversary_left() and not old @is_envoy_back
+  claim may_send or identical(self, old self)
+  claim if may_send {
+    identical(self, Game { ..old self, is_envoy_back: true, draft: old @versions().terms(2) })
+  }
+
+  if not @has_anniversary_left() or @is_envoy_back { return }
+  @draft = @contract() else Contract.all(:missing)
+  @is_envoy_back = true
+}
+
 // Settles the next anniversary, and shows its page, which another tab may have turned back from.
-pub fn Game.let_stand(edit self) {
-  if not @has_anniversary_left() { return }
+pub fn Game.settle_anniversary(edit self, is_signed: Bool) {
+  if not (@is_envoy_back or @has_anniversary_left()) or (is_signed and not @can_sign()) { return }
+  @is_envoy_back = false
   @pages_turned = @next_anniversary()
-  @settlements.push(Settlement { proposals_made: @proposals.size, is_signed: false })
+  @settlements.push(Settlement { proposals_made: @proposals.size, is_signed })
 }
 
 // So the claims on Game, that these fields stay as they are, keep the signed contract as it is.

@@ -30,7 +30,7 @@ test "the pages turn from the wedding to the album" {
   game.turn_back()
   for _ in 0..20 { game.turn_page() }
   expect game.is_waiting() and game.pages_turned == 7
-  game.let_stand()
+  game.settle_anniversary(is_signed: false)
   for _ in 0..2 { game.turn_page() }
   expect game.stage == :married and game.pages_turned == 9 and not game.has_anniversary_left()
   game.turn_page()

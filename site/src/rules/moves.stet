@@ -1,4 +1,5 @@
 // Everything that a player can do to the saved game.
+import ./almanac { Age }
 import ./betrothal { Number }
 import ./contract { Contract }
 import ./game { Game, no_game }
@@ -11,6 +12,7 @@ pub type Move =
   | elope
   | turn_page
   | turn_back
+  | send_for_envoy
   | let_stand
   | skip_to_album
   | skip_anniversaries
@@ -32,27 +34,25 @@ pub fn make(edit saved: Game, seen: Game, move: Move) -> Bool {
     not result
   }
 
-  claim if (was.stage == :talks) != (seen.stage == :talks) or was.settlements != seen.settlements {
+  claim if was.is_bargaining() != seen.is_bargaining() or was.settlements != seen.settlements {
     not result
   }
 
   claim result or identical(saved, was)
   claim if was == seen { result }
 
-  // What's signed is the offer that the player read.
-  spec has_signed = move == :sign and result and was.stage == :talks
-  claim if has_signed { saved.stage == :married }
-  claim if saved.marriage() returns life {
-    if seen.talks() returns held { not has_signed or life.versions.terms(0) == held.offer }
-  }
-
-  // Signing makes a contract, even one that leaves everything out, and no other move does.
-  claim if saved.signed_in(0) returns deed {
-    if seen.talks() returns held { not has_signed or deed == held.offer }
-  }
-
-  claim if saved.signed_in(0) returns deed {
-    has_signed or deed is none or deed == was.signed_in(0)
+  // Signing makes a version, even one that leaves everything out. It's the offer that the player
+  // read, and it's for the age that they were bargaining over. No other move makes one.
+  spec has_signed = move == :sign and result and seen.can_sign()
+  claim if has_signed { saved.stage == :married and not saved.is_bargaining() }
+  claim every age: Age {
+    if saved.signed_in(age) returns deed {
+      if has_signed and age == was.settlements.size {
+        deed == seen.talks().offer and deed != was.contract()
+      } else {
+        deed is none or deed == was.signed_in(age)
+      }
+    }
   }
 
   // Without a yes, no move drops a betrothal or a proposal, tears up an offer or undoes a wedding.
@@ -65,13 +65,16 @@ pub fn make(edit saved: Game, seen: Game, move: Move) -> Bool {
 
   // Nor does one settle an anniversary that the player wasn't looking at, or leave one behind.
   claim if not needs_a_yes(move) and was.stage == :married {
-    (saved.settlements == was.settlements or (move == :let_stand and seen.is_waiting()))
+    (saved.settlements == was.settlements or (move is :let_stand | :sign and seen.is_waiting()))
       and (saved.stage != :album or not was.has_anniversary_left())
   }
 
-  // For as long as a marriage is kept, its contract stays as it was signed.
-  claim if was.stage is :married | :album and saved.stage is :married | :album {
-    saved.marriage().versions == was.marriage().versions and saved.signed_in(0) == was.signed_in(0)
+  // For as long as a marriage is kept, each age that's settled keeps what was signed for it, or
+  // not.
+  claim if saved.stage is :married | :album {
+    every age: Age {
+      age >= was.settlements.size or saved.signed_in(age) == was.signed_in(age)
+    }
   }
 
   if has_moved_on(saved, seen) { return false }
@@ -79,11 +82,13 @@ pub fn make(edit saved: Game, seen: Game, move: Move) -> Bool {
     :begin(number) => if saved.stage == :title { saved = Game(number) }
     :redraft(package) => saved.redraft(package)
     :propose => saved.propose()
+    :sign if saved.is_envoy_back => saved.settle_anniversary(is_signed: true)
     :sign => saved.wed(is_eloping: false)
     :elope => saved.wed(is_eloping: true)
     :turn_page => saved.turn_page()
     :turn_back => saved.turn_back()
-    :let_stand => if seen.is_waiting() { saved.let_stand() }
+    :send_for_envoy => if seen.is_waiting() { saved.send_for_envoy() }
+    :let_stand => if seen.is_waiting() { saved.settle_anniversary(is_signed: false) }
     :skip_to_album => if not saved.has_anniversary_left() { saved.skip_to_album() }
     :skip_anniversaries => saved.skip_to_album()
     :negotiate_again => if saved.stage == :album { saved = Game(saved.number) }
@@ -100,5 +105,6 @@ fn has_moved_on(saved: Game, seen: Game) -> Bool {
     or saved.draft != seen.draft
     or saved.proposals != seen.proposals
     or saved.settlements != seen.settlements
+    or saved.is_envoy_back != seen.is_envoy_back
     or (saved.stage != seen.stage and not are_both_wed)
 }

@@ -1,0 +1,77 @@
+// Plays whole games at random, and checks after every move what must always hold.
+import json
+import random { Rng }
+import ./betrothal { Betrothal }
+import ./contract { Term, Topic }
+import ./samples { random_package }
+import ./talks { Talks }
+import ./wording { clause }
+
+// A clerk's own record of something that was signed.
+data Signature { year: Int, terms: Contract }
+
+fn random_move(edit rng: Rng) -> Move {
+  match rng.below(20) {
+    0..=2 => :redraft(random_package(edit rng))
+    3..=5 => :propose
+    6 | 7 => :sign
+    8 => :elope
+    9 | 10 => :send_for_envoy
+    11 => :let_stand
+    12 => :turn_back
+    13 => :skip_to_album
+    else => :turn_page
+  }
+}
+
+fn expect_true_citations(game: Game, signatures: [Signature]) {
+  for page in game.marriage().pages {
+    (dispute, topic) = (page.dispute, page.dispute.topic())
+    var terms = Contract.all(:missing), codicil_year: Int? = none
+    for i, signed in signatures {
+      if signed.year > dispute.event.year { break }
+      if i > 0 and signed.terms.term(topic) != terms.term(topic) { codicil_year = signed.year }
+      terms = signed.terms
+    }
+
+    expect dispute.citation == clause(terms, topic)
+    expect dispute.codicil.map(age => 13 * age) == codicil_year
+    expect (dispute.readings is not none) == (terms.term(topic) is :vague | :missing)
+  }
+}
+
+// Returns how many versions were signed.
+fn play_at_random(number: Number) -> Int {
+  var game = Game(number), rng = random.new(number), signatures = List<Signature>()
+
+  // These talks are never interrupted by a wedding.
+  var unbroken = Talks(Betrothal(number).envoy)
+  while game.stage != :album {
+    (was, move) = (copy game, random_move(edit rng))
+    expect make(edit game, was, move)
+    expect json.try_decode<Game>(json.encode(game)) == game
+
+    if game.proposals != was.proposals { expect unbroken.propose(was.draft) is not none }
+    expect game.talks() == unbroken
+
+    year = 13 * was.settlements.size
+    if move == :sign and was.is_bargaining() and signatures.last()?.terms != unbroken.offer {
+      signatures.push(Signature { year, terms: unbroken.offer })
+    }
+
+    expect game.versions().signed.filter_map(it => it) == signatures.map(it => it.terms)
+    expect_true_citations(game, signatures)
+    earlier = was.marriage().pages.filter(page => page.dispute.event.year < year)
+    expect game.marriage().pages[..earlier.size] == earlier
+  }
+
+  expect game.settlements.size == game.marriage().last_age() + 1
+  signatures.size
+}
+
+test "no move changes the past, and each dispute cites what had been signed by its year" {
+  set_time_limit(120s)
+  var counts = Set<Int>()
+  for number in 1..=80 { counts.add(play_at_random(number)) }
+  expect counts.size == 4
+}
