@@ -41,7 +41,7 @@ claim never uses Storage.set except [play.make_and_save]
 
 view Page() {
   task start_each_page_at_its_top {
-    restart on play.stage, play.pages_turned
+    restart on play.stage, play.is_envoy_back, play.pages_turned
 
     Window.scroll_to("top")
   }
@@ -50,6 +50,7 @@ view Page() {
     match play.stage {
       :title => <Title/>
       :talks => <Frame><Hall/></Frame>
+      :married if play.is_envoy_back => <Frame><Hall/></Frame>
       :married => <Frame><Years/></Frame>
       :album => <Frame><Album/></Frame>
     }

@@ -2,8 +2,10 @@
 import storage
 import widgets/toasts
 import ./rules/betrothal { Betrothal }
+import ./rules/contract { Contract }
 import ./rules/game { Game, no_game }
 import ./rules/moves { Move }
+import ./rules/queen { Mood, lasting_favor }
 import ./rules/versions { Versions }
 
 live saved = storage.slot("game", no_game)
@@ -20,6 +22,15 @@ pub live versions = @life.versions
 pub live best_life = @shown.marriage_under(Versions.unamended(@parties.best_bargain))
 pub live pages_turned = @shown.open_page()
 pub live is_waiting = @shown.is_waiting()
+pub live is_envoy_back = @shown.is_envoy_back
+pub live can_sign = @shown.can_sign()
+
+// These are for the talks. They give what the Queen would end with, if the terms lasted.
+pub fn favor_for(terms: Contract) -> Int {
+  lasting_favor(@parties.queen.stakes, @versions, @shown.age_to_settle(), terms)
+}
+
+pub fn mood_for(terms: Contract) -> Mood { @parties.queen.mood_at(favor_for(terms)) }
 
 pub fn make(move: Move) { make_as_of(@shown, move) }
 

@@ -1,7 +1,7 @@
 import json
 import test_tabs { BrowserTab, css, open_blank_tab, open_tab }
 import ./rules/contract { Contract }
-import ./steps { open_talks }
+import ./steps { fudged, mended, open_talks, open_wedding, propose, send_for_envoy, sign, turn_to }
 
 with test_tabs
 
@@ -28,6 +28,28 @@ test "a frozen tab's proposal is refused, and costs no exchange" {
   }
 }
 
+test "a frozen tab can't sign at an anniversary that another has let stand" {
+  first = open_wedding(fudged)
+  send_for_envoy(first, 13)
+  propose(first, mended)
+  before = first.stored(:local, "game")
+  second = open_tab("/")
+  second.click("Let things stand")
+  after = second.stored(:local, "game")
+  first.store(:local, "game", before)
+  first.store(:local, "game", after, is_heard: false)
+
+  sign(first)
+  expect first.is_visible(not_done)
+  for tab in [first, second] {
+    tab.reload()
+    expect tab.is_visible("You let things stand.") and not tab.screen().contains("codicil")
+  }
+
+  turn_to(first, 16)
+  for tab in [first, second] { expect tab.texts(css(".stamp")) == ["Quarrel −9"] }
+}
+
 fn game_after(made: [Move]) -> Game {
   var game = no_game
   for move in made { _ = moves.make(edit game, copy game, move) }
@@ -38,6 +60,7 @@ test "a stale move of any kind is refused, and leaves the save as it was" {
   set_time_limit(120s)
   wed: List<Move> = [:begin(7), :sign]
   to_year_13 = wed + [Move.turn_page; 7]
+  countered = to_year_13 + [:send_for_envoy, :redraft(Contract.all(:even)), :propose]
   (so_far, presses): (List<Move>, List<Text>) = each(
     ([], ["Receive the envoy"]),
     ([:begin(7)], ["We steer"]),
@@ -51,6 +74,9 @@ test "a stale move of any kind is refused, and leaves the save as it was" {
     ([:begin(7), :sign, :turn_page], ["Back"]),
     ([:begin(7), :sign], ["Skip to the album", "Let them stand"]),
     (to_year_13, ["Let things stand"]),
+    (to_year_13, ["Send for the envoy"]),
+    (countered, ["Let things stand"]),
+    (countered, ["Sign her offer", "Sign and seal"]),
     (to_year_13 + [:let_stand] + [Move.turn_page; 7] + [:let_stand], ["Skip to the album"]),
     ([:begin(7), :elope, :skip_anniversaries], ["Negotiate again", "Turn back"]),
   )

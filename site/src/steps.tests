@@ -80,3 +80,13 @@ pub fn waste_exchanges(tab: BrowserTab, count: Int) {
 pub fn sign(tab: BrowserTab) {
   for step in ["Sign her offer", "Sign and seal"] { tab.click(step) }
 }
+
+pub fn send_for_envoy(tab: BrowserTab, anniversary: Int) {
+  turn_to(tab, anniversary)
+  tab.click("Send for the envoy")
+}
+
+// The envoy accepts each of these three versions. They win 61, 51 and 48 of the Queen's favor.
+pub const fudged: [Term; 6] = [:vague, :vague, :even, :vague, :vague, :vague]
+pub const mended: [Term; 6] = [:larkmoor, :even, :even, :even, :vague, :brume]
+pub const struck: [Term; 6] = [:larkmoor, :even, :even, :missing, :even, :brume]

@@ -19,7 +19,8 @@ pub view Title() {
       </p>
       <ol>
         <li>
-          <b>"Bargain"</b>"You have twelve exchanges to learn what Brume’s envoy secretly wants."
+          <b>"Bargain"</b>
+          "You have twelve exchanges, for life, to learn what Brume’s envoy secretly wants."
         </li>
         <li>
           <b>"Sign"</b>"Please your Queen with a shrewd trade, or with words that mean nothing."

@@ -17,6 +17,8 @@ footer {
 }
 
 footer small { flex: 1 1 9rem; color: var(--faded-ink); line-height: 1.15 }
+.crowded small { flex-basis: 100% }
+.crowded button { flex: 1 1 auto }
 
 @keyframes speak { from { opacity: 0; translate: -6px 0 } }
 

@@ -7,7 +7,13 @@ import ../term_tag { TermTag }
 import ./signing { Signing }
 
 pub view Audience() {
-  live last = play.talks.exchanges.last()
+  live has_just_returned = play.is_envoy_back and not play.shown.has_proposed_this_visit()
+  live last = if @has_just_returned { none } else { play.talks.exchanges.last() }
+  live said = if @has_just_returned {
+    speech.on_return(play.shown)
+  } else {
+    speech.latest(play.talks)
+  }
 
   <section id="envoy" class="paper" aria-label="The envoy">
     <div class="likeness"><Portrait reaction={@last?.reaction}/></div>
@@ -20,7 +26,7 @@ pub view Audience() {
           "Dame Isolde Murk, envoy of Brume"
         }
       </h2>
-      <p class="speech" key={play.talks.exchanges.size}>"“{speech.latest(play.talks)}”"</p>
+      <p class="speech" key={play.talks.exchanges.size}>"“{@said}”"</p>
       if @last is some(exchange) and not exchange.reaction.is_yes {
         <Amendments exchange={exchange}/>
       }
@@ -40,16 +46,27 @@ view Amendments(exchange: Exchange) {
 view StandingOffer() {
   var is_signing = false
   live offer = play.talks.offer
-  live is_time = play.draft == @offer or play.talks.exchanges_left() == 0
+  live is_time = play.can_sign and (play.draft == @offer or play.talks.exchanges_left() == 0)
 
-  <footer>
-    <small>"Her offer leaves your Queen " <b>{play.parties.queen.mood(@offer).name}</b>"."</small>
+  <footer class.crowded={play.is_envoy_back}>
+    <small>
+      if play.can_sign { "Her offer " } else { "Her offer is the contract in force, and " }
+      "leaves your Queen " <b>{play.mood_for(@offer).name}</b>"."
+    </small>
     <button class="small" disabled={play.draft == @offer} on.click={play.make(:redraft(@offer))}>
       "Copy to draft"
     </button>
-    <button class="small" class.primary={@is_time} on.click={@is_signing = true}>
+    <button
+      class="small"
+      class.primary={@is_time}
+      disabled={not play.can_sign}
+      on.click={@is_signing = true}
+    >
       "Sign her offer"
     </button>
+    if play.is_envoy_back {
+      <button class="small" on.click={play.make(:let_stand)}>"Let things stand"</button>
+    }
   </footer>
   if @is_signing { <Signing on.close={@is_signing = false}/> }
 }

@@ -5,10 +5,14 @@ import ../rules/queen { Queen, favor }
 
 pub view FavorMeter() {
   live her = play.parties.queen
-  live won = favor(@her.stakes, play.draft)
+  live won = play.favor_for(play.draft)
 
-  <div class="favor mood-{@her.mood(play.draft).name}">
-    <p>"Your Queen would be " <b>{@her.mood(play.draft).name}</b></p>
+  <div class="favor mood-{@her.mood_at(@won).name}">
+    <p>
+      if play.is_envoy_back { "Over the whole marriage, your" } else { "Your" }
+      " Queen would be "
+      <b>{@her.mood_at(@won).name}</b>
+    </p>
     <div class="track" aria-hidden="true">
       <div class="fill" style.width="{percent(@her, @won)}%"></div>
       <i style.left="{percent(@her, @her.least_acceptable())}%"></i>

@@ -7,12 +7,15 @@ import ./parchment { Parchment }
 import ../play
 
 pub view Hall() {
+  live shown = if play.is_envoy_back {
+    scene.of_anniversary(play.draft)
+  } else {
+    scene.of_talks(play.draft, play.talks.exchanges_left())
+  }
+
   <main>
     <div class="window">
-      <Sky
-        shown={scene.of_talks(play.draft, play.talks.exchanges_left())}
-        label="The islands as your draft would have them"
-      />
+      <Sky shown={@shown} label="The islands as your draft would have them"/>
       <p><span>"Larkmoor (you)"</span><span>"Brume"</span></p>
     </div>
     <Audience/>

@@ -5,6 +5,9 @@ h2 { font-size: 1.5rem; font-style: italic; font-weight: 400 }
 header p { color: var(--faded-ink); font-size: 0.85rem }
 header .seal { margin-left: 0.6rem; vertical-align: -2px }
 .diamond { color: #b5621b }
+.lifetime { flex-basis: 100%; font-style: italic; line-height: 1.25 }
+.in-force { text-decoration: underline; text-underline-offset: 0.15em }
+header .in-force { margin-left: 0.6rem; white-space: nowrap }
 
 .article {
   display: grid;

@@ -1,6 +1,7 @@
 // The draft of the contract, which the player amends and proposes.
 import ../pips { Pips }
 import ../play
+import ../rules/almanac { opening_year }
 import ../rules/contract { Term, Topic }
 import ../rules/game { Obstacle }
 import ../rules/wording { clause, gist }
@@ -10,17 +11,29 @@ import ./favor_meter { FavorMeter }
 pub view Parchment() {
   <section class="paper parchment" aria-label="Your draft">
     <header>
-      <h2>"Articles of Marriage"</h2>
+      <h2>{heading()}</h2>
       <p>
         <span class="diamond">"◆"</span>
         " what your Queen cares about "
         <i class="seal"></i>
         " the envoy’s offer"
+        if play.shown.has_signed() { " " <span class="in-force">"in force"</span> }
       </p>
+      if not play.is_envoy_back {
+        <p class="lifetime">
+          "Your twelve exchanges must last a lifetime. Any that you save can be spent at the anniversaries, in years 13 and 26."
+        </p>
+      }
     </header>
     for topic in Topic.all { <Article topic={topic}/> }
     <footer><FavorMeter/><Proposal/></footer>
   </section>
+}
+
+fn heading() -> Text {
+  if not play.is_envoy_back { return "Articles of Marriage" }
+  year = opening_year(play.shown.age_to_settle())
+  if play.shown.has_signed() { "Codicil of Year {year}" } else { "Articles of Year {year}" }
 }
 
 view Article(topic: Topic) {
@@ -44,7 +57,7 @@ view Choice(topic: Topic, term: Term) {
       checked={play.draft.term(topic) == term}
       on.change={play.make(:redraft(play.draft.amended(topic, term)))}
     />
-    <span>{gist(topic, term)}</span>
+    <span class.in-force={play.versions.in_force(2)?.term(topic) == term}>{gist(topic, term)}</span>
     if play.talks.offer.term(topic) == term {
       <i class="seal" role="img" aria-label="her offer"></i>
     }
@@ -72,7 +85,10 @@ fn propose() {
 
 fn advice(obstacle: Obstacle?, exchanges_left: Int) -> Text? {
   match obstacle {
+    some(:out_of_time) if not play.can_sign => "Time is up. Things will have to stand."
+    some(:out_of_time) if play.is_envoy_back => "Time is up. Sign her offer, or let things stand."
     some(:out_of_time) => "Time is up. Sign her offer."
+    some(:already_offered) if not play.can_sign => "These terms are already in force."
     some(:already_offered) => "This is her offer. You can sign it."
     some(:already_refused) => "She has refused these terms."
     none if exchanges_left == 1 => "Last one! A no may cost you her present offer."

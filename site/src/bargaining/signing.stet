@@ -5,6 +5,7 @@ import ../play
 
 pub view Signing(on.close) {
   live offer = play.talks.offer
+  live changed = @offer.differences(play.shown.contract() else @offer)
 
   <dialog.Dialog class="paper" aria-label="Sign the contract" on.close={on.close()}>
     // If the focus began on a button, a short window would open scrolled down to it.
@@ -12,12 +13,20 @@ pub view Signing(on.close) {
     <Deed terms={@offer}/>
     <p class="caution">
       if play.draft != @offer { <b>"This is her offer, and not your draft. "</b> }
-      "Your Queen will be {play.parties.queen.mood(@offer).name}."
+      if not @changed.is_empty() {
+        "The codicil changes: {@changed.map(topic => topic.title).join(", ")}. "
+      }
+      if play.is_envoy_back { "If it lasts, your" } else { "Your" }
+      " Queen will be {play.mood_for(@offer).name}."
     </p>
     <footer>
-      <button class="link" on.click={await elope()}>"Marry with no contract"</button>
+      if not play.is_envoy_back {
+        <button class="link" on.click={await elope()}>"Marry with no contract"</button>
+      }
       <button on.click={on.close()}>"Not yet"</button>
-      <button class="primary" on.click={play.make(:sign)}>"Sign and seal"</button>
+      <button class="primary" disabled={not play.can_sign} on.click={play.make(:sign)}>
+        "Sign and seal"
+      </button>
     </footer>
   </dialog.Dialog>
 }

@@ -1,6 +1,7 @@
 // The page between two ages, on which the player may bargain again.
 import ../play
 import ../rules/almanac { Age, opening_year }
+import ../rules/contract { Topic }
 import ./ledger { Ledger }
 
 pub view Anniversary(age: Age) {
@@ -17,7 +18,7 @@ pub view Anniversary(age: Age) {
         " The contract is fetched from its drawer."
       }
     </p>
-    if play.is_waiting { <Choice/> } else { <p class="decision">"You let things stand."</p> }
+    if play.is_waiting { <Choice/> } else { <p class="decision">{decision(age)}</p> }
     <Ledger
       pages={play.life.pages.filter(told => told.dispute.event.age() < age)}
       terms={play.versions.in_force(age)}
@@ -36,11 +37,33 @@ table festivities(age: Age) -> Str {
   else => "The silver anniversary is held a year late, owing to the seating plan. It now takes two clerks to carry the ledger."
 }
 
+fn decision(age: Age) -> Text {
+  if play.versions.signed[age] is none { return "You let things stand." }
+  if play.versions.before(age) is none {
+    return "You signed a first contract, {opening_year(age)} years late. A drawer is found for it."
+  }
+
+  changed = Topic.all.count(topic => play.versions.is_amended(topic, age))
+  "You signed a codicil, which changed {changed.with_noun("article", "articles")}."
+}
+
 // The focus starts on neither button, so an Enter that was meant to turn a page decides nothing.
 view Choice() {
   <div class="choice" role="group" aria-label="Your choice" tabindex="-1" autofocus>
+    <button class="primary" on.click={play.make(:send_for_envoy)}>"Send for the envoy"</button>
     <button on.click={let_stand()}>"Let things stand"</button>
+    <small>{prospects()}</small>
   </div>
+}
+
+fn prospects() -> Text {
+  left = play.talks.exchanges_left()
+  if left > 0 { return "{left.with_noun("exchange", "exchanges")} left" }
+  if play.shown.contract() == play.talks.offer {
+    "No exchanges are left, and her offer is already in force."
+  } else {
+    "No exchanges are left, but her offer can still be signed."
+  }
 }
 
 fn let_stand() {

@@ -11,6 +11,7 @@ test "the page after year 12 shows the terms in force and the ledger so far" {
   turn_to(tab, 12)
   tab.click("Turn the page")
   expect year(tab) == "Year 13" and tab.is_visible("The bond stands at 65")
+  expect tab.is_visible("11 exchanges left")
   expect tab.texts(css(".ledger td:first-child"))
     == ["Altitude", "Rain", "Inheritance", "Shadow", "Moorings", "Helm"]
   expect tab.texts(css(".ledger .gist"))
@@ -74,7 +75,7 @@ test "an older save has let stand the anniversaries behind it, and no others" {
   turn_to(tab, 13)
   expect tab.is_visible("You let things stand.")
   turn_to(tab, 26)
-  expect tab.is_disabled("Turn the page")
+  expect tab.is_disabled("Turn the page") and tab.is_visible("11 exchanges left")
   skip_anniversaries(tab)
   expect_the_bargains_album(tab)
 }

@@ -15,8 +15,12 @@ pub view Ledger(pages: [Page], terms: Contract? = none, earlier: Contract? = non
     data_table.column("terms", "In force", has_data: false),
     data_table.column("change", "Bond", sortable: false, numeric: true),
   ].filter(column => column.has_data or terms is not none)
-  live entries =
-    Topic.all.map(topic => Entry { article: Int(topic), title: topic.title, change: net_change(pages, topic) })
+  live entries = Topic.all.map(topic => Entry {
+    article: Int(topic),
+    title: topic.title,
+    change: net_change(pages, topic),
+  })
+
   live table = data_table.table(@entries, entry => "{entry.article}", @columns)
 
   <data_table.Table table={@table} label="Ledger" class="ledger" cards={false}>

@@ -158,6 +158,19 @@ pub fn Game.marriage_under(self, versions: Versions) -> Marriage {
 
 pub fn Game.is_bargaining(self) -> Bool { @stage == :talks or @is_envoy_back }
 
+// Only ask this while there is one, as there is throughout any talks.
+pub fn Game.age_to_settle(self) -> Age { @settlements.size }
+
+// Whether the envoy has heard a proposal since she last arrived.
+pub fn Game.has_proposed_this_visit(self) -> Bool {
+  @proposals.size > (@settlements.last()?.proposals_made else 0)
+}
+
+// Whether her standing offer is still the one that was torn up at the wedding.
+pub fn Game.is_offer_torn_up(self) -> Bool {
+  not @has_signed() and @settlements.first()?.proposals_made == @proposals.size
+}
+
 // The latest version that has been signed.
 pub fn Game.contract(self) -> Contract? { @versions().in_force(2) }
 

@@ -1,5 +1,6 @@
 // What the envoy says. Her manner varies, but every hint in it comes from her hidden priorities.
 import ./envoy { Hint, Reaction }
+import ./game { Game }
 import ./talks { Exchange, Talks }
 
 const greeting = "Brume greets Larkmoor, and will shortly collide with it. My offer is marked with my seal. I may not tell you what my king cares about, but I am told that I have an honest face."
@@ -9,6 +10,24 @@ pub fn latest(talks: Talks) -> Text {
   exchange = talks.exchanges.last() else return greeting
   said = answer(exchange, talks.exchanges.size % 3)
   if talks.exchanges_left() == 0 { "{said} And now we have run out of sky." } else { said }
+}
+
+// Her greeting at an anniversary.
+pub fn on_return(game: Game) -> Text {
+  offer = if game.is_offer_torn_up() {
+    "You tore up my offer, and I still find bits of it in my hat. Happily, I have brought a copy."
+  } else if game.can_sign() {
+    "My last offer still stands, which is more than I care to do for long."
+  } else {
+    "My offer is the contract that you already have."
+  }
+
+  said = "How the years fly! My king cares about just what he always did. {offer}"
+  if game.talks().exchanges_left() == 0 {
+    "{said} But our twelve exchanges are spent."
+  } else {
+    said
+  }
 }
 
 fn answer(exchange: Exchange, turn: Int) -> Text {

@@ -1,0 +1,143 @@
+// The talks as they resume at an anniversary.
+import test_tabs { BrowserTab, css, wait }
+import ../rules/contract { Term }
+import ../steps {
+  bargain, draft, elope, expect_the_bargains_album, fudged, mended, open_talks, open_wedding,
+  propose, send_for_envoy, sign, skip_anniversaries, turn_to, waste_exchanges, year,
+}
+
+with test_tabs
+
+const bargain_gists: List<Text> = [
+  "We ride high", "Mostly theirs", "Their heirs", "We get sun", "They pay", "They steer",
+]
+
+fn offered(tab: BrowserTab) -> List<Text> { tab.texts(css(".choice:has(.seal) span")) }
+
+fn drafted(tab: BrowserTab) -> List<Text> { tab.texts(css(".choice:has(:checked) span")) }
+
+test "the first talks say that the exchanges last a lifetime" {
+  expect open_talks().has_text(css(".parchment"), "Your twelve exchanges must last a lifetime.")
+}
+
+test "the contract in force can't be signed again, and letting it stand changes nothing" {
+  tab = open_wedding(bargain)
+  for anniversary in [13, 26] {
+    send_for_envoy(tab, anniversary)
+    expect tab.is_visible("Codicil of Year {anniversary}")
+    expect tab.is_visible("Her offer is the contract in force, and leaves your Queen delighted.")
+    expect tab.has_text(css(".speech"), "the contract that you already have")
+    expect tab.is_visible("These terms are already in force.")
+    expect tab.is_disabled("Sign her offer") and tab.is_disabled("Propose these terms")
+    tab.click("Let things stand")
+  }
+
+  tab.click("Skip to the album")
+  expect_the_bargains_album(tab)
+}
+
+test "each favor and mood is for the whole marriage, and signing doesn't move the bond" {
+  tab = open_wedding(fudged)
+  turn_to(tab, 13)
+  expect tab.is_visible("The bond stands at 66")
+  tab.click("Send for the envoy")
+
+  // These terms alone would leave her only content.
+  draft(tab, mended)
+  expect tab.is_visible("Favor 54. She is content at 44, and delighted at 52.")
+  expect tab.texts(css(".favor b")) == ["delighted"]
+  tab.click("Propose these terms")
+  expect tab.has_text(css(".answer h2"), "Exchange 2 · Accepted")
+  expect tab.is_visible("Her offer leaves your Queen delighted.")
+  tab.click("Sign her offer")
+  expect tab.texts(css(".caution")) == [
+    "The codicil changes: Altitude, Rain, Shadow, Helm. If it lasts, your Queen will be delighted.",
+  ]
+  expect tab.texts(css("dialog button")) == ["Not yet", "Sign and seal"]
+  tab.click("Sign and seal")
+  expect tab.is_visible("You signed a codicil, which changed 4 articles.")
+  expect tab.is_visible("The bond stands at 66")
+}
+
+test "refusals, spent exchanges and a counteroffer all carry on" {
+  set_time_limit(120s)
+  tab = open_talks()
+  for terms in [[Term.even; 6], bargain] { propose(tab, terms) }
+  sign(tab)
+  send_for_envoy(tab, 13)
+  draft(tab, [Term.even; 6])
+  expect tab.is_disabled("Propose these terms") and tab.is_visible("She has refused these terms.")
+
+  propose(tab, [:larkmoor, :even, :vague, :larkmoor, :even, :brume])
+  countered: List<Text> = [
+    "We ride high", "Mostly theirs", "Vague", "They get sun", "Split the bill", "They steer",
+  ]
+  expect tab.texts(css(".answer h2")) == ["Exchange 3 · Refused"] and offered(tab) == countered
+  expect tab.has_text(css(".speech"), "Vague words on inheritance")
+  expect tab.texts(css(".count")) == ["3", "2", "1"]
+  shown = tab.screen()
+  tab.reload()
+  expect tab.screen() == shown and offered(tab) == countered
+
+  tab.click("Let things stand")
+  turn_to(tab, 16)
+  expect tab.has_text(css("blockquote"), "shadow, it shall be Brume.")
+  expect tab.texts(css(".stamp")) == ["Quarrel −4"]
+  send_for_envoy(tab, 26)
+  expect tab.is_visible("9 exchanges left") and tab.has_text(css(".speech"), "still stands")
+  expect drafted(tab) == bargain_gists and tab.texts(css(".choice .in-force")) == bargain_gists
+  expect offered(tab) == countered
+  sign(tab)
+  expect tab.texts(css(".ledger .gist")) == countered
+  expect tab.texts(css(".ledger small")) == ["was Their heirs", "was We get sun", "was They pay"]
+}
+
+test "with no exchanges left and her offer in force, nothing can be proposed or signed" {
+  set_time_limit(120s)
+  tab = open_talks()
+  waste_exchanges(tab, 11)
+  propose(tab, bargain)
+  sign(tab)
+  tab.click("Play")
+  wait(24h)
+  expect year(tab) == "Year 13"
+  expect tab.is_visible("No exchanges are left, and her offer is already in force.")
+  if each(false, true) {
+    for step in ["Send for the envoy", "We steer"] { tab.click(step) }
+    expect tab.is_disabled("Sign her offer") and tab.is_disabled("Propose these terms")
+    expect tab.is_visible("Time is up. Things will have to stand.")
+    tab.click("Let things stand")
+  }
+
+  skip_anniversaries(tab)
+  expect_the_bargains_album(tab)
+}
+
+test "with no exchanges left, an offer that isn't in force can still be signed" {
+  tab = open_talks()
+  waste_exchanges(tab, 12)
+  elope(tab)
+  turn_to(tab, 13)
+  expect tab.is_visible("No exchanges are left, but her offer can still be signed.")
+  tab.click("Send for the envoy")
+  expect tab.is_visible("Time is up. Sign her offer, or let things stand.")
+  sign(tab)
+  expect tab.has_text(css(".decision"), "You signed a first contract")
+}
+
+test "after an elopement, she brings a copy of the offer that was torn up" {
+  tab = open_talks()
+  elope(tab)
+  turn_to(tab, 13)
+  expect tab.is_visible("The bond stands at 12") and tab.is_visible("12 exchanges left")
+  tab.click("Send for the envoy")
+  expect tab.has_text(css(".speech"), "I have brought a copy") and drafted(tab) == ["Left out"; 6]
+  expect offered(tab)
+    == ["Level", "Mostly theirs", "Their heirs", "Swap at noon", "Split the bill", "They steer"]
+  for step in ["Sign her offer", "Sign and seal", "New betrothal"] {
+    expect not tab.screen().lower_ascii().contains("codicil")
+    tab.click(step)
+  }
+
+  expect tab.is_visible("Its talks, its contract and its album will be lost.")
+}
