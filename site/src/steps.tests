@@ -86,6 +86,12 @@ pub fn send_for_envoy(tab: BrowserTab, anniversary: Int) {
   tab.click("Send for the envoy")
 }
 
+pub fn sign_at(tab: BrowserTab, anniversary: Int, terms: [Term; 6]) {
+  send_for_envoy(tab, anniversary)
+  propose(tab, terms)
+  sign(tab)
+}
+
 // The envoy accepts each of these three versions. They win 61, 51 and 48 of the Queen's favor.
 pub const fudged: [Term; 6] = [:vague, :vague, :even, :vague, :vague, :vague]
 pub const mended: [Term; 6] = [:larkmoor, :even, :even, :even, :vague, :brume]

@@ -1,5 +1,7 @@
 import test_tabs { BrowserTab, css }
-import ../steps { bargain, draft, open_talks, open_wedding, turn_pages }
+import ../steps {
+  bargain, draft, fudged, mended, open_talks, open_wedding, sign_at, skip_anniversaries, turn_pages,
+}
 
 with test_tabs
 
@@ -50,4 +52,18 @@ test "only an anniversary has bunting" {
   expect tab.count(css(".bunting")) == 0
   tab.click("Turn the page")
   expect tab.count(css(".bunting")) == 1 and tab.count(css(".shaded .brume")) == 1
+}
+
+test "each picture shows the terms of its own year" {
+  tab = open_wedding(fudged)
+
+  // Once Brume steers, Larkmoor has no sail.
+  larkmoors_sail = ".berth:has(.larkmoor) .sail"
+  sign_at(tab, 13, mended)
+  expect tab.count(css(larkmoors_sail)) == 0
+  skip_anniversaries(tab)
+  sails = [1, 6, 7, 8, 14].map(
+    place => tab.count(css(".photographs .paper:nth-child({place}) {larkmoors_sail}"))
+  )
+  expect sails == [1, 1, 0, 0, 0] and tab.count(css(".finale .sail")) == 1
 }

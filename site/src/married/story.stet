@@ -1,5 +1,6 @@
 // One page of married life: what happened, what the contract said, and what came of it.
 import ../play
+import ../rules/almanac { opening_year }
 import ../rules/dispute { Dispute }
 import ../rules/incident { Way }
 import ../rules/marriage { Page }
@@ -33,14 +34,22 @@ view Citation(dispute: Dispute) {
   topic = dispute.topic()
 
   <figure class="term-{dispute.term.name}">
-    if play.signed_contract is none {
+    if play.versions.in_force(dispute.event.age()) is none {
       <figcaption>{topic.title}</figcaption>
       <p class="silence">"Nothing was ever signed. The clerks consult the ceiling."</p>
     } else {
-      <figcaption>"Article {topic.numeral}, {topic.title}"</figcaption>
-      match dispute.citation {
-        some(words) => <blockquote>{words}</blockquote>
-        none => <p class="silence">
+      <figcaption>
+        "Article {topic.numeral}, {topic.title}"
+        if dispute.citation is not none and dispute.codicil is some(age) {
+          ", as changed by the codicil of year {opening_year(age)}"
+        }
+      </figcaption>
+      match (dispute.citation, dispute.codicil) {
+        (some(words), _) => <blockquote>{words}</blockquote>
+        (none, some(age)) => <p class="silence">
+          "The codicil of year {opening_year(age)} struck this clause out. The clerks hold the blot up to the light."
+        </p>
+        (none, none) => <p class="silence">
           "The clerks search both sides of the parchment. It says nothing."
         </p>
       }

@@ -1,8 +1,11 @@
-import test_tabs { css }
+import test_tabs { BrowserTab, css }
 import ../rules/contract { Contract, Term }
 import ../rules/game { Game }
 import ../rules/versions { Versions }
-import ../steps { open_album, open_wedding, turn_pages }
+import ../steps {
+  bargain, elope, fudged, mended, open_album, open_talks, open_wedding, sign_at, struck, turn_pages,
+  turn_to, year,
+}
 
 with test_tabs
 
@@ -62,4 +65,69 @@ test "an accommodation that adds nothing says that the bond is full" {
   tab.click("Open the album")
   expect tab.texts(css(".stamp")) == stamps and not tab.screen().contains("+0")
   expect tab.texts(css(".tally dd")) == ["18", "0", "100"]
+}
+
+test "a dispute quotes the clause then in force, and names the codicil that last changed it" {
+  set_time_limit(120s)
+  tab = open_wedding(fudged)
+  turn_to(tab, 12)
+  first_readings = tab.texts(css(".readings p"))
+  sign_at(tab, 13, mended)
+  turn_to(tab, 15)
+  expect tab.texts(css("figcaption")) == ["Article III, Inheritance"]
+  turn_to(tab, 16)
+  expect tab.texts(css(".story figure > *")) == [
+    "Article IV, Shadow, as changed by the codicil of year 13",
+    "The islands shall change places at noon, and each lie half the day in shadow.",
+  ]
+  expect tab.count(css(".readings")) == 0 and tab.texts(css(".stamp")) == ["Accommodation +3"]
+  turn_to(tab, 21)
+  expect tab.texts(css("figcaption")) == ["Article V, Moorings"]
+  expect Set.of(first_readings + tab.texts(css(".readings p"))).size == 4
+
+  turn_to(tab, 26)
+  expect tab.is_visible("The bond stands at 82")
+  sign_at(tab, 26, struck)
+  turn_to(tab, 28)
+  expect tab.texts(css(".story figure > *")) == [
+    "Article IV, Shadow",
+    "The codicil of year 26 struck this clause out. The clerks hold the blot up to the light.",
+  ]
+
+  // This would be 10 if the quarrel of year 8 were forgotten.
+  expect tab.count(css(".readings")) == 1 and tab.texts(css(".stamp")) == ["Quarrel −11"]
+  turn_to(tab, 30)
+  expect tab.texts(css("figcaption")) == ["Article II, Rain, as changed by the codicil of year 13"]
+}
+
+// The words on the screen, and the parts of the picture that follow the terms.
+fn as_seen(tab: BrowserTab) -> (Text, List<Int>, Text?) {
+  drawn = [".wandering", ".wavering", ".shaded", ".sail", ".chain", ".chain.larkmoors", ".crown"]
+  (tab.screen(), drawn.map(part => Int(tab.count(css(part)))), tab.attribute(css(".planks"), "d"))
+}
+
+test "nothing that's signed at an anniversary changes an earlier page, or its picture" {
+  set_time_limit(120s)
+  has_eloped = each(false, true)
+  tab = if has_eloped { open_talks() } else { open_wedding(fudged) }
+  if has_eloped { elope(tab) }
+  var seen = List<(Text, List<Int>, Text?)>()
+  for _ in 0..15 {
+    if year(tab) == "Year 13" {
+      sign_at(tab, 13, if has_eloped { bargain } else { mended })
+    }
+
+    if year(tab) == "Year 26" { sign_at(tab, 26, struck) }
+    seen.push(as_seen(tab))
+    tab.click("Turn the page")
+  }
+
+  for earlier in seen.reversed() {
+    tab.click("Back")
+    expect as_seen(tab) == earlier and not tab.is_visible("Send for the envoy")
+    if year(tab) == "Year 8" and not has_eloped {
+      expect tab.texts(css("blockquote, .stamp"))
+        == ["Neither island shall darken the other unduly.", "Quarrel −9"]
+    }
+  }
 }
