@@ -16,7 +16,6 @@ pub live stage = @shown.stage
 pub live draft = @shown.draft
 pub live parties = Betrothal(@number)
 pub live talks = @shown.talks()
-pub live signed_contract = @shown.signed_in(0)
 pub live life = @shown.marriage()
 pub live versions = @life.versions
 pub live best_life = @shown.marriage_under(Versions.unamended(@parties.best_bargain))

@@ -96,3 +96,11 @@ pub fn sign_at(tab: BrowserTab, anniversary: Int, terms: [Term; 6]) {
 pub const fudged: [Term; 6] = [:vague, :vague, :even, :vague, :vague, :vague]
 pub const mended: [Term; 6] = [:larkmoor, :even, :even, :even, :vague, :brume]
 pub const struck: [Term; 6] = [:larkmoor, :even, :even, :missing, :even, :brume]
+
+pub fn open_album_with_codicils() -> BrowserTab {
+  tab = open_wedding(fudged)
+  sign_at(tab, 13, mended)
+  sign_at(tab, 26, struck)
+  tab.click("Skip to the album")
+  tab
+}

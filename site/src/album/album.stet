@@ -2,23 +2,24 @@
 import widgets/tabs
 import ../art/scene
 import ../art/sky { Sky }
-import ../deed { Deed }
+import ../deed { Codicil, Deed }
 import ../married/anniversary { Anniversary }
 import ../married/ledger { Ledger }
 import ../married/story { Story }
 import ../play
-import ../rules/almanac { opening_year }
+import ../rules/almanac { Age, opening_year }
 import ../rules/leaves { Leaf }
 import ./finale { Finale }
 import ./secret_papers { SecretPapers }
 
 type Part = photographs | contract | secrets
 
-table title(part: Part, is_signed: Bool) -> Str {
-  :photographs | _     => "The album"
-  :contract    | true  => "The contract"
-  :contract    | false => "The confetti"
-  :secrets     | _     => "Her secrets"
+table title(part: Part, first_signed: Age?) -> Str {
+  :photographs | _       => "The album"
+  :contract    | none    => "The confetti"
+  :contract    | some(0) => "The contract"
+  :contract    | _       => "Confetti and deed"
+  :secrets     | _       => "Her secrets"
 }
 
 pub view Album() {
@@ -34,28 +35,44 @@ pub view Album() {
         selected={@part}
         on.select={@part = value}
       >
-        view label(item) { {title(item, play.signed_contract is not none)} }
+        view label(item) { {title(item, play.versions.first_signed())} }
       </tabs.Tabs>
     </div>
     <tabs.Panel id="keepsakes">
       match @part {
         :photographs => <Photographs/>
-        :contract => <ContractOrConfetti/>
+        :contract => <Keepsakes/>
         :secrets => <SecretPapers/>
       }
     </tabs.Panel>
   </main>
 }
 
-view ContractOrConfetti() {
-  if play.signed_contract is some(terms) {
-    <div class="paper contract"><Deed terms={terms}/></div>
-  } else {
-    <p class="paper confetti">
-      "There is no contract. Pressed between these pages is a handful of confetti, which used to be the envoy’s offer. "
-      "She has written twice to ask for it back."
-    </p>
-  }
+view Keepsakes() {
+  <div class="keepsakes">
+    if play.versions.signed[0] is none {
+      <p class="paper confetti">
+        if not play.shown.has_signed() { "There is no contract. " }
+        "Pressed between these pages is a handful of confetti, which used to be the envoy’s offer. "
+        "She has written twice to ask for it back."
+      </p>
+    }
+    for age in play.versions.ages_signed() { <Version age={age}/> }
+  </div>
+}
+
+view Version(age: Age) {
+  terms = play.versions.terms(age)
+
+  <section class="paper contract">
+    if play.versions.before(age) is none {
+      if age > 0 { <h2>"The Contract of Year {opening_year(age)}"</h2> }
+      <Deed terms={terms}/>
+    } else {
+      <h2>"The Codicil of Year {opening_year(age)}"</h2>
+      <Codicil terms={terms} changed={play.versions.amended_in(age)}/>
+    }
+  </section>
 }
 
 view Photographs() {

@@ -5,7 +5,8 @@ import ../rules/contract { Term }
 import ../rules/marriage { Marriage }
 import ../rules/versions { Versions }
 import ../steps {
-  bargain, open_album, open_talks, open_wedding, propose, skip_anniversaries, turn_pages,
+  bargain, elope, open_album, open_album_with_codicils, open_talks, open_wedding, propose, sign,
+  sign_at, skip_anniversaries, turn_pages, turn_to,
 }
 
 with test_tabs
@@ -120,4 +121,70 @@ test "the anniversaries are in their places" {
   years = open_album(bargain).texts(css(".photographs header .eyebrow"))
   expect years[5..8] == ["Year 12", "Year 13", "Year 15"]
   expect years[12..15] == ["Year 25", "Year 26", "Year 28"]
+}
+
+test "the deed stays as first signed, and is followed by each codicil" {
+  set_time_limit(120s)
+  tab = open_album_with_codicils()
+  expect tab.texts(css(".tally dd")) == ["16", "2", "84"]
+  expect tab.texts(css(".final .ledger b")) == ["+7", "+9", "+9", "−17", "+9", "+7"]
+  expect tab.has_text(css(".epitaph"), "The contract left your Queen delighted.")
+  tab.click("The contract")
+  expect tab.count(css(".contract:nth-child(1) .term-vague")) == 5
+  expect tab.texts(css(".contract h2")) == ["The Codicil of Year 13", "The Codicil of Year 26"]
+  expect tab.texts(css(".contract:nth-child(2) dt"))
+    == ["I. Altitude", "II. Rain", "IV. Shadow", "VI. Helm"]
+  expect tab.texts(css(".contract:nth-child(3) dd")) == [
+    "(Struck out.)",
+    "Each island shall mend and pay for the moorings, as far as the middle link.",
+  ]
+  expect tab.count(css(".confetti")) == 0
+}
+
+test "a first contract after an elopement is no codicil, and is kept with the confetti" {
+  set_time_limit(120s)
+  tab = open_talks()
+  elope(tab)
+  sign_at(tab, 13, bargain)
+  turn_to(tab, 15)
+  expect tab.texts(css(".story figure > *")) == [
+    "Article III, Inheritance",
+    "Every child of this line shall be heir to Brume first, and be raised there.",
+  ]
+  turn_to(tab, 26)
+  expect tab.is_visible("The bond stands at 5")
+  for step in ["Let things stand", "Turn the page", "Open the album"] { tab.click(step) }
+
+  expect tab.texts(css(".finale header > *")) == ["After 28 years", "The Undocking"]
+  expect tab.has_text(css(".epitaph"), "The elopement and the contract left your Queen content.")
+  expect not tab.screen().contains("You found the best bargain")
+  expect tab.texts(css(".silence"))
+    == ["Nothing was ever signed. The clerks consult the ceiling."; 6]
+  for keepsake in ["The album", "Her secrets", "Confetti and deed"] {
+    tab.click(keepsake)
+    expect not tab.screen().lower_ascii().contains("codicil")
+  }
+
+  expect tab.texts(css(".confetti"))[0].starts_with("Pressed between these pages")
+  expect tab.texts(css(".contract h2")) == ["The Contract of Year 13"]
+  expect tab.count(css(".deed dd")) == 6
+}
+
+test "a generous first contract saves an elopement, and displeases the Queen" {
+  tab = open_talks()
+  elope(tab)
+  sign_at(tab, 13, [:even, :even, :even, :even, :even, :brume])
+  skip_anniversaries(tab)
+  expect tab.is_visible("After 40 years") and tab.texts(css(".tally dd"))[2] == "46"
+  expect tab.has_text(css(".epitaph"), "your Queen displeased")
+}
+
+test "swapping one best bargain for another keeps the credit" {
+  tab = open_talks(1)
+  propose(tab, [:even, :brume, :larkmoor, :brume, :larkmoor, :even])
+  sign(tab)
+  sign_at(tab, 13, Betrothal(1).best_bargain.terms)
+  skip_anniversaries(tab)
+  expect tab.has_text(css(".finale figcaption"), "You found the best bargain")
+  expect tab.has_text(css(".finale figcaption"), "You found more than one")
 }

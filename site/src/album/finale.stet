@@ -10,7 +10,11 @@ import ../rules/verdict
 pub view Finale() {
   live ending = play.life.ending()
   live mood = play.parties.queen.mood_at(play.life.favor(play.parties.queen))
-  live cause = if play.signed_contract is none { "elopement" } else { "contract" }
+  live cause = match play.versions.first_signed() {
+    none => "elopement"
+    some(0) => "contract"
+    some(_) => "elopement and the contract"
+  }
 
   <div class="finale">
     <div class="window">
@@ -39,8 +43,10 @@ pub view Finale() {
       <figcaption>
         if play.parties.is_best_throughout(play.versions) {
           "You found the best bargain for your Queen that could be had in plain words."
-          if all_ages.any(age => play.versions.terms(age) != play.parties.best_bargain) {
-            " The dashed line is the bond under another that pleases her as much."
+          match all_ages.count(age => play.versions.terms(age) == play.parties.best_bargain) {
+            3 => {}
+            0 => " The dashed line is the bond under another that pleases her as much."
+            else => " You found more than one, and the dashed line is the bond under just one of them."
           }
         } else {
           "The dashed line is the bond under your Queen’s best bargain in plain words."

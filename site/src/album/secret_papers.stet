@@ -3,7 +3,8 @@ import fields
 import extra/data_table
 import ../pips { Pips }
 import ../play
-import ../rules/contract { Topic }
+import ../rules/almanac { Age, opening_year }
+import ../rules/contract { Contract, Topic }
 import ../rules/stakes { Weight }
 import ../rules/wording { gist }
 import ../term_tag { TermTag }
@@ -11,8 +12,11 @@ import ../term_tag { TermTag }
 pub data TopicRow { title: Text, queen: Weight, envoy: Weight, signed: Text, cost: Int, best: Text }
 pub TopicRow is fields.Fields
 
-pub data ExchangeRow { number: Int, cost: Int, answer: Text }
+pub data ExchangeRow { number: Int, cost: Int, answer: Text, made: Text }
 pub ExchangeRow is fields.Fields
+
+pub data VersionRow { age: Age, title: Text, cost: Int }
+pub VersionRow is fields.Fields
 
 pub view SecretPapers() {
   live envoy = play.parties.envoy
@@ -25,13 +29,17 @@ pub view SecretPapers() {
       "Sign anything that comes to " <b>"{@envoy.allowance}"</b> " or less. Then eat this.”"
     </p>
     <Priorities/>
+    if play.shown.has_signed() {
+      <h3>"What each signing cost her"</h3>
+      <Signings/>
+    }
     <h3>"How she judged your proposals"</h3>
     <Judgments/>
   </section>
 }
 
 view Priorities() {
-  live columns = topic_columns(play.signed_contract is not none)
+  live columns = topic_columns(play.versions.ages_signed().size)
   live rows = Topic.all.map(topic => topic_row(topic))
   live table = data_table.table(@rows, row => row.title, @columns)
 
@@ -46,15 +54,16 @@ view Priorities() {
   </data_table.Table>
 }
 
-fn topic_columns(is_signed: Bool) -> List<data_table.Column> {
+fn topic_columns(signings: Int) -> List<data_table.Column> {
   var columns: List<data_table.Column> = [
     data_table.column("title", "Article"),
     data_table.column("queen", "Larkmoor cared"),
     data_table.column("envoy", "Brume cared"),
     data_table.column("best", "Best plain bargain", sortable: false),
   ]
-  if is_signed {
-    columns.push(data_table.column("signed", "Your contract", sortable: false))
+  if signings > 0 {
+    label = if signings == 1 { "Your contract" } else { "As first signed" }
+    columns.push(data_table.column("signed", label, sortable: false))
     columns.push(data_table.column("cost", "Cost to her", numeric: true))
   }
 
@@ -62,7 +71,7 @@ fn topic_columns(is_signed: Bool) -> List<data_table.Column> {
 }
 
 fn topic_row(topic: Topic) -> TopicRow {
-  term = play.versions.terms(0).term(topic)
+  term = play.versions.terms(play.versions.first_signed() else 0).term(topic)
   TopicRow {
     title: topic.title,
     queen: play.parties.queen.stakes.weight(topic),
@@ -73,10 +82,36 @@ fn topic_row(topic: Topic) -> TopicRow {
   }
 }
 
+view Signings() {
+  live columns = [
+    data_table.column("title", "Version", sortable: false),
+    data_table.column("terms", "Its terms", has_data: false),
+    data_table.column("cost", "Cost to her", numeric: true),
+  ]
+  live rows = play.versions.ages_signed().map(age => version_row(age))
+  live table = data_table.table(@rows, row => row.title, @columns)
+
+  <data_table.Table table={@table} label="Signings" class="signings">
+    view cell(row, field) {
+      match field {
+        "terms" => <Terms package={play.versions.terms(row.age)}/>
+        else => "{@table.cell_text(row, field)}"
+      }
+    }
+  </data_table.Table>
+}
+
+fn version_row(age: Age) -> VersionRow {
+  kind = if play.versions.before(age) is none { "Contract" } else { "Codicil" }
+  title = if age == 0 { "Wedding contract" } else { "{kind} of year {opening_year(age)}" }
+  VersionRow { age, title, cost: play.parties.envoy.cost(play.versions.terms(age)) }
+}
+
 view Judgments() {
   live columns = [
     data_table.column("number", "Exchange"),
     data_table.column("answer", "Her answer"),
+    data_table.column("made", "When", sortable: false),
     data_table.column("proposal", "You proposed", has_data: false),
     data_table.column("cost", "Cost to her", numeric: true),
   ]
@@ -101,9 +136,13 @@ view Judgments() {
 view Proposal(number: Int) {
   exchange = play.talks.exchanges.get(number - 1) else return
 
+  <Terms package={exchange.proposal}/>
+}
+
+view Terms(package: Contract) {
   <div class="terms">
     for topic in Topic.all {
-      <TermTag topic={topic} term={exchange.proposal.term(topic)}/>
+      <TermTag topic={topic} term={package.term(topic)}/>
     }
   </div>
 }
@@ -111,5 +150,7 @@ view Proposal(number: Int) {
 fn exchange_row(index: Int) -> ExchangeRow {
   exchange = play.talks.exchanges[index]
   cost = play.parties.envoy.cost(exchange.proposal)
-  ExchangeRow { number: index + 1, cost, answer: exchange.reaction.label }
+  age = play.shown.age_of_proposal(index)
+  made = if age == 0 { "Before the wedding" } else { "Year {opening_year(age)}" }
+  ExchangeRow { number: index + 1, cost, answer: exchange.reaction.label, made }
 }

@@ -4,7 +4,9 @@ import test_tabs { BrowserTab, css, open_blank_tab }
 import ../rules/betrothal { Number }
 import ../rules/contract { Contract, Term }
 import ../rules/game { Game }
-import ../steps { open_talks, propose }
+import ../steps {
+  bargain, elope, open_album_with_codicils, open_talks, propose, send_for_envoy, sign,
+}
 
 with test_tabs
 
@@ -45,8 +47,21 @@ test "her papers account for every answer that she gave" {
   expect tab.texts(css(".orders")) == [
     "“Murk: for each article, multiply how much we care by 4 if they get their way, by 2 if it is halved, and by 1 if it is vague or left out. But vague words on inheritance count as 4. Sign anything that comes to 32 or less. Then eat this.”",
   ]
-  expect tab.texts(css(".judgments td:not(:has(.tag))"))
-    == ["1", "Refused", "42", "2", "Refused, narrowly", "33", "3", "Accepted, just", "32"]
+  made = "Before the wedding"
+  expect tab.texts(css(".judgments td:not(:has(.tag))")) == [
+    "1",
+    "Refused",
+    made,
+    "42",
+    "2",
+    "Refused, narrowly",
+    made,
+    "33",
+    "3",
+    "Accepted, just",
+    made,
+    "32",
+  ]
   expect tab.texts(css(".priorities td:last-child")) == ["2", "0", "12", "16", "2", "0"]
   expect tab.texts(css(".priorities tr:first-child td"))[3..5] == ["We ride high", "Level"]
   pips = List.filled_by(6, row => tab.count(css("tr:nth-child({row + 1}) .term-brume .lit")))
@@ -136,4 +151,28 @@ test "after any talks, her papers alone are enough to check every answer" {
     cost = cost_by_the_papers(tab, proposal.terms)
     expect costs[row] == "{cost}" and answers[row].starts_with("Accepted") == (cost <= allowance)
   }
+}
+
+test "her papers say when each proposal was made, and what each version cost her" {
+  set_time_limit(120s)
+  tab = open_album_with_codicils()
+  tab.click("Her secrets")
+  expect tab.texts(css(".judgments td:nth-child(3)"))
+    == ["Before the wedding", "Year 13", "Year 26"]
+  expect tab.texts(css(".signings td:not(:has(.tag))"))
+    == ["Wedding contract", "24", "Codicil of year 13", "32", "Codicil of year 26", "30"]
+  expect tab.texts(css(".priorities th"))[4] == "As first signed"
+}
+
+test "a proposal is dated even if none came before it, and it was never signed" {
+  tab = open_talks()
+  elope(tab)
+  send_for_envoy(tab, 13)
+  sign(tab)
+  send_for_envoy(tab, 26)
+  propose(tab, bargain)
+  for step in ["Let things stand", "Skip to the album", "Her secrets"] { tab.click(step) }
+  expect tab.texts(css(".judgments td:nth-child(3)")) == ["Year 26"]
+  expect tab.texts(css(".signings td:not(:has(.tag))")) == ["Contract of year 13", "14"]
+  expect tab.texts(css(".priorities td:last-child")) == ["2", "0", "0", "8", "4", "0"]
 }

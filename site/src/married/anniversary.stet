@@ -1,7 +1,6 @@
 // The page between two ages, on which the player may bargain again.
 import ../play
 import ../rules/almanac { Age, opening_year }
-import ../rules/contract { Topic }
 import ./ledger { Ledger }
 
 pub view Anniversary(age: Age) {
@@ -43,7 +42,7 @@ fn decision(age: Age) -> Text {
     return "You signed a first contract, {opening_year(age)} years late. A drawer is found for it."
   }
 
-  changed = Topic.all.count(topic => play.versions.is_amended(topic, age))
+  changed = play.versions.amended_in(age).size
   "You signed a codicil, which changed {changed.with_noun("article", "articles")}."
 }
 

@@ -161,6 +161,13 @@ pub fn Game.is_bargaining(self) -> Bool { @stage == :talks or @is_envoy_back }
 // Only ask this while there is one, as there is throughout any talks.
 pub fn Game.age_to_settle(self) -> Age { @settlements.size }
 
+// The age that was being bargained over when a proposal was made.
+pub fn Game.age_of_proposal(self, index: Int) -> Age {
+  if @settlements.get(1) is some(settled) and settled.proposals_made <= index { return 2 }
+  if @settlements.get(0) is some(settled) and settled.proposals_made <= index { return 1 }
+  0
+}
+
 // Whether the envoy has heard a proposal since she last arrived.
 pub fn Game.has_proposed_this_visit(self) -> Bool {
   @proposals.size > (@settlements.last()?.proposals_made else 0)

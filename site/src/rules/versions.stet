@@ -1,5 +1,5 @@
 // All that's signed in a marriage. The first version is the contract, and a later one is a codicil.
-import ./almanac { Age }
+import ./almanac { Age, all_ages }
 import ./contract { Contract, Topic }
 
 // `signed` has the whole of what was signed as each age opened, if anything was.
@@ -27,6 +27,11 @@ pub fn Versions.in_force(self, age: Age) -> Contract? {
 
 // With no contract, life goes on as if all six articles had been left out.
 pub fn Versions.terms(self, age: Age) -> Contract { @in_force(age) else Contract.all(:missing) }
+
+pub fn Versions.ages_signed(self) -> List<Age> { all_ages.filter(age => @signed[age] is not none) }
+
+// When the contract was first signed. After an elopement that's late, or never.
+pub fn Versions.first_signed(self) -> Age? { all_ages.first_where(age => @signed[age] is not none) }
 
 // The contract that was in force until this age opened.
 pub fn Versions.before(self, age: Age) -> Contract? {
@@ -58,4 +63,8 @@ pub fn Versions.codicil_on(self, topic: Topic, age: Age) -> Age? {
 // Whether a codicil changed the article as this age opened.
 pub fn Versions.is_amended(self, topic: Topic, age: Age) -> Bool {
   @before(age) is some(earlier) and earlier.term(topic) != @terms(age).term(topic)
+}
+
+pub fn Versions.amended_in(self, age: Age) -> List<Topic> {
+  Topic.all.filter(topic => @is_amended(topic, age))
 }
