@@ -39,7 +39,7 @@ h1, h2, h3, p { margin: 0 }
 }
 
 .paper :is(div:has(> table), table, thead, tr, th, td) { background: none }
-.paper .ledger :is(th, td) { padding-block: 0.3em }
+.paper .ledger :is(th, td) { padding-block: 0.3em; white-space: normal }
 
 .eyebrow {
   color: var(--faded-ink);

@@ -5,7 +5,10 @@ import ./rules/betrothal { Number }
 import ./rules/contract { Term }
 import ./rules/game { Game }
 import ./rules/samples { random_package, tells_of_a_contract }
-import ./steps { bargain, elope, open_album, open_talks, open_wedding, propose, skip_anniversaries }
+import ./steps {
+  bargain, elope, mended, open_album, open_talks, open_wedding, propose, sign, skip_anniversaries,
+  struck, turn_to,
+}
 
 with test_tabs
 
@@ -117,6 +120,36 @@ test "every screen fits a phone" {
     tab.click(step)
     expect not tab.overflows_horizontally(css("html"))
   }
+}
+
+test "on a small phone, each screen of the anniversaries fits, and opens at its top" {
+  set_time_limit(240s)
+  tab = open_talks()
+  tab.set_reduced_motion(true)
+  tab.resize(320, 400)
+  elope(tab)
+  for (anniversary, terms) in [(13, mended), (26, struck)] {
+    turn_to(tab, anniversary)
+    expect_fits_from_the_top(tab)
+    tab.click("Send for the envoy")
+    expect_fits_from_the_top(tab)
+    propose(tab, terms)
+    sign(tab)
+    expect_fits_from_the_top(tab)
+    expect not tab.overflows_horizontally(css(".ledger"))
+  }
+
+  for step in ["Skip to the album", "The contract", "Her secrets"] {
+    tab.click(step)
+    expect not tab.overflows_horizontally(css("html"))
+  }
+}
+
+fn expect_fits_from_the_top(tab: BrowserTab) {
+  expect not tab.overflows_horizontally(css("html")) and tab.bounding_box(css("h1")).y >= 0.0
+
+  // Nothing pushes a sheet, or what's written on it, into its right margin.
+  for box in tab.bounding_boxes(css(".paper, .leaf")) { expect box.x + box.width <= 321.0 - box.x }
 }
 
 test "in a short window, every screen and every dialog opens at its top" {

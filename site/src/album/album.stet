@@ -14,12 +14,11 @@ import ./secret_papers { SecretPapers }
 
 type Part = photographs | contract | secrets
 
-table title(part: Part, first_signed: Age?) -> Str {
-  :photographs | _       => "The album"
-  :contract    | none    => "The confetti"
-  :contract    | some(0) => "The contract"
-  :contract    | _       => "Confetti and deed"
-  :secrets     | _       => "Her secrets"
+table title(part: Part, is_signed: Bool) -> Str {
+  :photographs | _     => "The album"
+  :contract    | true  => "The contract"
+  :contract    | false => "The confetti"
+  :secrets     | _     => "Her secrets"
 }
 
 pub view Album() {
@@ -35,7 +34,7 @@ pub view Album() {
         selected={@part}
         on.select={@part = value}
       >
-        view label(item) { {title(item, play.versions.first_signed())} }
+        view label(item) { {title(item, play.shown.has_signed())} }
       </tabs.Tabs>
     </div>
     <tabs.Panel id="keepsakes">

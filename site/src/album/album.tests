@@ -160,7 +160,7 @@ test "a first contract after an elopement is no codicil, and is kept with the co
   expect not tab.screen().contains("You found the best bargain")
   expect tab.texts(css(".silence"))
     == ["Nothing was ever signed. The clerks consult the ceiling."; 6]
-  for keepsake in ["The album", "Her secrets", "Confetti and deed"] {
+  for keepsake in ["The album", "Her secrets", "The contract"] {
     tab.click(keepsake)
     expect not tab.screen().lower_ascii().contains("codicil")
   }
