@@ -131,6 +131,8 @@ pub fn Game.has_signed(self) -> Bool { @settlements.any(settled => settled.is_si
 
 // What gets signed is the standing offer, and never a draft that the envoy hasn't seen.
 pub fn Game.signed_in(self, age: Age) -> Contract? {
+  claim if result is some(deed) { Betrothal(@number).envoy.accepts(deed) }
+
   settled = try @settlements.get(age)
   if not settled.is_signed { return none }
   replayed(@number, @proposals[..settled.proposals_made]).offer
@@ -179,9 +181,18 @@ pub fn Game.is_offer_torn_up(self) -> Bool {
 }
 
 // The latest version that has been signed.
-pub fn Game.contract(self) -> Contract? { @versions().in_force(2) }
+pub fn Game.contract(self) -> Contract? {
+  claim (result is not none) == @has_signed()
 
-pub fn Game.can_sign(self) -> Bool { @is_bargaining() and @contract() != @talks().offer }
+  @versions().in_force(2)
+}
+
+pub fn Game.can_sign(self) -> Bool {
+  // Before the wedding or after an elopement, any offer will do, however few exchanges are left.
+  claim if not @has_signed() { result == @is_bargaining() }
+
+  @is_bargaining() and @contract() != @talks().offer
+}
 
 pub fn Game.redraft(edit self, package: Contract) {
   claim identical(self, Game { ..old self, draft: package })
@@ -220,6 +231,7 @@ pub fn Game.last_page(self) -> Size { leaves.last_place(@marriage().pages.size) 
 fn Game.next_anniversary(self) -> Size { leaves.opening_place(@settlements.size) }
 
 pub fn Game.has_anniversary_left(self) -> Bool {
+  if @is_envoy_back { return true }
   @stage == :married and @settlements.size < 3 and @next_anniversary() <= @last_page()
 }
 
@@ -260,6 +272,9 @@ pub fn Game.turn_back(edit self) {
 
 // Any anniversaries that are left are let stand.
 pub fn Game.skip_to_album(edit self) {
+  claim if old @stage == :married { @stage == :album } else { identical(self, old self) }
+  claim old @has_anniversary_left() or @settlements == old @settlements
+
   if @stage != :married { return }
   @settle_anniversary(is_signed: false)
   @settle_anniversary(is_signed: false)
@@ -280,7 +295,15 @@ pub fn Game.send_for_envoy(edit self) {
 
 // Settles the next anniversary, and shows its page, which another tab may have turned back from.
 pub fn Game.settle_anniversary(edit self, is_signed: Bool) {
-  if not (@is_envoy_back or @has_anniversary_left()) or (is_signed and not @can_sign()) { return }
+  spec may_settle = old @has_anniversary_left() and (not is_signed or old @can_sign())
+  claim may_settle or identical(self, old self)
+  claim if may_settle {
+    @settlements == old @settlements + [Settlement { proposals_made: @proposals.size, is_signed }]
+      and @proposals == old @proposals
+      and not @is_bargaining()
+  }
+
+  if not @has_anniversary_left() or (is_signed and not @can_sign()) { return }
   @is_envoy_back = false
   @pages_turned = @next_anniversary()
   @settlements.push(Settlement { proposals_made: @proposals.size, is_signed })

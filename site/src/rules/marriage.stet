@@ -48,31 +48,62 @@ pub fn Marriage.new(betrothal: Betrothal, versions: Versions, events: [Event]) -
     page.bond == page.change + if i == 0 { 60 } else { result.pages[i - 1].bond }
   }
 
+  // Each page follows from the ones before it, and from no later one.
+  claim every i, page in result.pages {
+    page == next_page(betrothal, versions, result.pages[..i], events[i])
+  }
+
   var marriage = Marriage { versions, pages: [] }
   for event in events {
     invariant marriage.bond() >= wedding_bond - worst_blow * marriage.pages.size
 
-    marriage.pages.push(marriage.next_page(betrothal, event))
+    marriage.pages.push(next_page(betrothal, versions, marriage.pages, event))
     if marriage.bond() == 0 { break }
   }
 
   marriage
 }
 
-fn Marriage.next_page(self, betrothal: Betrothal, event: Event) -> Page {
+// Whatever is signed or let stand as an age opens, every page before that age stays as it was.
+pub proof fn the_past_never_changes(
+  parties: Betrothal,
+  one: Versions,
+  other: Versions,
+  events: [Event],
+  age: Age,
+  count: Size,
+) {
+  require every earlier: Age {
+    earlier >= age or one.signed[earlier] == other.signed[earlier]
+  }
+
+  require count <= Marriage(parties, one, events).pages.size
+  require count <= events.size and every i in 0..count { events[i].age() < age }
+
+  spec pages = Marriage(parties, one, events).pages
+  spec others = Marriage(parties, other, events).pages
+  claim count <= others.size and pages[..count] == others[..count]
+
+  if count > 0 {
+    the_past_never_changes(parties, one, other, events, age, count - 1)
+  }
+}
+
+fn next_page(betrothal: Betrothal, versions: Versions, past: [Page], event: Event) -> Page {
+  bond_before = past.last()?.bond else wedding_bond
   topic = event.incident.topic
   pressure = Pressure {
     larkmoor_stake: betrothal.queen.stakes.weight(topic),
     brume_stake: betrothal.envoy.stakes.weight(topic),
     force: event.force,
-    grudges: @pages.count(page => page.temper.is_quarrel and page.dispute.topic() == topic),
-    bond: @bond(),
+    grudges: past.count(page => page.temper.is_quarrel and page.dispute.topic() == topic),
+    bond: bond_before,
   }
 
-  (temper, change) = pressure.response(@versions.terms(event.age()).term(topic))
-  dispute = Dispute(@versions, event, if temper.is_quarrel { pressure.victor() } else { Way.even })
-  bond = (@bond() + change).clamp(0, 100)
-  Page { dispute, temper, change: bond - @bond(), bond }
+  (temper, change) = pressure.response(versions.terms(event.age()).term(topic))
+  dispute = Dispute(versions, event, if temper.is_quarrel { pressure.victor() } else { Way.even })
+  bond = (bond_before + change).clamp(0, 100)
+  Page { dispute, temper, change: bond - bond_before, bond }
 }
 
 pub fn Marriage.bond(self) -> Bond { @pages.last()?.bond else wedding_bond }

@@ -60,7 +60,7 @@ pub fn make(edit saved: Game, seen: Game, move: Move) -> Bool {
     saved.number == was.number
       and Int(saved.stage) >= Int(was.stage)
       and (saved.proposals == was.proposals or saved.proposals == was.proposals + [seen.draft])
-      and (was.stage != :talks or has_signed or saved.settlements.is_empty())
+      and (was.stage != :talks or saved.settlements.all(settled => settled.is_signed))
   }
 
   // Nor does one settle an anniversary that the player wasn't looking at, or leave one behind.
@@ -69,8 +69,7 @@ pub fn make(edit saved: Game, seen: Game, move: Move) -> Bool {
       and (saved.stage != :album or not was.has_anniversary_left())
   }
 
-  // For as long as a marriage is kept, each age that's settled keeps what was signed for it, or
-  // not.
+  // While a marriage is kept, nothing is signed, changed or torn up for an age that's settled.
   claim if saved.stage is :married | :album {
     every age: Age {
       age >= was.settlements.size or saved.signed_in(age) == was.signed_in(age)

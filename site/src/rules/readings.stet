@@ -17,13 +17,13 @@ pub fn rival_readings(topic: Topic, term: Term, age: Age) -> Readings? {
 }
 
 // Neither realm ever argues that it should pay for the moorings itself.
-claim every term: Term {
-  every age: Age {
-    if rival_readings(:moorings, term, age) is some(argued) {
-      names_only(argued.larkmoor, "Brume", "Larkmoor")
-        and names_only(argued.brume, "Larkmoor", "Brume")
-    }
-  }
+claim passes_the_bill(:vague, 0) and passes_the_bill(:missing, 0)
+claim passes_the_bill(:vague, 1) and passes_the_bill(:missing, 1)
+claim passes_the_bill(:vague, 2) and passes_the_bill(:missing, 2)
+
+fn passes_the_bill(term: Term, age: Age) -> Bool {
+  argued = rival_readings(:moorings, term, age) else return false
+  names_only(argued.larkmoor, "Brume", "Larkmoor") and names_only(argued.brume, "Larkmoor", "Brume")
 }
 
 fn names_only(reading: Str, payer: Str, speaker: Str) -> Bool {
