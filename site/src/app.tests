@@ -180,6 +180,15 @@ test "clicking at random breaks nothing" {
   open_talks().run_random_steps(150)
 }
 
+test "nor does clicking at random from an anniversary" {
+  set_time_limit(480s)
+  tab = open_wedding(bargain)
+  turn_to(tab, 13)
+  tab.click("Send for the envoy")
+  propose(tab, mended)
+  tab.run_random_steps(80)
+}
+
 test "a question left open in one tab can't undo a betrothal that another has begun since" {
   (asking, yes): (List<Text>, Text) = each(
     (["New betrothal"], "Leave it"),

@@ -37,6 +37,32 @@ test "the pages turn from the wedding to the album" {
   expect game.stage == :album
 }
 
+fn eloped(number: Number) -> Game {
+  var game = Game(number)
+  game.wed(true)
+  game
+}
+
+// No elopement undocks by the sixth event, so there's no such game for year 13.
+test "an undocking on the eve of year 26 leaves no anniversary to settle" {
+  var game = eloped(1)
+  while game.marriage().pages.size != 12 { game = eloped(game.number + 1) }
+  game.settle_anniversary(is_signed: false)
+  for _ in 0..6 { game.turn_page() }
+  expect game.stage == :married and not game.has_anniversary_left()
+  game.turn_page()
+  expect game.stage == :album
+}
+
+test "after an elopement, even a contract that leaves everything out can be signed" {
+  var game = eloped(7)
+  game.send_for_envoy()
+  game.propose()
+  game.settle_anniversary(is_signed: true)
+  expect game.versions().signed == [none, Contract.all(:missing), none]
+  expect game.marriage().pages.all(page => page.dispute.codicil is none)
+}
+
 type Move = redraft(Contract) | propose | wed(Bool) | turn | back | skip
 
 fn make(edit game: Game, move: Move) {
