@@ -67,5 +67,7 @@ fn prospects() -> Text {
 
 fn let_stand() {
   play.make(:let_stand)
-  Window.focus("turn")
+
+  // If the move was stale, some other screen may be showing.
+  if play.stage == :married and not play.is_waiting { Window.focus("turn") }
 }
