@@ -26,7 +26,15 @@ pub fn Versions.in_force(self, age: Age) -> Contract? {
 }
 
 // With no contract, life goes on as if all six articles had been left out.
-pub fn Versions.terms(self, age: Age) -> Contract { @in_force(age) else Contract.all(:missing) }
+pub fn Versions.terms(self, age: Age) -> Contract {
+  claim if @in_force(age) is some(contract) {
+    result == contract
+  } else {
+    every topic: Topic { result.term(topic) == :missing }
+  }
+
+  @in_force(age) else Contract.all(:missing)
+}
 
 pub fn Versions.ages_signed(self) -> List<Age> { all_ages.filter(age => @signed[age] is not none) }
 
