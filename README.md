@@ -7,13 +7,16 @@ It's a page of HTML and SVG, written in Stet, whose pages are experimental. Run 
 ## Questions for the owner
 
 - **Should "Skip to the album" ask about an anniversary that the islands won't reach?** It doesn't, since nothing would be lost. So a sharp player can tell, a few pages early, that an undocking is coming.
+- **Does swapping one best bargain for another that ties with it keep "You found the best bargain"?** It does, since such a bargain was always in force.
+- **Should the epitaph "You were knighted at the wedding" change?** It's for a delighted Queen and a cold ending, and is unchanged, though it may now be a codicil that won her over.
 
 ## How to play
 
-1. **Bargain.** You speak for Larkmoor. Each of six articles can go your way, go Brume's way, be halved, be vague or be left out. You know what your Queen cares about, and have twelve proposals in which to learn what Brume's envoy does. A package that she accepts becomes her standing offer. One that she refuses gets a counteroffer, which replaces it, and a hint, which the minutes keep.
+1. **Bargain.** You speak for Larkmoor. Each of six articles can go your way, go Brume's way, be halved, be vague or be left out. You know what your Queen cares about, and have twelve proposals, for the whole game, in which to learn what Brume's envoy does. A package that she accepts becomes her standing offer. One that she refuses gets a counteroffer, which replaces it, and a hint, which the minutes keep.
 2. **Sign** her standing offer whenever you like, or tear it up and marry with no contract. Vague words please both sides, since each expects them to be read its own way.
 3. **Live with it.** Up to eighteen events put the contract to work. Accommodations strengthen the bond between the islands, and quarrels weaken it. At zero, they undock.
-4. **Open the album,** which also has the envoy's secret orders and your proposals, so that you can check every answer she gave.
+4. **Bargain again** at the anniversaries of years 13 and 26, with the exchanges that you saved. A codicil changes the terms for the years to come.
+5. **Open the album,** which also has the envoy's secret orders and your proposals, so that you can check every answer she gave.
 
 A betrothal's number decides the Queen, the envoy and the weather, so you can try one again or give it to a friend. The browser keeps one game, which its tabs share.
 
@@ -30,17 +33,22 @@ The rules are in `site/src/rules`, which has no vars or views. These are **prove
 | Giving her an article never turns a yes into a no, and a package that costs her less never gets a worse reaction. | `envoy.stet` |
 | She answers twelve proposals, and no more. Her search for an offer or a counteroffer always ends, and always finds one that she accepts. | `talks.stet`, `counteroffer.stet` |
 | While exchanges are left, any draft can be proposed but her standing offer and those that she has refused. | `game.stet` |
-| The marriage is lived under her standing offer, unless you tore it up. No move after the wedding changes that contract, whether it's Back or one that's added later. | `game.stet`, `moves.stet` |
-| Signing gives the game a signed contract, even if every article is left out. No other move does, so an elopement has none. | `moves.stet` |
-| Each dispute cites the signed clause on its topic, word for word. Only a clause that was left out has nothing to cite. | `marriage.stet`, `dispute.stet`, `wording.stet` |
+| Whatever you sign is her standing offer, and isn't the contract already in force. Once the wedding or an anniversary is settled, no move changes what was or wasn't signed there, whether it's Back or one that's added later. | `game.stet`, `moves.stet` |
+| Signing gives the game a signed version, even if every article is left out. No other move does, so an elopement has none until you sign one. | `moves.stet` |
+| What's signed at an anniversary changes no earlier event's citation, readings, outcome or bond. | `marriage.stet` |
+| Sending for the envoy starts your draft as the terms in force, and leaves the talks as they were. After the wedding, nothing can be proposed unless she's there. | `game.stet` |
+| No page after an unsettled anniversary can be open. Without a yes, only the anniversary that you're looking at can be settled, and the album can't be reached while one is left. Where the anniversaries fall among the events is only tested. | `game.stet`, `moves.stet` |
+| The favor for terms that last is the average, rounded down, of the three ages' favor. Which age and terms the page asks about is only tested. | `queen.stet` |
+| Each dispute cites the clause on its topic that's in force in its year, word for word. Only a clause that was left out or struck out has nothing to cite. | `marriage.stet`, `dispute.stet`, `versions.stet`, `wording.stet` |
+| A dispute records the codicil that last changed its clause, if any. A first contract is never one. | `dispute.stet`, `versions.stet` |
 | Each one-sided clause has the phrase that gives the advantage to the realm that won it, such as "Larkmoor’s pilot shall set the course". | `wording.stet` |
-| A dispute has rival readings exactly when its clause is vague or missing, and they're that clause's own. On the moorings, each realm's reading names only the other realm. | `marriage.stet`, `dispute.stet`, `readings.stet` |
+| A dispute has rival readings exactly when its clause is vague or missing, and they're that clause's own pair for that age. On the moorings, each realm's reading names only the other realm. | `marriage.stet`, `dispute.stet`, `readings.stet` |
 | Under a plain clause, a dispute goes the way that was agreed, and tells the outcome that its story lists for that way. | `marriage.stet`, `dispute.stet` |
 | Equal shares never cause a quarrel. Every quarrel weakens the bond and nothing else does, by just the amount on its page. A page adds nothing only if the bond is full. | `marriage.stet` |
 | Only an undocking cuts the story short, and it can't come before the sixth event. | `marriage.stet` |
-| Every betrothal has a plain contract that the envoy accepts and that delights the Queen, since her hopes are set by it. No plain contract that the envoy accepts wins more favor. A contract counts as the best plain bargain exactly when it's plain, acceptable and wins as much. | `betrothal.stet`, `queen.stet` |
-| Turning a page, or turning back, moves by one from the page that's open. Turning past the last opens the album. | `game.stet` |
-| A move changes nothing if the saved game's number, draft, proposals or wedding aren't those of the game that it was chosen in. So what's signed is that game's offer. | `moves.stet` |
+| Every betrothal has a plain contract that the envoy accepts and that delights the Queen, since her hopes are set by it. No plain contract that the envoy accepts wins more favor. A contract counts as the best plain bargain exactly when it's plain, acceptable and wins as much, and a marriage only when that's so in all three ages. | `betrothal.stet`, `queen.stet` |
+| Turning back moves by one from the page that's open, and so does turning on, except at an unsettled anniversary. Turning past the last opens the album. | `game.stet` |
+| A move changes nothing if the saved game's number, draft, proposals, wedding or anniversaries aren't those of the game that it was chosen in. So what's signed is that game's offer. | `moves.stet` |
 | The page saves in only one function. A move drops a betrothal or a proposal, tears up an offer or undoes a wedding only after you've said yes to that move's own question, with its exact words about what will be lost. | `moves.stet`, `site/src/app.stet` |
 
 **Where the proofs stop:**
@@ -52,16 +60,18 @@ The rules are in `site/src/rules`, which has no vars or views. These are **prove
 
 These are **only tested, in every case:**
 
-- That all 26 stories test their own articles and go the way that their clauses say, and that all 24 readings argue their own realm's side. Each is checked by a key phrase, and a new story fails until it has one. So are the envoy's remarks and the epitaphs. The rest of that prose was only read.
+- That all 26 stories test their own articles and go the way that their clauses say, and that all 72 readings differ, and argue their own realm's side. Each is checked by a key phrase, and a new story fails until it has one. So are the envoy's remarks and the epitaphs. The rest of that prose was only read.
 - That each of the 24 clauses has the exact words that its button promises, on the parchment, in the deed and in the album.
-- That each of the 9,999 betrothals can be drawn, that its first six events cover all six articles, and that its best plain bargain lasts the forty years.
+- That each of the 9,999 betrothals can be drawn, that the six events before, between and after its anniversaries each cover all six articles, and that its best plain bargain lasts the forty years.
 - That in none of the 9,999 elopements do the stories, the readings or the verdict tell of a contract. That goes by a list of telltale words.
 - That each number keeps the realms and the weather that it had in the first version, by a checksum.
 
 These are **only tested, on examples or generated games:**
 
 - That the page shows what the rules worked out: the stories, the figures, the chart and the pictures. Most of those tests play betrothal 7. In three others, the events are read back, and the envoy's answers are worked out again from her published papers. So are those of six generated talks.
-- Saving, two tabs at once, fitting a phone, opening each screen at its top, and that no tooltip is for the mouse alone.
+- The ledgers, the Queen's favor after an undocking, and that the earlier screens and pictures look the same after a signing.
+- That the resumed talks answer as unbroken ones would, in 80 games of random moves.
+- Saving, opening an older save, two tabs at once, fitting a phone, opening each screen at its top, and that no tooltip is for the mouse alone.
 - That each kind of move, made in a stale tab, leaves the save as it was. So does a no to each question.
 - That each screen from the wedding on tells of a contract exactly when one was signed, by the same telltale words.
 - That a saved game replays to the same talks, and that her answers, hints and counteroffers and the bond haven't changed, by checksums over sample talks in every betrothal.
@@ -69,7 +79,7 @@ These are **only tested, on examples or generated games:**
 - That the page shows the exchanges left, and says when the bond is full.
 - The sums behind the Queen's favor, and how far each dispute moves the bond. That's compared with a plain model, along with who wins each quarrel.
 
-These are **checked at run time:** a betrothal number that's out of range is refused, whether it's typed or saved. A save's proposals after the twelfth are ignored, and a place past the last page is taken as the last. Any index or sum that the compiler couldn't prove safe has a guard.
+These are **checked at run time:** a betrothal number that's out of range is refused, whether it's typed or saved. A save's proposals after the twelfth are ignored, and a place past the last page, or past an unsettled anniversary, is taken as that page. A save whose settlements don't fit its stage or its proposals isn't read. Any index or sum that the compiler couldn't prove safe has a guard.
 
 ## What the owner has settled
 
@@ -80,7 +90,7 @@ These must always hold. The lists above say how far each is proved or tested.
 - Nothing that you do at an anniversary changes an earlier page, or anything that you signed before.
 - Each dispute cites the clause in force in its year, and has rival readings exactly when that's vague or missing.
 - A signed contract must outlast later versions of the page, and a saved game reopens with the same answers, contract, codicils, events and bond. A save doesn't hold the terms, so the draws and her counteroffers in the twelve exchanges are fixed for good. Keep the tests in `rules/game.tests` that pin them.
-- A page tells of a signed contract exactly when you had signed one by then. Until you do, an elopement has its own words at the wedding, at each dispute and anniversary, in the finale and in the keepsakes, and has no deed. Its events, readings, bond, ending and Queen's mood are those of a contract with all six articles left out. If you sign such a contract, it's still told as one.
+- A page tells of a signed contract exactly when you had signed one by then. Until you do, an elopement has its own words at the wedding, at each dispute and anniversary, in the finale and in the keepsakes, and has no deed. Its events, readings, bond, ending and Queen's mood are then those of a contract with all six articles left out. If you sign such a contract, it's still told as one.
 - The minutes give each refusal the hint that she spoke then, and it never changes. It shows without hovering, and tells nothing that she didn't say. An acceptance has none.
 - The number of exchanges left shows throughout the talks, as well as any advice.
 - An accommodation that adds nothing says that the bond is full.
@@ -104,11 +114,12 @@ These must always hold. The lists above say how far each is proved or tested.
 - Besides altitude, rain, inheritance and shadow, there are articles on the moorings and the helm, which leave more to trade.
 - Signing doesn't use up an exchange. The page won't spend one on her standing offer, or on a package that she has already refused.
 - A plain clause can still cause a quarrel, if it takes something that the loser cares about. That quarrel has no rival readings.
+- A settled anniversary stays open until you turn the page. Play waits at an unsettled one, and goes on if you let things stand there. Sending for the envoy turns Play off.
 - If another tab changes the game while a question is open, or while this tab is frozen, your yes or your next move isn't carried out. The page says so, and shows the game as it now is. Turning pages doesn't count as a change.
 
 ## Stet's parts
 
-The page uses the starter's look, icons, the dialog, tabs, toasts and tooltips widgets, and extra/data_table for the envoy's papers. It leaves out:
+The page uses the starter's look, icons, the dialog, tabs, toasts and tooltips widgets, and extra/data_table for the ledgers and the envoy's papers. It leaves out:
 
 - **extra/data_table, for the minutes,** which are a short log of buttons whose order must stay as it is.
 - **extra/diff_view,** since a counteroffer swaps whole clauses, and a diff of their words would only be noise.
