@@ -6,13 +6,11 @@ It's a page of HTML and SVG, written in Stet, whose pages are experimental. Run 
 
 ## Questions for the owner
 
-- **Should "Skip to the album" ask about an anniversary that the islands won't reach?** It doesn't, since nothing would be lost. So a sharp player can tell, a few pages early, that an undocking is coming.
-- **Does swapping one best bargain for another that ties with it keep "You found the best bargain"?** It does, since such a bargain was always in force.
-- **Should the epitaph "You were knighted at the wedding" change?** It's for a delighted Queen and a cold ending, and is unchanged, though it may now be a codicil that won her over.
+- **What should she do when she can't afford both marked articles?** In betrothal 7, Mostly ours and We get sun cost her 40 on their own, and she may concede 32. A counteroffer that left both would be one that she rejects, and the brief says that she never rejects her standing offer. So on just those proposals she keeps the mark that costs her less, treats the other article as unmarked, and says so. Games are replayed from their marks, so another rule could only apply to later proposals.
 
 ## How to play
 
-1. **Bargain.** You speak for Larkmoor. Each of six articles can go your way, go Brume's way, be halved, be vague or be left out. You know what your Queen cares about, and have twelve proposals, for the whole game, in which to learn what Brume's envoy does. A package that she accepts becomes her standing offer. One that she refuses gets a counteroffer, which replaces it, and a hint, which the minutes keep.
+1. **Bargain.** You speak for Larkmoor. Each of six articles can go your way, go Brume's way, be halved, be vague or be left out. You know what your Queen cares about, and have twelve proposals, for the whole game, in which to learn what Brume's envoy does. A package that she accepts becomes her standing offer. One that she refuses gets a counteroffer, which replaces it, and a hint, which the minutes keep. Stand firm on an article or two, and her counteroffer looks elsewhere.
 2. **Sign** her standing offer whenever you like, or tear it up and marry with no contract. Vague words please both sides, since each expects them to be read its own way.
 3. **Live with it.** Up to eighteen events put the contract to work. Accommodations strengthen the bond between the islands, and quarrels weaken it. At zero, they undock.
 4. **Bargain again** at the anniversaries of years 13 and 26, with the exchanges that you saved. A codicil changes the terms for the years to come.
@@ -90,6 +88,9 @@ These must always hold. The lists above say how far each is proved or tested.
 - Nothing that you do at an anniversary changes an earlier page, or anything that you signed before.
 - Each dispute cites the clause in force in its year, and has rival readings exactly when that's vague or missing.
 - A signed contract must outlast later versions of the page, and a saved game reopens with the same answers, contract, codicils, events and bond. A save doesn't hold the terms, so the draws and her counteroffers in the twelve exchanges are fixed for good. Keep the tests in `rules/game.tests` that pin them.
+- With nothing marked, she answers exactly as she did before there were marks.
+- A mark never changes her yes or no, her manner or her hint.
+- Marking or releasing never changes an answer that she has already given, or anything that you've signed.
 - A page tells of a signed contract exactly when you had signed one by then. Until you do, an elopement has its own words at the wedding, at each dispute and anniversary, in the finale and in the keepsakes, and has no deed. Its events, readings, bond, ending and Queen's mood are then those of a contract with all six articles left out. If you sign such a contract, it's still told as one.
 - The minutes give each refusal the hint that she spoke then, and it never changes. It shows without hovering, and tells nothing that she didn't say. An acceptance has none.
 - The number of exchanges left shows throughout the talks, as well as any advice.
@@ -97,15 +98,25 @@ These must always hold. The lists above say how far each is proved or tested.
 - A move that's refused as stale changes nothing.
 - Each of the four questions that throw something away says what will be lost, and a no changes nothing. "New betrothal" names a contract only if you've signed one.
 
+## Standing firm
+
+- **The marks.** Each article on the parchment has a "Stand firm" mark, before the wedding and at the anniversaries. Two at most can be marked, and the others then say why they can't be. Marking and releasing cost no exchange.
+- **A mark stays on its article** when you change the term, propose, copy a package to your draft or reload. Nothing is marked when a betrothal begins, or when you send for the envoy.
+- **Her counteroffer** leaves the marked articles as you proposed them, and doesn't blur them either. She takes what she needs from the others, choosing among them as she does with no marks. If that leaves her less in reserve than she'd like, she takes all the others and makes do.
+- **If the two marked articles alone cost more than she may concede,** no offer of hers can leave both. She keeps the one that costs her less, and amends the other. She says so, and so do the minutes.
+- **A package that she has refused** can't be proposed again, however it's marked.
+- **The minutes** name the articles that were marked in each exchange, even one that she accepted.
+- **Saves.** Each proposal is saved with the marks that it had. An older save has none.
+
 ## The anniversaries
 
 - **The pages.** Years 13 and 26 each have a page between the events, unless the islands have undocked. It shows the terms in force, and a ledger of each article's net change to the bond so far. You send for the envoy, or let things stand.
-- **The talks resume.** The twelve exchanges last a lifetime. Her priorities, standing offer, minutes and exchange numbers carry on, and she answers as she would have before the wedding. Your draft starts as the terms in force. You can sign her standing offer, even with no exchanges left, unless it's the contract in force. Or you can still let things stand, and spent exchanges stay spent.
-- **Settling.** Signing, or letting things stand, settles an anniversary for good. Back shows what was decided. Neither turning pages nor Play passes an unsettled one. While one is unsettled or still to come, "Skip to the album" asks first, and a yes lets them stand.
+- **The talks resume.** The twelve exchanges last a lifetime. Her priorities, standing offer, minutes and exchange numbers carry on, and she answers as she would have before the wedding. Your draft starts as the terms in force, and the parchment shows each article's figure from the ledger. You can sign her standing offer, even with no exchanges left, unless it's the contract in force. Or you can still let things stand, and spent exchanges stay spent.
+- **Settling.** Signing, or letting things stand, settles an anniversary for good. Back shows what was decided. Neither turning pages nor Play passes an unsettled one. While one is unsettled or still to come, "Skip to the album" asks first, and a yes lets them stand. It doesn't ask about one that the islands won't reach.
 - **A codicil** governs later events only. Signing doesn't move the bond, and earlier quarrels still count against their article. A dispute names the codicil that last changed its clause. A clause that's struck out is told as that, and counts as left out. Each picture shows the terms of its own year.
 - **After an elopement,** she brings a copy of the offer that you tore up. What you sign then is a first contract, and not a codicil. The keepsakes have both confetti and deed.
 - **The Queen** judges the whole marriage, by the average, rounded down, of her favor for the terms in force from the wedding, from year 13 and from year 26. After an undocking, the last terms count for what's left. At an anniversary, each favor and mood is what she'd end with if those terms lasted.
-- **The album** has the anniversaries in their places, and the final ledger. They aren't accommodations or quarrels. The deed stays as first signed, followed by each codicil's year and changed clauses. Her secrets say when each proposal was made, and what each signed version cost her. The dashed line is still the best plain bargain, never amended. "You found the best bargain" needs such a bargain in force throughout.
+- **The album** has the anniversaries in their places, and the final ledger. They aren't accommodations or quarrels. The deed stays as first signed, followed by each codicil's year and changed clauses. Her secrets say when each proposal was made, and what each signed version cost her. The dashed line is still the best plain bargain, never amended. "You found the best bargain" needs such a bargain in force throughout, though a codicil may swap it for one that ties with it.
 - **Readings.** Each article's first, second and third events have their own pairs of rival readings.
 - **Saves.** A reload keeps all this, even in mid-talks. An older save reopens on the same event, or album, with the same figures, and the anniversaries behind it were let stand.
 
