@@ -5,8 +5,8 @@ import ../rules/contract { Term }
 import ../rules/marriage { Marriage }
 import ../rules/versions { Versions }
 import ../steps {
-  bargain, elope, open_album, open_album_with_codicils, open_talks, open_wedding, propose, sign,
-  sign_at, skip_anniversaries, turn_pages, turn_to,
+  bargain, elope, fudged, open_album, open_album_with_codicils, open_talks, open_wedding, propose,
+  sign, sign_at, skip_anniversaries, turn_pages, turn_to,
 }
 
 with test_tabs
@@ -74,7 +74,7 @@ test "each ending has its own title and closing words, and an epitaph for the Qu
     ([:even, :even, :brume, :even, :even, :brume], "One Country", "roses", "never forgave you"),
     ([:vague, :brume, :missing, :larkmoor, :even, :brume], "One Country", "roses", "pear"),
     ([:larkmoor, :brume, :brume, :vague, :larkmoor, :brume], "A Weathered Peace", "dance", "bench"),
-    ([Term.vague; 6], "Separate Breakfasts", "rust", "knighted"),
+    ([Term.vague; 6], "Separate Breakfasts", "rust", "knighthood"),
     ([Term.brume; 6], "Separate Breakfasts", "rust", "distant cloud"),
     ([Term.missing; 6], "The Undocking", "unhooked", "the other one"),
   )
@@ -85,6 +85,14 @@ test "each ending has its own title and closing words, and an epitaph for the Qu
   expect tab.has_text(css(".finale figcaption"), "The dashed line is")
   are_together = title == "One Country" or title == "A Weathered Peace"
   expect tab.count(css(".finale .heart")) == if are_together { 1 } else { 0 }
+}
+
+test "a cold ending with a delighted Queen earns a knighthood, at no particular time" {
+  tab = open_album(fudged)
+  expect tab.texts(css(".tally dd"))[2] == "37"
+  expect tab.texts(css(".epitaph")) == [
+    "The contract left your Queen delighted. You were given a knighthood. It has not been mentioned since.",
+  ]
 }
 
 test "a plain bargain that ties for the best is credited too" {

@@ -19,7 +19,7 @@ pub table closing(ending: Ending) -> Str {
 pub table epitaph(mood: Mood, ending: Ending) -> Str {
   :delighted  | :golden    => "There is a statue of you on each island, and they are both flattering."
   :delighted  | :weathered => "You are made a duke. Students copy out your contract, and sigh with envy."
-  :delighted  | :cold      => "You were knighted at the wedding. It has not been mentioned since."
+  :delighted  | :cold      => "You were given a knighthood. It has not been mentioned since."
   :delighted  | :undocked  => "You promised everyone everything. Your name is now a word for a kind of fog."
   :content    | :golden    => "A very good pear is named after you."
   :content    | :weathered => "You get a pension, and a bench with your name on it."
