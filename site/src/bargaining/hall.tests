@@ -141,3 +141,29 @@ test "after an elopement, she brings a copy of the offer that was torn up" {
 
   expect tab.is_visible("Its talks, its contract and its album will be lost.")
 }
+
+test "at an anniversary's talks, the parchment has the ledger so far, whatever is drafted" {
+  tab = open_talks()
+  propose(tab, bargain)
+  expect tab.count(css(".figure")) == 0
+  sign(tab)
+  send_for_envoy(tab, 13)
+  propose(tab, mended)
+  expect tab.texts(css(".figure b")) == ["+2", "+2", "+2", "−5", "+2", "+2"]
+  tab.click("Let things stand")
+  send_for_envoy(tab, 26)
+  expect tab.texts(css(".figure b")) == ["+4", "−2", "+4", "−9", "+4", "+4"]
+  expect tab.texts(css(".topic-shadow .figure")) == ["Ledger −9"]
+}
+
+test "after an elopement and a late contract too, the parchment's figures are the ledger's" {
+  tab = open_talks(14)
+  elope(tab)
+  for anniversary in [13, 26] {
+    turn_to(tab, anniversary)
+    figures = tab.texts(css(".ledger b"))
+    tab.click("Send for the envoy")
+    expect figures.size == 6 and tab.texts(css(".figure b")) == figures
+    if anniversary == 13 { sign(tab) }
+  }
+}

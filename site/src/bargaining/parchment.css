@@ -20,6 +20,7 @@ header .in-force { margin-left: 0.6rem; white-space: nowrap }
 .heading { grid-row: span 2 }
 h3 { font-size: 1.05rem }
 h3 span { margin-right: 0.4rem; color: var(--wax) }
+.figure { color: var(--faded-ink); font-size: 0.85rem; white-space: nowrap }
 
 .choices { display: grid; grid-template-columns: repeat(5, 1fr); gap: 0.3rem }
 
@@ -83,7 +84,8 @@ footer {
 
 @media (max-width: 640px) {
   .article, footer { grid-template-columns: 1fr }
-  .heading { display: flex; grid-row: auto; align-items: center; justify-content: space-between }
+  .heading { display: flex; grid-row: auto; flex-wrap: wrap; gap: 0 0.4rem; align-items: center }
+  .heading h3 { margin-right: auto }
   .choice { min-height: 2.6rem; font-size: 0.8rem }
   .wording { min-height: 2.6em }
   .proposal { grid-template-columns: 1fr auto; column-gap: 0.6rem; align-items: center }

@@ -1,9 +1,11 @@
 // The draft of the contract, which the player amends and proposes.
+import ../married/ledger { Figure }
 import ../pips { Pips }
 import ../play
 import ../rules/almanac { opening_year }
 import ../rules/contract { Term, Topic }
 import ../rules/game { Obstacle }
+import ../rules/marriage { net_change }
 import ../rules/wording { clause, gist }
 import ../topic_icon { TopicIcon }
 import ./favor_meter { FavorMeter }
@@ -41,6 +43,10 @@ view Article(topic: Topic) {
     <div class="heading">
       <h3><span><TopicIcon topic={topic}/></span>{topic.title}</h3>
       <Pips who="The Queen" weight={play.parties.queen.stakes.weight(topic)}/>
+      if play.is_envoy_back {
+        so_far = play.life.pages_before(play.shown.age_to_settle())
+        <p class="figure">"Ledger " <Figure change={net_change(so_far, topic)}/></p>
+      }
     </div>
     <div class="choices">
       for term in Term.all { <Choice topic={topic} term={term}/> }

@@ -28,15 +28,17 @@ pub view Ledger(pages: [Page], terms: Contract? = none, earlier: Contract? = non
       topic = Topic.all[entry.article]
       match field {
         "title" => "{entry.title}"
-        "change" => <b class.gain={entry.change > 0} class.loss={entry.change < 0}>
-          {with_sign(entry.change)}
-        </b>
+        "change" => <Figure change={entry.change}/>
         else => if terms is some(now) {
           <InForce topic={topic} now={now} earlier={earlier else now}/>
         }
       }
     }
   </data_table.Table>
+}
+
+pub view Figure(change: Int) {
+  <b class.gain={change > 0} class.loss={change < 0}>{with_sign(change)}</b>
 }
 
 view InForce(topic: Topic, now: Contract, earlier: Contract) {

@@ -132,6 +132,11 @@ pub fn Marriage.favor(self, her: Queen) -> Int {
   lasting_favor(her.stakes, @versions, @last_age(), @versions.terms(@last_age()))
 }
 
+// What has happened by the time that an age opens.
+pub fn Marriage.pages_before(self, age: Age) -> List<Page> {
+  @pages.filter(page => page.dispute.event.age() < age)
+}
+
 // An article's entry in the ledger.
 pub fn net_change(pages: [Page], topic: Topic) -> Int {
   pages.sum(page => if page.dispute.topic() == topic { page.change } else { 0 })
