@@ -2,6 +2,7 @@
 import random { Rng }
 import ./contract { Contract, Term, Topic }
 import ./envoy { Envoy }
+import ./marks { Marks, no_marks }
 import ./stakes { Stakes }
 
 // She cares least for altitude and most for the helm, and won't have the rain left vague.
@@ -13,6 +14,18 @@ pub fn random_package(edit rng: Rng) -> Contract {
   var package = Contract.all(:even)
   for topic in Topic.all { package = package.amended(topic, Term.all[rng.below(5)]) }
   package
+}
+
+pub fn marks_on(topics: [Topic]) -> Marks {
+  var marks = no_marks
+  for topic in topics { marks.set(topic, true) }
+  marks
+}
+
+pub fn random_marks(edit rng: Rng) -> Marks {
+  var topics = List<Topic>()
+  for _ in 0..rng.below(4) { topics.push(Topic.all[rng.below(6)]) }
+  marks_on(topics)
 }
 
 // Whether the text has a word that belongs to a signed contract.

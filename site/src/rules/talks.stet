@@ -2,13 +2,20 @@
 import ./contract { Contract }
 import ./counteroffer { counteroffer }
 import ./envoy { Envoy, Hint, Reaction }
+import ./marks { Marks, no_marks }
 
 pub const max_exchanges = 12
 
 const opening_reserve = 18
 
 // `offer` is her standing offer once she has answered.
-pub data Exchange { proposal: Contract, reaction: Reaction, hint: Hint?, offer: Contract }
+pub data Exchange {
+  proposal: Contract,
+  marks: Marks,
+  reaction: Reaction,
+  hint: Hint?,
+  offer: Contract,
+}
 
 pub type Talks {
   pub readonly envoy: Envoy,
@@ -43,7 +50,7 @@ pub fn Talks.exchanges_left(self) -> Size { max_exchanges - @exchanges.size }
 
 // A proposal that she accepts becomes her standing offer. One that she refuses gets a counteroffer,
 // which is more generous the closer the islands are. Returns none if the talks are over.
-pub fn Talks.propose(edit self, proposal: Contract) -> Reaction? {
+pub fn Talks.propose(edit self, proposal: Contract, marks: Marks = no_marks) -> Reaction? {
   // She always has an answer, and a counteroffer if it's no.
   claim never panics
   claim terminates
@@ -54,7 +61,7 @@ pub fn Talks.propose(edit self, proposal: Contract) -> Reaction? {
   claim if result is some(reaction) {
     @exchanges
       == old @exchanges
-        + [Exchange { proposal, reaction, hint: @envoy.hint(proposal), offer: @offer }]
+        + [Exchange { proposal, marks, reaction, hint: @envoy.hint(proposal), offer: @offer }]
   }
 
   claim if result is some(reaction) and reaction.is_yes { @offer == proposal }
@@ -77,10 +84,18 @@ pub fn Talks.propose(edit self, proposal: Contract) -> Reaction? {
   @offer = if reaction.is_yes {
     proposal
   } else {
-    counteroffer(@envoy, proposal, @exchanges_left() - 1, is_fudging(@exchanges.size + 1))
+    reserve = @exchanges_left() - 1
+    counteroffer(@envoy, proposal, reserve, is_fudging(@exchanges.size + 1), marks: marks)
   }
 
-  @exchanges.push(Exchange { proposal, reaction, hint: @envoy.hint(proposal), offer: @offer })
+  @exchanges.push(Exchange {
+    proposal,
+    marks,
+    reaction,
+    hint: @envoy.hint(proposal),
+    offer: @offer,
+  })
+
   reaction
 }
 
