@@ -146,7 +146,7 @@ test "after any talks, her papers alone are enough to check every answer" {
   answers = tab.texts(css(".judgments td:nth-child(2)"))
   costs = tab.texts(css(".judgments td:last-child"))
   proposals = List.filled_by(answers.size, row => proposal_by_the_papers(tab, row))
-  expect proposals == played.proposals
+  expect proposals == played.proposals.map(made => made.package)
   for row, proposal in proposals {
     cost = cost_by_the_papers(tab, proposal.terms)
     expect costs[row] == "{cost}" and answers[row].starts_with("Accepted") == (cost <= allowance)

@@ -3,14 +3,19 @@
 import json { Json }
 import ./almanac { Age, forty_years }
 import ./betrothal { Betrothal, Number }
-import ./contract { Contract }
+import ./contract { Contract, Topic }
 import ./leaves
+import ./marks { Marks, no_marks }
 import ./marriage { Marriage }
 import ./talks { Talks }
 import ./versions { Versions }
 
 pub type Stage = title | talks | married | album
 pub Stage is Json
+
+// A proposal keeps the marks that it was made with, since her counteroffer depends on them.
+pub data Proposal { package: Contract, marks: Marks }
+pub Proposal is Json
 
 // How the wedding or an anniversary was settled. If anything was signed, it was her standing offer
 // after that many of the game's proposals.
@@ -22,7 +27,8 @@ pub type Game {
   pub readonly number: Number = 1,
   pub readonly stage: Stage = :title,
   pub readonly draft: Contract = Contract.all(:even),
-  pub readonly proposals: List<Contract> = [],
+  pub readonly marks: Marks = no_marks,
+  pub readonly proposals: List<Proposal> = [],
   // There's one for each age so far, starting with the wedding's.
   pub readonly settlements: List<Settlement> = [],
   // The talks have resumed, at the first anniversary that's unsettled.
@@ -35,7 +41,7 @@ pub type Game {
   // No move swaps the envoy, goes back to an earlier stage or takes back a proposal.
   claim every method { @number == old @number and Int(@stage) >= Int(old @stage) }
   claim every method {
-    @proposals == old @proposals or @proposals == old @proposals + [old @draft]
+    @proposals == old @proposals or @proposals == old @proposals + [old @proposal()]
   }
   // What's settled stays settled.
   claim every method {
@@ -44,10 +50,42 @@ pub type Game {
 
 pub Game is Json {
   is_saved = true
+
+  // An earlier build mustn't read this, since without the marks it would change what was signed.
+  version = 3
+
+  fn upgrade(take old: GameV2) -> Game {
+    Game {
+      number: old.number,
+      stage: old.stage,
+      draft: old.draft,
+      proposals: old.proposals.map(package => Proposal { package, marks: no_marks }),
+      settlements: old.settlements,
+      is_envoy_back: old.is_envoy_back,
+      pages_turned: old.pages_turned,
+    }
+  }
+}
+
+// A game as it was saved before there were marks.
+type GameV2 {
+  number: Number = 1,
+  stage: Stage = :title,
+  draft: Contract = Contract.all(:even),
+  proposals: List<Contract> = [],
+  settlements: List<Settlement> = [],
+  is_envoy_back: Bool = false,
+  pages_turned: Size = 0,
+}
+  claim @settlements.size <= 3 and @settlements.is_empty() == (@stage is :title | :talks)
+  claim every settled in @settlements { settled.proposals_made <= @proposals.size }
+  claim if @is_envoy_back { @stage == :married and @settlements.size < 3 }
+
+pub GameV2 is Json {
   version = 2
 
   // The anniversaries behind the open page were let stand.
-  fn upgrade(take old: GameV1) -> Game {
+  fn upgrade(take old: GameV1) -> GameV2 {
     pages_turned = leaves.last_place(min(old.pages_turned, 18))
     stood = Settlement { proposals_made: old.proposals.size, is_signed: false }
     var settlements = List<Settlement>()
@@ -57,7 +95,7 @@ pub Game is Json {
       if old.stage == :album or pages_turned > leaves.opening_place(2) { settlements.push(stood) }
     }
 
-    Game {
+    GameV2 {
       number: old.number,
       stage: old.stage,
       draft: old.draft,
@@ -84,6 +122,7 @@ pub const no_game = Game {}
 
 pub fn Game.new(number: Number) -> Game {
   claim result.number == number and result.stage == :talks and result.proposals.is_empty()
+  claim every topic: Topic { not result.marks.has(topic) }
 
   Game { number, stage: :talks }
 }
@@ -112,18 +151,22 @@ pub fn Game.talks(self) -> Talks {
   // This betrothal's own envoy hears the player's proposals, in the order that they were made.
   claim result.envoy == Betrothal(@number).envoy
   claim result.exchanges.size == min(@proposals.size, 12)
-  claim every i, exchange in result.exchanges { exchange.proposal == @proposals[i] }
+  claim every i, exchange in result.exchanges {
+    exchange.proposal == @proposals[i].package and exchange.marks == @proposals[i].marks
+  }
 
   replayed(@number, @proposals)
 }
 
-fn replayed(number: Number, proposals: [Contract]) -> Talks {
+fn replayed(number: Number, proposals: [Proposal]) -> Talks {
   claim result.envoy == Betrothal(number).envoy
   claim result.exchanges.size == min(proposals.size, 12)
-  claim every i, exchange in result.exchanges { exchange.proposal == proposals[i] }
+  claim every i, exchange in result.exchanges {
+    exchange.proposal == proposals[i].package and exchange.marks == proposals[i].marks
+  }
 
   var talks = Talks(Betrothal(number).envoy)
-  for proposal in proposals { _ = talks.propose(proposal) }
+  for proposal in proposals { _ = talks.propose(proposal.package, marks: proposal.marks) }
   talks
 }
 
@@ -200,6 +243,18 @@ pub fn Game.redraft(edit self, package: Contract) {
   @draft = package
 }
 
+// Marks or releases an article. That spends no exchange, and touches no earlier proposal.
+pub fn Game.mark(edit self, topic: Topic, is_firm: Bool) {
+  claim identical(self, Game { ..old self, marks: @marks })
+  claim @marks.has(topic) == (is_firm and old @marks.can_mark(topic))
+  claim every other: Topic { other == topic or @marks.has(other) == old @marks.has(other) }
+
+  @marks.set(topic, is_firm)
+}
+
+// What the envoy would hear, if the player proposed now.
+pub fn Game.proposal(self) -> Proposal { Proposal { package: @draft, marks: @marks } }
+
 pub fn Game.propose(edit self) {
   // After the wedding, nothing can be proposed until the envoy is sent for.
   claim if old @stage != :talks and not old @is_envoy_back { identical(self, old self) }
@@ -209,7 +264,7 @@ pub fn Game.propose(edit self) {
   claim @proposals.size == old @proposals.size + if is_useful { 1 } else { 0 }
   claim identical(self, Game { ..old self, proposals: @proposals })
 
-  if @is_bargaining() and obstacle(@talks(), @draft) is none { @proposals.push(@draft) }
+  if @is_bargaining() and obstacle(@talks(), @draft) is none { @proposals.push(@proposal()) }
 }
 
 pub fn Game.wed(edit self, is_eloping: Bool) {
@@ -285,11 +340,17 @@ pub fn Game.send_for_envoy(edit self) {
   spec may_send = old @has_anniversary_left() and not old @is_envoy_back
   claim may_send or identical(self, old self)
   claim if may_send {
-    identical(self, Game { ..old self, is_envoy_back: true, draft: old @versions().terms(2) })
+    identical(self, Game {
+      ..old self,
+      is_envoy_back: true,
+      draft: old @versions().terms(2),
+      marks: no_marks,
+    })
   }
 
   if not @has_anniversary_left() or @is_envoy_back { return }
   @draft = @contract() else Contract.all(:missing)
+  @marks = no_marks
   @is_envoy_back = true
 }
 

@@ -1,6 +1,6 @@
 import random
 import ./contract { Term }
-import ./samples { random_package }
+import ./samples { random_marks, random_package }
 
 const fresh = Game { number: 7, stage: :talks }
 
@@ -16,7 +16,7 @@ test "an exchange isn't spent on a draft that she has refused, or on her own off
 }
 
 test "a saved game with too many proposals still has twelve exchanges" {
-  game = Game { ..fresh, proposals: List.filled(20, Contract.all(:even)) }
+  game = Game { ..fresh, proposals: List.filled(20, fresh.proposal()) }
   expect game.talks().exchanges.size == 12
   expect obstacle(game.talks(), Contract.all(:brume)) == Obstacle.out_of_time
 }
@@ -63,11 +63,12 @@ test "after an elopement, even a contract that leaves everything out can be sign
   expect game.marriage().pages.all(page => page.dispute.codicil is none)
 }
 
-type Move = redraft(Contract) | propose | wed(Bool) | turn | back | skip
+type Move = redraft(Contract) | mark(Topic, Bool) | propose | wed(Bool) | turn | back | skip
 
 fn make(edit game: Game, move: Move) {
   match move {
     :redraft(package) => game.redraft(package)
+    :mark(topic, is_firm) => game.mark(topic, is_firm)
     :propose => game.propose()
     :wed(is_eloping) => game.wed(is_eloping)
     :turn => game.turn_page()
@@ -102,8 +103,8 @@ test "the offer that was on the table is the contract, whatever is done after th
   }
 }
 
-// A save holds only choices, and a number may have been given to a friend. So if any of the next
-// three tests fails, a change has rewritten games that people already have.
+// A save holds only choices, and a number may have been given to a friend. So if any of the tests
+// from here on fails, a change has rewritten games that people already have.
 test "a game that was saved by the first version still has its contract and its ending" {
   text = """
     \{"number":2026,"stage":"married","has_eloped":false,"pages_turned":3,
@@ -118,13 +119,35 @@ test "a game that was saved by the first version still has its contract and its 
   expect game.marriage().bond() == 17
 }
 
+test "a game that was saved in an anniversary's talks, before there were marks, has none" {
+  text = """
+    \{"stet_version":2,"number":7,"stage":"married","is_envoy_back":true,"pages_turned":7,
+    "draft":\{"terms":["larkmoor","even","even","larkmoor","even","even"]},
+    "proposals":[\{"terms":["larkmoor","even","even","larkmoor","even","even"]}],
+    "settlements":[\{"proposals_made":1,"is_signed":true}]}
+    """
+  game = json.try_decode<Game>(text) else panic("an old save can't be read")
+  expect game.is_envoy_back and game.pages_turned == 7
+  expect game.draft.terms == [:larkmoor, :even, :even, :larkmoor, :even, :even]
+  expect game.marks == no_marks and game.proposals == [game.proposal()]
+  expect game.signed_in(0)?.terms == [:brume, :brume, :even, :brume, :even, :even]
+}
+
+test "a save can have two marks, but not three" {
+  (third, is_read) = each((false, true), (true, false))
+  marks = "\{\"is_firm\":[true,true,{third},false,false,false]}"
+  text = `{"stet_version":3,"stage":"talks","marks":` + marks + "}"
+  expect (json.try_decode<Game>(text) is not none) == is_read
+}
+
 test "a save can't have a wedding that's unsettled, or settled after proposals that it lacks" {
   (settlements, is_read) = each(
     (`[{"proposals_made":0,"is_signed":true}]`, true),
     (`[{"proposals_made":1,"is_signed":true}]`, false),
     (`[]`, false),
   )
-  text = `{"stet_version":2,"stage":"married","settlements":` + settlements + "}"
+  version = each("2", "3")
+  text = `{"stet_version":` + version + `,"stage":"married","settlements":` + settlements + "}"
   expect (json.try_decode<Game>(text) is not none) == is_read
 }
 
@@ -185,4 +208,19 @@ test "every number keeps its answers, its hints, and the bond under what was sig
   expect answers == 147604550
   expect hints == 417032965
   expect bonds == 536526660
+}
+
+test "every number keeps its counteroffers to marked proposals" {
+  set_time_limit(120s)
+  var offers = 0
+  for number in 1..=9999 {
+    var held = Talks(Betrothal(number).envoy), rng = random.new(number)
+    for _ in 0..12 {
+      package = random_package(edit rng)
+      _ = held.propose(package, marks: random_marks(edit rng))
+      for term in held.offer.terms { mix(edit offers, Int(term)) }
+    }
+  }
+
+  expect offers == 246187298
 }

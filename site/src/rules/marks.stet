@@ -1,10 +1,13 @@
 // The articles on which the player stands firm.
+import json { Json }
 import ./contract { Topic }
 
 const max_marks = 2
 
 pub type Marks { is_firm: [Bool; 6] }
   claim @is_firm.count(it => it) <= 2
+
+pub Marks is Json
 
 pub const no_marks = Marks { is_firm: [false; 6] }
 

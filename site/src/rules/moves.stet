@@ -1,12 +1,13 @@
 // Everything that a player can do to the saved game.
 import ./almanac { Age }
 import ./betrothal { Number }
-import ./contract { Contract }
+import ./contract { Contract, Topic }
 import ./game { Game, no_game }
 
 pub type Move =
   | begin(Number)
   | redraft(Contract)
+  | mark(Topic, is_firm: Bool)
   | propose
   | sign
   | elope
@@ -34,6 +35,7 @@ pub fn make(edit saved: Game, seen: Game, move: Move) -> Bool {
     not result
   }
 
+  claim if was.marks != seen.marks { not result }
   claim if was.is_bargaining() != seen.is_bargaining() or was.settlements != seen.settlements {
     not result
   }
@@ -59,7 +61,7 @@ pub fn make(edit saved: Game, seen: Game, move: Move) -> Bool {
   claim if not needs_a_yes(move) and was.stage != :title {
     saved.number == was.number
       and Int(saved.stage) >= Int(was.stage)
-      and (saved.proposals == was.proposals or saved.proposals == was.proposals + [seen.draft])
+      and (saved.proposals == was.proposals or saved.proposals == was.proposals + [seen.proposal()])
       and (was.stage != :talks or saved.settlements.all(settled => settled.is_signed))
   }
 
@@ -80,6 +82,7 @@ pub fn make(edit saved: Game, seen: Game, move: Move) -> Bool {
   match move {
     :begin(number) => if saved.stage == :title { saved = Game(number) }
     :redraft(package) => saved.redraft(package)
+    :mark(topic, is_firm) => saved.mark(topic, is_firm)
     :propose => saved.propose()
     :sign if saved.is_envoy_back => saved.settle_anniversary(is_signed: true)
     :sign => saved.wed(is_eloping: false)
@@ -102,6 +105,7 @@ fn has_moved_on(saved: Game, seen: Game) -> Bool {
   are_both_wed = saved.stage is :married | :album and seen.stage is :married | :album
   saved.number != seen.number
     or saved.draft != seen.draft
+    or saved.marks != seen.marks
     or saved.proposals != seen.proposals
     or saved.settlements != seen.settlements
     or saved.is_envoy_back != seen.is_envoy_back

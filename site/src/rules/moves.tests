@@ -3,7 +3,7 @@ import json
 import random { Rng }
 import ./betrothal { Betrothal }
 import ./contract { Term, Topic }
-import ./samples { random_package }
+import ./samples { marks_on, random_package }
 import ./talks { Talks }
 import ./wording { clause }
 
@@ -11,7 +11,7 @@ import ./wording { clause }
 data Signature { year: Int, terms: Contract }
 
 fn random_move(edit rng: Rng) -> Move {
-  match rng.below(20) {
+  match rng.below(24) {
     0..=2 => :redraft(random_package(edit rng))
     3..=5 => :propose
     6 | 7 => :sign
@@ -20,6 +20,7 @@ fn random_move(edit rng: Rng) -> Move {
     11 => :let_stand
     12 => :turn_back
     13 => :skip_to_album
+    14..=17 => :mark(Topic.all[rng.below(6)], rng.below(3) > 0)
     else => :turn_page
   }
 }
@@ -46,12 +47,23 @@ fn play_at_random(number: Number) -> Int {
 
   // These talks are never interrupted by a wedding.
   var unbroken = Talks(Betrothal(number).envoy)
+  var marked = List<Topic>()
   while game.stage != :album {
     (was, move) = (copy game, random_move(edit rng))
     expect make(edit game, was, move)
     expect json.try_decode<Game>(json.encode(game)) == game
 
-    if game.proposals != was.proposals { expect unbroken.propose(was.draft) is not none }
+    if move is :mark(topic, is_firm) {
+      marked.retain(other => other != topic)
+      if is_firm and marked.size < 2 { marked.push(topic) }
+    }
+
+    if game.is_envoy_back and not was.is_envoy_back { marked.clear() }
+    expect game.marks == marks_on(marked)
+    if game.proposals != was.proposals {
+      expect unbroken.propose(was.draft, marks: marks_on(marked)) is not none
+    }
+
     expect game.talks() == unbroken
 
     year = 13 * was.settlements.size
