@@ -14,6 +14,7 @@ pub live shown = @saved.value
 pub live number = @shown.number
 pub live stage = @shown.stage
 pub live draft = @shown.draft
+pub live marks = @shown.marks
 pub live parties = Betrothal(@number)
 pub live talks = @shown.talks()
 pub live life = @shown.marriage()

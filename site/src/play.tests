@@ -1,7 +1,10 @@
 import json
 import test_tabs { BrowserTab, css, open_blank_tab, open_tab }
-import ./rules/contract { Contract }
-import ./steps { fudged, mended, open_talks, open_wedding, propose, send_for_envoy, sign, turn_to }
+import ./rules/contract { Contract, Topic }
+import ./steps {
+  fudged, marked, mended, open_talks, open_wedding, propose, send_for_envoy, sign, toggle_mark,
+  turn_to,
+}
 
 with test_tabs
 
@@ -26,6 +29,21 @@ test "a frozen tab's proposal is refused, and costs no exchange" {
     expect tab.count(css(".minutes li")) == 0 and tab.is_visible("12 exchanges left")
     expect tab.is_checked("They steer her offer")
   }
+}
+
+test "a frozen tab can't propose with marks that it hasn't seen, or add a third" {
+  first = open_talks()
+  before = first.stored(:local, "game")
+  second = open_tab("/")
+  for topic in [Topic.altitude, Topic.shadow] { toggle_mark(second, topic) }
+  expect marked(first) == [:altitude, :shadow]
+  after = second.stored(:local, "game")
+  first.store(:local, "game", before)
+  first.store(:local, "game", after, is_heard: false)
+
+  first.click(each("Propose these terms", "Stand firm on the rain"))
+  expect first.is_visible(not_done) and first.stored(:local, "game") == after
+  expect marked(first) == [:altitude, :shadow]
 }
 
 test "a frozen tab can't sign at an anniversary that another has let stand" {
@@ -64,6 +82,7 @@ test "a stale move of any kind is refused, and leaves the save as it was" {
   (so_far, presses): (List<Move>, List<Text>) = each(
     ([], ["Receive the envoy"]),
     ([:begin(7)], ["We steer"]),
+    ([:begin(7)], ["Stand firm on the rain"]),
     ([:begin(7)], ["Copy to draft"]),
     ([:begin(7), :propose], ["Copy to draft: Her counteroffer 1"]),
     ([:begin(7)], ["Propose these terms"]),

@@ -21,6 +21,15 @@ pub fn propose(tab: BrowserTab, terms: [Term; 6]) {
   tab.click("Propose these terms")
 }
 
+// Marks the article, or releases it if it's marked.
+pub fn toggle_mark(tab: BrowserTab, topic: Topic) { tab.click("Stand firm on {topic.noun}") }
+
+pub fn marked(tab: BrowserTab) -> List<Topic> {
+  Topic.all.filter(topic => tab.is_checked("Stand firm on {topic.noun}"))
+}
+
+pub fn offered(tab: BrowserTab) -> List<Text> { tab.texts(css(".choice:has(.seal) span")) }
+
 // The best plain bargain, which costs the envoy 28 and wins 52 of the Queen's favor.
 pub const bargain: [Term; 6] = [:larkmoor, :brume, :brume, :larkmoor, :larkmoor, :brume]
 

@@ -8,7 +8,9 @@ main {
 
 .window { position: relative; aspect-ratio: 800 / 440; overflow: hidden; border-radius: var(--radius) }
 .window p { position: absolute; inset: auto 0.7rem 0.2rem; display: flex; justify-content: space-between; color: var(--ink); font-size: 0.85rem; font-style: italic }
-.draft { position: sticky; top: 0.5rem; grid-area: 1 / 2 / span 3 }
+
+/* In a window that's shorter than the parchment, it scrolls to its last article before it sticks. */
+.draft { position: sticky; top: min(0.5rem, 100dvh - 50rem); grid-area: 1 / 2 / span 3 }
 
 @media (max-width: 1100px) {
   main { grid-template: none / minmax(0, 1fr); max-width: 44rem; margin: auto }

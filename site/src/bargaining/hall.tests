@@ -2,8 +2,8 @@
 import test_tabs { BrowserTab, css, wait }
 import ../rules/contract { Term }
 import ../steps {
-  bargain, draft, elope, expect_the_bargains_album, fudged, mended, open_talks, open_wedding,
-  propose, send_for_envoy, sign, skip_anniversaries, turn_to, waste_exchanges, year,
+  bargain, draft, elope, expect_the_bargains_album, fudged, mended, offered, open_talks,
+  open_wedding, propose, send_for_envoy, sign, skip_anniversaries, turn_to, waste_exchanges, year,
 }
 
 with test_tabs
@@ -11,8 +11,6 @@ with test_tabs
 const bargain_gists: List<Text> = [
   "We ride high", "Mostly theirs", "Their heirs", "We get sun", "They pay", "They steer",
 ]
-
-fn offered(tab: BrowserTab) -> List<Text> { tab.texts(css(".choice:has(.seal) span")) }
 
 fn drafted(tab: BrowserTab) -> List<Text> { tab.texts(css(".choice:has(:checked) span")) }
 

@@ -5,7 +5,7 @@ h2 { font-size: 1.5rem; font-style: italic; font-weight: 400 }
 header p { color: var(--faded-ink); font-size: 0.85rem }
 header .seal { margin-left: 0.6rem; vertical-align: -2px }
 .diamond { color: #b5621b }
-.lifetime { flex-basis: 100%; font-style: italic; line-height: 1.25 }
+.lifetime, .firmness { flex-basis: 100%; font-style: italic; line-height: 1.25 }
 .in-force { text-decoration: underline; text-underline-offset: 0.15em }
 header .in-force { margin-left: 0.6rem; white-space: nowrap }
 
@@ -17,7 +17,7 @@ header .in-force { margin-left: 0.6rem; white-space: nowrap }
   border-top: 1px solid var(--paper-edge);
 }
 
-.heading { grid-row: span 2 }
+.heading { grid-row: span 3 }
 h3 { font-size: 1.05rem }
 h3 span { margin-right: 0.4rem; color: var(--wax) }
 .figure { color: var(--faded-ink); font-size: 0.85rem; white-space: nowrap }
@@ -47,8 +47,8 @@ h3 span { margin-right: 0.4rem; color: var(--wax) }
 .choice:has(:focus-visible) { outline: 2px solid var(--ink); outline-offset: 1px }
 .choice input { position: absolute; inset: 0; width: 100%; height: 100%; margin: 0; opacity: 0; cursor: pointer }
 
-/* This keeps a focused choice from hiding under the footer. */
-.choice input { scroll-margin-bottom: 12rem }
+/* This keeps a focused choice or mark from hiding under the footer. */
+.article input { scroll-margin-bottom: 12rem }
 
 .seal {
   display: inline-block;
@@ -63,6 +63,11 @@ h3 span { margin-right: 0.4rem; color: var(--wax) }
 .choice .seal { position: absolute; top: -9px; right: -3px; pointer-events: none }
 
 .wording { font-size: 0.95rem; font-style: italic; line-height: 1.3 }
+
+.mark { display: flex; flex-wrap: wrap; gap: 0 0.6rem; align-items: center; color: var(--faded-ink) }
+.mark label { display: flex; gap: 0.35rem; align-items: center; width: auto; font-size: 0.88rem }
+.mark label:has(:checked) { color: var(--wax); font-weight: 700 }
+.mark small { margin: 0; font-size: 0.8rem; font-style: italic }
 
 footer {
   position: sticky;
@@ -87,6 +92,7 @@ footer {
   .heading { display: flex; grid-row: auto; flex-wrap: wrap; gap: 0 0.4rem; align-items: center }
   .heading h3 { margin-right: auto }
   .choice { min-height: 2.6rem; font-size: 0.8rem }
+  .mark label { min-height: 2rem }
   .wording { min-height: 2.6em }
   .proposal { grid-template-columns: 1fr auto; column-gap: 0.6rem; align-items: center }
   .proposal small { font-size: 0.85rem }

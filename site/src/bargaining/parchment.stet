@@ -26,6 +26,9 @@ pub view Parchment() {
           "Your twelve exchanges must last a lifetime. Any that you save can be spent at the anniversaries, in years 13 and 26."
         </p>
       }
+      <p class="firmness">
+        "Stand firm on one or two articles, and her counteroffer will leave them alone if it can."
+      </p>
     </header>
     for topic in Topic.all { <Article topic={topic}/> }
     <footer><FavorMeter/><Proposal/></footer>
@@ -39,7 +42,7 @@ fn heading() -> Text {
 }
 
 view Article(topic: Topic) {
-  <div class="article topic-{topic.name}" role="radiogroup" aria-label={topic.title}>
+  <div class="article topic-{topic.name}">
     <div class="heading">
       <h3><span><TopicIcon topic={topic}/></span>{topic.title}</h3>
       <Pips who="The Queen" weight={play.parties.queen.stakes.weight(topic)}/>
@@ -48,10 +51,27 @@ view Article(topic: Topic) {
         <p class="figure">"Ledger " <Figure change={net_change(so_far, topic)}/></p>
       }
     </div>
-    <div class="choices">
+    <div class="choices" role="radiogroup" aria-label={topic.title}>
       for term in Term.all { <Choice topic={topic} term={term}/> }
     </div>
     <p class="wording">{clause(play.draft, topic) else "(The contract says nothing of this.)"}</p>
+    <Mark topic={topic}/>
+  </div>
+}
+
+view Mark(topic: Topic) {
+  <div class="mark">
+    <label>
+      <input
+        type="checkbox"
+        aria-label="Stand firm on {topic.noun}"
+        checked={play.marks.has(topic)}
+        disabled={not play.marks.can_mark(topic)}
+        on.change={play.make(:mark(topic, checked))}
+      />
+      "Stand firm"
+    </label>
+    if not play.marks.can_mark(topic) { <small>"Two at most. Release one."</small> }
   </div>
 }
 

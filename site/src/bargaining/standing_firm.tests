@@ -1,0 +1,146 @@
+// Standing firm on an article, from the parchment to the deed.
+import test_tabs { BrowserTab, css }
+import ../rules/contract { Contract, Term, Topic }
+import ../rules/wording { clause }
+import ../steps {
+  bargain, marked, offered, open_talks, propose, send_for_envoy, sign, skip_anniversaries,
+  toggle_mark,
+}
+
+with test_tabs
+
+const bold: [Term; 6] = [:larkmoor, :even, :even, :larkmoor, :even, :even]
+const halves = [Term.even; 6]
+
+fn offer(tab: BrowserTab) -> Text { offered(tab).join(", ") }
+
+fn expect_answer(tab: BrowserTab, heading: Str, hint: Str) {
+  expect tab.texts(css(".answer h2")) == [heading] and tab.has_text(css(".speech"), hint)
+}
+
+fn expect_deed(tab: BrowserTab, terms: [Term; 6]) {
+  expect tab.texts(css(".deed dd"))[..6]
+    == Topic.all.filter_map(topic => clause(Contract { terms }, topic))
+}
+
+test "with nothing marked she takes back the shadow, and so she did in an older save" {
+  tab = open_talks()
+  if each(false, true) {
+    propose(tab, bold)
+  } else {
+    terms = `{"terms":["larkmoor","even","even","larkmoor","even","even"]}`
+    text = """
+      \{"stet_version":2,"number":7,"stage":"talks","draft":{terms},"proposals":[{terms}],
+      "settlements":[],"is_envoy_back":false,"pages_turned":0}
+      """
+    tab.store(:local, "game", text)
+    tab.reload()
+  }
+
+  expect_answer(tab, "Exchange 1 · Refused outright", "the shadow pains me most")
+  expect offer(tab)
+    == "They ride high, Mostly theirs, Joint heirs, They get sun, Split the bill, Take turns"
+  expect marked(tab).is_empty()
+}
+
+test "she leaves a marked article alone, and later marks don't change that offer" {
+  tab = open_talks()
+  toggle_mark(tab, :shadow)
+  propose(tab, bold)
+  countered = "They ride high, Mostly theirs, Their heirs, We get sun, Split the bill, They steer"
+  expect_answer(tab, "Exchange 1 · Refused outright", "the shadow pains me most")
+  expect offer(tab) == countered
+
+  for topic in [Topic.shadow, Topic.rain] { toggle_mark(tab, topic) }
+  tab.reload()
+  expect marked(tab) == [:rain] and tab.is_visible("11 exchanges left")
+  expect tab.is_disabled("Propose these terms") and tab.is_visible("She has refused these terms.")
+  expect offer(tab) == countered
+
+  sign(tab)
+  expect_deed(tab, [:brume, :brume, :brume, :larkmoor, :even, :brume])
+  skip_anniversaries(tab)
+  tab.click("Her secrets")
+  expect tab.texts(css(".signings td:not(:has(.tag))")) == ["Wedding contract", "20"]
+}
+
+test "two articles can be marked but not a third, and the marks outlast copying" {
+  tab = open_talks()
+  toggle_mark(tab, :altitude)
+  expect tab.count(css(".mark small")) == 0
+  toggle_mark(tab, :shadow)
+  expect Topic.all.filter(topic => not tab.is_disabled("Stand firm on {topic.noun}"))
+    == [:altitude, :shadow]
+  expect tab.texts(css(".topic-rain .mark small")) == ["Two at most. Release one."]
+
+  propose(tab, bold)
+  expect offer(tab) == "We ride high, Mostly theirs, Their heirs, We get sun, We pay, They steer"
+  tab.click(each("Copy to draft", "Copy to draft: Her counteroffer 1"))
+  expect marked(tab) == [:altitude, :shadow]
+  propose(tab, bargain)
+  expect tab.texts(css(".answer h2")) == ["Exchange 2 · Accepted, just"]
+}
+
+test "she suggests vague words only on an unmarked article" {
+  (topic, countered): (Topic, Text) = each(
+    (:rain, "Level, Half each, Their heirs, Vague, Split the bill, They steer"),
+    (:shadow, "Level, Mostly theirs, Their heirs, We get sun, Split the bill, They steer"),
+  )
+  tab = open_talks()
+  propose(tab, halves)
+  toggle_mark(tab, topic)
+  propose(tab, [:larkmoor, :even, :even, :larkmoor, :even, :brume])
+  expect offer(tab) == countered
+  expect tab.has_text(css(".speech"), "Need we be so very precise") == (topic == :rain)
+}
+
+test "a mark that eats into her reserve costs every other article" {
+  tab = open_talks()
+  toggle_mark(tab, :rain)
+  propose(tab, [:even, :larkmoor, :even, :even, :even, :even])
+  expect offer(tab) == "They ride high, Mostly ours, Their heirs, They get sun, We pay, They steer"
+}
+
+test "an anniversary's talks start with nothing marked, and new marks leave the deed alone" {
+  set_time_limit(120s)
+  tab = open_talks()
+  propose(tab, halves)
+  toggle_mark(tab, :altitude)
+  propose(tab, bargain)
+  expect tab.count(css(".figure")) == 0
+  sign(tab)
+  send_for_envoy(tab, 13)
+  expect marked(tab).is_empty()
+  expect tab.texts(css(".figure b")) == ["+2", "+2", "+2", "−5", "+2", "+2"]
+
+  toggle_mark(tab, :shadow)
+  propose(tab, [:larkmoor, :even, :vague, :larkmoor, :even, :brume])
+  expect_answer(tab, "Exchange 3 · Refused", "Vague words on inheritance")
+  expect offer(tab) == "Level, Mostly theirs, Their heirs, We get sun, Split the bill, They steer"
+  sign(tab)
+  tab.reload()
+  expect tab.texts(css(".ledger small")) == ["was We ride high", "was They pay"]
+  skip_anniversaries(tab)
+  tab.click("The contract")
+  expect_deed(tab, bargain)
+}
+
+test "nothing is marked when a betrothal begins again" {
+  tab = open_talks()
+  toggle_mark(tab, :helm)
+  sign(tab)
+  skip_anniversaries(tab)
+  presses: List<Text> =
+    each(["Negotiate again", "Turn back"], ["New betrothal", "Leave it", "Receive the envoy"])
+  for press in presses { tab.click(press) }
+  expect marked(tab).is_empty()
+}
+
+test "the keyboard can mark and release, and keeps its place" {
+  tab = open_talks()
+  tab.focus(css(".topic-rain .term-even input"))
+  for key in ["tab", "space"] { tab.press(key) }
+  expect marked(tab) == [:rain] and tab.is_focused("Stand firm on the rain")
+  tab.press("space")
+  expect marked(tab).is_empty() and tab.is_visible("12 exchanges left")
+}
