@@ -10,7 +10,7 @@ main {
 .window p { position: absolute; inset: auto 0.7rem 0.2rem; display: flex; justify-content: space-between; color: var(--ink); font-size: 0.85rem; font-style: italic }
 
 /* In a window that's shorter than the parchment, it scrolls to its last article before it sticks. */
-.draft { position: sticky; top: min(0.5rem, 100dvh - 50rem); grid-area: 1 / 2 / span 3 }
+.draft { position: sticky; top: min(0.5rem, 100dvh - 54rem); grid-area: 1 / 2 / span 3 }
 
 @media (max-width: 1100px) {
   main { grid-template: none / minmax(0, 1fr); max-width: 44rem; margin: auto }

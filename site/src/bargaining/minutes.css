@@ -8,7 +8,8 @@ li { display: grid; grid-template-columns: auto auto 1fr auto; gap: 0.25rem 0.5r
 .count { min-width: 1.1rem; color: var(--gold) }
 .verdict { line-height: 1 }
 .yes { grid-column: span 2; color: #a9dd9b }
-.hint { grid-column: 2 / -1; line-height: 1.15 }
+.marks, .hint { grid-column: 2 / -1; line-height: 1.15 }
+.marks { color: var(--gold) }
 
 .package { display: flex; gap: 2px; width: auto }
 .package:hover { filter: brightness(1.2) }

@@ -2,6 +2,7 @@
 import ../play
 import ../rules/contract { Contract, Topic }
 import ../rules/envoy { Hint }
+import ../rules/talks { Exchange }
 import ../rules/wording { gist }
 import ../topic_icon { TopicIcon }
 
@@ -28,11 +29,20 @@ pub view Minutes() {
           if not exchange.reaction.is_yes {
             <Package name="Her counteroffer {i + 1}" package={exchange.offer}/>
           }
+          if firmness(exchange) is some(words) { <p class="marks">{words}</p> }
           if exchange.hint is some(hint) { <p class="hint">{reported(hint)}</p> }
         </li>
       }
     </ol>
   </section>
+}
+
+fn firmness(exchange: Exchange) -> Text? {
+  nouns = exchange.marks.topics().map(topic => topic.noun)
+  if nouns.is_empty() { return none }
+  stood = "You stood firm on {nouns.join(" and ")}."
+  topic = exchange.overruled() else return stood
+  "{stood} She couldn’t afford both, and amended {topic.noun}."
 }
 
 fn reported(hint: Hint) -> Text {

@@ -3,8 +3,8 @@ import test_tabs { BrowserTab, css }
 import ../rules/contract { Contract, Term, Topic }
 import ../rules/wording { clause }
 import ../steps {
-  bargain, marked, offered, open_talks, propose, send_for_envoy, sign, skip_anniversaries,
-  toggle_mark,
+  bargain, marked, offered, open_talks, open_wedding, propose, send_for_envoy, sign,
+  skip_anniversaries, toggle_mark, waste_exchanges,
 }
 
 with test_tabs
@@ -16,6 +16,12 @@ fn offer(tab: BrowserTab) -> Text { offered(tab).join(", ") }
 
 fn expect_answer(tab: BrowserTab, heading: Str, hint: Str) {
   expect tab.texts(css(".answer h2")) == [heading] and tab.has_text(css(".speech"), hint)
+}
+
+// What each exchange's row says of its marks, oldest first.
+fn minuted_marks(tab: BrowserTab) -> List<List<Text>> {
+  rows = tab.count(css(".minutes li"))
+  List.filled_by(rows, i => tab.texts(css(".minutes li:nth-last-child({i + 1}) .marks")))
 }
 
 fn expect_deed(tab: BrowserTab, terms: [Term; 6]) {
@@ -40,7 +46,7 @@ test "with nothing marked she takes back the shadow, and so she did in an older 
   expect_answer(tab, "Exchange 1 · Refused outright", "the shadow pains me most")
   expect offer(tab)
     == "They ride high, Mostly theirs, Joint heirs, They get sun, Split the bill, Take turns"
-  expect marked(tab).is_empty()
+  expect marked(tab).is_empty() and minuted_marks(tab) == [[]]
 }
 
 test "she leaves a marked article alone, and later marks don't change that offer" {
@@ -55,7 +61,7 @@ test "she leaves a marked article alone, and later marks don't change that offer
   tab.reload()
   expect marked(tab) == [:rain] and tab.is_visible("11 exchanges left")
   expect tab.is_disabled("Propose these terms") and tab.is_visible("She has refused these terms.")
-  expect offer(tab) == countered
+  expect offer(tab) == countered and minuted_marks(tab) == [["You stood firm on the shadow."]]
 
   sign(tab)
   expect_deed(tab, [:brume, :brume, :brume, :larkmoor, :even, :brume])
@@ -79,6 +85,8 @@ test "two articles can be marked but not a third, and the marks outlast copying"
   expect marked(tab) == [:altitude, :shadow]
   propose(tab, bargain)
   expect tab.texts(css(".answer h2")) == ["Exchange 2 · Accepted, just"]
+  both = "You stood firm on altitude and the shadow."
+  expect minuted_marks(tab) == [[both], [both]]
 }
 
 test "she suggests vague words only on an unmarked article" {
@@ -101,6 +109,37 @@ test "a mark that eats into her reserve costs every other article" {
   expect offer(tab) == "They ride high, Mostly ours, Their heirs, They get sun, We pay, They steer"
 }
 
+test "if she can't afford both marked articles, she keeps the cheaper, and says so" {
+  tab = open_talks()
+  for topic in [Topic.rain, Topic.shadow] { toggle_mark(tab, topic) }
+
+  // The rain costs her 24 and the shadow 16, and she may concede 32.
+  propose(tab, [:even, :larkmoor, :even, :larkmoor, :even, :even])
+  expect_answer(tab, "Exchange 1 · Refused outright", "the rain pains me most")
+  expect tab.has_text(
+    css(".speech"),
+    "both of your marked articles, so I have had to amend the rain.",
+  )
+  expect offer(tab)
+    == "They ride high, Mostly theirs, Their heirs, We get sun, Split the bill, They steer"
+  expect minuted_marks(tab) == [
+    ["You stood firm on the rain and the shadow. She couldn’t afford both, and amended the rain."],
+  ]
+}
+
+test "on a small phone, the marks, the ledger's figures and the minutes all fit" {
+  set_time_limit(120s)
+  tab = open_wedding(bargain)
+  tab.resize(320, 740)
+  send_for_envoy(tab, 13)
+  for topic in [Topic.rain, Topic.inheritance] { toggle_mark(tab, topic) }
+  propose(tab, [Term.larkmoor; 6])
+  expect tab.has_text(css(".marks"), "She couldn’t afford both")
+  for part in ["html", ".minutes", ".marks", ".topic-inheritance", ".topic-moorings"] {
+    expect not tab.overflows_horizontally(css(part))
+  }
+}
+
 test "an anniversary's talks start with nothing marked, and new marks leave the deed alone" {
   set_time_limit(120s)
   tab = open_talks()
@@ -117,6 +156,8 @@ test "an anniversary's talks start with nothing marked, and new marks leave the 
   propose(tab, [:larkmoor, :even, :vague, :larkmoor, :even, :brume])
   expect_answer(tab, "Exchange 3 · Refused", "Vague words on inheritance")
   expect offer(tab) == "Level, Mostly theirs, Their heirs, We get sun, Split the bill, They steer"
+  expect minuted_marks(tab)
+    == [[], ["You stood firm on altitude."], ["You stood firm on the shadow."]]
   sign(tab)
   tab.reload()
   expect tab.texts(css(".ledger small")) == ["was We ride high", "was They pay"]
@@ -143,4 +184,16 @@ test "the keyboard can mark and release, and keeps its place" {
   expect marked(tab) == [:rain] and tab.is_focused("Stand firm on the rain")
   tab.press("space")
   expect marked(tab).is_empty() and tab.is_visible("12 exchanges left")
+}
+
+test "in a laptop's window, the last mark scrolls clear of the footer beside long minutes" {
+  set_time_limit(120s)
+  tab = open_talks()
+  tab.set_reduced_motion(true)
+  tab.resize(1280, 720)
+  toggle_mark(tab, :rain)
+  waste_exchanges(tab, 12)
+  tab.scroll_by(css(".window"), 0, 300)
+  mark = tab.bounding_box(css(".topic-helm .mark"))
+  expect mark.y + mark.height <= tab.bounding_box(css(".parchment footer")).y
 }

@@ -62,6 +62,10 @@ fn complaint(hint: Hint) -> Text {
 }
 
 fn suggestion(exchange: Exchange) -> Text {
+  if exchange.overruled() is some(topic) {
+    return "I cannot afford both of your marked articles, so I have had to amend {topic.noun}."
+  }
+
   changed = exchange.offer.differences(exchange.proposal)
   match changed.first_where(topic => exchange.offer.term(topic) == :vague) {
     some(topic) => "Need we be so very precise about {topic.noun}?"

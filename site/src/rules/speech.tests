@@ -1,6 +1,6 @@
 import ./contract { Contract, Topic }
 import ./envoy { Envoy }
-import ./samples { sample_envoy }
+import ./samples { marks_on, sample_envoy }
 
 const nouns = ["altitude", "the rain", "inheritance", "the shadow", "the moorings", "the helm"]
 
@@ -21,6 +21,10 @@ fn expect_true_hints(talks: Talks) {
       expect asked.term(topic) == :vague and costs[i] == her.clause_cost(topic, :larkmoor)
     }
 
+    if said.contains("I have had to amend {nouns[i]}.") {
+      expect exchange.marks.has(topic) and exchange.offer.term(topic) != asked.term(topic)
+    }
+
     if said.contains("Need we be so very precise about {nouns[i]}?") {
       expect exchange.offer.term(topic) == :vague and asked.term(topic) != :vague
     }
@@ -29,10 +33,13 @@ fn expect_true_hints(talks: Talks) {
   expect complaints == if her.accepts(asked) { 0 } else { 1 }
 }
 
-test "every refusal has a hint, and every hint is true" (her: Envoy, proposals: List<Contract>) {
+test "every refusal has a hint, and every hint is true" (
+  her: Envoy,
+  proposals: List<(Contract, List<Topic>)>,
+) {
   var held = Talks(her)
-  for proposal in proposals {
-    _ = held.propose(proposal)
+  for (proposal, marked) in proposals {
+    _ = held.propose(proposal, marks: marks_on(marked))
     expect_true_hints(held)
   }
 }

@@ -1,5 +1,5 @@
 // The negotiation: up to twelve proposals, and the envoy's answer to each.
-import ./contract { Contract }
+import ./contract { Contract, Topic }
 import ./counteroffer { counteroffer }
 import ./envoy { Envoy, Hint, Reaction }
 import ./marks { Marks, no_marks }
@@ -15,6 +15,11 @@ pub data Exchange {
   reaction: Reaction,
   hint: Hint?,
   offer: Contract,
+}
+
+// The marked article that she amended all the same, since she couldn't afford both.
+pub fn Exchange.overruled(self) -> Topic? {
+  @offer.differences(@proposal).first_where(topic => @marks.has(topic))
 }
 
 pub type Talks {
