@@ -20,6 +20,8 @@ pub type Betrothal {
   // Every game can be won.
   claim @queen.mood(@best_bargain) == :delighted
   claim is_unbeaten(@best_bargain, @queen, @envoy)
+  // She can afford any one article, so a lone mark always holds.
+  claim @envoy.allowance >= 24
 
 // The envoy would sign this plain bargain, and no other such bargain wins more favor.
 spec fn is_unbeaten(bargain: Contract, queen: Queen, envoy: Envoy) -> Bool {

@@ -57,6 +57,17 @@ pub fn make(edit saved: Game, seen: Game, move: Move) -> Bool {
     }
   }
 
+  // Marking or releasing spends no exchange, and changes no answer and nothing that's signed.
+  claim if move is :mark(_, _) {
+    saved.talks() == was.talks() and saved.versions() == was.versions()
+  }
+
+  // No other move changes a mark, unless it starts new talks or leaves, and then none is left.
+  claim if move is not :mark(_, _) and saved.marks != was.marks {
+    move is :begin(_) | :send_for_envoy | :negotiate_again | :leave
+      and every topic: Topic { not saved.marks.has(topic) }
+  }
+
   // Without a yes, no move drops a betrothal or a proposal, tears up an offer or undoes a wedding.
   claim if not needs_a_yes(move) and was.stage != :title {
     saved.number == was.number

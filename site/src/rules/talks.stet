@@ -1,6 +1,6 @@
 // The negotiation: up to twelve proposals, and the envoy's answer to each.
 import ./contract { Contract, Topic }
-import ./counteroffer { counteroffer }
+import ./counteroffer { counteroffer, respects_marks }
 import ./envoy { Envoy, Hint, Reaction }
 import ./marks { Marks, no_marks }
 
@@ -32,10 +32,13 @@ pub type Talks {
   claim every exchange in @exchanges {
     exchange.reaction.is_yes == @envoy.accepts(exchange.proposal) and @envoy.accepts(exchange.offer)
   }
-  // How warmly she answers doesn't depend on the exchange either.
+  // How warmly she answers doesn't depend on the exchange either, or on its marks.
   claim every exchange in @exchanges { exchange.reaction == @envoy.reaction(exchange.proposal) }
   // A hint is about its own exchange's proposal, so nothing that's said later can change it.
   claim every exchange in @exchanges { exchange.hint == @envoy.hint(exchange.proposal) }
+  claim every exchange in @exchanges {
+    respects_marks(exchange.offer, exchange.proposal, exchange.marks, @envoy)
+  }
   // Her standing offer is the one in the latest minutes, and a yes takes the proposal as it stands.
   claim if @exchanges.last() is some(latest) { @offer == latest.offer }
   claim every exchange in @exchanges {
