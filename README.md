@@ -30,7 +30,11 @@ The rules are in `site/src/rules`, which has no vars or views. These are **prove
 | Every refusal is recorded with a hint, no acceptance is, and later exchanges don't change it. Her orders bear it out: it names her sticking point if you left that vague, and otherwise an article that cost her most. | `talks.stet`, `envoy.stet` |
 | Giving her an article never turns a yes into a no, and a package that costs her less never gets a worse reaction. | `envoy.stet` |
 | She answers twelve proposals, and no more. Her search for an offer or a counteroffer always ends, and always finds one that she accepts. | `talks.stet`, `counteroffer.stet` |
-| While exchanges are left, any draft can be proposed but her standing offer and those that she has refused. | `game.stet` |
+| While exchanges are left, any draft can be proposed but her standing offer and those that she has refused, however it's marked. | `game.stet` |
+| Her answer leaves the marked articles as you proposed them, unless she would reject every package that did. Even then she leaves the one that costs her less, so a lone mark always holds. How she chooses among the other articles is only tested. | `counteroffer.stet`, `talks.stet`, `betrothal.stet` |
+| Her yes or no, her reaction and her hint depend on the package alone, and never on its marks. | `talks.stet` |
+| Two articles at most are marked, and only a third is refused. Marking or releasing one changes no other mark, spends no exchange, and changes no answer and nothing that's signed. Each proposal is heard with the marks that it was made with. | `marks.stet`, `game.stet`, `moves.stet` |
+| Nothing is marked when a betrothal begins, or when you send for the envoy. No other move changes a mark, but for marking, releasing and leaving the betrothal. | `game.stet`, `moves.stet` |
 | Whatever you sign is her standing offer, and isn't the contract already in force. Once the wedding or an anniversary is settled, no move changes what was or wasn't signed there, whether it's Back or one that's added later. | `game.stet`, `moves.stet` |
 | Signing gives the game a signed version, even if every article is left out. No other move does, so an elopement has none until you sign one. | `moves.stet` |
 | What's signed at an anniversary changes no earlier event's citation, readings, outcome or bond. | `marriage.stet` |
@@ -46,7 +50,7 @@ The rules are in `site/src/rules`, which has no vars or views. These are **prove
 | Only an undocking cuts the story short, and it can't come before the sixth event. | `marriage.stet` |
 | Every betrothal has a plain contract that the envoy accepts and that delights the Queen, since her hopes are set by it. No plain contract that the envoy accepts wins more favor. A contract counts as the best plain bargain exactly when it's plain, acceptable and wins as much, and a marriage only when that's so in all three ages. | `betrothal.stet`, `queen.stet` |
 | Turning back moves by one from the page that's open, and so does turning on, except at an unsettled anniversary. Turning past the last opens the album. | `game.stet` |
-| A move changes nothing if the saved game's number, draft, proposals, wedding or anniversaries aren't those of the game that it was chosen in. So what's signed is that game's offer. | `moves.stet` |
+| A move changes nothing if the saved game's number, draft, marks, proposals, wedding or anniversaries aren't those of the game that it was chosen in. So what's signed is that game's offer. | `moves.stet` |
 | The page saves in only one function. A move drops a betrothal or a proposal, tears up an offer or undoes a wedding only after you've said yes to that move's own question, with its exact words about what will be lost. | `moves.stet`, `site/src/app.stet` |
 
 **Where the proofs stop:**
@@ -67,17 +71,18 @@ These are **only tested, in every case:**
 These are **only tested, on examples or generated games:**
 
 - That the page shows what the rules worked out: the stories, the figures, the chart and the pictures. Most of those tests play betrothal 7. In three others, the events are read back, and the envoy's answers are worked out again from her published papers. So are those of six generated talks.
-- The ledgers, the Queen's favor after an undocking, and that the earlier screens and pictures look the same after a signing.
+- The ledgers and their figures on the parchment, the Queen's favor after an undocking, and that the earlier screens and pictures look the same after a signing.
 - That the resumed talks answer as unbroken ones would, in 80 games of random moves.
-- Saving, opening an older save, two tabs at once, fitting a phone, opening each screen at its top, and that no tooltip is for the mouse alone.
+- Saving, opening an older save, two tabs at once, fitting a phone, marking by keyboard, opening each screen at its top, and that no tooltip is for the mouse alone.
 - That each kind of move, made in a stale tab, leaves the save as it was. So does a no to each question.
 - That each screen from the wedding on tells of a contract exactly when one was signed, by the same telltale words.
-- That a saved game replays to the same talks, and that her answers, hints and counteroffers and the bond haven't changed, by checksums over sample talks in every betrothal.
+- That a saved game replays to the same talks, and that her answers, hints and counteroffers and the bond haven't changed, by checksums over sample talks in every betrothal. Those with nothing marked date from before there were marks, and show that she still answers as she did.
+- Which unmarked articles she takes, against a plain model in every betrothal. Also that the minutes name each exchange's marks, and that she and they say when she couldn't afford both.
 - That she speaks the hint that's recorded, and that the minutes show the one that she spoke.
 - That the page shows the exchanges left, and says when the bond is full.
 - The sums behind the Queen's favor, and how far each dispute moves the bond. That's compared with a plain model, along with who wins each quarrel.
 
-These are **checked at run time:** a betrothal number that's out of range is refused, whether it's typed or saved. A save's proposals after the twelfth are ignored, and a place past the last page, or past an unsettled anniversary, is taken as that page. A save whose settlements don't fit its stage or its proposals isn't read. Any index or sum that the compiler couldn't prove safe has a guard.
+These are **checked at run time:** a betrothal number that's out of range is refused, whether it's typed or saved. A save's proposals after the twelfth are ignored, and a place past the last page, or past an unsettled anniversary, is taken as that page. A save isn't read if its settlements don't fit its stage or its proposals, or if it has three marks at once. Any index or sum that the compiler couldn't prove safe has a guard.
 
 ## What the owner has settled
 
@@ -106,7 +111,7 @@ These must always hold. The lists above say how far each is proved or tested.
 - **If the two marked articles alone cost more than she may concede,** no offer of hers can leave both. She keeps the one that costs her less, and amends the other. She says so, and so do the minutes.
 - **A package that she has refused** can't be proposed again, however it's marked.
 - **The minutes** name the articles that were marked in each exchange, even one that she accepted.
-- **Saves.** Each proposal is saved with the marks that it had. An older save has none.
+- **Saves.** Each proposal is saved with the marks that it had. An older save has none. An earlier version of the page can't read a newer save, and shows the title screen.
 
 ## The anniversaries
 
