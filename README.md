@@ -20,45 +20,63 @@ A betrothal's number decides the Queen, the envoy and the weather, so you can tr
 
 ## The rules it keeps
 
-The rules are in `site/src/rules`, which has no vars or views. These are **proved**, for every call that returns:
+The rules are in `site/src/rules`, which has no vars or views. These are **proved**, within the limits that follow the tables.
 
-| Rule | Where |
+| The envoy | Where |
 |-|-|
-| A game meets its own betrothal's envoy and weather. She hears your saved proposals in the order that you made them. | `game.stet` |
-| The envoy's priorities never change during the talks. She says yes exactly when the sum in her secret orders allows a package, and the same package always gets the same reaction. | `talks.stet`, `envoy.stet` |
-| She never rejects her standing offer, or one that she made in an earlier exchange. Once she has answered, her standing offer is the one in her latest answer, which is your own proposal if she said yes. | `talks.stet` |
-| Every refusal is recorded with a hint, no acceptance is, and later exchanges don't change it. Her orders bear it out: it names her sticking point if you left that vague, and otherwise an article that cost her most. | `talks.stet`, `envoy.stet` |
+| A game meets its own betrothal's envoy and weather. She hears your saved proposals in order, each with the marks that were saved with it. | `game.stet` |
+| Her priorities never change. She says yes exactly when the sum in her secret orders allows a package. | `talks.stet`, `envoy.stet` |
+| Her yes or no, her reaction and her hint depend on the package alone, and never on its marks or on when you propose it. | `talks.stet` |
+| She never rejects her standing offer, or one that she made in an earlier exchange. After a yes, her standing offer is your proposal, and after a no, it's her counteroffer. | `talks.stet` |
+| Every refusal has a hint, no acceptance has one, and later exchanges don't change it. It names the article on which she can't bear vague words, if you left that vague, and otherwise one that cost her most. | `talks.stet`, `envoy.stet` |
 | Giving her an article never turns a yes into a no, and a package that costs her less never gets a worse reaction. | `envoy.stet` |
-| She answers twelve proposals, and no more. Her search for an offer or a counteroffer always ends, and always finds one that she accepts. | `talks.stet`, `counteroffer.stet` |
-| While exchanges are left, any draft can be proposed but her standing offer and those that she has refused, however it's marked. | `game.stet` |
+| She answers twelve proposals, and no more. She always finds an offer or a counteroffer that she would accept. | `talks.stet`, `counteroffer.stet` |
+| While exchanges are left, you can propose any draft except her standing offer and those that she has refused. Marks make no difference to that. | `game.stet` |
+
+| The marks | Where |
+|-|-|
 | Her answer leaves the marked articles as you proposed them, unless she would reject every package that did. Even then she leaves the one that costs her less, so a lone mark always holds. How she chooses among the other articles is only tested. | `counteroffer.stet`, `talks.stet`, `betrothal.stet` |
-| Her yes or no, her reaction and her hint depend on the package alone, and never on its marks. | `talks.stet` |
-| Two articles at most are marked, and only a third is refused. Marking or releasing one changes no other mark, spends no exchange, and changes no answer and nothing that's signed. Each proposal is heard with the marks that it was made with. | `marks.stet`, `game.stet`, `moves.stet` |
-| Nothing is marked when a betrothal begins, or when you send for the envoy. No other move changes a mark, but for marking, releasing and leaving the betrothal. | `game.stet`, `moves.stet` |
-| Whatever you sign is her standing offer, and isn't the contract already in force. Once the wedding or an anniversary is settled, no move changes what was or wasn't signed there, whether it's Back or one that's added later. | `game.stet`, `moves.stet` |
-| Signing gives the game a signed version, even if every article is left out. No other move does, so an elopement has none until you sign one. | `moves.stet` |
+| You can mark any two articles, but not a third. Marking or releasing one changes no other mark, spends no exchange, and changes no earlier answer and nothing that's signed. | `marks.stet`, `game.stet`, `moves.stet` |
+| Nothing is marked when a betrothal begins, or when you send for the envoy. Otherwise a mark stays until you release it or leave the betrothal. | `game.stet`, `moves.stet` |
+
+| Signing, and the anniversaries | Where |
+|-|-|
+| Whatever you sign is her standing offer, and isn't the contract already in force. | `moves.stet` |
+| Only signing makes a contract, so an elopement has none until you sign one. A signed contract counts even if every article is left out. | `moves.stet` |
+| Once the wedding or an anniversary is settled, what was or wasn't signed there never changes, unless you throw the whole game away. | `game.stet`, `moves.stet` |
 | What's signed at an anniversary changes no earlier event's citation, readings, outcome or bond. | `marriage.stet` |
 | Sending for the envoy starts your draft as the terms in force, and leaves the talks as they were. After the wedding, nothing can be proposed unless she's there. | `game.stet` |
-| No page after an unsettled anniversary can be open. Without a yes, only the anniversary that you're looking at can be settled, and the album can't be reached while one is left. Where the anniversaries fall among the events is only tested. | `game.stet`, `moves.stet` |
-| The favor for terms that last is the average, rounded down, of the three ages' favor. Which age and terms the page asks about is only tested. | `queen.stet` |
-| Each dispute cites the clause on its topic that's in force in its year, word for word. Only a clause that was left out or struck out has nothing to cite. | `marriage.stet`, `dispute.stet`, `versions.stet`, `wording.stet` |
-| A dispute records the codicil that last changed its clause, if any. A first contract is never one. | `dispute.stet`, `versions.stet` |
+| No page after an unsettled anniversary can be open. Unless you agree to skip them, you can settle only the anniversary that you're looking at, and can't reach the album while one is left. | `game.stet`, `moves.stet` |
+| Pages turn one at a time, forward or back. Turning past the last opens the album. | `game.stet` |
+
+| The marriage | Where |
+|-|-|
+| Each dispute cites, word for word, the clause on its topic that's in force in its year. Only a clause that was left out or struck out has nothing to cite. | `marriage.stet`, `dispute.stet`, `versions.stet`, `wording.stet` |
+| A dispute records the codicil that last changed its clause, if any. A first contract doesn't count as a codicil. | `dispute.stet`, `versions.stet` |
 | Each one-sided clause has the phrase that gives the advantage to the realm that won it, such as "Larkmoor’s pilot shall set the course". | `wording.stet` |
-| A dispute has rival readings exactly when its clause is vague or missing, and they're that clause's own pair for that age. On the moorings, each realm's reading names only the other realm. | `marriage.stet`, `dispute.stet`, `readings.stet` |
-| Under a plain clause, a dispute goes the way that was agreed, and tells the outcome that its story lists for that way. | `marriage.stet`, `dispute.stet` |
-| Equal shares never cause a quarrel. Every quarrel weakens the bond and nothing else does, by just the amount on its page. A page adds nothing only if the bond is full. | `marriage.stet` |
+| A dispute has two different readings exactly when its clause is vague or missing. On the moorings, each realm's reading names only the other realm. That each clause and age gets its own pair is only tested. | `marriage.stet`, `dispute.stet`, `readings.stet` |
+| Under a plain clause, a dispute goes the way that was agreed, and its story ends that way. | `marriage.stet`, `dispute.stet` |
+| Equal shares never cause a quarrel. Every quarrel weakens the bond, and nothing else does. The bond moves by just the amount on each page, which is zero only if the bond is full. | `marriage.stet` |
 | Only an undocking cuts the story short, and it can't come before the sixth event. | `marriage.stet` |
-| Every betrothal has a plain contract that the envoy accepts and that delights the Queen, since her hopes are set by it. No plain contract that the envoy accepts wins more favor. A contract counts as the best plain bargain exactly when it's plain, acceptable and wins as much, and a marriage only when that's so in all three ages. | `betrothal.stet`, `queen.stet` |
-| Turning back moves by one from the page that's open, and so does turning on, except at an unsettled anniversary. Turning past the last opens the album. | `game.stet` |
-| A move changes nothing if the saved game's number, draft, marks, proposals, wedding or anniversaries aren't those of the game that it was chosen in. So what's signed is that game's offer. | `moves.stet` |
-| The page saves in only one function. A move drops a betrothal or a proposal, tears up an offer or undoes a wedding only after you've said yes to that move's own question, with its exact words about what will be lost. | `moves.stet`, `site/src/app.stet` |
+| The Queen's favor for a whole marriage is the average, rounded down, of her favor in its three ages, which begin at the wedding, in year 13 and in year 26. | `queen.stet` |
+| Every betrothal has a best plain bargain: of the plain contracts that the envoy accepts, none wins more favor. It delights the Queen, since her hopes are set by it. A marriage counts as the best bargain exactly when it had one that good in all three ages. | `betrothal.stet`, `queen.stet` |
+
+| The save | Where |
+|-|-|
+| A move changes nothing if another tab has changed the betrothal, the draft, the marks, the proposals, the wedding or an anniversary, and this tab hasn't caught up. | `moves.stet` |
+| A move drops a betrothal or a proposal, tears up an offer or undoes a wedding only after you've said yes to a question that says what will be lost. A save that can't be read counts as no game, so a new betrothal replaces it without asking. | `moves.stet`, `site/src/app.stet` |
 
 **Where the proofs stop:**
 
 - They can't read English. They say which text is used, and not what it means.
-- They say nothing of what a view draws, or of which values `play.stet` hands to the views. Nor do they say that a button makes the right move, or passes the game that was on the screen.
-- They take it that drawing a betrothal and its weather returns.
-- The last one rests on Stet's experimental model of a page, and doesn't say that `make_and_save`, the one-line function that saves, does nothing but make the move.
+- They say nothing of what the page draws, or of which game, age or terms it asks the rules about.
+- They cover each rule, but not all the steps that lead to it. These are only tested:
+  - that each button makes the right move, and that the move applies the right rule
+  - that a proposal is saved with the draft and the marks that you had chosen
+  - that you can sign a codicil whenever her offer differs from the contract in force
+  - which page is open, where the anniversaries fall among the events, and whether one is open or still to come
+- They take it that drawing a betrothal and its weather finishes, and say nothing of a call that panics.
+- The rule about asking first rests on Stet's experimental model of a page. It's proved that only the one-line function `make_and_save` saves, but not that it saves nothing except the move.
 
 These are **only tested, in every case:**
 
@@ -75,7 +93,7 @@ These are **only tested, on examples or generated games:**
 - That the resumed talks answer as unbroken ones would, in 80 games of random moves.
 - Saving, opening an older save, two tabs at once, fitting a phone, marking by keyboard, opening each screen at its top, and that no tooltip is for the mouse alone.
 - That each kind of move, made in a stale tab, leaves the save as it was. So does a no to each question.
-- That each screen from the wedding on tells of a contract exactly when one was signed, by the same telltale words.
+- That each screen from the wedding on tells of a contract exactly when one was signed, by the same telltale words. That leaves out an anniversary's talks, where REVIEWS.md reports a bug.
 - That a saved game replays to the same talks, and that her answers, hints and counteroffers and the bond haven't changed, by checksums over sample talks in every betrothal. Those with nothing marked date from before there were marks, and show that she still answers as she did.
 - Which unmarked articles she takes, against a plain model in every betrothal. Also that the minutes name each exchange's marks, and that she and they say when she couldn't afford both.
 - That she speaks the hint that's recorded, and that the minutes show the one that she spoke.
