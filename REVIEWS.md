@@ -38,3 +38,33 @@ In a scratch copy, `stet prove` passed with all of these slips at once. None is 
 - Year 26 never counts as an anniversary that's left, so the album opens without a question.
 - The open page never gets past the third event.
 - A vague clause has its first age's readings in all three ages.
+
+## 2027-01-08, again, at ab0e27f
+
+This review looked where the one above didn't: at the released build, the browser's settings, its history and its restarts. It found one bug, which shows only in a high-contrast theme. None was found in the rules or the figures. The code hasn't changed since the review above, so its bug and its questions are still open.
+
+### Bug
+
+1. **In a high-contrast theme, every priority shows as 0 out of 6, and no term looks chosen.**
+   - **Input:** turn on forced colors, as a Windows contrast theme does. Here that was Chromium's emulation of `forced-colors: active`. In betrothal 7, make two different proposals, sign, skip to the album, and open "Her secrets".
+   - **Right answer:** the Queen's diamonds show 4, 5, 2, 6, 3 and 1, and Brume's show 1, 6, 3, 4, 2 and 5. README.md says that "you know what your Queen cares about", and that the secret orders let you "check every answer she gave". Those figures are visible nowhere else.
+   - **What it did:** every row has six empty diamonds, on the parchment and in both columns of "Her secrets". An article's five buttons look the same whichever is chosen, so only the clause beneath tells you. Every package in the minutes is the same six icons.
+
+### For the owner to decide
+
+- **At 400% zoom on a small laptop, the parchment's footer covers all the articles.** A window of 1280 by 600 is then 320 by 150, and the footer is at least 156 high. At no scroll position can any of the 30 terms or 6 marks be clicked, and Tab puts the focus behind the footer. In a window of 1366 by 650, it leaves a strip of 3 to 22 pixels. At 300%, everything can be reached. Should the page support that much zoom?
+- **On a phone, reading an old package in words costs you your draft.** The minutes give a package's terms as colors with no key, and in a tooltip that neither a tap nor a long press opened. Set all six articles to Vague, and tap an earlier counteroffer to see what it was. It replaces the draft, with no undo, and the change is mostly above the screen. The hints and the marks do show in words.
+- **A browser that crashes just after a signing can forget it.** Propose, sign, and kill Chromium two seconds later. It reopens in the talks, unsigned, and says nothing. After a normal close, the wedding is kept. `stet doc PAGES.saving` warns of this, and offers storage that outlasts a crash. Is that worth having in a game?
+
+### What was tried
+
+All of it was in Chromium. Touch, zoom and themes were emulated, and no other browser was tried.
+
+- The site that `stet release` builds: the ticket's seven cases (but for case 1's older save and case 2's signing), and a reload while the script was slow to arrive. The checksums in `rules/game.tests` also pass as JavaScript.
+- Leaving the page, playing on in another tab, and coming back by the browser's Back, with its page cache on and off. It showed the newer draft and marks, and didn't change the save.
+- Storage that's blocked, cleared from another tab, or full and then freed. The page says when it can't save, and plays on. It saves the whole game once there's room.
+- A term and a mark pressed in a stale tab. The controls went back to what was saved.
+- Enter held down, or pressed twice, on "New betrothal", "Negotiate again" and "Sign her offer". Escape from "Tear up her offer?", and then from the dialog beneath it. Play reaching the album while "Leave this betrothal?" was open.
+- A double tap on "Propose these terms" in year 26, as the page scrolls away under the finger, in 19 window sizes. The second tap never changed the draft or a mark, or settled the anniversary.
+- Sorting her secret papers, dark mode, and a 24-pixel default font. With that font, the talks and the album are 21 and 41 pixels too wide for a 360-pixel phone.
+- The end of a game of twelve marked exchanges, with the processor slowed six times. A move in the talks took a quarter of a second at most, and the album opened in two seconds.
