@@ -23,6 +23,8 @@ export async function withTab(use) {
     const { targetId } = await send("Target.createTarget", { url: "about:blank" })
     const { sessionId } = await send("Target.attachToTarget", { targetId, flatten: true })
     const tab = new Tab((method, params) => send(method, params, sessionId))
+    await tab.send("Page.enable")
+    await tab.send("Page.addScriptToEvaluateOnNewDocument", { source: `(${dropLongTimers})()` })
     await tab.send("Page.navigate", { url: `http://127.0.0.1:${server.address().port}/` })
     await tab.run(async () => {
       while (!document.querySelector("main")) await new Promise(requestAnimationFrame)
@@ -34,6 +36,12 @@ export async function withTab(use) {
     server.close()
     rmSync(profile, { recursive: true, force: true, maxRetries: 5 })
   }
+}
+
+// So no toast fades and no page turns between two pictures, however slow the machine is.
+function dropLongTimers() {
+  const start = setTimeout
+  window.setTimeout = (code, delay, ...args) => delay > 2000 ? 0 : start(code, delay, ...args)
 }
 
 function serve(request, response) {

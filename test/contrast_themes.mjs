@@ -4,7 +4,7 @@
 import { deepEqual, ok } from "node:assert/strict"
 import { test } from "node:test"
 import { withTab } from "./chromium.mjs"
-import { lookAlike } from "./picture.mjs"
+import { contrast, lookAlike } from "./picture.mjs"
 
 const themes = ["dark", "light"]
 const topics = ["altitude", "rain", "inheritance", "shadow", "moorings", "helm"]
@@ -76,3 +76,116 @@ for (const theme of themes) {
     })
   }))
 }
+
+// These visit every screen, and put each of the five terms in the minutes under one article.
+const tour = {
+  title: [],
+  talks: ["Receive the envoy", ".topic-rain .mark input", ".topic-shadow .mark input"],
+  minutes: terms.flatMap(term => propose([term, "larkmoor", "even", "even", "even", "even"])),
+  agreed: propose(["vague", "vague", "even", "vague", "missing", "vague"]),
+  signing: ["Sign her offer"],
+  wedding: ["Sign and seal"],
+  playing: ["Turn the page", "Play"],
+  anniversary: Array(6).fill("Turn the page"),
+  resumed: ["Send for the envoy", ...propose(bargain)],
+  question: ["Sign her offer", "Sign and seal", "Skip to the album"],
+  album: ["Let them stand"],
+  contract: ["The contract"],
+  secrets: ["Her secrets", "Exchange"],
+}
+
+// Lists what's on the screen, but for the pictures, which keep their own colors. It runs in the page.
+function survey() {
+  const root = document.querySelector("dialog[open]") ?? document.body
+  window.shown = [...root.querySelectorAll(":not(.sky, .sky *, .portrait, .portrait *, svg:not(.chart) *)")]
+    .filter(element => element.checkVisibility({ opacityProperty: true }) && element.getBoundingClientRect().width > 1)
+
+  return shown.map(element => {
+    const style = getComputedStyle(element), words = element.textContent.trim()
+    const box = element.getBoundingClientRect().toJSON()
+    const isIcon = element.matches("svg:not(.chart)")
+    const isDimmed = element.closest(":disabled, label:has(:disabled)")
+    const lines = [...element.childNodes].filter(node => node instanceof Text && node.data.trim()).flatMap(node => {
+      const range = new Range()
+      range.selectNode(node)
+      return [...range.getClientRects()].filter(line => line.width > 8).map(line => line.toJSON())
+    })
+
+    return {
+      name: `${element.parentElement.classList[0] ?? ""} > ${element.localName}.${[...element.classList].join(".")}`,
+      words,
+      box,
+      legible: isDimmed ? [] : isIcon ? [box] : lines,
+      isShape: !words && !isIcon && !isDimmed,
+      isControl: element.matches("button, label") && !isDimmed,
+      // What it is and says. Two things that share this can differ only in how they're painted.
+      sense: [element.localName, words, element.ariaLabel, element.querySelector("svg")?.innerHTML,
+        element.matches(".pips i") ? element.parentElement.ariaLabel.split(" ")[0] : element.parentElement.classList[0]].join(),
+      paint: element.matches(".fill") ? "" // The words above the favor bar give the mood that its color does.
+        : [style.backgroundColor, style.borderWidth !== "0px" && style.borderColor, style.fill, style.stroke].join(),
+    }
+  })
+}
+
+// The most that any pixel changes when the survey's element at `index` is hidden.
+async function standsOutBy(tab, picture, index, { x, y, width, height }) {
+  const setHidden = is => tab.run((index, is) => {
+    shown[index].style.visibility = is ? "hidden" : ""
+    for (const child of shown[index].children) child.style.visibility = is ? "visible" : ""
+  }, index, is)
+
+  const around = { x, y: y - 1, width, height: height + 2 }
+  await setHidden(true)
+  const without = (await tab.picture()).within(around)
+  await setHidden(false)
+  return picture.within(around).reduce((most, pixel, i) => Math.max(most, contrast(pixel, without[i])), 1)
+}
+
+// It knows nothing of what any screen should show, so it also covers whatever is added to them.
+test("every screen tells as much in a contrast theme as in the usual colors", () => withTab(async tab => {
+  const faults = new Set(), shapesTried = new Set(), looks = new Map()
+  await typeNumber(tab)
+  for (const [screen, presses] of Object.entries(tour)) {
+    await tab.setTheme("usual")
+    await play(tab, presses)
+    await tab.showAll()
+    const usual = await tab.run(survey), usualPicture = await tab.picture()
+    const shapes = []
+    for (const [i, { isShape, name, box }] of usual.entries()) {
+      if (!isShape || shapesTried.has(name)) continue
+      shapesTried.add(name)
+      if (await standsOutBy(tab, usualPicture, i, box) > 1.1) shapes.push(i)
+    }
+
+    for (const theme of themes) {
+      await tab.setTheme(theme)
+      await tab.showAll()
+      const forced = await tab.run(survey), picture = await tab.picture(`${screen}-${theme}`)
+      deepEqual(forced.map(it => it.name), usual.map(it => it.name))
+
+      // All words and icons can be read.
+      for (const { name, legible } of forced) {
+        if (legible.some(box => picture.contrastIn(box) < 4.5)) faults.add(`${theme}: can't read ${name}`)
+      }
+
+      // Each kind of shape that shows in the usual colors still shows.
+      for (const i of shapes) {
+        if (await standsOutBy(tab, picture, i, forced[i].box) < 3) faults.add(`${theme}: can't see ${forced[i].name}`)
+      }
+
+      // Shapes and controls that differ only by color are told apart by more than hue.
+      for (const [i, { isShape, isControl, sense, paint, name }] of usual.entries()) {
+        if (!isShape && !isControl) continue
+        const paints = looks.get(theme + sense) ?? new Map()
+        if (paints.has(paint)) continue
+        const glance = picture.glance(forced[i].box)
+        for (const other of paints.values()) {
+          if (lookAlike(glance, other.glance)) faults.add(`${theme}: can't tell ${name} from ${other.name} ${forced[i].words}`)
+        }
+        looks.set(theme + sense, paints.set(paint, { name, glance }))
+      }
+    }
+  }
+
+  deepEqual([...faults], [])
+}))
