@@ -97,6 +97,7 @@ These are **only tested, on examples or generated games:**
 - That a saved game replays to the same talks, and that her answers, hints and counteroffers and the bond haven't changed, by checksums over sample talks in every betrothal. Those with nothing marked date from before there were marks, and show that she still answers as she did.
 - Which unmarked articles she takes, against a plain model in every betrothal. Also that the minutes name each exchange's marks, and that she and they say when she couldn't afford both.
 - That she speaks the hint that's recorded, and that the minutes show the one that she spoke.
+- That in Chromium's two contrast themes, the words on each screen can be read, each kind of shape shows, and shapes or buttons that differ only by color still look different. Page tests can't turn those themes on, so `test/contrast_themes.mjs` drives the browser and reads its pixels.
 - That the page shows the exchanges left, and says when the bond is full.
 - The sums behind the Queen's favor, and how far each dispute moves the bond. That's compared with a plain model, along with who wins each quarrel.
 
@@ -142,6 +143,10 @@ These must always hold. The lists above say how far each is proved or tested.
 - **The album** has the anniversaries in their places, and the final ledger. They aren't accommodations or quarrels. The deed stays as first signed, followed by each codicil's year and changed clauses. Her secrets say when each proposal was made, and what each signed version cost her. The dashed line is still the best plain bargain, never amended. "You found the best bargain" needs such a bargain in force throughout, though a codicil may swap it for one that ties with it.
 - **Readings.** Each article's first, second and third events have their own pairs of rival readings.
 - **Saves.** A reload keeps all this, even in mid-talks. An older save reopens on the same event, or album, with the same figures, and the anniversaries behind it were let stand.
+
+## Seeing and reaching everything
+
+- **In a contrast theme,** dark or light, every screen tells all that it does in the usual colors. Only the pictures keep their own. In the minutes, an article's tile is then solid if it goes your way, partly filled if it's halved, hollow if it goes Brume's way, round if it's vague, and bare if it's left out.
 
 ## Where the brief was silent
 

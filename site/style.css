@@ -61,3 +61,10 @@ h1, h2, h3, p { margin: 0 }
 .term-brume { --term: #35599a; --term-tint: #cfddf2 }
 .term-vague { --term: #7a4a9c; --term-tint: #e6d4f0 }
 .term-missing { --term: #625d57; --term-tint: #e4ded3 }
+
+/* A contrast theme drops backgrounds and shadows, unless they're in its own colors. Words on such a
+   background need forced-color-adjust, or the browser puts a plate behind them. */
+@media (forced-colors: active) {
+  :where(.paper) { border: 1px solid }
+  .primary:enabled { forced-color-adjust: none; border-color: ButtonText; outline-color: Highlight; background: ButtonText; color: ButtonFace }
+}

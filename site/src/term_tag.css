@@ -6,3 +6,7 @@
   font-size: 0.85rem;
   white-space: nowrap;
 }
+
+@media (forced-colors: active) {
+  .tag { border: 1px solid }
+}

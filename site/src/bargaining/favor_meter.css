@@ -9,3 +9,9 @@ small { color: var(--faded-ink) }
 .track { position: relative; height: 9px; border-radius: 5px; background: var(--paper-edge) }
 .fill { height: 100%; border-radius: inherit; background: var(--mood); transition: width 0.4s, background 0.4s }
 .track i { position: absolute; inset-block: -3px; width: 2px; background: var(--ink) }
+
+@media (forced-colors: active) {
+  .track { outline: 1px solid }
+  .fill { background: Highlight }
+  .track i { outline: 1px solid Canvas; background: CanvasText }
+}

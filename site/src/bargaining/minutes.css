@@ -27,3 +27,14 @@ li { display: grid; grid-template-columns: auto auto 1fr auto; gap: 0.25rem 0.5r
 
 .package .term-vague { border-radius: 50% }
 .package .term-missing { background: none; color: #ffffff70 }
+
+/* Without the terms' colors, a square tile is as full as our share of the article. */
+@media (forced-colors: active) {
+  .package { border: 0 }
+  .package span { height: 1.5rem; aspect-ratio: auto; place-content: center }
+  .package .term-larkmoor { background: ButtonText; color: ButtonFace }
+  .package .term-even { border: solid; border-width: 1px 1px 0.5rem }
+  .package .term-brume { border: solid; border-width: 3px 1px }
+  .package .term-vague { background: Highlight; color: HighlightText }
+  .package .term-missing { color: GrayText }
+}

@@ -97,3 +97,8 @@ footer {
   .proposal { grid-template-columns: 1fr auto; column-gap: 0.6rem; align-items: center }
   .proposal small { font-size: 0.85rem }
 }
+
+@media (forced-colors: active) {
+  .choice:has(:checked) { background: Highlight }
+  .choice:has(:checked) span { forced-color-adjust: none; color: HighlightText }
+}

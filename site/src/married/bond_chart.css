@@ -16,3 +16,13 @@ circle { fill: #a9dd9b; stroke: var(--night); stroke-width: 1.5 }
 @media (max-width: 640px) {
   text { font-size: 17px }
 }
+
+/* A contrast theme changes what's behind an SVG, but none of its colors. */
+@media (forced-colors: active) {
+  text, .warning-label { fill: CanvasText }
+  .rule { stroke: GrayText; stroke-width: 0.75 }
+  .brink, .bond, .rival { stroke: CanvasText }
+  circle { fill: CanvasText; stroke: Canvas }
+  .wedding { fill: Highlight; stroke: Highlight; stroke-width: 4 }
+  .quarrel { fill: Canvas; stroke: CanvasText }
+}

@@ -10,3 +10,7 @@ i { position: absolute; inset: auto 0 0; height: 3px; background: var(--gold); a
 @media (max-width: 900px) {
   nav { position: fixed; z-index: 1; inset: auto 0 0; padding: 0.6rem 0.75rem; background: var(--night) }
 }
+
+@media (forced-colors: active) {
+  i { inset-block-end: 2px; background: ButtonFace }
+}
