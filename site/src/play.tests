@@ -2,13 +2,11 @@ import json
 import test_tabs { BrowserTab, css, open_blank_tab, open_tab }
 import ./rules/contract { Contract, Topic }
 import ./steps {
-  fudged, marked, mended, open_talks, open_wedding, propose, send_for_envoy, sign, toggle_mark,
+  fudged, marked, mended, not_done, open_talks, open_wedding, propose, send_for_envoy, sign, toggle_mark,
   turn_to,
 }
 
 with test_tabs
-
-const not_done = "That wasn’t done, because the game has moved on in another tab."
 
 test "a frozen tab's proposal is refused, and costs no exchange" {
   first = open_talks()

@@ -1,7 +1,10 @@
 // Steps that the page tests share. Most of them play betrothal 7, in which the Queen's stakes are
 // 4 5 2 6 3 1. The envoy's are 1 6 3 4 2 5, her allowance is 32, and she sticks at inheritance.
 import test_tabs { BrowserTab, css, open_tab }
-import ./rules/contract { Term, Topic }
+import ./rules/contract { Contract, Term, Topic }
+import ./rules/wording { clause }
+
+pub const not_done = "That wasn’t done, because the game has moved on in another tab."
 
 pub fn open_talks(number: Int = 7) -> BrowserTab {
   tab = open_tab("/")
@@ -88,6 +91,11 @@ pub fn waste_exchanges(tab: BrowserTab, count: Int) {
 
 pub fn sign(tab: BrowserTab) {
   for step in ["Sign her offer", "Sign and seal"] { tab.click(step) }
+}
+
+pub fn expect_deed(tab: BrowserTab, terms: [Term; 6]) {
+  expect tab.texts(css(".deed dd"))[..6]
+    == Topic.all.filter_map(topic => clause(Contract { terms }, topic))
 }
 
 pub fn send_for_envoy(tab: BrowserTab, anniversary: Int) {

@@ -2,7 +2,10 @@ import json
 import test_tabs { css, open_tab }
 import ../rules/contract { Contract, Term }
 import ../rules/game { Game }
-import ../steps { open_talks, skip_anniversaries }
+import ../steps {
+  bargain, expect_deed, fudged, mended, not_done, offered, open_talks, open_wedding, propose,
+  send_for_envoy, sign, skip_anniversaries, struck,
+}
 
 with test_tabs
 
@@ -12,12 +15,11 @@ test "what's signed is her offer, whatever the draft says" {
   tab.click("Sign her offer")
   expect tab.texts(css(".caution"))
     == ["This is her offer, and not your draft. Your Queen will be displeased."]
-  offered = tab.texts(css(".deed dd"))
-  expect offered[0]
-    == "The islands shall ride level, doorstep to doorstep, and rise and sink as one."
+  shown = tab.texts(css(".deed dd"))
+  expect shown[0] == "The islands shall ride level, doorstep to doorstep, and rise and sink as one."
   tab.click("Sign and seal")
   expect tab.is_visible("With a Slight Bump")
-  expect tab.texts(css(".deed dd")) == offered
+  expect tab.texts(css(".deed dd")) == shown
 }
 
 test "the player can back out of signing, and of tearing the offer up" {
@@ -72,6 +74,39 @@ test "two tabs share one game, and it's signed only once" {
   expect not signed.has("(Left out.)") and second.texts(css(".deed dd")) == signed
 }
 
+test "an offer that another tab has replaced isn't signed until it has been opened again" {
+  first = open_talks()
+  propose(first, bargain)
+  first.click("Sign her offer")
+  propose(open_tab("/"), [Term.larkmoor; 6])
+  first.click("Sign and seal")
+  expect first.is_visible(not_done) and first.count(css("dialog")) == 0
+  expect first.is_visible("10 exchanges left")
+  expect offered(first)
+    == ["We ride high", "Vague", "Our heirs", "They get sun", "We pay", "They steer"]
+
+  sign(first)
+  expect_deed(first, [:larkmoor, :vague, :larkmoor, :brume, :brume, :brume])
+  skip_anniversaries(first)
+  first.click("Her secrets")
+  expect first.texts(css(".signings td:not(:has(.tag))")) == ["Wedding contract", "22"]
+}
+
+test "nor is a codicil that another tab has replaced" {
+  first = open_wedding(fudged)
+  send_for_envoy(first, 13)
+  propose(first, mended)
+  first.click("Sign her offer")
+  second = open_tab("/")
+  propose(second, struck)
+  expect second.has_text(css(".answer h2"), "Exchange 3 · Accepted")
+  first.click("Sign and seal")
+  expect first.is_visible(not_done) and first.count(css("dialog")) == 0
+  expect first.is_visible("Codicil of Year 13") and first.is_visible("9 exchanges left")
+  expect first.texts(css(".choice .in-force"))
+    == ["Vague", "Vague", "Joint heirs", "Vague", "Vague", "Vague"]
+}
+
 test "a tab that slept through an exchange doesn't sign an offer that it never showed" {
   tab = open_talks()
   tab.click("Sign her offer")
@@ -82,10 +117,10 @@ test "a tab that slept through an exchange doesn't sign an offer that it never s
   tab.click("Sign and seal")
   expect tab.is_visible("Read it before you sign")
 
-  offered = tab.texts(css(".deed dd"))
-  expect offered[0] == "Brume shall ride one hundred fathoms above Larkmoor, in every season."
+  shown = tab.texts(css(".deed dd"))
+  expect shown[0] == "Brume shall ride one hundred fathoms above Larkmoor, in every season."
   tab.click("Sign and seal")
-  expect tab.is_visible("With a Slight Bump") and tab.texts(css(".deed dd")) == offered
+  expect tab.is_visible("With a Slight Bump") and tab.texts(css(".deed dd")) == shown
 }
 
 test "on a small phone, the offer to be signed opens at its first article" {

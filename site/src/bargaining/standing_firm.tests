@@ -1,9 +1,8 @@
 // Standing firm on an article, from the parchment to the deed.
 import test_tabs { BrowserTab, css }
-import ../rules/contract { Contract, Term, Topic }
-import ../rules/wording { clause }
+import ../rules/contract { Term, Topic }
 import ../steps {
-  bargain, marked, offered, open_talks, open_wedding, propose, send_for_envoy, sign,
+  bargain, expect_deed, marked, offered, open_talks, open_wedding, propose, send_for_envoy, sign,
   skip_anniversaries, toggle_mark, waste_exchanges,
 }
 
@@ -22,11 +21,6 @@ fn expect_answer(tab: BrowserTab, heading: Str, hint: Str) {
 fn minuted_marks(tab: BrowserTab) -> List<List<Text>> {
   rows = tab.count(css(".minutes li"))
   List.filled_by(rows, i => tab.texts(css(".minutes li:nth-last-child({i + 1}) .marks")))
-}
-
-fn expect_deed(tab: BrowserTab, terms: [Term; 6]) {
-  expect tab.texts(css(".deed dd"))[..6]
-    == Topic.all.filter_map(topic => clause(Contract { terms }, topic))
 }
 
 test "with nothing marked she takes back the shadow, and so she did in an older save" {
