@@ -36,6 +36,9 @@ spec fn was_agreed(question: Str, loss: Str) -> Bool {
   dialog.confirm(title: question, detail: loss) returned true
 }
 
+// Nothing that's agreed to in a dialog is done to whatever the game has become by the last press.
+claim before play.make(move) { move != :sign and not moves.needs_a_yes(move) }
+
 // Only the function that makes a move can save, so the code that reports a refusal can't.
 claim never uses Storage.set except [play.make_and_save]
 

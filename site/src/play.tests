@@ -1,9 +1,10 @@
 import json
 import test_tabs { BrowserTab, css, open_blank_tab, open_tab }
 import ./rules/contract { Contract, Topic }
+import ./rules/wording { clause }
 import ./steps {
-  fudged, marked, mended, not_done, open_talks, open_wedding, propose, send_for_envoy, sign, toggle_mark,
-  turn_to,
+  fudged, marked, mended, not_done, open_talks, open_wedding, propose, send_for_envoy, sign,
+  toggle_mark, turn_to,
 }
 
 with test_tabs
@@ -110,4 +111,54 @@ test "a stale move of any kind is refused, and leaves the save as it was" {
   for press in presses { tab.click(press) }
   expect tab.is_visible(not_done)
   expect tab.stored(:local, "game") == newer
+}
+
+test "whatever another tab does, a dialog keeps its words, and a yes is to those or to nothing" {
+  set_time_limit(240s)
+  talking: List<Move> = [:begin(7), :propose]
+  wed = talking + [Move.sign]
+  resumed = wed + [Move.turn_page; 7] + [:send_for_envoy, :redraft(Contract.all(:vague)), :propose]
+  (so_far, opener, yes): (List<Move>, Text, List<Text>) = each(
+    (talking, "Sign her offer", ["Sign and seal"]),
+    (resumed, "Sign her offer", ["Sign and seal"]),
+    (talking, "Sign her offer", ["Marry with no contract", "Tear it up"]),
+    (resumed, "New betrothal", ["Leave it"]),
+    (wed, "Skip to the album", ["Let them stand"]),
+    (wed + [Move.skip_anniversaries], "Negotiate again", ["Turn back"]),
+  )
+  asked_about = game_after(so_far)
+
+  // Some of these change nothing at some stages, and then the yes has to count.
+  meanwhile: List<Move> = each(
+    [:mark(:rain, true)],
+    [:redraft(Contract.all(:larkmoor))],
+    [:redraft(Contract.all(:larkmoor)), :propose],
+    [:redraft(asked_about.contract() else Contract.all(:brume)), :propose],
+    [:sign],
+    [:elope],
+    [:let_stand],
+    [:skip_anniversaries],
+    [:leave],
+    [:leave, :begin(2026)],
+  )
+  newer = game_after(so_far + meanwhile)
+
+  tab = open_blank_tab()
+  tab.store(:local, "game", json.encode(asked_about))
+  tab.visit("/")
+  tab.click(opener)
+  (words, clauses) = (tab.texts(css("dialog")), tab.texts(css("dialog dd")))
+  tab.store(:local, "game", json.encode(newer))
+  expect words.size == 1 and tab.texts(css("dialog")) == words
+  for press in yes { tab.click(press) }
+  expect tab.count(css("dialog")) == 0
+
+  has_moved_on = newer != asked_about
+  kept = tab.stored(:local, "game") else ""
+  expect tab.is_visible(not_done) == has_moved_on and (kept == json.encode(newer)) == has_moved_on
+  expect tab.texts(css("main")) == open_tab("/").texts(css("main"))
+  if yes == ["Sign and seal"] and not has_moved_on {
+    signed = json.decode<Game>(kept).contract() else panic("nothing was signed")
+    expect Topic.all.map(topic => clause(signed, topic) else "(Left out.)") == clauses
+  }
 }
