@@ -93,6 +93,7 @@ These are **only tested, on examples or generated games:**
 - That the resumed talks answer as unbroken ones would, in 80 games of random moves.
 - Saving, opening an older save, two tabs at once, fitting a phone, marking by keyboard, opening each screen at its top, and that no tooltip is for the mouse alone.
 - That each kind of move, made in a stale tab, leaves the save as it was. So does a no to each question.
+- That each dialog keeps its words whatever another tab does, and hands the rules the game that it opened on. So it's a test that ties the words that you read to the offer that's signed.
 - That each screen from the wedding on tells of a contract exactly when one was signed, by the same telltale words. That leaves out an anniversary's talks, where REVIEWS.md reports a bug.
 - That a saved game replays to the same talks, and that her answers, hints and counteroffers and the bond haven't changed, by checksums over sample talks in every betrothal. Those with nothing marked date from before there were marks, and show that she still answers as she did.
 - Which unmarked articles she takes, against a plain model in every betrothal. Also that the minutes name each exchange's marks, and that she and they say when she couldn't afford both.
@@ -108,6 +109,7 @@ These are **checked at run time:** a betrothal number that's out of range is ref
 These must always hold. The lists above say how far each is proved or tested.
 
 - Only her standing offer can be signed. The twelfth proposal is meant to be a gamble, and the page warns of it.
+- What you sign is the offer that you were shown when you opened the dialog.
 - The envoy answers twelve proposals at most in a whole game, all by the same priorities.
 - Nothing that you do at an anniversary changes an earlier page, or anything that you signed before.
 - Each dispute cites the clause in force in its year, and has rival readings exactly when that's vague or missing.
@@ -154,7 +156,7 @@ These must always hold. The lists above say how far each is proved or tested.
 - Signing doesn't use up an exchange. The page won't spend one on her standing offer, or on a package that she has already refused.
 - A plain clause can still cause a quarrel, if it takes something that the loser cares about. That quarrel has no rival readings.
 - A settled anniversary stays open until you turn the page. Play waits at an unsettled one, and goes on if you let things stand there. Sending for the envoy turns Play off.
-- If another tab changes the game while a question is open, or while this tab is frozen, your yes or your next move isn't carried out. The page says so, and shows the game as it now is. Turning pages doesn't count as a change.
+- If another tab changes the game while a question or "Read it before you sign" is open, or while this tab is frozen, your yes, your signing or your next move isn't carried out. Until you answer, the dialog stays as it was. The page then says so, and shows the game as it now is. Turning pages doesn't count as a change.
 
 ## Stet's parts
 

@@ -3,6 +3,7 @@ import widgets/toasts
 import widgets/tooltips
 import ./album/album { Album }
 import ./bargaining/hall { Hall }
+import ./bargaining/signing { Signing }
 import ./married/years { Years }
 import ./play
 import ./rules/moves
@@ -57,6 +58,7 @@ view Page() {
       :married => <Frame><Years/></Frame>
       :album => <Frame><Album/></Frame>
     }
+    <Signing/>
     <dialog.ConfirmDialog/>
     <toasts.ToastList/>
     <tooltips.Tooltips/>

@@ -34,7 +34,7 @@ pub fn mood_for(terms: Contract) -> Mood { @parties.queen.mood_at(favor_for(term
 
 pub fn make(move: Move) { make_as_of(@shown, move) }
 
-// A move that waits for a yes passes the game that was shown when the question was asked.
+// A move that's agreed to in a dialog passes the game that was shown when that opened.
 pub fn make_as_of(take seen: Game, move: Move) {
   if not make_and_save(seen, move) {
     toasts.show("That wasn’t done, because the game has moved on in another tab.", kind: :warning)

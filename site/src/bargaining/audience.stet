@@ -4,7 +4,7 @@ import ../play
 import ../rules/speech
 import ../rules/talks { Exchange }
 import ../term_tag { TermTag }
-import ./signing { Signing }
+import ./signing
 
 pub view Audience() {
   live has_just_returned = play.is_envoy_back and not play.shown.has_proposed_this_visit()
@@ -44,7 +44,6 @@ view Amendments(exchange: Exchange) {
 }
 
 view StandingOffer() {
-  var is_signing = false
   live offer = play.talks.offer
   live is_time = play.can_sign and (play.draft == @offer or play.talks.exchanges_left() == 0)
 
@@ -60,7 +59,7 @@ view StandingOffer() {
       class="small"
       class.primary={@is_time}
       disabled={not play.can_sign}
-      on.click={@is_signing = true}
+      on.click={signing.open()}
     >
       "Sign her offer"
     </button>
@@ -68,5 +67,4 @@ view StandingOffer() {
       <button class="small" on.click={play.make(:let_stand)}>"Let things stand"</button>
     }
   </footer>
-  if @is_signing { <Signing on.close={@is_signing = false}/> }
 }

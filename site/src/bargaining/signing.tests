@@ -115,8 +115,9 @@ test "a tab that slept through an exchange doesn't sign an offer that it never s
   newer.propose()
   tab.store(:local, "game", json.encode(newer), is_heard: false)
   tab.click("Sign and seal")
-  expect tab.is_visible("Read it before you sign")
+  expect tab.is_visible(not_done) and tab.is_visible("11 exchanges left")
 
+  tab.click("Sign her offer")
   shown = tab.texts(css(".deed dd"))
   expect shown[0] == "Brume shall ride one hundred fathoms above Larkmoor, in every season."
   tab.click("Sign and seal")
