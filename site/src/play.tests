@@ -1,9 +1,9 @@
 import json
-import test_tabs { BrowserTab, css, open_blank_tab, open_tab }
+import test_tabs { BrowserTab, css, open_tab }
 import ./rules/contract { Contract, Topic }
 import ./rules/wording { clause }
 import ./steps {
-  fudged, marked, mended, not_done, open_talks, open_wedding, propose, send_for_envoy, sign,
+  fudged, game_after, marked, mended, not_done, open_saved, open_talks, open_wedding, propose, send_for_envoy, sign,
   toggle_mark, turn_to,
 }
 
@@ -67,12 +67,6 @@ test "a frozen tab can't sign at an anniversary that another has let stand" {
   for tab in [first, second] { expect tab.texts(css(".stamp")) == ["Quarrel −9"] }
 }
 
-fn game_after(made: [Move]) -> Game {
-  var game = no_game
-  for move in made { _ = moves.make(edit game, copy game, move) }
-  game
-}
-
 test "a stale move of any kind is refused, and leaves the save as it was" {
   set_time_limit(120s)
   wed: List<Move> = [:begin(7), :sign]
@@ -104,9 +98,7 @@ test "a stale move of any kind is refused, and leaves the save as it was" {
   since: List<Move> = each([], [:sign, :turn_page], [:elope, :skip_anniversaries])
   newer = json.encode(game_after(begun + since))
 
-  tab = open_blank_tab()
-  tab.store(:local, "game", json.encode(game_after(so_far)))
-  tab.visit("/")
+  tab = open_saved(game_after(so_far))
   tab.store(:local, "game", newer, is_heard: false)
   for press in presses { tab.click(press) }
   expect tab.is_visible(not_done)
@@ -143,9 +135,7 @@ test "whatever another tab does, a dialog keeps its words, and a yes is to those
   )
   newer = game_after(so_far + meanwhile)
 
-  tab = open_blank_tab()
-  tab.store(:local, "game", json.encode(asked_about))
-  tab.visit("/")
+  tab = open_saved(asked_about)
   tab.click(opener)
   (words, clauses) = (tab.texts(css("dialog")), tab.texts(css("dialog dd")))
   tab.store(:local, "game", json.encode(newer))

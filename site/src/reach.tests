@@ -1,7 +1,11 @@
 // Seeing and pressing everything, in windows down to 320 by 150, which is a small laptop's at 400%.
 import test_tabs { BrowserTab, css }
-import ./rules/contract { Term, Topic }
-import ./steps { bargain, expect_the_bargains_album, open_talks, propose, sign, skip_anniversaries }
+import ./rules/contract { Contract, Term, Topic }
+import ./rules/moves { Move }
+import ./steps {
+  bargain, expect_the_bargains_album, game_after, open_saved, open_talks, propose, sign,
+  skip_anniversaries,
+}
 
 with test_tabs
 
@@ -46,4 +50,69 @@ test "on an upright phone or an unzoomed laptop, the footer stays in view among 
   for target in [css(".topic-shadow .choices"), "Propose these terms"] {
     expect_in_window(tab, target, width, height)
   }
+}
+
+// Talks in which she has refused that many proposals, all made with a mark, so the minutes are
+// long.
+fn refusals(count: Int) -> List<Move> {
+  var made: List<Move> = [:begin(7), :mark(:rain, true)]
+  for i in 0..count {
+    terms = [Term.all[i % 4], :larkmoor, :even, :larkmoor, Term.all[i / 4], :even]
+    made.extend([:redraft(Contract { terms }), :propose])
+  }
+
+  made + [Move.redraft(Contract.all(:vague))]
+}
+
+// Presses the key that many times. Returns how many of them reached a control, which has to show.
+fn walk_the_focus(tab: BrowserTab, key: Str, presses: Int, width: Int, height: Int) -> Int {
+  focused = css(":is(button, select, input):focus")
+  var reached = 0
+  for _ in 0..presses {
+    tab.press(key)
+    if tab.count(focused) == 0 { continue }
+    reached += 1
+    expect_in_window(tab, focused, width, height)
+
+    // Pointing fails if something else is in the way.
+    box = tab.bounding_box(focused)
+    for y in [2.0, box.height - 2.0] { tab.point_at(focused, box.width / 2.0, y) }
+    expect tab.bounding_box(focused) == box
+  }
+
+  reached
+}
+
+test "on every screen, in any window, Tab and Shift+Tab never put the focus out of sight" {
+  set_time_limit(240s)
+  (width, height) = each((320, 150), (320, 390), (390, 800), (1280, 150), (1280, 600))
+  year_13 = refusals(1) + [Move.sign] + [Move.turn_page; 7]
+  (so_far, presses): (List<Move>, List<Text>) = each(
+    ([], []),
+    (refusals(11), []),
+    (refusals(1), ["Sign her offer"]),
+    (refusals(1), ["Sign her offer", "Marry with no contract"]),
+    (year_13, []),
+    (year_13, ["Send for the envoy"]),
+    (year_13 + [Move.skip_anniversaries], ["Her secrets"]),
+  )
+  tab = open_saved(game_after(so_far))
+  tab.set_reduced_motion(true)
+  tab.resize(width, height)
+  for press in presses { tab.click(press) }
+
+  // Each round passes every control, and leaves the page once.
+  within = if tab.count(css("dialog")) > 0 { "dialog" } else { "body" }
+  stops = tab.count(css("{within} :is(button, select, input:not([type=radio]), :checked)")) + 2
+  for key in ["tab", "shift+tab"] { expect walk_the_focus(tab, key, stops, width, height) >= 2 }
+}
+
+test "nor does Shift+Tab, when the parchment has stuck beside long minutes" {
+  set_time_limit(120s)
+  tab = open_saved(game_after(refusals(12)))
+  tab.set_reduced_motion(true)
+  tab.resize(1280, 600)
+  tab.click("Stand firm on the helm")
+  tab.scroll_by("Stand firm on the helm", 0, 2000)
+  expect walk_the_focus(tab, "shift+tab", 6, 1280, 600) == 6
 }

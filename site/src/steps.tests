@@ -1,7 +1,10 @@
 // Steps that the page tests share. Most of them play betrothal 7, in which the Queen's stakes are
 // 4 5 2 6 3 1. The envoy's are 1 6 3 4 2 5, her allowance is 32, and she sticks at inheritance.
-import test_tabs { BrowserTab, css, open_tab }
+import json
+import test_tabs { BrowserTab, css, open_blank_tab, open_tab }
 import ./rules/contract { Contract, Term, Topic }
+import ./rules/game { Game, no_game }
+import ./rules/moves { Move }
 import ./rules/wording { clause }
 
 pub const not_done = "That wasn’t done, because the game has moved on in another tab."
@@ -10,6 +13,19 @@ pub fn open_talks(number: Int = 7) -> BrowserTab {
   tab = open_tab("/")
   tab.type("Betrothal no.", "{number}")
   tab.click("Receive the envoy")
+  tab
+}
+
+pub fn game_after(made: [Move]) -> Game {
+  var game = no_game
+  for move in made { _ = moves.make(edit game, copy game, move) }
+  game
+}
+
+pub fn open_saved(game: Game) -> BrowserTab {
+  tab = open_blank_tab()
+  tab.store(:local, "game", json.encode(game))
+  tab.visit("/")
   tab
 }
 
