@@ -99,6 +99,7 @@ These are **only tested, on examples or generated games:**
 - Which unmarked articles she takes, against a plain model in every betrothal. Also that the minutes name each exchange's marks, and that she and they say when she couldn't afford both.
 - That she speaks the hint that's recorded, and that the minutes show the one that she spoke.
 - That in Chromium's two contrast themes, the words on each screen can be read, each kind of shape shows, and shapes or buttons that differ only by color still look different. Page tests can't turn those themes on, so `test/contrast_themes.mjs` drives the browser and reads its pixels.
+- That Tab and Shift+Tab keep the focus in sight, in five windows from 320 by 150 to a laptop's.
 - That the page shows the exchanges left, and says when the bond is full.
 - The sums behind the Queen's favor, and how far each dispute moves the bond. That's compared with a plain model, along with who wins each quarrel.
 
@@ -149,6 +150,7 @@ These must always hold. The lists above say how far each is proved or tested.
 ## Seeing and reaching everything
 
 - **In a contrast theme,** dark or light, every screen tells all that it does in the usual colors. Only the pictures keep their own. In the minutes, an article's tile is then solid if it goes your way, partly filled if it's halved, hollow if it goes Brume's way, round if it's vague, and bare if it's left out.
+- **In a window down to 320 by 150,** every term, mark and button can be seen and pressed, and nothing hides the focus. The parchment's footer stays in view if the window is at least 384 pixels high, at the usual size of text, and otherwise scrolls with the page.
 
 ## Where the brief was silent
 

@@ -49,6 +49,9 @@ h1, h2, h3, p { margin: 0 }
   text-transform: uppercase;
 }
 
+/* In a short window, a long tooltip scrolls instead of covering what it's about. */
+[role=tooltip] { max-height: 30dvh; overflow-y: auto }
+
 .still * { animation-play-state: paused !important }
 
 @media (prefers-reduced-motion: reduce) {

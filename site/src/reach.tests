@@ -89,7 +89,7 @@ test "on every screen, in any window, Tab and Shift+Tab never put the focus out 
   year_13 = refusals(1) + [Move.sign] + [Move.turn_page; 7]
   (so_far, presses): (List<Move>, List<Text>) = each(
     ([], []),
-    (refusals(11), []),
+    (refusals(4), []),
     (refusals(1), ["Sign her offer"]),
     (refusals(1), ["Sign her offer", "Marry with no contract"]),
     (year_13, []),

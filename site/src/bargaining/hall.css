@@ -12,6 +12,11 @@ main {
 /* In a window that's shorter than the parchment, it scrolls to its last article before it sticks. */
 .draft { position: sticky; top: min(0.5rem, 100dvh - 54rem); grid-area: 1 / 2 / span 3 }
 
+/* The browser can't scroll to the part that has stuck above such a window, so the keyboard frees it. */
+@media (max-height: 58em) {
+  .draft:has(:global(:focus-visible)) { position: static }
+}
+
 @media (max-width: 1100px) {
   main { grid-template: none / minmax(0, 1fr); max-width: 44rem; margin: auto }
   .draft { position: static; grid-area: auto }

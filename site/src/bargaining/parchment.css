@@ -46,9 +46,7 @@ h3 span { margin-right: 0.4rem; color: var(--wax) }
 .choice:has(:checked) { border-color: var(--term); background: var(--term); color: white }
 .choice:has(:focus-visible) { outline: 2px solid var(--ink); outline-offset: 1px }
 .choice input { position: absolute; inset: 0; width: 100%; height: 100%; margin: 0; opacity: 0; cursor: pointer }
-
-/* This keeps a focused choice or mark from hiding under the footer. */
-.article input { scroll-margin-bottom: 12rem }
+.article input { scroll-margin-block: 0.6rem }
 
 .seal {
   display: inline-block;
@@ -70,8 +68,6 @@ h3 span { margin-right: 0.4rem; color: var(--wax) }
 .mark small { margin: 0; font-size: 0.8rem; font-style: italic }
 
 footer {
-  position: sticky;
-  bottom: 0;
   display: grid;
   grid-template-columns: 1fr 13rem;
   gap: 0.4rem 1.5rem;
@@ -81,6 +77,12 @@ footer {
   border-top: 3px double var(--paper-edge);
   border-radius: 0 0 var(--radius) var(--radius);
   background: #f4e8ca;
+}
+
+/* The footer stays in view if that leaves room for the articles, and the focus stops short of it. */
+@media (min-height: 24em) {
+  footer { position: sticky; bottom: 0 }
+  .article input { scroll-margin-bottom: 12rem }
 }
 
 .proposal { display: grid; gap: 0.2rem; color: var(--faded-ink); text-align: center }
