@@ -47,6 +47,8 @@ pub fn marked(tab: BrowserTab) -> List<Topic> {
   Topic.all.filter(topic => tab.is_checked("Stand firm on {topic.noun}"))
 }
 
+pub fn drafted(tab: BrowserTab) -> List<Text> { tab.texts(css(".choice:has(:checked) span")) }
+
 pub fn offered(tab: BrowserTab) -> List<Text> { tab.texts(css(".choice:has(.seal) span")) }
 
 // The best plain bargain, which costs the envoy 28 and wins 52 of the Queen's favor.

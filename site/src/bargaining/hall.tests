@@ -1,8 +1,8 @@
 // The talks as they resume at an anniversary.
-import test_tabs { BrowserTab, css, wait }
+import test_tabs { css, wait }
 import ../rules/contract { Term }
 import ../steps {
-  bargain, draft, elope, expect_the_bargains_album, fudged, mended, offered, open_talks,
+  bargain, draft, drafted, elope, expect_the_bargains_album, fudged, mended, offered, open_talks,
   open_wedding, propose, send_for_envoy, sign, skip_anniversaries, turn_to, waste_exchanges, year,
 }
 
@@ -11,8 +11,6 @@ with test_tabs
 const bargain_gists: List<Text> = [
   "We ride high", "Mostly theirs", "Their heirs", "We get sun", "They pay", "They steer",
 ]
-
-fn drafted(tab: BrowserTab) -> List<Text> { tab.texts(css(".choice:has(:checked) span")) }
 
 test "the first talks say that the exchanges last a lifetime" {
   expect open_talks().has_text(css(".parchment"), "Your twelve exchanges must last a lifetime.")

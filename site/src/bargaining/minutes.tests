@@ -1,8 +1,8 @@
 import random
-import test_tabs { BrowserTab, css }
+import test_tabs { BrowserTab, css, open_blank_tab }
 import ../rules/contract { Term }
 import ../rules/samples { random_package }
-import ../steps { bargain, open_talks, propose }
+import ../steps { bargain, draft, drafted, marked, open_talks, propose, toggle_mark }
 
 with test_tabs
 
@@ -26,6 +26,51 @@ test "a refusal is recorded with both packages" {
   expect tab.count(css(".package:last-of-type .term-brume")) == 2
   tip = tab.attribute("Copy to draft: Her counteroffer 1", "data-tip") else ""
   expect tip.contains("Altitude: Level. Rain: Mostly theirs. Inheritance: Joint heirs.")
+}
+
+test "on a phone, a counteroffer is read at no cost, and then copied, by touch or by keyboard" {
+  set_time_limit(120s)
+  tab = open_blank_tab()
+  tab.add_touch_screen()
+  tab.resize(390, 800)
+  tab.visit("/")
+  tab.type("Betrothal no.", "7")
+  tab.click("Receive the envoy")
+  for terms in [[Term.larkmoor; 6], bargain] { propose(tab, terms) }
+  draft(tab, [Term.vague; 6])
+  toggle_mark(tab, :rain)
+  saved = tab.stored(:local, "game")
+
+  is_by_touch = each(true, false)
+  package = css(".minutes li:last-child .package:last-of-type")
+  if is_by_touch {
+    tab.tap(package)
+  } else {
+    while not tab.is_focused(package) { tab.press("tab") }
+    tab.press("enter")
+  }
+
+  expect drafted(tab) == ["Vague"; 6] and tab.stored(:local, "game") == saved
+  countered: List<Text> = [
+    "They ride high", "Mostly theirs", "Our heirs", "They get sun", "They pay", "They steer",
+  ]
+  expect tab.texts(css("dialog h2")) == ["Her counteroffer 1"]
+  expect tab.texts(css("dialog dt")) == Topic.all.map(topic => "{topic.title}")
+  expect tab.texts(css("dialog dd")) == countered
+  box = tab.bounding_box(css("dialog"))
+  expect box.x >= 0.0 and box.x + box.width <= 390.0
+  for part in ["html", "dialog"] { expect not tab.overflows_horizontally(css(part)) }
+
+  copier = css("dialog button", text: "Copy to draft")
+  if is_by_touch {
+    tab.tap(copier)
+  } else {
+    for key in ["tab", "enter"] { tab.press(key) }
+    expect tab.is_focused(package)
+  }
+
+  expect tab.count(css("dialog")) == 0 and drafted(tab) == countered
+  expect marked(tab) == [:rain] and tab.is_visible("10 exchanges left")
 }
 
 // The hints in each exchange's row, oldest first.
