@@ -1,8 +1,9 @@
 import random
 import test_tabs { BrowserTab, css, open_blank_tab }
 import ../rules/contract { Term }
+import ../rules/game { Game }
 import ../rules/samples { random_package }
-import ../steps { bargain, draft, drafted, marked, open_talks, propose, toggle_mark }
+import ../steps { bargain, draft, drafted, marked, open_saved, open_talks, propose, toggle_mark }
 
 with test_tabs
 
@@ -71,6 +72,50 @@ test "on a phone, a counteroffer is read at no cost, and then copied, by touch o
 
   expect tab.count(css("dialog")) == 0 and drafted(tab) == countered
   expect marked(tab) == [:rain] and tab.is_visible("10 exchanges left")
+}
+
+test "however anything in the minutes is pressed, it's read out and the game stays as it was" {
+  set_time_limit(120s)
+  (number, way) =
+    each((1, "click"), (7, "double click"), (14, "tap"), (99, "enter"), (2026, "space"))
+  var played = Game(number), rng = random.new(number)
+  played.mark(Topic.all[rng.below(6)], true)
+  for _ in 0..12 {
+    played.redraft(random_package(edit rng))
+    played.propose()
+  }
+
+  played.redraft(random_package(edit rng))
+  tab = open_saved(played)
+  (saved, shown) = (tab.stored(:local, "game"), tab.screen())
+  var pressed = 0
+  for i, exchange in played.talks().exchanges {
+    var packages: List<(Text, Contract)> = [("Your proposal {i + 1}", exchange.proposal)]
+    if not exchange.reaction.is_yes { packages.push(("Her counteroffer {i + 1}", exchange.offer)) }
+    for column, (name, package) in packages {
+      button = css(".minutes li:nth-last-child({i + 1}) button:nth-of-type({column + 1})")
+      match way {
+        "click" => tab.click(button)
+        "double click" => tab.double_click(button)
+        "tap" => tab.tap(button)
+        else => {
+          tab.press_in(button, way)
+          tab.press(way)
+        }
+      }
+
+      pressed += 1
+      expect tab.stored(:local, "game") == saved
+      if way == "double click" and tab.count(css("dialog")) == 0 { tab.click(button) }
+      expect tab.texts(css("dialog h2")) == [name]
+      expect tab.texts(css("dialog dd"))
+        == Topic.all.map(topic => "{gist(topic, package.term(topic))}")
+      if i % 2 == 0 { tab.click("Close") } else { tab.press("escape") }
+      expect tab.stored(:local, "game") == saved and tab.count(css("dialog")) == 0
+    }
+  }
+
+  expect pressed == tab.count(css(".minutes button")) and tab.screen() == shown
 }
 
 // The hints in each exchange's row, oldest first.
