@@ -100,6 +100,7 @@ These are **only tested, on examples or generated games:**
 - That she speaks the hint that's recorded, and that the minutes show the one that she spoke.
 - That in Chromium's two contrast themes, the words on each screen can be read, each kind of shape shows, and shapes or buttons that differ only by color still look different. Page tests can't turn those themes on, so `test/contrast_themes.mjs` drives the browser and reads its pixels.
 - That Tab and Shift+Tab keep the focus in sight, in five windows from 320 by 150 to a laptop's.
+- That each package in the minutes gives its own terms in words, by mouse, touch or keyboard, and that reading it leaves the save as it was.
 - That the page shows the exchanges left, and says when the bond is full.
 - The sums behind the Queen's favor, and how far each dispute moves the bond. That's compared with a plain model, along with who wins each quarrel.
 
@@ -122,6 +123,7 @@ These must always hold. The lists above say how far each is proved or tested.
 - The minutes give each refusal the hint that she spoke then, and it never changes. It shows without hovering, and tells nothing that she didn't say. An acceptance has none.
 - The number of exchanges left shows throughout the talks, as well as any advice.
 - An accommodation that adds nothing says that the bond is full.
+- Reading the minutes never changes your draft, your marks or anything else that's saved.
 - A move that's refused as stale changes nothing.
 - Each of the four questions that throw something away says what will be lost, and a no changes nothing. "New betrothal" names a contract only if you've signed one.
 
@@ -150,6 +152,7 @@ These must always hold. The lists above say how far each is proved or tested.
 ## Seeing and reaching everything
 
 - **In a contrast theme,** dark or light, every screen tells all that it does in the usual colors. Only the pictures keep their own. In the minutes, an article's tile is then solid if it goes your way, partly filled if it's halved, hollow if it goes Brume's way, round if it's vague, and bare if it's left out.
+- **The minutes** show each package as six tiles, beside its marks and its hint. Press one to read it in words, article by article. Only the "Copy to draft" button there replaces your draft, and it leaves your marks.
 - **In a window down to 320 by 150,** every term, mark and button can be seen and pressed, and nothing hides the focus. The parchment's footer stays in view if the window is at least 384 pixels high, at the usual size of text, and otherwise scrolls with the page.
 
 ## Where the brief was silent
@@ -165,6 +168,7 @@ These must always hold. The lists above say how far each is proved or tested.
 The page uses the starter's look, icons, the dialog, tabs, toasts and tooltips widgets, and extra/data_table for the ledgers and the envoy's papers. It leaves out:
 
 - **extra/data_table, for the minutes,** which are a short log of buttons whose order must stay as it is.
+- **widgets/menus' popover, for reading a package,** since the tap that dismissed it could land on a term and change the draft. It's a dialog instead.
 - **extra/diff_view,** since a counteroffer swaps whole clauses, and a diff of their words would only be noise.
 - **widgets/toasts, for the envoy's answer,** which has to stay on the screen.
 - **widgets/shortcuts,** since each screen has only a few buttons, and Enter already turns the page.

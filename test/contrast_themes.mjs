@@ -83,7 +83,8 @@ const tour = {
   talks: ["Receive the envoy", ".topic-rain .mark input", ".topic-shadow .mark input"],
   minutes: terms.flatMap(term => propose([term, "larkmoor", "even", "even", "even", "even"])),
   agreed: propose(["vague", "vague", "even", "vague", "missing", "vague"]),
-  signing: ["Sign her offer"],
+  reading: ["Read: Your proposal 6"],
+  signing: ["Close", "Sign her offer"],
   wedding: ["Sign and seal"],
   playing: ["Turn the page", "Play"],
   anniversary: Array(6).fill("Turn the page"),

@@ -77,7 +77,7 @@ test "a stale move of any kind is refused, and leaves the save as it was" {
     ([:begin(7)], ["We steer"]),
     ([:begin(7)], ["Stand firm on the rain"]),
     ([:begin(7)], ["Copy to draft"]),
-    ([:begin(7), :propose], ["Copy to draft: Her counteroffer 1"]),
+    ([:begin(7), :propose], ["Read: Her counteroffer 1", "Copy to draft: Her counteroffer 1"]),
     ([:begin(7)], ["Propose these terms"]),
     ([:begin(7)], ["Sign her offer", "Sign and seal"]),
     ([:begin(7)], ["Sign her offer", "Marry with no contract", "Tear it up"]),

@@ -90,6 +90,7 @@ test "on every screen, in any window, Tab and Shift+Tab never put the focus out 
   (so_far, presses): (List<Move>, List<Text>) = each(
     ([], []),
     (refusals(4), []),
+    (refusals(1), ["Read: Her counteroffer 1"]),
     (refusals(1), ["Sign her offer"]),
     (refusals(1), ["Sign her offer", "Marry with no contract"]),
     (year_13, []),

@@ -47,6 +47,10 @@ pub fn marked(tab: BrowserTab) -> List<Topic> {
   Topic.all.filter(topic => tab.is_checked("Stand firm on {topic.noun}"))
 }
 
+pub fn copy_from_minutes(tab: BrowserTab, name: Str) {
+  for step in ["Read", "Copy to draft"] { tab.click("{step}: {name}") }
+}
+
 pub fn drafted(tab: BrowserTab) -> List<Text> { tab.texts(css(".choice:has(:checked) span")) }
 
 pub fn offered(tab: BrowserTab) -> List<Text> { tab.texts(css(".choice:has(.seal) span")) }

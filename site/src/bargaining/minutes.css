@@ -14,7 +14,7 @@ li { display: grid; grid-template-columns: auto auto 1fr auto; gap: 0.25rem 0.5r
 .package { display: flex; gap: 2px; width: auto }
 .package:hover { filter: brightness(1.2) }
 
-.package span {
+.tile {
   display: grid;
   place-items: center;
   width: min(1.35rem, 8vw - 0.7rem);
@@ -25,16 +25,25 @@ li { display: grid; grid-template-columns: auto auto 1fr auto; gap: 0.25rem 0.5r
   font-size: 0.75rem;
 }
 
-.package .term-vague { border-radius: 50% }
-.package .term-missing { background: none; color: #ffffff70 }
+.tile.term-vague { border-radius: 50% }
+.tile.term-missing { background: none; color: #ffffff70 }
+
+.in-words { width: min(22rem, 100vw - 2rem) }
+.in-words h2 { font-size: 1.5rem; font-style: italic; font-weight: 400; outline: none }
+dl { display: grid; grid-template-columns: auto 1fr; gap: 0.4rem 1rem; align-items: center; margin: 1rem 0 }
+dt { display: flex; gap: 0.5rem; align-items: center; color: var(--faded-ink) }
+dt .tile { width: 1.35rem }
+dt .tile.term-missing { color: inherit }
+dd { margin: 0; font-weight: 700 }
+footer { display: flex; flex-wrap: wrap; gap: 0.5rem; justify-content: space-between }
 
 /* Without the terms' colors, a square tile is as full as our share of the article. */
 @media (forced-colors: active) {
   .package { border: 0 }
-  .package span { height: 1.5rem; aspect-ratio: auto; place-content: center }
-  .package .term-larkmoor { background: ButtonText; color: ButtonFace }
-  .package .term-even { border: solid; border-width: 1px 1px 0.5rem }
-  .package .term-brume { border: solid; border-width: 3px 1px }
-  .package .term-vague { background: Highlight; color: HighlightText }
-  .package .term-missing { color: GrayText }
+  .tile { height: 1.5rem; aspect-ratio: auto; place-content: center }
+  .tile.term-larkmoor { background: ButtonText; color: ButtonFace }
+  .tile.term-even { border: solid; border-width: 1px 1px 0.5rem }
+  .tile.term-brume { border: solid; border-width: 3px 1px }
+  .tile.term-vague { background: Highlight; color: HighlightText }
+  .tile.term-missing { color: GrayText }
 }

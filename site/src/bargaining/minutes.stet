@@ -1,12 +1,18 @@
-// The record of the talks, newest first. Any package in it can be copied back to the draft.
+// The record of the talks, newest first. Any package in it can be read, and then copied to the
+// draft.
+import widgets/dialog
 import ../play
-import ../rules/contract { Contract, Topic }
+import ../rules/contract { Contract, Term, Topic }
 import ../rules/envoy { Hint }
 import ../rules/talks { Exchange }
 import ../rules/wording { gist }
 import ../topic_icon { TopicIcon }
 
+data Entry { name: Text, package: Contract }
+
 pub view Minutes() {
+  var opened: Entry? = none
+
   <section class="minutes">
     <h2 class="eyebrow">"Minutes"</h2>
     if play.talks.exchanges.is_empty() {
@@ -15,6 +21,7 @@ pub view Minutes() {
         "Vague words please everyone today, but someone will have to live by them."
       </p>
     } else {
+      <p>"Press a package to read it in words."</p>
       <p class="heads"><span>"You proposed"</span><span>"She countered"</span></p>
     }
     <ol>
@@ -22,12 +29,20 @@ pub view Minutes() {
         exchange = play.talks.exchanges.get(i) else continue
         <li>
           <span class="count">"{i + 1}"</span>
-          <Package name="Your proposal {i + 1}" package={exchange.proposal}/>
+          <Package
+            name="Your proposal {i + 1}"
+            package={exchange.proposal}
+            on.open={@opened = value}
+          />
           <span class="verdict" class.yes={exchange.reaction.is_yes}>
             {exchange.reaction.label}
           </span>
           if not exchange.reaction.is_yes {
-            <Package name="Her counteroffer {i + 1}" package={exchange.offer}/>
+            <Package
+              name="Her counteroffer {i + 1}"
+              package={exchange.offer}
+              on.open={@opened = value}
+            />
           }
           if firmness(exchange) is some(words) { <p class="marks">{words}</p> }
           if exchange.hint is some(hint) { <p class="hint">{reported(hint)}</p> }
@@ -35,6 +50,7 @@ pub view Minutes() {
       }
     </ol>
   </section>
+  if @opened is some(entry) { <InWords entry={entry} on.close={@opened = none}/> }
 }
 
 fn firmness(exchange: Exchange) -> Text? {
@@ -52,18 +68,47 @@ fn reported(hint: Hint) -> Text {
   }
 }
 
-view Package(name: Str, package: Contract) {
+view Package(name: Str, package: Contract, on.open: Entry) {
   live terms =
     Topic.all.map(topic => "{topic.title}: {gist(topic, package.term(topic))}.").join(" ")
 
   <button
     class="plain package"
-    aria-label="Copy to draft: {name}"
-    data-tip="{name}. {@terms} Click to copy it to your draft."
-    on.click={play.make(:redraft(package))}
+    aria-label="Read: {name}"
+    aria-haspopup="dialog"
+    data-tip="{name}. {@terms}"
+    on.click={on.open(Entry { name, package })}
   >
-    for topic in Topic.all {
-      <span class="term-{package.term(topic).name}"><TopicIcon topic={topic}/></span>
-    }
+    for topic in Topic.all { <Tile topic={topic} term={package.term(topic)}/> }
   </button>
+}
+
+view Tile(topic: Topic, term: Term) {
+  <span class="tile term-{term.name}"><TopicIcon topic={topic}/></span>
+}
+
+// It's modal, so that a tap outside it can't land on the parchment.
+view InWords(entry: Entry, on.close) {
+  fn copy_to_draft() {
+    play.make(:redraft(entry.package))
+    on.close()
+  }
+
+  <dialog.Dialog class="paper in-words" aria-label={entry.name} on.close={on.close()}>
+    // The focus starts on neither button, so a second Enter copies nothing.
+    <h2 tabindex="-1" autofocus>{entry.name}</h2>
+    <dl>
+      for topic in Topic.all {
+        term = entry.package.term(topic)
+        <dt><Tile topic={topic} term={term}/>{topic.title}</dt>
+        <dd>{gist(topic, term)}</dd>
+      }
+    </dl>
+    <footer>
+      <button aria-label="Copy to draft: {entry.name}" on.click={copy_to_draft()}>
+        "Copy to draft"
+      </button>
+      <button class="primary" on.click={on.close()}>"Close"</button>
+    </footer>
+  </dialog.Dialog>
 }

@@ -3,7 +3,9 @@ import test_tabs { BrowserTab, css, open_blank_tab }
 import ../rules/contract { Term }
 import ../rules/game { Game }
 import ../rules/samples { random_package }
-import ../steps { bargain, draft, drafted, marked, open_saved, open_talks, propose, toggle_mark }
+import ../steps {
+  bargain, copy_from_minutes, draft, drafted, marked, open_saved, open_talks, propose, toggle_mark,
+}
 
 with test_tabs
 
@@ -11,9 +13,9 @@ test "a deal that was passed over can be fetched from the minutes, and she takes
   tab = open_talks()
   propose(tab, [:larkmoor, :brume, :brume, :even, :larkmoor, :brume])
   propose(tab, [Term.larkmoor; 6])
-  tab.click("Copy to draft: Your proposal 1")
+  copy_from_minutes(tab, "Your proposal 1")
   tab.click("Propose these terms")
-  tab.click("Copy to draft: Her counteroffer 2")
+  copy_from_minutes(tab, "Her counteroffer 2")
   tab.click("Propose these terms")
   expect tab.texts(css(".count")) == ["4", "3", "2", "1"]
   expect tab.texts(css(".verdict"))
@@ -25,7 +27,7 @@ test "a refusal is recorded with both packages" {
   tab.click("Propose these terms")
   expect tab.count(css(".package:first-of-type .term-even")) == 6
   expect tab.count(css(".package:last-of-type .term-brume")) == 2
-  tip = tab.attribute("Copy to draft: Her counteroffer 1", "data-tip") else ""
+  tip = tab.attribute("Read: Her counteroffer 1", "data-tip") else ""
   expect tip.contains("Altitude: Level. Rain: Mostly theirs. Inheritance: Joint heirs.")
 }
 

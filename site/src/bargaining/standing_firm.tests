@@ -2,8 +2,8 @@
 import test_tabs { BrowserTab, css }
 import ../rules/contract { Term, Topic }
 import ../steps {
-  bargain, expect_deed, marked, offered, open_talks, open_wedding, propose, send_for_envoy, sign,
-  skip_anniversaries, toggle_mark, waste_exchanges,
+  bargain, copy_from_minutes, expect_deed, marked, offered, open_talks, open_wedding, propose,
+  send_for_envoy, sign, skip_anniversaries, toggle_mark, waste_exchanges,
 }
 
 with test_tabs
@@ -75,7 +75,12 @@ test "two articles can be marked but not a third, and the marks outlast copying"
 
   propose(tab, bold)
   expect offer(tab) == "We ride high, Mostly theirs, Their heirs, We get sun, We pay, They steer"
-  tab.click(each("Copy to draft", "Copy to draft: Her counteroffer 1"))
+  if each(true, false) {
+    tab.click("Copy to draft")
+  } else {
+    copy_from_minutes(tab, "Her counteroffer 1")
+  }
+
   expect marked(tab) == [:altitude, :shadow]
   propose(tab, bargain)
   expect tab.texts(css(".answer h2")) == ["Exchange 2 · Accepted, just"]
