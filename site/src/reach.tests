@@ -1,9 +1,9 @@
 // Seeing and pressing everything, in windows down to 320 by 150, which is a small laptop's at 400%.
-import test_tabs { BrowserTab, css }
+import test_tabs { BrowserTab, css, open_tab }
 import ./rules/contract { Contract, Term, Topic }
 import ./rules/moves { Move }
 import ./steps {
-  bargain, expect_the_bargains_album, game_after, open_saved, open_talks, propose, sign,
+  bargain, expect_the_bargains_album, game_after, not_done, open_saved, open_talks, propose, sign,
   skip_anniversaries,
 }
 
@@ -106,6 +106,18 @@ test "on every screen, in any window, Tab and Shift+Tab never put the focus out 
   within = if tab.count(css("dialog")) > 0 { "dialog" } else { "body" }
   stops = tab.count(css("{within} :is(button, select, input:not([type=radio]), :checked)")) + 2
   for key in ["tab", "shift+tab"] { expect walk_the_focus(tab, key, stops, width, height) >= 2 }
+}
+
+test "nor does the notice that a signing was refused" {
+  set_time_limit(120s)
+  tab = open_talks()
+  tab.set_reduced_motion(true)
+  tab.resize(320, 150)
+  tab.press_in("Sign her offer", "enter")
+  open_tab("/").click("We steer")
+  tab.press_in("Sign and seal", "enter")
+  expect not tab.bounding_box(css(":focus")).overlaps(tab.bounding_box(css(".toast")))
+  expect walk_the_focus(tab, "tab", 4, 320, 150) == 4 and tab.is_visible(not_done)
 }
 
 test "nor does Shift+Tab, when the parchment has stuck beside long minutes" {
