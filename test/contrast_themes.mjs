@@ -107,11 +107,12 @@ const tour = {
   album: ["Let them stand"],
   contract: ["The contract"],
   secrets: ["Her secrets", "Exchange"],
+  notice: ["Negotiate again", "Turn back", ...staleSigning],
 }
 
 // Lists what's on the screen, but for the pictures, which keep their own colors. It runs in the page.
 function survey() {
-  const root = document.querySelector("dialog[open]") ?? document.body
+  const root = document.querySelector("dialog[open], .toasts:has(.toast)") ?? document.body
   window.shown = [...root.querySelectorAll(":not(.sky, .sky *, .portrait, .portrait *, svg:not(.chart) *)")]
     .filter(element => element.checkVisibility({ opacityProperty: true }) && element.getBoundingClientRect().width > 1)
 
@@ -165,6 +166,10 @@ test("every screen tells as much in a contrast theme as in the usual colors", ()
     await play(tab, presses)
     await tab.showAll()
     const usual = await tab.run(survey), usualPicture = await tab.picture()
+    for (const { name, words, legible } of usual) {
+      if (words && legible.some(box => usualPicture.contrastIn(box) < 3)) faults.add(`usual: can't read ${name}`)
+    }
+
     const shapes = []
     for (const [i, { isShape, name, box }] of usual.entries()) {
       if (!isShape || shapesTried.has(name)) continue
