@@ -52,6 +52,15 @@ h1, h2, h3, p { margin: 0 }
 /* In a short window, a long tooltip scrolls instead of covering what it's about. */
 [role=tooltip] { max-height: 30dvh; overflow-y: auto }
 
+.toast { color: var(--ink) }
+
+/* In a short window, a notice keeps to the bottom edge, and the focus stops short of it. */
+@media (max-height: 24em) {
+  .toasts { --toasts-inset: auto 0 0 auto }
+  .toast { padding-block: 0.2rem; font-size: 0.85rem; line-height: 1.15 }
+  :root:has(.toast) { scroll-padding-bottom: 4rem }
+}
+
 .still * { animation-play-state: paused !important }
 
 @media (prefers-reduced-motion: reduce) {

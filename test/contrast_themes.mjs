@@ -14,9 +14,6 @@ const bargain = ["larkmoor", "brume", "brume", "larkmoor", "larkmoor", "brume"]
 const choose = draft => draft.map((term, i) => `.topic-${topics[i]} .term-${term} input`)
 const propose = draft => [...choose(draft), "Propose these terms"]
 
-// A script can change the draft behind the dialog, as another tab would.
-const staleSigning = ["Sign her offer", ".topic-helm .term-larkmoor input", "Sign and seal"]
-
 async function play(tab, presses) {
   for (const target of presses) await tab.press(target)
 }
@@ -80,17 +77,6 @@ for (const theme of themes) {
   }))
 }
 
-test("the notice that a signing was refused can be read in every theme", () => withTab(async tab => {
-  await typeNumber(tab)
-  await play(tab, ["Receive the envoy", ...staleSigning])
-  for (const theme of ["usual", ...themes]) {
-    await tab.setTheme(theme)
-    const lines = (await tab.run(survey)).filter(it => it.words.startsWith("That wasn’t done")).flatMap(it => it.legible)
-    const picture = await tab.picture()
-    ok(lines.length > 0 && lines.every(box => picture.contrastIn(box) >= 4.5), theme)
-  }
-}))
-
 // These visit every screen, and put each of the five terms in the minutes under one article.
 const tour = {
   title: [],
@@ -107,7 +93,8 @@ const tour = {
   album: ["Let them stand"],
   contract: ["The contract"],
   secrets: ["Her secrets", "Exchange"],
-  notice: ["Negotiate again", "Turn back", ...staleSigning],
+  // This changes the draft behind the dialog, as another tab would.
+  notice: ["Negotiate again", "Turn back", "Sign her offer", ...choose(["vague"]), "Sign and seal"],
 }
 
 // Lists what's on the screen, but for the pictures, which keep their own colors. It runs in the page.
