@@ -1,5 +1,5 @@
 import test_tabs { css }
-import ../steps { bargain, draft, open_talks }
+import ../steps { bargain, draft, elope, fudged, open_talks, open_wedding, send_for_envoy }
 
 with test_tabs
 
@@ -21,6 +21,21 @@ test "choosing a term rewrites its clause, and the draft outlasts a reload" {
     "(The contract says nothing of this.)",
     "Whenever one island must lie in the other’s shadow, it shall be Larkmoor.",
   ]
+}
+
+test "after an elopement, it's the draft that says nothing" {
+  tab = open_talks()
+  elope(tab)
+  send_for_envoy(tab, 13)
+  expect tab.texts(css(".wording")) == ["(The draft says nothing of this.)"; 6]
+}
+
+test "so it is when the draft leaves out an article that the contract has" {
+  tab = open_wedding(fudged)
+  send_for_envoy(tab, 13)
+  tab.click(css(".topic-shadow .term-missing input"))
+  expect tab.texts(css(".topic-shadow .wording")) == ["(The draft says nothing of this.)"]
+  expect tab.texts(css(".topic-shadow .in-force")) == ["Vague"]
 }
 
 test "the meter adds up the Queen's favor" {
