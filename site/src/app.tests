@@ -2,12 +2,13 @@ import json
 import random
 import test_tabs { BrowserTab, css, open_blank_tab, open_tab, wait }
 import ./rules/betrothal { Number }
-import ./rules/contract { Term }
+import ./rules/contract { Contract, Term, Topic }
 import ./rules/game { Game }
 import ./rules/samples { random_package, tells_of_a_contract }
+import ./rules/wording { clause }
 import ./steps {
-  bargain, elope, mended, open_album, open_talks, open_wedding, propose, sign, skip_anniversaries,
-  struck, turn_to,
+  bargain, draft, elope, mended, open_album, open_talks, open_wedding, propose, sign,
+  skip_anniversaries, struck, turn_to,
 }
 
 with test_tabs
@@ -323,7 +324,21 @@ test "a contract that leaves out all six articles is still told as a contract" {
   expect tab.texts(css(".priorities th"))[4..] == ["Your contract", "Cost to her"]
 }
 
-test "every screen after the talks tells of a contract exactly when one was signed" {
+// The talks show terms that nobody has signed, in the draft's clauses and on its buttons. All
+// their other words count, and any that speak of what's in force or of a codicil count too.
+fn expect_talks_to_tell_of_a_contract(tab: BrowserTab, is_signed: Bool) {
+  var rest = tab.screen().replace("Left out", "")
+  for term in Term.all {
+    for words in Topic.all.filter_map(topic => clause(Contract.all(term), topic)) {
+      rest = rest.replace(words, "")
+    }
+  }
+
+  expect (tells_of_a_contract(rest) or rest.contains("in force") or rest.contains("odicil"))
+    == is_signed
+}
+
+test "every screen from the wedding on tells of a contract exactly when one was signed" {
   set_time_limit(120s)
 
   // In no. 14, an elopement leaves the Queen content.
@@ -346,9 +361,20 @@ test "every screen after the talks tells of a contract exactly when one was sign
 
   while tab.count(css(".finale")) == 0 {
     expect tells_of_a_contract(tab.screen()) == is_signed
-    tab.click(
-      if tab.is_disabled(css("#turn")) { css(".choice button:last-of-type") } else { css("#turn") }
-    )
+    if tab.is_enabled(css("#turn")) {
+      tab.click(css("#turn"))
+      continue
+    }
+
+    tab.click("Send for the envoy")
+    expect_talks_to_tell_of_a_contract(tab, is_signed)
+    for terms in [random_package(edit rng).terms, [Term.missing; 6]] {
+      draft(tab, terms)
+      if tab.is_enabled("Propose these terms") { tab.click("Propose these terms") }
+      expect_talks_to_tell_of_a_contract(tab, is_signed)
+    }
+
+    tab.click("Let things stand")
   }
 
   tab.reload()
