@@ -94,7 +94,7 @@ These are **only tested, on examples or generated games:**
 - Saving, opening an older save, two tabs at once, fitting a phone, marking by keyboard, opening each screen at its top, and that no tooltip is for the mouse alone.
 - That each kind of move, made in a stale tab, leaves the save as it was. So does a no to each question.
 - That each dialog keeps its words whatever another tab does, and hands the rules the game that it opened on. So it's a test that ties the words that you read to the offer that's signed.
-- That each screen from the wedding on tells of a contract exactly when one was signed, by the same telltale words. That leaves out an anniversary's talks, where REVIEWS.md reports a bug.
+- That each screen from the wedding on tells of a contract exactly when one was signed, by the same telltale words. That includes an anniversary's talks, apart from the terms that are being drafted.
 - That a saved game replays to the same talks, and that her answers, hints and counteroffers and the bond haven't changed, by checksums over sample talks in every betrothal. Those with nothing marked date from before there were marks, and show that she still answers as she did.
 - Which unmarked articles she takes, against a plain model in every betrothal. Also that the minutes name each exchange's marks, and that she and they say when she couldn't afford both.
 - That she speaks the hint that's recorded, and that the minutes show the one that she spoke.
@@ -152,6 +152,7 @@ These must always hold. The lists above say how far each is proved or tested.
 ## Seeing and reaching everything
 
 - **In a contrast theme,** dark or light, every screen tells all that it does in the usual colors. Only the pictures keep their own. In the minutes, an article's tile is then solid if it goes your way, partly filled if it's halved, hollow if it goes Brume's way, round if it's vague, and bare if it's left out.
+- **On the parchment,** an article that's left out reads "(The draft says nothing of this.)", whatever has been signed.
 - **The minutes** show each package as six tiles, beside its marks and its hint. Press one to read it in words, article by article. Only the "Copy to draft" button there replaces your draft, and it leaves your marks.
 - **In a window down to 320 by 150,** every term, mark and button can be seen and pressed, and nothing hides the focus. The parchment's footer stays in view if the window is at least 384 pixels high, at the usual size of text, and otherwise scrolls with the page.
 

@@ -324,10 +324,11 @@ test "a contract that leaves out all six articles is still told as a contract" {
   expect tab.texts(css(".priorities th"))[4..] == ["Your contract", "Cost to her"]
 }
 
-// The talks show terms that nobody has signed, in the draft's clauses and on its buttons. All
-// their other words count, and any that speak of what's in force or of a codicil count too.
+// The talks show terms that nobody has signed, in the draft's clauses and on its buttons, and
+// the envoy says "I shall". All their other words count, as do any about a codicil or what's in
+// force.
 fn expect_talks_to_tell_of_a_contract(tab: BrowserTab, is_signed: Bool) {
-  var rest = tab.screen().replace("Left out", "")
+  var rest = tab.screen().replace("Left out", "").replace("I shall", "")
   for term in Term.all {
     for words in Topic.all.filter_map(topic => clause(Contract.all(term), topic)) {
       rest = rest.replace(words, "")

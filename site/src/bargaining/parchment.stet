@@ -54,7 +54,7 @@ view Article(topic: Topic) {
     <div class="choices" role="radiogroup" aria-label={topic.title}>
       for term in Term.all { <Choice topic={topic} term={term}/> }
     </div>
-    <p class="wording">{clause(play.draft, topic) else "(The contract says nothing of this.)"}</p>
+    <p class="wording">{clause(play.draft, topic) else "(The draft says nothing of this.)"}</p>
     <Mark topic={topic}/>
   </div>
 }

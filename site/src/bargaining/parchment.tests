@@ -18,7 +18,7 @@ test "choosing a term rewrites its clause, and the draft outlasts a reload" {
   expect tab.texts(css(".wording"))[..4] == [
     "Larkmoor shall ride one hundred fathoms above Brume, in every season.",
     "The rain shall be shared as need and affection may suggest.",
-    "(The contract says nothing of this.)",
+    "(The draft says nothing of this.)",
     "Whenever one island must lie in the other’s shadow, it shall be Larkmoor.",
   ]
 }
