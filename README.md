@@ -4,10 +4,6 @@ Two floating kingdoms are drifting together. Negotiate their wedding contract, a
 
 It's a page of HTML and SVG, written in Stet, whose pages are experimental. Run `stet run --watch`, and open the address that it prints.
 
-## Questions for the owner
-
-- **What should she do when she can't afford both marked articles?** In betrothal 7, Mostly ours and We get sun cost her 40 on their own, and she may concede 32. A counteroffer that left both would be one that she rejects, and the brief says that she never rejects her standing offer. So on just those proposals she keeps the mark that costs her less, treats the other article as unmarked, and says so. Games are replayed from their marks, so another rule could only apply to later proposals.
-
 ## How to play
 
 1. **Bargain.** You speak for Larkmoor. Each of six articles can go your way, go Brume's way, be halved, be vague or be left out. You know what your Queen cares about, and have twelve proposals, for the whole game, in which to learn what Brume's envoy does. A package that she accepts becomes her standing offer. One that she refuses gets a counteroffer, which replaces it, and a hint, which the minutes keep. Stand firm on an article or two, and her counteroffer looks elsewhere.
@@ -17,6 +13,12 @@ It's a page of HTML and SVG, written in Stet, whose pages are experimental. Run 
 5. **Open the album,** which also has the envoy's secret orders and your proposals, so that you can check every answer she gave.
 
 A betrothal's number decides the Queen, the envoy and the weather, so you can try one again or give it to a friend. The browser keeps one game, which its tabs share.
+
+## Limits
+
+- When she can't afford both marked articles, she keeps the one that costs her less, and says so. In betrothal 7, Mostly ours and We get sun cost her 40 on their own, and she may concede 32.
+- A new betrothal replaces a save that can't be read, without asking.
+- A browser that crashes may forget the last moves, even a signing.
 
 ## The rules it keeps
 
@@ -99,7 +101,7 @@ These are **only tested, on examples or generated games:**
 - Which unmarked articles she takes, against a plain model in every betrothal. Also that the minutes name each exchange's marks, and that she and they say when she couldn't afford both.
 - That she speaks the hint that's recorded, and that the minutes show the one that she spoke.
 - That in Chromium's two contrast themes, the words on each screen can be read, each kind of shape shows, and shapes or buttons that differ only by color still look different. Page tests can't turn those themes on, so `test/contrast_themes.mjs` drives the browser and reads its pixels.
-- That Tab and Shift+Tab keep the focus in sight, in five windows from 320 by 150 to a laptop's.
+- That Tab and Shift+Tab keep the focus in sight, in five windows from 320 by 150 to a laptop's, and that each term and mark can be pressed in the smallest.
 - That each package in the minutes gives its own terms in words, by mouse, touch or keyboard, and that reading it leaves the save as it was.
 - That the page shows the exchanges left, and says when the bond is full.
 - The sums behind the Queen's favor, and how far each dispute moves the bond. That's compared with a plain model, along with who wins each quarrel.
