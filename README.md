@@ -95,7 +95,7 @@ These are **only tested, on examples or generated games:**
 - That the resumed talks answer as unbroken ones would, in 80 games of random moves.
 - Saving, opening an older save, two tabs at once, fitting a phone, marking by keyboard, opening each screen at its top, and that no tooltip is for the mouse alone.
 - That each kind of move, made in a stale tab, leaves the save as it was. So does a no to each question.
-- That each dialog keeps its words whatever another tab does, and hands the rules the game that it opened on. So it's a test that ties the words that you read to the offer that's signed.
+- That each dialog keeps its words whatever another tab does, and hands the rules the game that it opened on. That you sign the very words that you read rests on this test.
 - That each screen from the wedding on tells of a contract exactly when one was signed, by the same telltale words. That includes an anniversary's talks, apart from the terms that are being drafted.
 - That a saved game replays to the same talks, and that her answers, hints and counteroffers and the bond haven't changed, by checksums over sample talks in every betrothal. Those with nothing marked date from before there were marks, and show that she still answers as she did.
 - Which unmarked articles she takes, against a plain model in every betrothal. Also that the minutes name each exchange's marks, and that she and they say when she couldn't afford both.

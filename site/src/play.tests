@@ -3,8 +3,8 @@ import test_tabs { BrowserTab, css, open_tab }
 import ./rules/contract { Contract, Topic }
 import ./rules/wording { clause }
 import ./steps {
-  fudged, game_after, marked, mended, not_done, open_saved, open_talks, open_wedding, propose, send_for_envoy, sign,
-  toggle_mark, turn_to,
+  fudged, game_after, marked, mended, not_done, open_saved, open_talks, open_wedding, propose,
+  send_for_envoy, sign, toggle_mark, turn_to,
 }
 
 with test_tabs
