@@ -6,7 +6,7 @@ import ../rules/marriage { Marriage }
 import ../rules/versions { Versions }
 import ../steps {
   bargain, elope, fudged, open_album, open_album_with_codicils, open_talks, open_wedding, propose,
-  sign, sign_at, skip_anniversaries, turn_pages, turn_to,
+  send_for_envoy, sign, sign_at, skip_anniversaries, turn_pages, turn_to,
 }
 
 with test_tabs
@@ -195,4 +195,34 @@ test "swapping one best bargain for another keeps the credit" {
   skip_anniversaries(tab)
   expect tab.has_text(css(".finale figcaption"), "You found the best bargain")
   expect tab.has_text(css(".finale figcaption"), "You found more than one")
+}
+
+test "after an elopement, the first signing is a contract and the second is a codicil" {
+  set_time_limit(120s)
+  tab = open_talks()
+  elope(tab)
+  turn_to(tab, 13)
+  expect tab.has_text(css(".anniversary"), "There is still no contract.")
+  tab.click("Send for the envoy")
+  expect tab.texts(css(".parchment h2")) == ["Articles of Year 13"]
+  propose(tab, [:even, :even, :even, :even, :even, :brume])
+  sign(tab)
+  expect tab.texts(css(".decision"))
+    == ["You signed a first contract, 13 years late. A drawer is found for it."]
+
+  send_for_envoy(tab, 26)
+  expect tab.texts(css(".parchment h2")) == ["Codicil of Year 26"]
+  propose(tab, bargain)
+  sign(tab)
+  tab.click("Skip to the album")
+  expect tab.texts(css(".tally dd"))[2] == "27"
+
+  tab.click("The contract")
+  expect tab.count(css(".keepsakes > *")) == 3 and tab.count(css(".confetti:first-child")) == 1
+  expect tab.texts(css(".contract h2")) == ["The Contract of Year 13", "The Codicil of Year 26"]
+  expect tab.texts(css(".contract:last-child dt"))
+    == ["I. Altitude", "II. Rain", "III. Inheritance", "IV. Shadow", "V. Moorings"]
+  tab.click("Her secrets")
+  expect tab.texts(css(".signings td:not(:has(.tag))"))
+    == ["Contract of year 13", "32", "Codicil of year 26", "28"]
 }

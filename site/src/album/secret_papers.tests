@@ -176,3 +176,20 @@ test "a proposal is dated even if none came before it, and it was never signed" 
   expect tab.texts(css(".signings td:not(:has(.tag))")) == ["Contract of year 13", "14"]
   expect tab.texts(css(".priorities td:last-child")) == ["2", "0", "0", "8", "4", "0"]
 }
+
+test "her papers can be sorted, and each row keeps its own figures and terms" {
+  tab = open_talks()
+  (halves, ours) = ([Term.even; 6], [Term.larkmoor; 6])
+  for terms in [halves, ours, bargain] { propose(tab, terms) }
+  sign_and_open_papers(tab)
+
+  tab.click(css(".priorities th button", text: "Brume cared"))
+  expect tab.texts(css(".priorities td:first-child"))
+    == ["Altitude", "Moorings", "Inheritance", "Shadow", "Helm", "Rain"]
+  expect tab.texts(css(".priorities td:last-child")) == ["4", "8", "0", "16", "0", "0"]
+
+  tab.click(css(".judgments th button", text: "Cost to her"))
+  expect tab.texts(css(".judgments td:first-child")) == ["3", "1", "2"]
+  expect tab.texts(css(".judgments td:last-child")) == ["28", "42", "84"]
+  expect List.filled_by(3, row => proposal_by_the_papers(tab, row).terms) == [bargain, halves, ours]
+}

@@ -2,8 +2,9 @@
 import test_tabs { css, wait }
 import ../rules/contract { Term }
 import ../steps {
-  bargain, draft, drafted, elope, expect_the_bargains_album, fudged, mended, offered, open_talks,
-  open_wedding, propose, send_for_envoy, sign, skip_anniversaries, turn_to, waste_exchanges, year,
+  bargain, copy_from_minutes, draft, drafted, elope, expect_the_bargains_album, fudged, mended,
+  offered, open_talks, open_wedding, propose, send_for_envoy, sign, skip_anniversaries, turn_to,
+  waste_exchanges, year,
 }
 
 with test_tabs
@@ -162,4 +163,48 @@ test "after an elopement and a late contract too, the parchment's figures are th
     expect figures.size == 6 and tab.texts(css(".figure b")) == figures
     if anniversary == 13 { sign(tab) }
   }
+}
+
+test "a codicil of one article is told as that, and costs the credit for the best bargain" {
+  set_time_limit(120s)
+  tab = open_wedding(bargain)
+  turn_to(tab, 13)
+  expect tab.texts(css(".anniversary h2")) == ["The Lace Anniversary"]
+  expect tab.has_text(css(".anniversary"), "The contract is fetched from its drawer.")
+  for step in ["Send for the envoy", "Split the bill"] { tab.click(step) }
+  expect tab.texts(css(".favor p")) == ["Over the whole marriage, your Queen would be content"]
+  expect tab.has_text(css(".favor small"), "Favor 48.")
+  tab.click("Propose these terms")
+  sign(tab)
+  expect tab.texts(css(".decision")) == ["You signed a codicil, which changed 1 article."]
+
+  turn_to(tab, 26)
+  expect tab.texts(css(".anniversary h2")) == ["A Late Silver Anniversary"]
+  for step in ["Let things stand", "Skip to the album"] { tab.click(step) }
+  expect tab.texts(css(".tally dd")) == ["13", "5", "64"]
+  expect not tab.screen().contains("You found the best bargain")
+}
+
+test "her greeting says so if the twelve exchanges are spent" {
+  tab = open_talks()
+  waste_exchanges(tab, 12)
+  elope(tab)
+  send_for_envoy(tab, 13)
+  expect tab.texts(css(".speech"))[0]
+    .ends_with("Happily, I have brought a copy. But our twelve exchanges are spent.”")
+}
+
+test "a counteroffer from before the wedding has to be proposed before it can be signed" {
+  tab = open_talks()
+  for terms in [[Term.even; 6], bargain] { propose(tab, terms) }
+  sign(tab)
+  send_for_envoy(tab, 13)
+  copy_from_minutes(tab, "Her counteroffer 1")
+  expect drafted(tab)
+    == ["Level", "Mostly theirs", "Joint heirs", "Swap at noon", "Split the bill", "They steer"]
+  expect tab.is_disabled("Sign her offer") and tab.is_visible("10 exchanges left")
+
+  tab.click("Propose these terms")
+  expect tab.texts(css(".answer h2")) == ["Exchange 3 · Accepted gladly"]
+  expect tab.is_enabled("Sign her offer") and tab.texts(css(".choice .in-force")) == bargain_gists
 }

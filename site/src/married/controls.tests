@@ -1,4 +1,4 @@
-import test_tabs { wait }
+import test_tabs { css, wait }
 import ../steps { bargain, expect_the_bargains_album, open_wedding, turn_to, year }
 
 with test_tabs
@@ -56,4 +56,14 @@ test "skipping asks first, until year 26 is settled" {
 
   for step in ["Back", "Skip to the album"] { tab.click(step) }
   expect_the_bargains_album(tab)
+}
+
+test "sending for the envoy turns Play off" {
+  tab = open_wedding(bargain)
+  tab.click("Play")
+  wait(5m)
+  expect year(tab) == "Year 13" and tab.texts(css(".toggle")) == ["Pause"]
+  for step in ["Send for the envoy", "Let things stand"] { tab.click(step) }
+  wait(1h)
+  expect year(tab) == "Year 13" and tab.texts(css(".toggle")) == ["Play"]
 }

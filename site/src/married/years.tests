@@ -1,5 +1,5 @@
 import test_tabs { css }
-import ../steps { bargain, open_wedding, turn_pages }
+import ../steps { bargain, open_wedding, turn_pages, year }
 
 with test_tabs
 
@@ -68,4 +68,16 @@ test "Back works in a save whose place is past the last page" {
   expect tab.texts(css(".story .eyebrow")) == ["Year 16"]
   tab.click("Back")
   expect tab.texts(css(".story .eyebrow")) == ["Year 15"]
+}
+
+test "a save that has turned past an unsettled anniversary reopens at that anniversary" {
+  tab = open_wedding(bargain)
+  saved = tab.stored(:local, "game") else panic("nothing was saved")
+  expect saved.contains(`"pages_turned":0`)
+  tab.store(:local, "game", saved.replace(`"pages_turned":0`, `"pages_turned":20`))
+  tab.reload()
+  expect year(tab) == "Year 13" and tab.is_visible("The bond stands at 65")
+  expect tab.is_enabled("Send for the envoy") and tab.is_disabled("Turn the page")
+  tab.click("Back")
+  expect year(tab) == "Year 12"
 }
