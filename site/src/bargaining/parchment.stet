@@ -4,8 +4,8 @@ import ../pips { Pips }
 import ../play
 import ../rules/almanac { opening_year }
 import ../rules/contract { Term, Topic }
-import ../rules/game { Obstacle }
 import ../rules/marriage { net_change }
+import ../rules/talks { Obstacle }
 import ../rules/wording { clause, gist }
 import ../topic_icon { TopicIcon }
 import ./favor_meter { FavorMeter }
@@ -91,7 +91,7 @@ view Choice(topic: Topic, term: Term) {
 }
 
 view Proposal() {
-  live obstacle = game.obstacle(play.talks, play.draft)
+  live obstacle = play.talks.obstacle(play.draft)
   live left = play.talks.exchanges_left()
 
   <div class="proposal">

@@ -127,26 +127,6 @@ pub fn Game.new(number: Number) -> Game {
   Game { number, stage: :talks }
 }
 
-// Why proposing a draft would be no use.
-pub type Obstacle = out_of_time | already_offered | already_refused
-
-pub fn obstacle(talks: Talks, draft: Contract) -> Obstacle? {
-  spec was_refused = not talks.envoy.accepts(draft)
-    and any past in talks.exchanges { past.proposal == draft }
-  claim (result is none) == (talks.exchanges.size < 12 and draft != talks.offer and not was_refused)
-  claim if result == Obstacle.out_of_time { talks.exchanges.size == 12 }
-  claim if result == Obstacle.already_offered { draft == talks.offer }
-  claim if result == Obstacle.already_refused { was_refused }
-
-  if talks.exchanges_left() == 0 { return Obstacle.out_of_time }
-  if draft == talks.offer { return Obstacle.already_offered }
-  if talks.exchanges.any(past => past.proposal == draft and not past.reaction.is_yes) {
-    return Obstacle.already_refused
-  }
-
-  none
-}
-
 pub fn Game.talks(self) -> Talks {
   // This betrothal's own envoy hears the player's proposals, in the order that they were made.
   claim result.envoy == Betrothal(@number).envoy
@@ -260,11 +240,11 @@ pub fn Game.propose(edit self) {
   claim if old @stage != :talks and not old @is_envoy_back { identical(self, old self) }
 
   // An exchange is spent just when that's of some use.
-  spec is_useful = old @is_bargaining() and obstacle(old @talks(), old @draft) is none
+  spec is_useful = old @is_bargaining() and (old @talks()).obstacle(old @draft) is none
   claim @proposals.size == old @proposals.size + if is_useful { 1 } else { 0 }
   claim identical(self, Game { ..old self, proposals: @proposals })
 
-  if @is_bargaining() and obstacle(@talks(), @draft) is none { @proposals.push(@proposal()) }
+  if @is_bargaining() and @talks().obstacle(@draft) is none { @proposals.push(@proposal()) }
 }
 
 pub fn Game.wed(edit self, is_eloping: Bool) {

@@ -1,6 +1,7 @@
 import random
 import ./contract { Term }
 import ./samples { random_marks, random_package }
+import ./talks { Obstacle }
 
 const fresh = Game { number: 7, stage: :talks }
 
@@ -8,17 +9,17 @@ test "an exchange isn't spent on a draft that she has refused, or on her own off
   var game = fresh
   game.propose()
   game.propose()
-  expect obstacle(game.talks(), game.draft) == Obstacle.already_refused
+  expect game.talks().obstacle(game.draft) == Obstacle.already_refused
   game.draft = game.talks().offer
   game.propose()
-  expect obstacle(game.talks(), game.draft) == Obstacle.already_offered
+  expect game.talks().obstacle(game.draft) == Obstacle.already_offered
   expect game.talks().exchanges_left() == 11
 }
 
 test "a saved game with too many proposals still has twelve exchanges" {
   game = Game { ..fresh, proposals: List.filled(20, fresh.proposal()) }
   expect game.talks().exchanges.size == 12
-  expect obstacle(game.talks(), Contract.all(:brume)) == Obstacle.out_of_time
+  expect game.talks().obstacle(Contract.all(:brume)) == Obstacle.out_of_time
 }
 
 test "the pages turn from the wedding to the album" {

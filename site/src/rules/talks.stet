@@ -56,6 +56,25 @@ pub fn Talks.new(envoy: Envoy) -> Talks {
 
 pub fn Talks.exchanges_left(self) -> Size { max_exchanges - @exchanges.size }
 
+// Why proposing a draft would be no use.
+pub type Obstacle = out_of_time | already_offered | already_refused
+
+pub fn Talks.obstacle(self, draft: Contract) -> Obstacle? {
+  spec was_refused = not @envoy.accepts(draft) and any past in @exchanges { past.proposal == draft }
+  claim (result is none) == (@exchanges.size < 12 and draft != @offer and not was_refused)
+  claim if result == Obstacle.out_of_time { @exchanges.size == 12 }
+  claim if result == Obstacle.already_offered { draft == @offer }
+  claim if result == Obstacle.already_refused { was_refused }
+
+  if @exchanges_left() == 0 { return Obstacle.out_of_time }
+  if draft == @offer { return Obstacle.already_offered }
+  if @exchanges.any(past => past.proposal == draft and not past.reaction.is_yes) {
+    return Obstacle.already_refused
+  }
+
+  none
+}
+
 // A proposal that she accepts becomes her standing offer. One that she refuses gets a counteroffer,
 // which is more generous the closer the islands are. Returns none if the talks are over.
 pub fn Talks.propose(edit self, proposal: Contract, marks: Marks = no_marks) -> Reaction? {
