@@ -117,7 +117,7 @@ These must always hold. The lists above say how far each is proved or tested.
 - The envoy answers twelve proposals at most in a whole game, all by the same priorities.
 - Nothing that you do at an anniversary changes an earlier page, or anything that you signed before.
 - Each dispute cites the clause in force in its year, and has rival readings exactly when that's vague or missing.
-- A signed contract must outlast later versions of the page, and a saved game reopens with the same answers, contract, codicils, events and bond. A save doesn't hold the terms, so the draws and her counteroffers in the twelve exchanges are fixed for good. Keep the tests in `rules/game.tests` that pin them.
+- A signed contract must outlast later versions of the page, and a saved game reopens with the same answers, contract, codicils, events and bond. A save doesn't hold the terms, so the draws and her counteroffers in the twelve exchanges are fixed for good. Keep the tests in `rules/game/saves.tests` that pin them.
 - With nothing marked, she answers exactly as she did before there were marks.
 - A mark never changes her yes or no, her manner or her hint.
 - Marking or releasing never changes an answer that she has already given, or anything that you've signed.
