@@ -10,7 +10,8 @@ import ./marriage { Marriage }
 import ./talks { Talks }
 import ./versions { Versions }
 
-part game/saves
+// This file has the game and what follows from it. Its parts have the moves, and the save formats.
+part game/bargaining, game/settling, game/turning, game/saves
 
 pub type Stage = title | talks | married | album
 pub Stage is Json
@@ -113,173 +114,11 @@ pub fn Game.marriage_under(self, versions: Versions) -> Marriage {
   Marriage(Betrothal(@number), versions, forty_years(@number))
 }
 
-pub fn Game.is_bargaining(self) -> Bool { @stage == :talks or @is_envoy_back }
-
-// Only ask this while there is one, as there is throughout any talks.
-pub fn Game.age_to_settle(self) -> Age { @settlements.size }
-
-// The age that was being bargained over when a proposal was made.
-pub fn Game.age_of_proposal(self, index: Int) -> Age {
-  if @settlements.get(1) is some(settled) and settled.proposals_made <= index { return 2 }
-  if @settlements.get(0) is some(settled) and settled.proposals_made <= index { return 1 }
-  0
-}
-
-// Whether the envoy has heard a proposal since she last arrived.
-pub fn Game.has_proposed_this_visit(self) -> Bool {
-  @proposals.size > (@settlements.last()?.proposals_made else 0)
-}
-
-// Whether her standing offer is still the one that was torn up at the wedding.
-pub fn Game.is_offer_torn_up(self) -> Bool {
-  not @has_signed() and @settlements.first()?.proposals_made == @proposals.size
-}
-
 // The latest version that has been signed.
 pub fn Game.contract(self) -> Contract? {
   claim (result is not none) == @has_signed()
 
   @versions().in_force(2)
-}
-
-pub fn Game.can_sign(self) -> Bool {
-  // Before the wedding or after an elopement, any offer will do, however few exchanges are left.
-  claim if not @has_signed() { result == @is_bargaining() }
-
-  @is_bargaining() and @contract() != @talks().offer
-}
-
-pub fn Game.redraft(edit self, package: Contract) {
-  claim identical(self, Game { ..old self, draft: package })
-
-  @draft = package
-}
-
-// Marks or releases an article. That spends no exchange, and touches no earlier proposal.
-pub fn Game.mark(edit self, topic: Topic, is_firm: Bool) {
-  claim identical(self, Game { ..old self, marks: @marks })
-  claim @marks.has(topic) == (is_firm and old @marks.can_mark(topic))
-  claim every other: Topic { other == topic or @marks.has(other) == old @marks.has(other) }
-
-  @marks.set(topic, is_firm)
-}
-
-// What the envoy would hear, if the player proposed now.
-pub fn Game.proposal(self) -> Proposal { Proposal { package: @draft, marks: @marks } }
-
-pub fn Game.propose(edit self) {
-  // After the wedding, nothing can be proposed until the envoy is sent for.
-  claim if old @stage != :talks and not old @is_envoy_back { identical(self, old self) }
-
-  // An exchange is spent just when that's of some use.
-  spec is_useful = old @is_bargaining() and (old @talks()).obstacle(old @draft) is none
-  claim @proposals.size == old @proposals.size + if is_useful { 1 } else { 0 }
-  claim identical(self, Game { ..old self, proposals: @proposals })
-
-  if @is_bargaining() and @talks().obstacle(@draft) is none { @proposals.push(@proposal()) }
-}
-
-pub fn Game.wed(edit self, is_eloping: Bool) {
-  claim if old @stage != :talks { identical(self, old self) }
-  claim if old @stage == :talks {
-    identical(self, Game { ..old self, stage: :married, settlements: @settlements })
-      and @settlements
-        == [Settlement { proposals_made: @proposals.size, is_signed: not is_eloping }]
-  }
-
-  if @stage != :talks { return }
-  @stage = :married
-  @settlements.push(Settlement { proposals_made: @proposals.size, is_signed: not is_eloping })
-}
-
-pub fn Game.last_page(self) -> Size { leaves.last_place(@marriage().pages.size) }
-
-// The place of the first anniversary that's unsettled. It's past the last page if there's none.
-fn Game.next_anniversary(self) -> Size { leaves.opening_place(@settlements.size) }
-
-pub fn Game.has_anniversary_left(self) -> Bool {
-  if @is_envoy_back { return true }
-  @stage == :married and @settlements.size < 3 and @next_anniversary() <= @last_page()
-}
-
-// Whether what's shown is an unsettled anniversary, or its talks.
-pub fn Game.is_waiting(self) -> Bool {
-  @is_envoy_back or (@has_anniversary_left() and @open_page() == @next_anniversary())
-}
-
-// The page that's shown, where the wedding is 0. A save may name one that can't be reached.
-pub fn Game.open_page(self) -> Size {
-  // No page after an unsettled anniversary is ever shown.
-  claim result <= 7 * @settlements.size
-
-  min(@pages_turned, min(@next_anniversary(), @last_page()))
-}
-
-// Turning past the last page opens the album.
-pub fn Game.turn_page(edit self) {
-  claim if old @is_waiting() { identical(self, old self) }
-  claim if old @stage == :married and not old @is_waiting() {
-    if old @open_page() == old @last_page() {
-      @stage == :album
-    } else {
-      @stage == :married and @pages_turned == old @open_page() + 1
-    }
-  }
-
-  if @stage != :married or @is_waiting() { return }
-  if @open_page() < @last_page() { @pages_turned = @open_page() + 1 } else { @stage = :album }
-}
-
-pub fn Game.turn_back(edit self) {
-  claim identical(self, Game { ..old self, pages_turned: @pages_turned })
-  claim if old @stage == :married { @pages_turned == max(0, old @open_page() - 1) }
-
-  if @stage == :married and @open_page() > 0 { @pages_turned = @open_page() - 1 }
-}
-
-// Any anniversaries that are left are let stand.
-pub fn Game.skip_to_album(edit self) {
-  claim if old @stage == :married { @stage == :album } else { identical(self, old self) }
-  claim old @has_anniversary_left() or @settlements == old @settlements
-
-  if @stage != :married { return }
-  @settle_anniversary(is_signed: false)
-  @settle_anniversary(is_signed: false)
-  @stage = :album
-}
-
-pub fn Game.send_for_envoy(edit self) {
-  spec may_send = old @has_anniversary_left() and not old @is_envoy_back
-  claim may_send or identical(self, old self)
-  claim if may_send {
-    identical(self, Game {
-      ..old self,
-      is_envoy_back: true,
-      draft: old @versions().terms(2),
-      marks: no_marks,
-    })
-  }
-
-  if not @has_anniversary_left() or @is_envoy_back { return }
-  @draft = @contract() else Contract.all(:missing)
-  @marks = no_marks
-  @is_envoy_back = true
-}
-
-// Settles the next anniversary, and shows its page, which another tab may have turned back from.
-pub fn Game.settle_anniversary(edit self, is_signed: Bool) {
-  spec may_settle = old @has_anniversary_left() and (not is_signed or old @can_sign())
-  claim may_settle or identical(self, old self)
-  claim if may_settle {
-    @settlements == old @settlements + [Settlement { proposals_made: @proposals.size, is_signed }]
-      and @proposals == old @proposals
-      and not @is_bargaining()
-  }
-
-  if not @has_anniversary_left() or (is_signed and not @can_sign()) { return }
-  @is_envoy_back = false
-  @pages_turned = @next_anniversary()
-  @settlements.push(Settlement { proposals_made: @proposals.size, is_signed })
 }
 
 // So the claims on Game, that these fields stay as they are, keep the signed contract as it is.
