@@ -135,8 +135,8 @@ test "after any talks, her papers alone are enough to check every answer" {
     played.propose()
   }
 
-  played.wed(false)
-  played.skip_to_album()
+  played.wed(is_signed: true)
+  played.skip_anniversaries()
   tab = open_blank_tab()
   tab.store(:local, "game", json.encode(played))
   tab.visit("/")

@@ -22,9 +22,9 @@ test "a saved game with too many proposals still has twelve exchanges" {
 test "the pages turn from the wedding to the album" {
   var game = fresh
   game.turn_page()
-  game.skip_to_album()
+  game.skip_anniversaries()
   expect game == fresh
-  game.wed(true)
+  game.wed(is_signed: false)
   game.turn_back()
   for _ in 0..20 { game.turn_page() }
   expect game.is_waiting() and game.pages_turned == 7
@@ -37,7 +37,7 @@ test "the pages turn from the wedding to the album" {
 
 fn eloped(number: Number) -> Game {
   var game = Game(number)
-  game.wed(true)
+  game.wed(is_signed: false)
   game
 }
 
@@ -68,10 +68,10 @@ fn make(edit game: Game, move: Move) {
     :redraft(package) => game.redraft(package)
     :mark(topic, is_firm) => game.mark(topic, is_firm)
     :propose => game.propose()
-    :wed(is_eloping) => game.wed(is_eloping)
+    :wed(is_signed) => game.wed(is_signed)
     :turn => game.turn_page()
     :back => game.turn_back()
-    :skip => game.skip_to_album()
+    :skip => game.skip_anniversaries()
   }
 }
 
@@ -91,7 +91,7 @@ test "the offer that was on the table is the contract, whatever is done after th
   }
 
   held = game.talks()
-  game.wed(false)
+  game.wed(is_signed: true)
   lived = game.marriage()
   expect lived.versions == Versions.unamended(held.offer)
   for move in moves {

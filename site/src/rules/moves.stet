@@ -96,14 +96,14 @@ pub fn make(edit saved: Game, seen: Game, move: Move) -> Bool {
     :mark(topic, is_firm) => saved.mark(topic, is_firm)
     :propose => saved.propose()
     :sign if saved.is_envoy_back => saved.settle_anniversary(is_signed: true)
-    :sign => saved.wed(is_eloping: false)
-    :elope => saved.wed(is_eloping: true)
+    :sign => saved.wed(is_signed: true)
+    :elope => saved.wed(is_signed: false)
     :turn_page => saved.turn_page()
     :turn_back => saved.turn_back()
     :send_for_envoy => if seen.is_waiting() { saved.send_for_envoy() }
     :let_stand => if seen.is_waiting() { saved.settle_anniversary(is_signed: false) }
-    :skip_to_album => if not saved.has_anniversary_left() { saved.skip_to_album() }
-    :skip_anniversaries => saved.skip_to_album()
+    :skip_to_album => saved.skip_to_album()
+    :skip_anniversaries => saved.skip_anniversaries()
     :negotiate_again => if saved.stage == :album { saved = Game(saved.number) }
     :leave => saved = no_game
   }

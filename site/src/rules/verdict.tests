@@ -18,7 +18,7 @@ test "in no betrothal do an elopement's stories or its verdict tell of a contrac
   var told = Set<Text>()
   for number in 1..=9999 {
     var eloped = Game(number)
-    eloped.wed(is_eloping: true)
+    eloped.wed(is_signed: false)
     life = eloped.marriage()
     her = Betrothal(number).queen
     (mood, ending) = (her.mood_at(life.favor(her)), life.ending())

@@ -1,7 +1,8 @@
 // Settling the wedding and each anniversary for good, with a signing or without one.
 part of game
 
-// Only ask this while there is one, as there is throughout any talks.
+// The first age that's unsettled, which is the one that any talks are about. Once all three are
+// settled there's no such age, and this panics.
 pub fn Game.age_to_settle(self) -> Age { @settlements.size }
 
 pub fn Game.can_sign(self) -> Bool {
@@ -11,17 +12,17 @@ pub fn Game.can_sign(self) -> Bool {
   @is_bargaining() and @contract() != @talks().offer
 }
 
-pub fn Game.wed(edit self, is_eloping: Bool) {
+// A wedding at which nothing is signed is an elopement.
+pub fn Game.wed(edit self, is_signed: Bool) {
   claim if old @stage != :talks { identical(self, old self) }
   claim if old @stage == :talks {
     identical(self, Game { ..old self, stage: :married, settlements: @settlements })
-      and @settlements
-        == [Settlement { proposals_made: @proposals.size, is_signed: not is_eloping }]
+      and @settlements == [Settlement { proposals_made: @proposals.size, is_signed }]
   }
 
   if @stage != :talks { return }
   @stage = :married
-  @settlements.push(Settlement { proposals_made: @proposals.size, is_signed: not is_eloping })
+  @settlements.push(Settlement { proposals_made: @proposals.size, is_signed })
 }
 
 // The place of the first anniversary that's unsettled. It's past the last page if there's none.

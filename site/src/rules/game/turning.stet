@@ -38,12 +38,19 @@ pub fn Game.turn_back(edit self) {
   if @stage == :married and @open_page() > 0 { @pages_turned = @open_page() - 1 }
 }
 
-// Any anniversaries that are left are let stand.
+// This gives up nothing, so it waits until no anniversary is left.
 pub fn Game.skip_to_album(edit self) {
+  if not @has_anniversary_left() { @skip_anniversaries() }
+}
+
+// Lets stand any anniversaries that are left, and opens the album.
+pub fn Game.skip_anniversaries(edit self) {
   claim if old @stage == :married { @stage == :album } else { identical(self, old self) }
   claim old @has_anniversary_left() or @settlements == old @settlements
 
   if @stage != :married { return }
+
+  // A marriage has two anniversaries at most, and settling does nothing once none is left.
   @settle_anniversary(is_signed: false)
   @settle_anniversary(is_signed: false)
   @stage = :album
