@@ -125,7 +125,7 @@ test "whatever another tab does, a dialog keeps its words, and a yes is to those
     [:mark(:rain, true)],
     [:redraft(Contract.all(:larkmoor))],
     [:redraft(Contract.all(:larkmoor)), :propose],
-    [:redraft(asked_about.contract() else Contract.all(:brume)), :propose],
+    [:redraft(asked_about.versions().latest() else Contract.all(:brume)), :propose],
     [:sign],
     [:elope],
     [:let_stand],
@@ -148,7 +148,7 @@ test "whatever another tab does, a dialog keeps its words, and a yes is to those
   expect tab.is_visible(not_done) == has_moved_on and (kept == json.encode(newer)) == has_moved_on
   expect tab.texts(css("main")) == open_tab("/").texts(css("main"))
   if yes == ["Sign and seal"] and not has_moved_on {
-    signed = json.decode<Game>(kept).contract() else panic("nothing was signed")
+    signed = json.decode<Game>(kept).versions().latest() else panic("nothing was signed")
     expect Topic.all.map(topic => clause(signed, topic) else "(Left out.)") == clauses
   }
 }

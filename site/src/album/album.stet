@@ -64,7 +64,7 @@ view Version(age: Age) {
   terms = play.versions.terms(age)
 
   <section class="paper contract">
-    if play.versions.before(age) is none {
+    if play.versions.is_first_contract(age) {
       if age > 0 { <h2>"The Contract of Year {opening_year(age)}"</h2> }
       <Deed terms={terms}/>
     } else {

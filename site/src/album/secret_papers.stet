@@ -102,7 +102,7 @@ view Signings() {
 }
 
 fn version_row(age: Age) -> VersionRow {
-  kind = if play.versions.before(age) is none { "Contract" } else { "Codicil" }
+  kind = if play.versions.is_first_contract(age) { "Contract" } else { "Codicil" }
   title = if age == 0 { "Wedding contract" } else { "{kind} of year {opening_year(age)}" }
   VersionRow { age, title, cost: play.parties.envoy.cost(play.versions.terms(age)) }
 }

@@ -83,7 +83,7 @@ view Choice(topic: Topic, term: Term) {
       checked={play.draft.term(topic) == term}
       on.change={play.make(:redraft(play.draft.amended(topic, term)))}
     />
-    <span class.in-force={play.versions.in_force(2)?.term(topic) == term}>{gist(topic, term)}</span>
+    <span class.in-force={play.versions.latest()?.term(topic) == term}>{gist(topic, term)}</span>
     if play.talks.offer.term(topic) == term {
       <i class="seal" role="img" aria-label="her offer"></i>
     }

@@ -20,7 +20,7 @@ fn close() { @occasion = none }
 pub view Signing() {
   Occasion { seen, mood } = @occasion else return
   offer = seen.talks().offer
-  changed = offer.differences(seen.contract() else offer)
+  changed = offer.differences(seen.versions().latest() else offer)
 
   <dialog.Dialog class="paper" aria-label="Sign the contract" on.close={close()}>
     // If the focus began on a button, a short window would open scrolled down to it.

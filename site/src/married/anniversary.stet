@@ -38,7 +38,7 @@ table festivities(age: Age) -> Str {
 
 fn decision(age: Age) -> Text {
   if play.versions.signed[age] is none { return "You let things stand." }
-  if play.versions.before(age) is none {
+  if play.versions.is_first_contract(age) {
     return "You signed a first contract, {opening_year(age)} years late. A drawer is found for it."
   }
 
@@ -58,7 +58,7 @@ view Choice() {
 fn prospects() -> Text {
   left = play.talks.exchanges_left()
   if left > 0 { return "{left.with_noun("exchange", "exchanges")} left" }
-  if play.shown.contract() == play.talks.offer {
+  if play.shown.is_offer_in_force() {
     "No exchanges are left, and her offer is already in force."
   } else {
     "No exchanges are left, but her offer can still be signed."

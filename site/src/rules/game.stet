@@ -95,6 +95,8 @@ pub fn Game.signed_in(self, age: Age) -> Contract? {
 }
 
 pub fn Game.versions(self) -> Versions {
+  claim (result.latest() is not none) == @has_signed()
+
   Versions { signed: [@signed_in(0), @signed_in(1), @signed_in(2)] }
 }
 
@@ -112,13 +114,6 @@ pub fn Game.marriage_under(self, versions: Versions) -> Marriage {
   claim result == Marriage(Betrothal(@number), versions, forty_years(@number))
 
   Marriage(Betrothal(@number), versions, forty_years(@number))
-}
-
-// The latest version that has been signed.
-pub fn Game.contract(self) -> Contract? {
-  claim (result is not none) == @has_signed()
-
-  @versions().in_force(2)
 }
 
 // So the claims on Game, that these fields stay as they are, keep the signed contract as it is.

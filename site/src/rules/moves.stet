@@ -50,7 +50,7 @@ pub fn make(edit saved: Game, seen: Game, move: Move) -> Bool {
   claim every age: Age {
     if saved.signed_in(age) returns deed {
       if has_signed and age == was.settlements.size {
-        deed == seen.talks().offer and deed != was.contract()
+        deed == seen.talks().offer and deed != was.versions().latest()
       } else {
         deed is none or deed == was.signed_in(age)
       }

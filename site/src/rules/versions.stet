@@ -25,6 +25,13 @@ pub fn Versions.in_force(self, age: Age) -> Contract? {
   @signed[0]
 }
 
+// The contract that's in force now, and that will stay so unless another is signed.
+pub fn Versions.latest(self) -> Contract? {
+  claim result == @signed.filter_map(it => it).last()
+
+  @in_force(all_ages.size - 1)
+}
+
 // With no contract, life goes on as if all six articles had been left out.
 pub fn Versions.terms(self, age: Age) -> Contract {
   claim if @in_force(age) is some(contract) {
@@ -40,6 +47,13 @@ pub fn Versions.ages_signed(self) -> List<Age> { all_ages.filter(age => @signed[
 
 // When the contract was first signed. After an elopement that's late, or never.
 pub fn Versions.first_signed(self) -> Age? { all_ages.first_where(age => @signed[age] is not none) }
+
+// Whether what was signed as this age opened is a contract, and not a codicil to an earlier one.
+pub fn Versions.is_first_contract(self, age: Age) -> Bool {
+  claim result == (@signed[age] is not none and @before(age) is none)
+
+  @first_signed() == age
+}
 
 // The contract that was in force until this age opened.
 pub fn Versions.before(self, age: Age) -> Contract? {

@@ -40,13 +40,13 @@ pub fn Game.send_for_envoy(edit self) {
     identical(self, Game {
       ..old self,
       is_envoy_back: true,
-      draft: old @versions().terms(2),
+      draft: old @versions().terms(@age_to_settle()),
       marks: no_marks,
     })
   }
 
   if not @has_anniversary_left() or @is_envoy_back { return }
-  @draft = @contract() else Contract.all(:missing)
+  @draft = @versions().latest() else Contract.all(:missing)
   @marks = no_marks
   @is_envoy_back = true
 }

@@ -5,11 +5,14 @@ part of game
 // settled there's no such age, and this panics.
 pub fn Game.age_to_settle(self) -> Age { @settlements.size }
 
+// If her standing offer is the contract in force, there's nothing to sign.
+pub fn Game.is_offer_in_force(self) -> Bool { @versions().latest() == @talks().offer }
+
 pub fn Game.can_sign(self) -> Bool {
   // Before the wedding or after an elopement, any offer will do, however few exchanges are left.
   claim if not @has_signed() { result == @is_bargaining() }
 
-  @is_bargaining() and @contract() != @talks().offer
+  @is_bargaining() and not @is_offer_in_force()
 }
 
 // A wedding at which nothing is signed is an elopement.
