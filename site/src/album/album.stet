@@ -85,10 +85,10 @@ view Photographs() {
             <Photograph leaf={leaf} year={opening_year(age)}/>
             <Anniversary age={age}/>
           }
-          :event(told) => {
-            <Photograph leaf={leaf} year={told.dispute.event.year}/>
-            <Story told={told}/>
-            <p class="caption eyebrow">"The bond stood at {told.bond}"</p>
+          :event(episode) => {
+            <Photograph leaf={leaf} year={episode.dispute.event.year}/>
+            <Story episode={episode}/>
+            <p class="caption eyebrow">"The bond stood at {episode.bond}"</p>
           }
         }
       </div>
@@ -109,6 +109,6 @@ view FinalLedger() {
     <p>
       "The clerks total what each article did to the bond, rule two lines under it, and go home."
     </p>
-    <Ledger pages={play.life.pages}/>
+    <Ledger episodes={play.life.episodes}/>
   </section>
 }

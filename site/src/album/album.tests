@@ -60,7 +60,7 @@ test "each betrothal's album has its own events and dashed line, and leads back 
   expect tab.texts(css(".story header + p")) == events.map(it => it.incident.trouble)
 
   parties = Betrothal(number)
-  best = Marriage(parties, Versions.unamended(parties.best_bargain), events).pages
+  best = Marriage(parties, Versions.unamended(parties.best_bargain), events).episodes
   points = best.map(it => "{it.dispute.event.year * 13},{100 - it.bond}").join(" ")
   expect tab.attribute(css(".rival"), "points") == "0,40 {points}"
 

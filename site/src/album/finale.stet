@@ -39,7 +39,7 @@ pub view Finale() {
       </footer>
     </section>
     <figure>
-      <BondChart pages={play.life.pages} rival={play.best_life.pages}/>
+      <BondChart episodes={play.life.episodes} rival={play.best_life.episodes}/>
       <figcaption>
         if play.parties.is_best_throughout(play.versions) {
           "You found the best bargain for your Queen that could be had in plain words."
@@ -69,10 +69,10 @@ fn negotiate_again() {
 }
 
 view Tally() {
-  live quarrels = play.life.pages.count(told => told.temper.is_quarrel)
+  live quarrels = play.life.episodes.count(episode => episode.temper.is_quarrel)
 
   <dl class="tally">
-    <div><dt>"Accommodations"</dt><dd>"{play.life.pages.size - @quarrels}"</dd></div>
+    <div><dt>"Accommodations"</dt><dd>"{play.life.episodes.size - @quarrels}"</dd></div>
     <div><dt>"Quarrels"</dt><dd>"{@quarrels}"</dd></div>
     <div><dt>"Final bond"</dt><dd>"{play.life.bond()}"</dd></div>
   </dl>

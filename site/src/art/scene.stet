@@ -2,7 +2,7 @@
 import ../rules/contract { Contract, Term, Topic }
 import ../rules/incident { Way, Weather }
 import ../rules/leaves { Leaf }
-import ../rules/marriage { Ending, Page }
+import ../rules/marriage { Ending, Episode }
 import ../rules/versions { Versions }
 
 // How far each island's middle is from the middle of the picture, once they've docked.
@@ -43,7 +43,7 @@ pub fn of_leaf(versions: Versions, leaf: Leaf) -> Scene {
   match leaf {
     :wedding => of_wedding(versions.terms(0))
     :anniversary(age) => of_anniversary(versions.terms(age))
-    :event(told) => of_page(versions, told)
+    :event(episode) => of_episode(versions, episode)
   }
 }
 
@@ -56,12 +56,12 @@ pub fn of_anniversary(terms: Contract) -> Scene {
 }
 
 // The clause in dispute is drawn as it was settled.
-fn of_page(versions: Versions, told: Page) -> Scene {
-  signed = versions.terms(told.dispute.event.age())
+fn of_episode(versions: Versions, episode: Episode) -> Scene {
+  signed = versions.terms(episode.dispute.event.age())
   Scene {
-    terms: without_rain(signed).amended(told.dispute.topic(), as_term(told.dispute.way)),
-    weather: told.dispute.event.incident.weather,
-    couple: if told.temper.is_quarrel { :apart } else { :together },
+    terms: without_rain(signed).amended(episode.dispute.topic(), as_term(episode.dispute.way)),
+    weather: episode.dispute.event.incident.weather,
+    couple: if episode.temper.is_quarrel { :apart } else { :together },
   }
 }
 

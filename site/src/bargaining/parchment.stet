@@ -47,7 +47,7 @@ view Article(topic: Topic) {
       <h3><span><TopicIcon topic={topic}/></span>{topic.title}</h3>
       <Pips who="The Queen" weight={play.parties.queen.stakes.weight(topic)}/>
       if play.is_envoy_back {
-        so_far = play.life.pages_before(play.shown.age_to_settle())
+        so_far = play.life.episodes_before(play.shown.age_to_settle())
         <p class="figure">"Ledger " <Figure change={net_change(so_far, topic)}/></p>
       }
     </div>

@@ -19,7 +19,7 @@ pub view Anniversary(age: Age) {
     </p>
     if play.is_waiting { <Choice/> } else { <p class="decision">{decision(age)}</p> }
     <Ledger
-      pages={play.life.pages_before(age)}
+      episodes={play.life.episodes_before(age)}
       terms={play.versions.in_force(age)}
       earlier={play.versions.before(age)}
     />

@@ -1,10 +1,10 @@
 // The bond between the islands, year by year.
 import ../rules/almanac { last_year }
-import ../rules/marriage { Page, wedding_bond }
+import ../rules/marriage { Episode, wedding_bond }
 
 // `rival` is another marriage to compare with, which is drawn as a dashed line.
-pub view BondChart(pages: [Page], rival: [Page] = []) {
-  live bond = pages.last()?.bond else wedding_bond
+pub view BondChart(episodes: [Episode], rival: [Episode] = []) {
+  live bond = episodes.last()?.bond else wedding_bond
 
   <svg
     class="chart"
@@ -23,15 +23,15 @@ pub view BondChart(pages: [Page], rival: [Page] = []) {
     }
     <text class="warning-label" x="4" y="95">"the islands undock"</text>
     if not rival.is_empty() { <polyline class="rival" points={points(rival)}/> }
-    <polyline class="bond" points={points(pages)}/>
+    <polyline class="bond" points={points(episodes)}/>
     <circle class="wedding" cy={y(wedding_bond)} r="4"/>
-    for i, told in pages key i {
+    for i, episode in episodes key i {
       <circle
-        class.quarrel={told.temper.is_quarrel}
-        cx={x(told.dispute.event.year)}
-        cy={y(told.bond)}
+        class.quarrel={episode.temper.is_quarrel}
+        cx={x(episode.dispute.event.year)}
+        cy={y(episode.bond)}
         r="4"
-        data-tip="{told.dispute.event.incident.title}: {told.bond}"
+        data-tip="{episode.dispute.event.incident.title}: {episode.bond}"
       />
     }
   </svg>
@@ -41,8 +41,8 @@ fn x(year: Int) -> Int { year * 13 }
 
 fn y(bond: Int) -> Int { 100 - bond }
 
-fn points(pages: [Page]) -> Text {
+fn points(episodes: [Episode]) -> Text {
   var line = "0,{y(wedding_bond)}"
-  for told in pages { line += " {x(told.dispute.event.year)},{y(told.bond)}" }
+  for episode in episodes { line += " {x(episode.dispute.event.year)},{y(episode.bond)}" }
   line
 }

@@ -2,14 +2,14 @@
 import fields
 import extra/data_table
 import ../rules/contract { Contract, Topic }
-import ../rules/marriage { Page, net_change }
+import ../rules/marriage { Episode, net_change }
 import ../rules/wording { gist }
 
 pub data Entry { article: Int, title: Text, change: Int }
 pub Entry is fields.Fields
 
 // `terms` are shown beside the figures, along with any in `earlier` that they replaced.
-pub view Ledger(pages: [Page], terms: Contract? = none, earlier: Contract? = none) {
+pub view Ledger(episodes: [Episode], terms: Contract? = none, earlier: Contract? = none) {
   live columns = [
     data_table.column("title", "Article", sortable: false),
     data_table.column("terms", "In force", has_data: false),
@@ -18,7 +18,7 @@ pub view Ledger(pages: [Page], terms: Contract? = none, earlier: Contract? = non
   live entries = Topic.all.map(topic => Entry {
     article: Int(topic),
     title: topic.title,
-    change: net_change(pages, topic),
+    change: net_change(episodes, topic),
   })
 
   live table = data_table.table(@entries, entry => "{entry.article}", @columns)

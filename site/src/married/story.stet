@@ -1,15 +1,15 @@
-// One page of married life: what happened, what the contract said, and what came of it.
+// One episode of married life: what happened, what the contract said, and what came of it.
 import ../play
 import ../rules/almanac { opening_year }
 import ../rules/dispute { Dispute }
 import ../rules/incident { Way }
-import ../rules/marriage { Page }
+import ../rules/marriage { Episode }
 import ../rules/temper { Temper }
 
-pub view Story(told: Page) {
-  dispute = told.dispute
+pub view Story(episode: Episode) {
+  dispute = episode.dispute
 
-  <article class="story" class.quarrel={told.temper.is_quarrel}>
+  <article class="story" class.quarrel={episode.temper.is_quarrel}>
     <header>
       <p class="eyebrow">"Year {dispute.event.year}"</p>
       <h2>{dispute.event.incident.title}</h2>
@@ -24,8 +24,8 @@ pub view Story(told: Page) {
     }
     <p class="outcome">{dispute.outcome()}</p>
     <footer>
-      <b class="stamp">{stamp(told)}</b>
-      <small>{moral(told.temper, dispute.way)}</small>
+      <b class="stamp">{stamp(episode)}</b>
+      <small>{moral(episode.temper, dispute.way)}</small>
     </footer>
   </article>
 }
@@ -57,9 +57,13 @@ view Citation(dispute: Dispute) {
   </figure>
 }
 
-fn stamp(told: Page) -> Text {
-  if told.temper.is_quarrel { return "Quarrel −{-told.change}" }
-  if told.change == 0 { "Accommodation: the bond is full" } else { "Accommodation +{told.change}" }
+fn stamp(episode: Episode) -> Text {
+  if episode.temper.is_quarrel { return "Quarrel −{-episode.change}" }
+  if episode.change == 0 {
+    "Accommodation: the bond is full"
+  } else {
+    "Accommodation +{episode.change}"
+  }
 }
 
 table moral(temper: Temper, way: Way) -> Str {

@@ -10,23 +10,23 @@ import ../steps {
 with test_tabs
 
 // The moral has to name the right realm.
-fn expected_moral(told: Page) -> Text {
-  if told.dispute.way == :even {
-    if told.dispute.term == :even { return "Fair shares leave nothing to resent." }
+fn expected_moral(episode: Episode) -> Text {
+  if episode.dispute.way == :even {
+    if episode.dispute.term == :even { return "Fair shares leave nothing to resent." }
     return "There was goodwill enough to meet halfway."
   }
 
-  (winner, loser) = if told.dispute.way == :larkmoor {
+  (winner, loser) = if episode.dispute.way == :larkmoor {
     ("Larkmoor", "Brume")
   } else {
     ("Brume", "Larkmoor")
   }
 
-  if told.dispute.readings is not none {
+  if episode.dispute.readings is not none {
     return "{winner} forces its reading. {loser} will remember."
   }
 
-  if told.change < 0 { return "The words are plain, and {loser} resents them." }
+  if episode.change < 0 { return "The words are plain, and {loser} resents them." }
   "{loser} keeps its word with good grace."
 }
 
@@ -37,25 +37,25 @@ test "every story in the album shows what the rules worked out" {
     [:vague, :brume, :missing, :larkmoor, :even, :brume],
   )
   tab = open_album(terms)
-  pages = Game(7).marriage_under(Versions.unamended(Contract { terms })).pages
-  argued = pages.filter_map(it => it.dispute.readings)
-  expect tab.texts(css("blockquote")) == pages.filter_map(it => it.dispute.citation)
+  episodes = Game(7).marriage_under(Versions.unamended(Contract { terms })).episodes
+  argued = episodes.filter_map(it => it.dispute.readings)
+  expect tab.texts(css("blockquote")) == episodes.filter_map(it => it.dispute.citation)
   expect tab.texts(css(".readings .term-larkmoor"))
     == argued.map(it => "Larkmoor’s reading {it.larkmoor}")
   expect tab.texts(css(".readings .term-brume")) == argued.map(it => "Brume’s reading {it.brume}")
-  expect tab.texts(css(".outcome")) == pages.map(it => Text(it.dispute.outcome()))
-  expect tab.texts(css(".story footer small")) == pages.map(expected_moral)
+  expect tab.texts(css(".outcome")) == episodes.map(it => Text(it.dispute.outcome()))
+  expect tab.texts(css(".story footer small")) == episodes.map(expected_moral)
 }
 
 test "an accommodation that adds nothing says that the bond is full" {
   set_time_limit(120s)
   tab = open_wedding([:even, :even, :even, :even, :even, :brume])
   var years = List<Text>(), stamps = List<Text>()
-  for page in 0..18 {
+  for index in 0..18 {
     turn_pages(tab, 1)
     years.append(tab.texts(css(".story .eyebrow")))
     stamps.append(tab.texts(css(".stamp")))
-    expect tab.is_visible("The bond stands at 100") == (page >= 13)
+    expect tab.is_visible("The bond stands at 100") == (index >= 13)
     expect not tab.screen().contains("+0")
   }
 

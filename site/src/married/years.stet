@@ -14,7 +14,7 @@ pub view Years() {
   live leaf = leaves.at(play.life, play.pages_turned)
   live shown = scene.of_leaf(play.versions, @leaf)
   live events_told = leaves.events_by(play.pages_turned)
-  live bond = play.life.pages.get(@events_told - 1)?.bond else wedding_bond
+  live bond = play.life.episodes.get(@events_told - 1)?.bond else wedding_bond
 
   <main>
     <div class="window"><Sky shown={@shown} label="The married islands"/></div>
@@ -23,14 +23,14 @@ pub view Years() {
         match @leaf {
           :wedding => <Wedding/>
           :anniversary(age) => <Anniversary age={age}/>
-          :event(told) => <Story told={told}/>
+          :event(episode) => <Story episode={episode}/>
         }
       </div>
     </div>
     <Controls/>
     <section>
       <h3 class="eyebrow">"The bond stands at {@bond}"</h3>
-      <BondChart pages={play.life.pages[..@events_told]}/>
+      <BondChart episodes={play.life.episodes[..@events_told]}/>
     </section>
   </main>
 }

@@ -110,7 +110,7 @@ pub fn Game.marriage(self) -> Marriage {
 pub fn Game.marriage_under(self, versions: Versions) -> Marriage {
   // Whatever is signed, it meets this betrothal's own weather and its own two realms.
   claim result.versions == versions
-  claim every i, page in result.pages { page.dispute.event == forty_years(@number)[i] }
+  claim every i, episode in result.episodes { episode.dispute.event == forty_years(@number)[i] }
   claim result == Marriage(Betrothal(@number), versions, forty_years(@number))
 
   Marriage(Betrothal(@number), versions, forty_years(@number))

@@ -44,7 +44,7 @@ fn eloped(number: Number) -> Game {
 // No elopement undocks by the sixth event, so there's no such game for year 13.
 test "an undocking on the eve of year 26 leaves no anniversary to settle" {
   var game = eloped(1)
-  while game.marriage().pages.size != 12 { game = eloped(game.number + 1) }
+  while game.marriage().episodes.size != 12 { game = eloped(game.number + 1) }
   game.settle_anniversary(is_signed: false)
   for _ in 0..6 { game.turn_page() }
   expect game.stage == :married and not game.has_anniversary_left()
@@ -58,7 +58,7 @@ test "after an elopement, even a contract that leaves everything out can be sign
   game.propose()
   game.settle_anniversary(is_signed: true)
   expect game.versions().signed == [none, Contract.all(:missing), none]
-  expect game.marriage().pages.all(page => page.dispute.codicil is none)
+  expect game.marriage().episodes.all(episode => episode.dispute.codicil is none)
 }
 
 type Move = redraft(Contract) | mark(Topic, Bool) | propose | wed(Bool) | turn | back | skip

@@ -1,17 +1,17 @@
 // The order in which a marriage is read. Each age has an opening page, which is the wedding or an
 // anniversary, and then a page for each of its events. The wedding's place is 0.
 import ./almanac { Age }
-import ./marriage { Marriage, Page }
+import ./marriage { Marriage, Episode }
 
 const events_in_an_age = 6
 const pages_in_an_age = events_in_an_age + 1
 
-pub type Leaf = wedding | anniversary(Age) | event(Page)
+pub type Leaf = wedding | anniversary(Age) | event(Episode)
 
 pub fn at(life: Marriage, place: Size) -> Leaf {
   if place == 0 { return :wedding }
   if place % pages_in_an_age == 0 { return :anniversary(place / pages_in_an_age) }
-  :event(life.pages[events_by(place) - 1])
+  :event(life.episodes[events_by(place) - 1])
 }
 
 pub fn opening_place(age: Int) -> Int { age * pages_in_an_age }

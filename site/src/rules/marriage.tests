@@ -13,31 +13,33 @@ fn wed(signed: Contract) -> Marriage {
 test "a clause that was traded away rankles only where the loser cares" {
   marriage = wed(bargain)
   bonds = [62, 64, 66, 61, 63, 65, 67, 63, 65, 67, 69, 65, 59, 54, 56, 58, 60, 62]
-  expect marriage.pages.map(page => Int(page.bond)) == bonds
-  quarrels = marriage.pages.filter(page => page.temper == :resentful)
-  expect quarrels.map(page => page.dispute.topic()) == [:shadow, :shadow, :rain, :shadow, :rain]
+  expect marriage.episodes.map(episode => Int(episode.bond)) == bonds
+  quarrels = marriage.episodes.filter(episode => episode.temper == :resentful)
+  expect quarrels.map(episode => episode.dispute.topic())
+    == [:shadow, :shadow, :rain, :shadow, :rain]
   expect marriage.ending() == :weathered and marriage.years() == 40
 }
 
 test "quarrels over vague words grow worse, and the realms win them by turns" {
-  quarrels = wed(bargain.amended(:shadow, :vague)).pages.filter(page => page.temper == :bitter)
-  expect quarrels.map(page => page.change) == [-9, -9, -11]
-  expect quarrels.map(page => page.dispute.way) == [:larkmoor, :brume, :larkmoor]
+  quarrels =
+    wed(bargain.amended(:shadow, :vague)).episodes.filter(episode => episode.temper == :bitter)
+  expect quarrels.map(episode => episode.change) == [-9, -9, -11]
+  expect quarrels.map(episode => episode.dispute.way) == [:larkmoor, :brume, :larkmoor]
 }
 
 test "no two events of a marriage have the same readings" {
-  argued = wed(Contract.all(:vague)).pages.filter_map(page => page.dispute.readings)
+  argued = wed(Contract.all(:vague)).episodes.filter_map(episode => episode.dispute.readings)
   expect Set.of(argued).size == 18
 }
 
 test "vague words on a small matter are read generously" {
-  page = wed(bargain.amended(:altitude, :vague)).pages[0]
-  expect page.temper == :generous and page.dispute.way == :even and page.bond == 63
+  episode = wed(bargain.amended(:altitude, :vague)).episodes[0]
+  expect episode.temper == :generous and episode.dispute.way == :even and episode.bond == 63
 }
 
 test "with no contract at all, the islands undock" {
   marriage = wed(Contract.all(:missing))
-  expect marriage.pages.map(page => page.change) == [-8, -6, -8, -11, -8, -7, -8, -4]
+  expect marriage.episodes.map(episode => episode.change) == [-8, -6, -8, -11, -8, -7, -8, -4]
   expect marriage.ending() == :undocked and marriage.years() == 16
 }
 
@@ -59,14 +61,14 @@ test "in the first sixty betrothals, the best plain bargain doesn't even go cold
 
 test "the changes add up to the bond" (signed: Contract) {
   marriage = wed(signed)
-  expect 60 + marriage.pages.sum(page => page.change) == marriage.bond()
-  expect 60 + Topic.all.sum(topic => net_change(marriage.pages, topic)) == marriage.bond()
+  expect 60 + marriage.episodes.sum(episode => episode.change) == marriage.bond()
+  expect 60 + Topic.all.sum(topic => net_change(marriage.episodes, topic)) == marriage.bond()
 }
 
 test "the ending follows the final bond" {
   marriage = wed(bargain)
   endings = [0, 1, 39, 40, 69, 70].map(
-    bond => Marriage { ..marriage, pages: [Page { ..marriage.pages[0], bond }] }.ending()
+    bond => Marriage { ..marriage, episodes: [Episode { ..marriage.episodes[0], bond }] }.ending()
   )
   expect endings == [:undocked, :cold, :cold, :weathered, :weathered, :golden]
 }
@@ -130,7 +132,8 @@ fn plain_model(parties: Betrothal, signed: [Contract?; 3], events: [Event]) -> L
 
 fn expect_as_modeled(number: Number, versions: Versions) {
   (parties, events) = (Betrothal(number), forty_years(number))
-  told = Marriage(parties, versions, events).pages.map(page => (Int(page.bond), page.dispute.way))
+  told = Marriage(parties, versions, events).episodes
+    .map(episode => (Int(episode.bond), episode.dispute.way))
   expect told == plain_model(parties, versions.signed, events)
 }
 

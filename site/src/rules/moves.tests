@@ -26,8 +26,8 @@ fn random_move(edit rng: Rng) -> Move {
 }
 
 fn expect_true_citations(game: Game, signatures: [Signature]) {
-  for page in game.marriage().pages {
-    (dispute, topic) = (page.dispute, page.dispute.topic())
+  for episode in game.marriage().episodes {
+    (dispute, topic) = (episode.dispute, episode.dispute.topic())
     var terms = Contract.all(:missing), codicil_year: Int? = none
     for i, signed in signatures {
       if signed.year > dispute.event.year { break }
@@ -73,8 +73,8 @@ fn play_at_random(number: Number) -> Int {
 
     expect game.versions().signed.filter_map(it => it) == signatures.map(it => it.terms)
     expect_true_citations(game, signatures)
-    earlier = was.marriage().pages.filter(page => page.dispute.event.year < year)
-    expect game.marriage().pages[..earlier.size] == earlier
+    earlier = was.marriage().episodes.filter(episode => episode.dispute.event.year < year)
+    expect game.marriage().episodes[..earlier.size] == earlier
   }
 
   expect game.settlements.size == game.marriage().last_age() + 1

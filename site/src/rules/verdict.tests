@@ -23,10 +23,10 @@ test "in no betrothal do an elopement's stories or its verdict tell of a contrac
     her = Betrothal(number).queen
     (mood, ending) = (her.mood_at(life.favor(her)), life.ending())
     told.add("{title(ending)} {closing(ending)} {epitaph(mood, ending)}")
-    for page in life.pages {
-      incident = page.dispute.event.incident
-      argued = page.dispute.readings else panic("an elopement's dispute has no readings")
-      told.add("{incident.title} {incident.trouble} {page.dispute.outcome()}")
+    for episode in life.episodes {
+      incident = episode.dispute.event.incident
+      argued = episode.dispute.readings else panic("an elopement's dispute has no readings")
+      told.add("{incident.title} {incident.trouble} {episode.dispute.outcome()}")
       told.add("{argued.larkmoor} {argued.brume}")
     }
   }

@@ -98,8 +98,8 @@ test "every number keeps its answers, its hints, and the bond under what was sig
 
     events = forty_years(number)
     for terms in [held.offer, Contract.all(:missing)] {
-      for page in Marriage(parties, Versions.unamended(terms), events).pages {
-        mix(edit bonds, page.bond)
+      for episode in Marriage(parties, Versions.unamended(terms), events).episodes {
+        mix(edit bonds, episode.bond)
       }
     }
   }

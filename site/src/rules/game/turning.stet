@@ -1,7 +1,7 @@
 // Turning the pages of the marriage, from the wedding to the album.
 part of game
 
-pub fn Game.last_page(self) -> Size { leaves.last_place(@marriage().pages.size) }
+pub fn Game.last_page(self) -> Size { leaves.last_place(@marriage().episodes.size) }
 
 // The page that's shown, where the wedding is 0. A save may name one that can't be reached.
 pub fn Game.open_page(self) -> Size {
