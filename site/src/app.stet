@@ -45,7 +45,7 @@ claim never uses Storage.set except [play.make_and_save]
 
 view Page() {
   task start_each_page_at_its_top {
-    restart on play.stage, play.is_envoy_back, play.pages_turned
+    restart on play.stage, play.is_envoy_back, play.open_page
 
     Window.scroll_to("top")
   }
@@ -77,7 +77,7 @@ view Frame(children: view()) {
 }
 
 fn leave() {
-  asked_about = play.shown
+  asked_about = play.game
   detail = if asked_about.has_signed() {
     "Its talks, its contract and its album will be lost."
   } else {

@@ -150,7 +150,7 @@ fn expect_fits_from_the_top(tab: BrowserTab) {
   expect not tab.overflows_horizontally(css("html")) and tab.bounding_box(css("h1")).y >= 0.0
 
   // Nothing pushes a sheet, or what's written on it, into its right margin.
-  for box in tab.bounding_boxes(css(".paper, .leaf")) { expect box.x + box.width <= 321.0 - box.x }
+  for box in tab.bounding_boxes(css(".paper, .page")) { expect box.x + box.width <= 321.0 - box.x }
 }
 
 test "in a short window, every screen and every dialog opens at its top" {
@@ -278,8 +278,8 @@ fn expect_the_undocking(tab: BrowserTab) {
 test "an elopement has words of its own, from the wedding to the keepsakes" {
   tab = open_talks()
   elope(tab)
-  expect tab.has_text(css(".leaf"), "There is no contract")
-  expect not tab.has_text(css(".leaf"), "drawer") and tab.count(css(".deed")) == 0
+  expect tab.has_text(css(".page"), "There is no contract")
+  expect not tab.has_text(css(".page"), "drawer") and tab.count(css(".deed")) == 0
 
   tab.click("Turn the page")
   expect_the_first_quarrel(tab)
@@ -306,7 +306,7 @@ test "a contract that leaves out all six articles is still told as a contract" {
   propose(tab, [Term.missing; 6])
   expect tab.texts(css(".verdict")) == ["Accepted gladly"]
   for step in ["Sign her offer", "Sign and seal"] { tab.click(step) }
-  expect tab.has_text(css(".leaf"), "The contract goes in a drawer")
+  expect tab.has_text(css(".page"), "The contract goes in a drawer")
   expect tab.texts(css(".deed dd")) == ["(Left out.)"; 6]
 
   tab.click("Turn the page")

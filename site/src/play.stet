@@ -10,29 +10,29 @@ import ./rules/versions { Versions }
 
 live saved = storage.slot("game", no_game)
 
-pub live shown = @saved.value
-pub live number = @shown.number
-pub live stage = @shown.stage
-pub live draft = @shown.draft
-pub live marks = @shown.marks
+pub live game = @saved.value
+pub live number = @game.number
+pub live stage = @game.stage
+pub live draft = @game.draft
+pub live marks = @game.marks
 pub live parties = Betrothal(@number)
-pub live talks = @shown.talks()
-pub live life = @shown.marriage()
+pub live talks = @game.talks()
+pub live life = @game.marriage()
 pub live versions = @life.versions
-pub live best_life = @shown.marriage_under(Versions.unamended(@parties.best_bargain))
-pub live pages_turned = @shown.open_page()
-pub live is_waiting = @shown.is_waiting()
-pub live is_envoy_back = @shown.is_envoy_back
-pub live can_sign = @shown.can_sign()
+pub live best_life = @game.marriage_under(Versions.unamended(@parties.best_bargain))
+pub live open_page = @game.open_page()
+pub live is_waiting = @game.is_waiting()
+pub live is_envoy_back = @game.is_envoy_back
+pub live can_sign = @game.can_sign()
 
 // These are for the talks. They give what the Queen would end with, if the terms lasted.
 pub fn favor_for(terms: Contract) -> Int {
-  lasting_favor(@parties.queen.stakes, @versions, @shown.age_to_settle(), terms)
+  lasting_favor(@parties.queen.stakes, @versions, @game.age_to_settle(), terms)
 }
 
 pub fn mood_for(terms: Contract) -> Mood { @parties.queen.mood_at(favor_for(terms)) }
 
-pub fn make(move: Move) { make_as_of(@shown, move) }
+pub fn make(move: Move) { make_as_of(@game, move) }
 
 // A move that's agreed to in a dialog passes the game that was shown when that opened.
 pub fn make_as_of(take seen: Game, move: Move) {

@@ -78,7 +78,7 @@ pub fn turn_pages(tab: BrowserTab, count: Int) {
   }
 }
 
-pub fn year(tab: BrowserTab) -> Text { tab.texts(css(".leaf .eyebrow"))[0] }
+pub fn year(tab: BrowserTab) -> Text { tab.texts(css(".page .eyebrow"))[0] }
 
 pub fn turn_to(tab: BrowserTab, wanted: Int, button: Str = "Turn the page") {
   while year(tab) != "Year {wanted}" { tab.click(button) }

@@ -8,7 +8,7 @@ import ../married/ledger { Ledger }
 import ../married/story { Story }
 import ../play
 import ../rules/almanac { Age, opening_year }
-import ../rules/leaves { Leaf }
+import ../rules/pages { Page }
 import ./finale { Finale }
 import ./secret_papers { SecretPapers }
 
@@ -34,7 +34,7 @@ pub view Album() {
         selected={@part}
         on.select={@part = value}
       >
-        view label(item) { {title(item, play.shown.has_signed())} }
+        view label(item) { {title(item, play.game.has_signed())} }
       </tabs.Tabs>
     </div>
     <tabs.Panel id="keepsakes">
@@ -51,7 +51,7 @@ view Keepsakes() {
   <div class="keepsakes">
     if play.versions.signed[0] is none {
       <p class="paper confetti">
-        if not play.shown.has_signed() { "There is no contract. " }
+        if not play.game.has_signed() { "There is no contract. " }
         "Pressed between these pages is a handful of confetti, which used to be the envoy’s offer. "
         "She has written twice to ask for it back."
       </p>
@@ -76,17 +76,17 @@ view Version(age: Age) {
 
 view Photographs() {
   <div class="photographs">
-    for place in 1..=play.shown.last_page() {
-      leaf = leaves.at(play.life, place)
+    for page_number in 1..=play.game.last_page() {
+      page = pages.at(play.life, page_number)
       <div class="paper">
-        match leaf {
+        match page {
           :wedding => {}
           :anniversary(age) => {
-            <Photograph leaf={leaf} year={opening_year(age)}/>
+            <Photograph page={page} year={opening_year(age)}/>
             <Anniversary age={age}/>
           }
-          :event(episode) => {
-            <Photograph leaf={leaf} year={episode.dispute.event.year}/>
+          :episode(episode) => {
+            <Photograph page={page} year={episode.dispute.event.year}/>
             <Story episode={episode}/>
             <p class="caption eyebrow">"The bond stood at {episode.bond}"</p>
           }
@@ -97,9 +97,9 @@ view Photographs() {
   </div>
 }
 
-view Photograph(leaf: Leaf, year: Int) {
+view Photograph(page: Page, year: Int) {
   <div class="photograph still">
-    <Sky shown={scene.of_leaf(play.versions, leaf)} label="The islands in year {year}"/>
+    <Sky shown={scene.of_page(play.versions, page)} label="The islands in year {year}"/>
   </div>
 }
 

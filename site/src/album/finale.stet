@@ -58,7 +58,7 @@ pub view Finale() {
 
 // On a phone this button can appear under a finger that's still turning pages, so it asks first.
 fn negotiate_again() {
-  asked_about = play.shown
+  asked_about = play.game
   if await dialog.confirm(
     "Turn back the years?",
     detail: "This album will be lost.",

@@ -29,7 +29,7 @@ pub view SecretPapers() {
       "Sign anything that comes to " <b>"{@envoy.allowance}"</b> " or less. Then eat this.”"
     </p>
     <Priorities/>
-    if play.shown.has_signed() {
+    if play.game.has_signed() {
       <h3>"What each signing cost her"</h3>
       <Signings/>
     }
@@ -150,7 +150,7 @@ view Terms(package: Contract) {
 fn exchange_row(index: Int) -> ExchangeRow {
   exchange = play.talks.exchanges[index]
   cost = play.parties.envoy.cost(exchange.proposal)
-  age = play.shown.age_of_proposal(index)
+  age = play.game.age_of_proposal(index)
   made = if age == 0 { "Before the wedding" } else { "Year {opening_year(age)}" }
   ExchangeRow { number: index + 1, cost, answer: exchange.reaction.label, made }
 }

@@ -1,7 +1,7 @@
 // What a picture of the islands shows, and where its parts go.
 import ../rules/contract { Contract, Term, Topic }
 import ../rules/incident { Way, Weather }
-import ../rules/leaves { Leaf }
+import ../rules/pages { Page }
 import ../rules/marriage { Ending, Episode }
 import ../rules/versions { Versions }
 
@@ -39,11 +39,11 @@ pub fn of_talks(draft: Contract, exchanges_left: Int) -> Scene {
   Scene { terms: draft, distance: docked + 4 + 4 * exchanges_left }
 }
 
-pub fn of_leaf(versions: Versions, leaf: Leaf) -> Scene {
-  match leaf {
+pub fn of_page(versions: Versions, page: Page) -> Scene {
+  match page {
     :wedding => of_wedding(versions.terms(0))
     :anniversary(age) => of_anniversary(versions.terms(age))
-    :event(episode) => of_episode(versions, episode)
+    :episode(episode) => of_episode(versions, episode)
   }
 }
 

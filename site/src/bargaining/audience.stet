@@ -7,10 +7,10 @@ import ../term_tag { TermTag }
 import ./signing
 
 pub view Audience() {
-  live has_just_returned = play.is_envoy_back and not play.shown.has_proposed_this_visit()
+  live has_just_returned = play.is_envoy_back and not play.game.has_proposed_this_visit()
   live last = if @has_just_returned { none } else { play.talks.exchanges.last() }
   live said = if @has_just_returned {
-    speech.on_return(play.shown)
+    speech.on_return(play.game)
   } else {
     speech.latest(play.talks)
   }

@@ -19,7 +19,7 @@ pub view Parchment() {
         " what your Queen cares about "
         <i class="seal"></i>
         " the envoy’s offer"
-        if play.shown.has_signed() { " " <span class="in-force">"in force"</span> }
+        if play.game.has_signed() { " " <span class="in-force">"in force"</span> }
       </p>
       if not play.is_envoy_back {
         <p class="lifetime">
@@ -37,8 +37,8 @@ pub view Parchment() {
 
 fn heading() -> Text {
   if not play.is_envoy_back { return "Articles of Marriage" }
-  year = opening_year(play.shown.age_to_settle())
-  if play.shown.has_signed() { "Codicil of Year {year}" } else { "Articles of Year {year}" }
+  year = opening_year(play.game.age_to_settle())
+  if play.game.has_signed() { "Codicil of Year {year}" } else { "Articles of Year {year}" }
 }
 
 view Article(topic: Topic) {
@@ -47,7 +47,7 @@ view Article(topic: Topic) {
       <h3><span><TopicIcon topic={topic}/></span>{topic.title}</h3>
       <Pips who="The Queen" weight={play.parties.queen.stakes.weight(topic)}/>
       if play.is_envoy_back {
-        so_far = play.life.episodes_before(play.shown.age_to_settle())
+        so_far = play.life.episodes_before(play.game.age_to_settle())
         <p class="figure">"Ledger " <Figure change={net_change(so_far, topic)}/></p>
       }
     </div>

@@ -11,7 +11,7 @@ data Occasion { seen: Game, mood: Mood }
 var occasion: Occasion? = none
 
 pub fn open() {
-  @occasion = Occasion { seen: play.shown, mood: play.mood_for(play.talks.offer) }
+  @occasion = Occasion { seen: play.game, mood: play.mood_for(play.talks.offer) }
 }
 
 fn close() { @occasion = none }

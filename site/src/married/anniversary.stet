@@ -58,7 +58,7 @@ view Choice() {
 fn prospects() -> Text {
   left = play.talks.exchanges_left()
   if left > 0 { return "{left.with_noun("exchange", "exchanges")} left" }
-  if play.shown.is_offer_in_force() {
+  if play.game.is_offer_in_force() {
     "No exchanges are left, and her offer is already in force."
   } else {
     "No exchanges are left, but her offer can still be signed."

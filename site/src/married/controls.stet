@@ -7,12 +7,12 @@ const reading_time = 14s
 
 pub view Controls() {
   var is_playing = false
-  live is_last = play.pages_turned == play.shown.last_page()
+  live is_last = play.open_page == play.game.last_page()
   live is_turning = @is_playing and not play.is_waiting
 
   task turn_pages {
     run while @is_turning
-    restart on play.pages_turned
+    restart on play.open_page
 
     await sleep(reading_time)
     play.make(:turn_page)
@@ -22,7 +22,7 @@ pub view Controls() {
     <button
       class="icon"
       aria-label="Back"
-      disabled={play.pages_turned == 0}
+      disabled={play.open_page == 0}
       on.click={play.make(:turn_back)}
     >
       <Icon name={icons.chevron_left}/>
@@ -36,7 +36,7 @@ pub view Controls() {
     >
       if @is_last { "Open the album" } else { "Turn the page" }
       if @is_turning {
-        <i key={play.pages_turned} style.animation-duration="{reading_time.ms()}ms"></i>
+        <i key={play.open_page} style.animation-duration="{reading_time.ms()}ms"></i>
       }
     </button>
     <button class="toggle" on.click={@is_playing = not @is_playing}>
@@ -54,7 +54,7 @@ pub view Controls() {
 }
 
 fn skip_to_album() {
-  asked_about = play.shown
+  asked_about = play.game
   detail = "Things will stand as they are, and your chance to bargain at any anniversary that’s left will be lost."
   if not asked_about.has_anniversary_left() {
     play.make(:skip_to_album)

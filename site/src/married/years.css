@@ -7,7 +7,7 @@ main {
 
 .window { aspect-ratio: 800 / 440; overflow: hidden; border-radius: var(--radius) }
 .paper { display: grid; grid-area: 1 / 2 / span 3; padding: 1.4rem 1.6rem }
-.leaf { display: flex; flex-direction: column; font-size: 1.12rem; animation: turn 0.5s }
+.page { display: flex; flex-direction: column; font-size: 1.12rem; animation: turn 0.5s }
 .drawer { font-size: 0.92rem }
 h2 { margin-bottom: 0.5em; font-size: 1.6em; font-style: italic; font-weight: 400; line-height: 1.1 }
 h2 + p { line-height: 1.35 }
@@ -18,5 +18,5 @@ section .eyebrow { margin: 0.3rem 0; color: var(--gold) }
 @media (max-width: 900px) {
   main { grid-template: none / minmax(0, 1fr); max-width: 40rem; margin: auto; padding-bottom: 3rem }
   .paper { grid-area: auto; padding: 1rem 1.25rem }
-  .leaf { font-size: 1rem }
+  .page { font-size: 1rem }
 }

@@ -3,7 +3,7 @@ import ../art/scene
 import ../art/sky { Sky }
 import ../deed { Deed }
 import ../play
-import ../rules/leaves
+import ../rules/pages
 import ../rules/marriage { wedding_bond }
 import ./anniversary { Anniversary }
 import ./bond_chart { BondChart }
@@ -11,26 +11,26 @@ import ./controls { Controls }
 import ./story { Story }
 
 pub view Years() {
-  live leaf = leaves.at(play.life, play.pages_turned)
-  live shown = scene.of_leaf(play.versions, @leaf)
-  live events_told = leaves.events_by(play.pages_turned)
-  live bond = play.life.episodes.get(@events_told - 1)?.bond else wedding_bond
+  live page = pages.at(play.life, play.open_page)
+  live shown = scene.of_page(play.versions, @page)
+  live episodes_told = pages.episodes_by(play.open_page)
+  live bond = play.life.episodes.get(@episodes_told - 1)?.bond else wedding_bond
 
   <main>
     <div class="window"><Sky shown={@shown} label="The married islands"/></div>
     <div class="paper" aria-live="polite">
-      <div class="leaf" key={play.pages_turned}>
-        match @leaf {
+      <div class="page" key={play.open_page}>
+        match @page {
           :wedding => <Wedding/>
           :anniversary(age) => <Anniversary age={age}/>
-          :event(episode) => <Story episode={episode}/>
+          :episode(episode) => <Story episode={episode}/>
         }
       </div>
     </div>
     <Controls/>
     <section>
       <h3 class="eyebrow">"The bond stands at {@bond}"</h3>
-      <BondChart episodes={play.life.episodes[..@events_told]}/>
+      <BondChart episodes={play.life.episodes[..@episodes_told]}/>
     </section>
   </main>
 }

@@ -31,7 +31,7 @@ test "a vague clause is quoted and a missing one isn't, and both are read two wa
   expect tab.count(css(".readings p")) == 2
 }
 
-test "the pages turn back, and a reload keeps the place" {
+test "the pages turn back, and a reload keeps the page" {
   tab = open_wedding(bargain)
   expect tab.is_disabled("Back")
   turn_pages(tab, 3)
@@ -62,7 +62,7 @@ test "turning back leaves the contract as it was signed" {
   expect tab.texts(css(".deed dd")) == deed
 }
 
-test "Back works in a save whose place is past the last page" {
+test "Back works in a save that has turned past the last page" {
   tab = open_wedding(bargain)
   tab.store(:local, "game", `{"number":7,"stage":"married","has_eloped":true,"pages_turned":500}`)
   expect tab.texts(css(".story .eyebrow")) == ["Year 16"]

@@ -4,7 +4,7 @@ import json { Json }
 import ./almanac { Age, forty_years }
 import ./betrothal { Betrothal, Number }
 import ./contract { Contract, Topic }
-import ./leaves
+import ./pages
 import ./marks { Marks, no_marks }
 import ./marriage { Marriage }
 import ./talks { Talks }
@@ -36,6 +36,7 @@ pub type Game {
   pub readonly settlements: List<Settlement> = [],
   // The talks have resumed, at the first anniversary that's unsettled.
   pub readonly is_envoy_back: Bool = false,
+  // A save may name a page that can't be reached, so the page to show is `open_page()`.
   pub readonly pages_turned: Size = 0,
 }
   claim @settlements.size <= 3 and @settlements.is_empty() == (@stage is :title | :talks)

@@ -39,13 +39,13 @@ pub GameV2 is Json {
 
   // The anniversaries behind the open page were let stand.
   fn upgrade(take old: GameV1) -> GameV2 {
-    pages_turned = leaves.last_place(min(old.pages_turned, 18))
+    pages_turned = pages.last(min(old.pages_turned, 18))
     stood = Settlement { proposals_made: old.proposals.size, is_signed: false }
     var settlements = List<Settlement>()
     if old.stage is :married | :album {
       settlements.push(Settlement { ..stood, is_signed: not old.has_eloped })
-      if old.stage == :album or pages_turned > leaves.opening_place(1) { settlements.push(stood) }
-      if old.stage == :album or pages_turned > leaves.opening_place(2) { settlements.push(stood) }
+      if old.stage == :album or pages_turned > pages.opening(1) { settlements.push(stood) }
+      if old.stage == :album or pages_turned > pages.opening(2) { settlements.push(stood) }
     }
 
     GameV2 {

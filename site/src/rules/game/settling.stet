@@ -28,8 +28,8 @@ pub fn Game.wed(edit self, is_signed: Bool) {
   @settlements.push(Settlement { proposals_made: @proposals.size, is_signed })
 }
 
-// The place of the first anniversary that's unsettled. It's past the last page if there's none.
-fn Game.next_anniversary(self) -> Size { leaves.opening_place(@settlements.size) }
+// The page of the first anniversary that's unsettled. It's past the last page if there's none.
+fn Game.next_anniversary(self) -> Size { pages.opening(@settlements.size) }
 
 pub fn Game.has_anniversary_left(self) -> Bool {
   if @is_envoy_back { return true }

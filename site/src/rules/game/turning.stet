@@ -1,9 +1,9 @@
 // Turning the pages of the marriage, from the wedding to the album.
 part of game
 
-pub fn Game.last_page(self) -> Size { leaves.last_place(@marriage().episodes.size) }
+pub fn Game.last_page(self) -> Size { pages.last(@marriage().episodes.size) }
 
-// The page that's shown, where the wedding is 0. A save may name one that can't be reached.
+// The number of the page that's shown.
 pub fn Game.open_page(self) -> Size {
   // No page after an unsettled anniversary is ever shown.
   claim result <= 7 * @settlements.size
