@@ -9,12 +9,8 @@ import ./play
 import ./rules/moves
 import ./title { Title }
 
-// No game is thrown away, and no offer torn up, until the player has said yes to a question.
-claim before moves.make(_, _, move) {
-  if moves.needs_a_yes(move) { dialog.confirm returned true }
-}
-
-// That question was the move's own, and said what would be lost.
+// No game is thrown away, and no offer torn up, until the player has said yes to that move's own
+// question, which says what will be lost.
 claim before moves.make(_, seen, move) {
   match move {
     :negotiate_again => was_agreed("Turn back the years?", "This album will be lost.")
@@ -37,7 +33,8 @@ spec fn was_agreed(question: Str, loss: Str) -> Bool {
   dialog.confirm(title: question, detail: loss) returned true
 }
 
-// Nothing that's agreed to in a dialog is done to whatever the game has become by the last press.
+// The game can change while a dialog is open, and `play.make` acts on the game as it is now. So a
+// move that's agreed to in a dialog has to go through `play.make_as_of` instead.
 claim before play.make(move) { move != :sign and not moves.needs_a_yes(move) }
 
 // Only the function that makes a move can save, so the code that reports a refusal can't.
