@@ -60,43 +60,3 @@ test "after an elopement, even a contract that leaves everything out can be sign
   expect game.versions().signed == [none, Contract.all(:missing), none]
   expect game.marriage().episodes.all(episode => episode.dispute.codicil is none)
 }
-
-type Move = redraft(Contract) | mark(Topic, Bool) | propose | wed(Bool) | turn | back | skip
-
-fn make(edit game: Game, move: Move) {
-  match move {
-    :redraft(package) => game.redraft(package)
-    :mark(topic, is_firm) => game.mark(topic, is_firm)
-    :propose => game.propose()
-    :wed(is_signed) => game.wed(is_signed)
-    :turn => game.turn_page()
-    :back => game.turn_back()
-    :skip => game.skip_anniversaries()
-  }
-}
-
-fn reloaded(game: Game) -> Game {
-  json.try_decode<Game>(json.encode(game)) else panic("a saved game can't be read")
-}
-
-test "the offer that was on the table is the contract, whatever is done after the wedding" (
-  number: Number,
-  packages: List<Contract>,
-  moves: List<Move>,
-) {
-  var game = Game(number)
-  for package in packages {
-    game.redraft(package)
-    game.propose()
-  }
-
-  held = game.talks()
-  game.wed(is_signed: true)
-  lived = game.marriage()
-  expect lived.versions == Versions.unamended(held.offer)
-  for move in moves {
-    make(edit game, move)
-    game = reloaded(game)
-    expect game.talks() == held and game.marriage() == lived
-  }
-}

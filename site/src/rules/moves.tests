@@ -1,10 +1,11 @@
-// Plays whole games at random, and checks after every move what must always hold.
+// These play games at random, and check after every move what must always hold.
 import json
 import random { Rng }
 import ./betrothal { Betrothal }
 import ./contract { Term, Topic }
 import ./samples { marks_on, random_package }
 import ./talks { Talks }
+import ./versions { Versions }
 import ./wording { clause }
 
 // A clerk's own record of something that was signed.
@@ -86,4 +87,37 @@ test "no move changes the past, and each dispute cites what had been signed by i
   var counts = Set<Int>()
   for number in 1..=80 { counts.add(play_at_random(number)) }
   expect counts.size == 4
+}
+
+test "the offer that was on the table is the wedding's contract, whatever is done afterward" (
+  number: Number,
+  packages: List<Contract>,
+  is_read_to_year_13: Bool,
+  later: List<Move>,
+) {
+  var game = Game(number)
+  for package in packages {
+    game.redraft(package)
+    game.propose()
+  }
+
+  held = game.talks()
+  game.wed(is_signed: true)
+  lived = game.marriage()
+  expect lived.versions == Versions.unamended(held.offer)
+
+  // Generated moves seldom turn enough pages to reach an anniversary by themselves.
+  if is_read_to_year_13 {
+    for _ in 0..7 { game.turn_page() }
+  }
+
+  var have_talks_resumed = false
+  for move in later {
+    if move is :negotiate_again | :leave { continue }  // These throw the whole game away.
+    expect make(edit game, copy game, move)
+    game = json.try_decode<Game>(json.encode(game)) else panic("a saved game can't be read")
+    if move == :send_for_envoy and game.is_envoy_back { have_talks_resumed = true }
+    expect game.signed_in(0) == held.offer
+    expect have_talks_resumed or (game.talks() == held and game.marriage() == lived)
+  }
 }
