@@ -38,8 +38,6 @@ pub fn Contract.amended(self, topic: Topic, term: Term) -> Contract {
   Contract { terms }
 }
 
-pub fn Contract.count(self, term: Term) -> Int { @terms.count(other => other == term) }
-
 pub fn Contract.differences(self, other: Contract) -> List<Topic> {
   Topic.all.filter(topic => @term(topic) != other.term(topic))
 }
@@ -48,6 +46,5 @@ test "an amendment changes one clause" {
   halves = Contract.all(:even)
   fudged = halves.amended(:rain, :vague).amended(:helm, :vague)
   expect fudged.terms == [:even, :vague, :even, :even, :even, :vague]
-  expect fudged.count(:vague) == 2
   expect fudged.differences(halves) == [:rain, :helm]
 }

@@ -48,7 +48,10 @@ test "she gives up her reserve for the marks, and gives up a mark only for her a
     == [:even, :even, :even, :larkmoor, :even, :brume]
 }
 
-// The rules as README.md gives them, worked out slowly.
+// How she chooses, worked out slowly. She drops the dearer mark if she can't afford both. If she's
+// fudging, she blurs the article where that saves her most. Then, until she has her reserve, she
+// moves one article at a time toward Brume: by the mildest change that's enough, or if none is, by
+// the one that saves her most. A tie goes to the earlier article.
 fn modeled(
   her: Envoy,
   draft: Contract,

@@ -17,7 +17,7 @@ test "her counteroffers soften, but her answer doesn't" {
 test "she suggests vague words in some exchanges and not in others" {
   var talks = Talks(sample_envoy())
   for _ in 0..12 { _ = talks.propose(halves) }
-  fudges = talks.exchanges.map(exchange => exchange.offer.count(:vague))
+  fudges = talks.exchanges.map(exchange => exchange.offer.terms.count(term => term == :vague))
   expect fudges == [0, 1, 0, 0, 1, 0, 0, 1, 0, 1, 1, 1]
 }
 
