@@ -7,16 +7,15 @@ import ./rules/game { Game }
 import ./rules/samples { random_package, tells_of_a_contract }
 import ./rules/wording { clause }
 import ./steps {
-  bargain, draft, elope, mended, open_album, open_talks, open_wedding, propose, sign,
-  skip_anniversaries, struck, turn_to,
+  bargain, begin, click_each, draft, elope, leave_betrothal, mended, negotiate_again, not_done,
+  open_album, open_talks, open_wedding, propose, sign, skip_anniversaries, struck, to_elope,
+  to_leave, to_sign, to_skip_anniversaries, turn_to,
 }
 
 with test_tabs
 
 test "the chosen betrothal begins, and outlasts a reload" {
-  tab = open_tab("/")
-  tab.type("Betrothal no.", "7")
-  tab.click("Receive the envoy")
+  tab = open_talks(7)
   tab.reload()
   expect tab.is_visible("Betrothal no. 7")
 }
@@ -34,8 +33,7 @@ test "a game in progress is left only if the player confirms it" {
   tab.click("New betrothal")
   tab.click("Cancel")
   expect tab.count(css(".verdict")) == 1
-  tab.click("New betrothal")
-  tab.click("Leave it")
+  leave_betrothal(tab)
   tab.click("Receive the envoy")
   expect tab.is_visible("12 exchanges left")
 }
@@ -45,14 +43,13 @@ test "a finished betrothal can be negotiated again from the start" {
   tab.click("Negotiate again")
   tab.click("Cancel")
   expect tab.is_visible("A Weathered Peace")
-  tab.click("Negotiate again")
-  tab.click("Turn back")
+  negotiate_again(tab)
   expect tab.is_visible("Betrothal no. 7") and tab.is_visible("12 exchanges left")
 }
 
 test "each question says what will be lost, and a no changes nothing" {
   set_time_limit(120s)
-  to_album: List<Text> = ["Sign her offer", "Sign and seal", "Skip to the album", "Let them stand"]
+  to_album = to_sign + to_skip_anniversaries
   (steps, button, question, loss): (List<Text>, Text, Text, Text) = each(
     (to_album, "Negotiate again", "Turn back the years?", "This album will be lost."),
     (
@@ -62,18 +59,13 @@ test "each question says what will be lost, and a no changes nothing" {
       "Its talks, its contract and its album will be lost.",
     ),
     (
-      ["Sign her offer", "Sign and seal"],
+      to_sign,
       "Skip to the album",
       "Skip to the album?",
       "Things will stand as they are, and your chance to bargain at any anniversary that’s left will be lost.",
     ),
     ([], "New betrothal", "Leave this betrothal?", "Its talks and its album will be lost."),
-    (
-      ["Sign her offer", "Marry with no contract", "Tear it up"],
-      "New betrothal",
-      "Leave this betrothal?",
-      "Its talks and its album will be lost.",
-    ),
+    (to_elope, "New betrothal", "Leave this betrothal?", "Its talks and its album will be lost."),
     (
       ["Sign her offer"],
       "Marry with no contract",
@@ -84,7 +76,7 @@ test "each question says what will be lost, and a no changes nothing" {
   tab = open_talks()
   tab.click("Propose these terms")
   tab.click("We steer")
-  for step in steps { tab.click(step) }
+  click_each(tab, steps)
   (saved, shown) = (tab.stored(:local, "game"), tab.screen())
   tab.click(button)
   expect tab.is_visible(question) and tab.is_visible(loss)
@@ -100,18 +92,12 @@ test "a save that can't be read leads to the title screen" {
 }
 
 // These presses visit every screen.
-const tour = [
-  "Receive the envoy",
-  "Propose these terms",
-  "Sign her offer",
-  "Sign and seal",
-  "Turn the page",
-  "Skip to the album",
-  "Let them stand",
-  "Her secrets",
-  "New betrothal",
-  "Leave it",
-]
+const tour = ["Receive the envoy", "Propose these terms"]
+  + to_sign
+  + ["Turn the page"]
+  + to_skip_anniversaries
+  + ["Her secrets"]
+  + to_leave
 
 test "every screen fits a phone" {
   set_time_limit(120s)
@@ -194,17 +180,14 @@ test "a question left open in one tab can't undo a betrothal that another has be
   (asking, yes): (List<Text>, Text) = each(
     (["New betrothal"], "Leave it"),
     (["Sign her offer", "Marry with no contract"], "Tear it up"),
-    (
-      ["Sign her offer", "Sign and seal", "Skip to the album", "Let them stand", "Negotiate again"],
-      "Turn back",
-    ),
+    (to_sign + to_skip_anniversaries + ["Negotiate again"], "Turn back"),
   )
   first = open_talks()
-  for step in asking { first.click(step) }
+  click_each(first, asking)
   second = open_tab("/")
-  for step in ["New betrothal", "Leave it"] { second.click(step) }
-  second.type("Betrothal no.", "2026")
-  for step in ["Receive the envoy", "Propose these terms"] { second.click(step) }
+  leave_betrothal(second)
+  begin(second, 2026)
+  second.click("Propose these terms")
   first.click(yes)
   expect second.is_visible("Betrothal no. 2026") and second.count(css(".verdict")) == 1
 }
@@ -213,7 +196,8 @@ test "turning back the years in two tabs starts the talks only once" {
   first = open_album(bargain)
   first.click("Negotiate again")
   second = open_tab("/")
-  for step in ["Negotiate again", "Turn back", "Propose these terms"] { second.click(step) }
+  negotiate_again(second)
+  second.click("Propose these terms")
   first.click("Turn back")
   expect second.count(css(".verdict")) == 1
 }
@@ -223,27 +207,27 @@ test "a question left open can't undo a second try at the same betrothal" {
     (["New betrothal"], "Leave it", []),
     (["Sign her offer", "Marry with no contract"], "Tear it up", []),
     (
-      ["Sign her offer", "Sign and seal", "Skip to the album", "Let them stand", "Negotiate again"],
+      to_sign + to_skip_anniversaries + ["Negotiate again"],
       "Turn back",
-      ["Sign her offer", "Sign and seal", "Skip to the album", "Let them stand"],
+      to_sign + to_skip_anniversaries,
     ),
   )
   first = open_talks()
-  for step in asking { first.click(step) }
+  click_each(first, asking)
   second = open_tab("/")
-  for step in ["New betrothal", "Leave it"] { second.click(step) }
-  second.type("Betrothal no.", "7")
-  for step in ["Receive the envoy", "Propose these terms"] { second.click(step) }
-  for step in meanwhile { second.click(step) }
+  leave_betrothal(second)
+  begin(second, 7)
+  second.click("Propose these terms")
+  click_each(second, meanwhile)
   second_try = second.stored(:local, "game")
   first.click(yes)
   expect second.stored(:local, "game") == second_try
-  expect first.is_visible("That wasn’t done, because the game has moved on in another tab.")
+  expect first.is_visible(not_done)
 }
 
 test "a yes still counts if Play has only turned pages since the question" {
   tab = open_wedding(bargain)
-  for step in ["Play", "New betrothal"] { tab.click(step) }
+  click_each(tab, ["Play", "New betrothal"])
   wait(each(15s, 5m))
   expect not tab.is_visible("With a Slight Bump")
   tab.click("Leave it")
@@ -253,9 +237,9 @@ test "a yes still counts if Play has only turned pages since the question" {
 test "a save that fails isn't mistaken for another tab's move" {
   tab = open_talks()
   tab.set_storage_full(true)
-  for step in ["Propose these terms", "We steer", "Propose these terms"] { tab.click(step) }
+  click_each(tab, ["Propose these terms", "We steer", "Propose these terms"])
   tab.set_storage_full(false)
-  for step in ["Mostly ours", "Propose these terms"] { tab.click(step) }
+  click_each(tab, ["Mostly ours", "Propose these terms"])
   tab.reload()
   expect tab.count(css(".verdict")) == 3
 }
@@ -305,7 +289,7 @@ test "a contract that leaves out all six articles is still told as a contract" {
   tab = open_talks()
   propose(tab, [Term.missing; 6])
   expect tab.texts(css(".verdict")) == ["Accepted gladly"]
-  for step in ["Sign her offer", "Sign and seal"] { tab.click(step) }
+  sign(tab)
   expect tab.has_text(css(".page"), "The contract goes in a drawer")
   expect tab.texts(css(".deed dd")) == ["(Left out.)"; 6]
 
@@ -354,11 +338,7 @@ test "every screen from the wedding on tells of a contract exactly when one was 
   tab = open_blank_tab()
   tab.store(:local, "game", json.encode(played))
   tab.visit("/")
-  if is_signed {
-    for step in ["Sign her offer", "Sign and seal"] { tab.click(step) }
-  } else {
-    elope(tab)
-  }
+  if is_signed { sign(tab) } else { elope(tab) }
 
   while tab.count(css(".finale")) == 0 {
     expect tells_of_a_contract(tab.screen()) == is_signed

@@ -1,7 +1,7 @@
 // Follows every clause from its button, through the parchment and the deed, to its quotations.
 import test_tabs { BrowserTab, css }
 import ./rules/contract { Term }
-import ./steps { draft, open_talks, skip_anniversaries }
+import ./steps { click_each, draft, open_talks, skip_anniversaries, to_sign }
 
 with test_tabs
 
@@ -49,7 +49,7 @@ const numerals = ["I", "II", "III", "IV", "V", "VI"]
 fn expect_signed_and_quoted(tab: BrowserTab, words: [Text]) {
   expect tab.texts(css(".wording")) == words
   tab.click("Propose these terms")
-  for step in ["Sign her offer", "Sign and seal"] {
+  for step in to_sign {
     tab.click(step)
     expect tab.texts(css(".deed dd")) == words
   }
@@ -79,7 +79,7 @@ test "each vague clause is signed and quoted too, and every dispute reads it two
 test "before it's signed, the deed marks just the vague articles" {
   tab = open_talks()
   draft(tab, [:vague, :brume, :missing, :larkmoor, :even, :brume])
-  for step in ["Propose these terms", "Sign her offer"] { tab.click(step) }
+  click_each(tab, ["Propose these terms", "Sign her offer"])
   expect tab.texts(css(".deed dt")) == [
     "I. Altitude (vague)",
     "II. Rain",

@@ -3,8 +3,9 @@ import test_tabs { BrowserTab, css, open_tab }
 import ./rules/contract { Contract, Topic }
 import ./rules/wording { clause }
 import ./steps {
-  fudged, game_after, marked, mended, not_done, open_saved, open_talks, open_wedding, propose,
-  send_for_envoy, sign, toggle_mark, turn_to,
+  click_each, fudged, game_after, marked, mended, not_done, open_saved, open_talks, open_wedding,
+  propose, send_for_envoy, sign, to_elope, to_leave, to_negotiate_again, to_sign,
+  to_skip_anniversaries, toggle_mark, turn_to,
 }
 
 with test_tabs
@@ -79,18 +80,18 @@ test "a stale move of any kind is refused, and leaves the save as it was" {
     ([:begin(7)], ["Copy to draft"]),
     ([:begin(7), :propose], ["Read: Her counteroffer 1", "Copy to draft: Her counteroffer 1"]),
     ([:begin(7)], ["Propose these terms"]),
-    ([:begin(7)], ["Sign her offer", "Sign and seal"]),
-    ([:begin(7)], ["Sign her offer", "Marry with no contract", "Tear it up"]),
-    ([:begin(7)], ["New betrothal", "Leave it"]),
+    ([:begin(7)], to_sign),
+    ([:begin(7)], to_elope),
+    ([:begin(7)], to_leave),
     ([:begin(7), :sign], ["Turn the page"]),
     ([:begin(7), :sign, :turn_page], ["Back"]),
-    ([:begin(7), :sign], ["Skip to the album", "Let them stand"]),
+    ([:begin(7), :sign], to_skip_anniversaries),
     (to_year_13, ["Let things stand"]),
     (to_year_13, ["Send for the envoy"]),
     (countered, ["Let things stand"]),
-    (countered, ["Sign her offer", "Sign and seal"]),
+    (countered, to_sign),
     (to_year_13 + [:let_stand] + [Move.turn_page; 7] + [:let_stand], ["Skip to the album"]),
-    ([:begin(7), :elope, :skip_anniversaries], ["Negotiate again", "Turn back"]),
+    ([:begin(7), :elope, :skip_anniversaries], to_negotiate_again),
   )
 
   // A stray change may only show at one stage, so the other tab has reached each in turn.
@@ -100,7 +101,7 @@ test "a stale move of any kind is refused, and leaves the save as it was" {
 
   tab = open_saved(game_after(so_far))
   tab.store(:local, "game", newer, is_heard: false)
-  for press in presses { tab.click(press) }
+  click_each(tab, presses)
   expect tab.is_visible(not_done)
   expect tab.stored(:local, "game") == newer
 }
@@ -140,7 +141,7 @@ test "whatever another tab does, a dialog keeps its words, and a yes is to those
   (words, clauses) = (tab.texts(css("dialog")), tab.texts(css("dialog dd")))
   tab.store(:local, "game", json.encode(newer))
   expect words.size == 1 and tab.texts(css("dialog")) == words
-  for press in yes { tab.click(press) }
+  click_each(tab, yes)
   expect tab.count(css("dialog")) == 0
 
   has_moved_on = newer != asked_about

@@ -3,8 +3,8 @@ import test_tabs { BrowserTab, css, open_tab }
 import ./rules/contract { Contract, Term, Topic }
 import ./rules/moves { Move }
 import ./steps {
-  bargain, expect_the_bargains_album, game_after, not_done, open_saved, open_talks, propose, sign,
-  skip_anniversaries,
+  bargain, click_each, expect_the_bargains_album, game_after, not_done, open_saved, open_talks,
+  propose, sign, skip_anniversaries,
 }
 
 with test_tabs
@@ -100,7 +100,7 @@ test "on every screen, in any window, Tab and Shift+Tab never put the focus out 
   tab = open_saved(game_after(so_far))
   tab.set_reduced_motion(true)
   tab.resize(width, height)
-  for press in presses { tab.click(press) }
+  click_each(tab, presses)
 
   // Each round passes every control, and leaves the page once.
   within = if tab.count(css("dialog")) > 0 { "dialog" } else { "body" }

@@ -9,10 +9,35 @@ import ./rules/wording { clause }
 
 pub const not_done = "That wasn’t done, because the game has moved on in another tab."
 
-pub fn open_talks(number: Int = 7) -> BrowserTab {
-  tab = open_tab("/")
+// The presses that make each move that has a dialog.
+pub const to_sign: List<Text> = ["Sign her offer", "Sign and seal"]
+pub const to_elope: List<Text> = ["Sign her offer", "Marry with no contract", "Tear it up"]
+pub const to_skip_anniversaries: List<Text> = ["Skip to the album", "Let them stand"]
+pub const to_negotiate_again: List<Text> = ["Negotiate again", "Turn back"]
+pub const to_leave: List<Text> = ["New betrothal", "Leave it"]
+
+pub fn click_each(tab: BrowserTab, presses: [Text]) {
+  for press in presses { tab.click(press) }
+}
+
+pub fn sign(tab: BrowserTab) { click_each(tab, to_sign) }
+
+pub fn elope(tab: BrowserTab) { click_each(tab, to_elope) }
+
+pub fn skip_anniversaries(tab: BrowserTab) { click_each(tab, to_skip_anniversaries) }
+
+pub fn negotiate_again(tab: BrowserTab) { click_each(tab, to_negotiate_again) }
+
+pub fn leave_betrothal(tab: BrowserTab) { click_each(tab, to_leave) }
+
+pub fn begin(tab: BrowserTab, number: Int) {
   tab.type("Betrothal no.", "{number}")
   tab.click("Receive the envoy")
+}
+
+pub fn open_talks(number: Int = 7) -> BrowserTab {
+  tab = open_tab("/")
+  begin(tab, number)
   tab
 }
 
@@ -65,16 +90,12 @@ pub fn open_wedding(terms: [Term; 6]) -> BrowserTab {
   tab
 }
 
-pub fn elope(tab: BrowserTab) {
-  for step in ["Sign her offer", "Marry with no contract", "Tear it up"] { tab.click(step) }
-}
-
 // Reads on by that many events, and lets things stand at any anniversary on the way.
 pub fn turn_pages(tab: BrowserTab, count: Int) {
   for _ in 0..count {
     tab.click("Turn the page")
     if tab.count(css(".anniversary")) == 0 { continue }
-    for step in ["Let things stand", "Turn the page"] { tab.click(step) }
+    click_each(tab, ["Let things stand", "Turn the page"])
   }
 }
 
@@ -82,10 +103,6 @@ pub fn year(tab: BrowserTab) -> Text { tab.texts(css(".page .eyebrow"))[0] }
 
 pub fn turn_to(tab: BrowserTab, wanted: Int, button: Str = "Turn the page") {
   while year(tab) != "Year {wanted}" { tab.click(button) }
-}
-
-pub fn skip_anniversaries(tab: BrowserTab) {
-  for step in ["Skip to the album", "Let them stand"] { tab.click(step) }
 }
 
 pub fn open_album(terms: [Term; 6]) -> BrowserTab {
@@ -109,10 +126,6 @@ pub fn waste_exchanges(tab: BrowserTab, count: Int) {
     tab.click(css(".topic-moorings .term-{Term.all[exchange / 4].name} input"))
     tab.click("Propose these terms")
   }
-}
-
-pub fn sign(tab: BrowserTab) {
-  for step in ["Sign her offer", "Sign and seal"] { tab.click(step) }
 }
 
 pub fn expect_deed(tab: BrowserTab, terms: [Term; 6]) {

@@ -5,8 +5,9 @@ import ../rules/contract { Term }
 import ../rules/marriage { Marriage }
 import ../rules/versions { Versions }
 import ../steps {
-  bargain, elope, fudged, open_album, open_album_with_codicils, open_talks, open_wedding, propose,
-  send_for_envoy, sign, sign_at, skip_anniversaries, turn_pages, turn_to,
+  bargain, click_each, elope, fudged, negotiate_again, open_album, open_album_with_codicils,
+  open_talks, open_wedding, propose, send_for_envoy, sign, sign_at, skip_anniversaries, turn_pages,
+  turn_to,
 }
 
 with test_tabs
@@ -49,10 +50,8 @@ test "every dispute in the album quotes the deed, and only open clauses have rea
 test "each betrothal's album has its own events and dashed line, and leads back to its talks" {
   number: Number = each(1, 2026, 9999)
   tab = open_talks(number)
-  for step in ["Sign her offer", "Sign and seal", "Skip to the album", "Let them stand"] {
-    tab.click(step)
-  }
-
+  sign(tab)
+  skip_anniversaries(tab)
   events = forty_years(number)
   expect tab.is_visible("Betrothal no. {number}")
   expect tab.texts(css(".story .eyebrow")) == events.map(it => "Year {it.year}")
@@ -64,7 +63,7 @@ test "each betrothal's album has its own events and dashed line, and leads back 
   points = best.map(it => "{it.dispute.event.year * 13},{100 - it.bond}").join(" ")
   expect tab.attribute(css(".rival"), "points") == "0,40 {points}"
 
-  for step in ["Negotiate again", "Turn back"] { tab.click(step) }
+  negotiate_again(tab)
   expect tab.is_visible("Betrothal no. {number}") and tab.is_visible("12 exchanges left")
 }
 
@@ -98,10 +97,8 @@ test "a cold ending with a delighted Queen earns a knighthood, at no particular 
 test "a plain bargain that ties for the best is credited too" {
   tab = open_talks(1)
   propose(tab, [:even, :brume, :larkmoor, :brume, :larkmoor, :even])
-  for step in ["Sign her offer", "Sign and seal", "Skip to the album", "Let them stand"] {
-    tab.click(step)
-  }
-
+  sign(tab)
+  skip_anniversaries(tab)
   expect tab.has_text(css(".epitaph"), "your Queen delighted")
   expect tab.has_text(css(".finale figcaption"), "You found the best bargain")
   expect tab.has_text(css(".finale figcaption"), "The dashed line is the bond under another")
@@ -161,7 +158,7 @@ test "a first contract after an elopement is no codicil, and is kept with the co
   ]
   turn_to(tab, 26)
   expect tab.is_visible("The bond stands at 5")
-  for step in ["Let things stand", "Turn the page", "Open the album"] { tab.click(step) }
+  click_each(tab, ["Let things stand", "Turn the page", "Open the album"])
 
   expect tab.texts(css(".finale header > *")) == ["After 28 years", "The Undocking"]
   expect tab.has_text(css(".epitaph"), "The elopement and the contract left your Queen content.")

@@ -5,17 +5,16 @@ import ../rules/betrothal { Number }
 import ../rules/contract { Contract, Term }
 import ../rules/game { Game }
 import ../steps {
-  bargain, elope, open_album_with_codicils, open_talks, propose, send_for_envoy, sign,
+  bargain, click_each, elope, open_album_with_codicils, open_talks, propose, send_for_envoy, sign,
+  skip_anniversaries,
 }
 
 with test_tabs
 
 fn sign_and_open_papers(tab: BrowserTab) {
-  for step in [
-    "Sign her offer", "Sign and seal", "Skip to the album", "Let them stand", "Her secrets",
-  ] {
-    tab.click(step)
-  }
+  sign(tab)
+  skip_anniversaries(tab)
+  tab.click("Her secrets")
 }
 
 // Works out a cost as a player would, from nothing but what her papers show.
@@ -171,7 +170,7 @@ test "a proposal is dated even if none came before it, and it was never signed" 
   sign(tab)
   send_for_envoy(tab, 26)
   propose(tab, bargain)
-  for step in ["Let things stand", "Skip to the album", "Her secrets"] { tab.click(step) }
+  click_each(tab, ["Let things stand", "Skip to the album", "Her secrets"])
   expect tab.texts(css(".judgments td:nth-child(3)")) == ["Year 26"]
   expect tab.texts(css(".signings td:not(:has(.tag))")) == ["Contract of year 13", "14"]
   expect tab.texts(css(".priorities td:last-child")) == ["2", "0", "0", "8", "4", "0"]

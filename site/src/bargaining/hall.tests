@@ -2,9 +2,9 @@
 import test_tabs { css, wait }
 import ../rules/contract { Term }
 import ../steps {
-  bargain, copy_from_minutes, draft, drafted, elope, expect_the_bargains_album, fudged, mended,
-  offered, open_talks, open_wedding, propose, send_for_envoy, sign, skip_anniversaries, turn_to,
-  waste_exchanges, year,
+  bargain, click_each, copy_from_minutes, draft, drafted, elope, expect_the_bargains_album, fudged,
+  mended, offered, open_talks, open_wedding, propose, send_for_envoy, sign, skip_anniversaries,
+  to_sign, turn_to, waste_exchanges, year,
 }
 
 with test_tabs
@@ -100,7 +100,7 @@ test "with no exchanges left and her offer in force, nothing can be proposed or 
   expect year(tab) == "Year 13"
   expect tab.is_visible("No exchanges are left, and her offer is already in force.")
   if each(false, true) {
-    for step in ["Send for the envoy", "We steer"] { tab.click(step) }
+    click_each(tab, ["Send for the envoy", "We steer"])
     expect tab.is_disabled("Sign her offer") and tab.is_disabled("Propose these terms")
     expect tab.is_visible("Time is up. Things will have to stand.")
     tab.click("Let things stand")
@@ -131,7 +131,7 @@ test "after an elopement, she brings a copy of the offer that was torn up" {
   expect tab.has_text(css(".speech"), "I have brought a copy") and drafted(tab) == ["Left out"; 6]
   expect offered(tab)
     == ["Level", "Mostly theirs", "Their heirs", "Swap at noon", "Split the bill", "They steer"]
-  for step in ["Sign her offer", "Sign and seal", "New betrothal"] {
+  for step in to_sign + ["New betrothal"] {
     expect not tab.screen().lower_ascii().contains("codicil")
     tab.click(step)
   }
@@ -171,7 +171,7 @@ test "a codicil of one article is told as that, and costs the credit for the bes
   turn_to(tab, 13)
   expect tab.texts(css(".anniversary h2")) == ["The Lace Anniversary"]
   expect tab.has_text(css(".anniversary"), "The contract is fetched from its drawer.")
-  for step in ["Send for the envoy", "Split the bill"] { tab.click(step) }
+  click_each(tab, ["Send for the envoy", "Split the bill"])
   expect tab.texts(css(".favor p")) == ["Over the whole marriage, your Queen would be content"]
   expect tab.has_text(css(".favor small"), "Favor 48.")
   tab.click("Propose these terms")
@@ -180,7 +180,7 @@ test "a codicil of one article is told as that, and costs the credit for the bes
 
   turn_to(tab, 26)
   expect tab.texts(css(".anniversary h2")) == ["A Late Silver Anniversary"]
-  for step in ["Let things stand", "Skip to the album"] { tab.click(step) }
+  click_each(tab, ["Let things stand", "Skip to the album"])
   expect tab.texts(css(".tally dd")) == ["13", "5", "64"]
   expect not tab.screen().contains("You found the best bargain")
 }

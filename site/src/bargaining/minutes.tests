@@ -4,7 +4,8 @@ import ../rules/contract { Term }
 import ../rules/game { Game }
 import ../rules/samples { random_package }
 import ../steps {
-  bargain, copy_from_minutes, draft, drafted, marked, open_saved, open_talks, propose, toggle_mark,
+  bargain, begin, copy_from_minutes, draft, drafted, marked, open_saved, open_talks, propose,
+  toggle_mark,
 }
 
 with test_tabs
@@ -37,8 +38,7 @@ test "on a phone, a counteroffer is read at no cost, and then copied, by touch o
   tab.add_touch_screen()
   tab.resize(390, 800)
   tab.visit("/")
-  tab.type("Betrothal no.", "7")
-  tab.click("Receive the envoy")
+  begin(tab, 7)
   for terms in [[Term.larkmoor; 6], bargain] { propose(tab, terms) }
   draft(tab, [Term.vague; 6])
   toggle_mark(tab, :rain)

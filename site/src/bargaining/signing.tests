@@ -33,9 +33,7 @@ test "the player can back out of signing, and of tearing the offer up" {
 
 test "marrying with no contract leaves no deed, and every article open to two readings" {
   tab = open_talks()
-  tab.click("Sign her offer")
-  tab.click("Marry with no contract")
-  tab.click("Tear it up")
+  steps.elope(tab)
   expect tab.is_visible("With a Slight Bump") and tab.count(css(".deed")) == 0
   skip_anniversaries(tab)
   expect Set.of(tab.texts(css(".story:has(.readings) figcaption"))).size == 6
@@ -55,8 +53,7 @@ test "after twelve exchanges there is only her last offer to sign" {
   tab.click("We steer")
   expect tab.is_disabled("Propose these terms")
   expect tab.has_text(css(".speech"), "we have run out of sky")
-  tab.click("Sign her offer")
-  tab.click("Sign and seal")
+  sign(tab)
   expect tab.is_visible("With a Slight Bump")
 }
 

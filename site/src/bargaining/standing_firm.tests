@@ -2,8 +2,9 @@
 import test_tabs { BrowserTab, css }
 import ../rules/contract { Term, Topic }
 import ../steps {
-  bargain, copy_from_minutes, expect_deed, marked, offered, open_talks, open_wedding, propose,
-  send_for_envoy, sign, skip_anniversaries, toggle_mark, waste_exchanges,
+  bargain, click_each, copy_from_minutes, expect_deed, marked, offered, open_talks, open_wedding,
+  propose, send_for_envoy, sign, skip_anniversaries, to_leave, to_negotiate_again, toggle_mark,
+  waste_exchanges,
 }
 
 with test_tabs
@@ -170,9 +171,7 @@ test "nothing is marked when a betrothal begins again" {
   toggle_mark(tab, :helm)
   sign(tab)
   skip_anniversaries(tab)
-  presses: List<Text> =
-    each(["Negotiate again", "Turn back"], ["New betrothal", "Leave it", "Receive the envoy"])
-  for press in presses { tab.click(press) }
+  click_each(tab, each(to_negotiate_again, to_leave + ["Receive the envoy"]))
   expect marked(tab).is_empty()
 }
 

@@ -1,5 +1,5 @@
 import test_tabs { css, wait }
-import ../steps { bargain, expect_the_bargains_album, open_wedding, turn_to, year }
+import ../steps { bargain, click_each, expect_the_bargains_album, open_wedding, turn_to, year }
 
 with test_tabs
 
@@ -50,11 +50,11 @@ test "skipping asks first, until year 26 is settled" {
   tab = open_wedding(bargain)
   for reached in [2, 13, 15, 26] {
     turn_to(tab, reached)
-    for step in ["Skip to the album", "Cancel"] { tab.click(step) }
+    click_each(tab, ["Skip to the album", "Cancel"])
     if reached is 13 | 26 { tab.click("Let things stand") }
   }
 
-  for step in ["Back", "Skip to the album"] { tab.click(step) }
+  click_each(tab, ["Back", "Skip to the album"])
   expect_the_bargains_album(tab)
 }
 
@@ -63,7 +63,7 @@ test "sending for the envoy turns Play off" {
   tab.click("Play")
   wait(5m)
   expect year(tab) == "Year 13" and tab.texts(css(".toggle")) == ["Pause"]
-  for step in ["Send for the envoy", "Let things stand"] { tab.click(step) }
+  click_each(tab, ["Send for the envoy", "Let things stand"])
   wait(1h)
   expect year(tab) == "Year 13" and tab.texts(css(".toggle")) == ["Play"]
 }
