@@ -1,15 +1,14 @@
-import json
 import random
-import test_tabs { BrowserTab, css, open_blank_tab, open_tab, wait }
+import test_tabs { BrowserTab, css, open_tab, wait }
 import ./rules/betrothal { Number }
 import ./rules/contract { Contract, Term, Topic }
 import ./rules/game { Game }
-import ./rules/samples { random_package, tells_of_a_contract }
+import ./rules/samples { propose_at_random, random_package, tells_of_a_contract }
 import ./rules/wording { clause }
 import ./steps {
   bargain, begin, click_each, draft, elope, leave_betrothal, mended, negotiate_again, not_done,
-  open_album, open_talks, open_wedding, propose, sign, skip_anniversaries, struck, to_elope,
-  to_leave, to_sign, to_skip_anniversaries, turn_to,
+  open_album, open_saved, open_talks, open_wedding, propose, sign, skip_anniversaries, struck,
+  to_elope, to_leave, to_sign, to_skip_anniversaries, turn_to,
 }
 
 with test_tabs
@@ -330,14 +329,9 @@ test "every screen from the wedding on tells of a contract exactly when one was 
   number: Number = each(1, 14, 2026)
   is_signed = each(false, true)
   var played = Game(number), rng = random.new(number)
-  for _ in 0..rng.below(13) {
-    played.redraft(random_package(edit rng))
-    played.propose()
-  }
-
-  tab = open_blank_tab()
-  tab.store(:local, "game", json.encode(played))
-  tab.visit("/")
+  proposals = rng.below(13)
+  propose_at_random(edit played, edit rng, proposals)
+  tab = open_saved(played)
   if is_signed { sign(tab) } else { elope(tab) }
 
   while tab.count(css(".finale")) == 0 {

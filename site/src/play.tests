@@ -10,16 +10,20 @@ import ./steps {
 
 with test_tabs
 
+// A frozen tab misses what the others do meanwhile. A test can't freeze one, so this takes their
+// change back, and makes it again unheard.
+fn while_frozen(tab: BrowserTab, meanwhile: fn()) {
+  before = tab.stored(:local, "game")
+  meanwhile()
+  after = tab.stored(:local, "game")
+  tab.store(:local, "game", before)
+  tab.store(:local, "game", after, is_heard: false)
+}
+
 test "a frozen tab's proposal is refused, and costs no exchange" {
   first = open_talks()
-  before = first.stored(:local, "game")
   second = open_tab("/")
-  second.click(css(".choice span", text: "They steer"))
-
-  // A test can't freeze a tab, so this takes the change back, and makes it again unheard.
-  after = second.stored(:local, "game")
-  first.store(:local, "game", before)
-  first.store(:local, "game", after, is_heard: false)
+  while_frozen(first, () => second.click(css(".choice span", text: "They steer")))
   expect first.is_checked("Take turns")
 
   first.click("Propose these terms")
@@ -33,14 +37,13 @@ test "a frozen tab's proposal is refused, and costs no exchange" {
 
 test "a frozen tab can't propose with marks that it hasn't seen, or add a third" {
   first = open_talks()
-  before = first.stored(:local, "game")
   second = open_tab("/")
-  for topic in [Topic.altitude, Topic.shadow] { toggle_mark(second, topic) }
-  expect marked(first) == [:altitude, :shadow]
-  after = second.stored(:local, "game")
-  first.store(:local, "game", before)
-  first.store(:local, "game", after, is_heard: false)
+  while_frozen(first, () => {
+    for topic in [Topic.altitude, Topic.shadow] { toggle_mark(second, topic) }
+    expect marked(first) == [:altitude, :shadow]
+  })
 
+  after = second.stored(:local, "game")
   first.click(each("Propose these terms", "Stand firm on the rain"))
   expect first.is_visible(not_done) and first.stored(:local, "game") == after
   expect marked(first) == [:altitude, :shadow]
@@ -50,12 +53,8 @@ test "a frozen tab can't sign at an anniversary that another has let stand" {
   first = open_wedding(fudged)
   send_for_envoy(first, 13)
   propose(first, mended)
-  before = first.stored(:local, "game")
   second = open_tab("/")
-  second.click("Let things stand")
-  after = second.stored(:local, "game")
-  first.store(:local, "game", before)
-  first.store(:local, "game", after, is_heard: false)
+  while_frozen(first, () => second.click("Let things stand"))
 
   sign(first)
   expect first.is_visible(not_done)

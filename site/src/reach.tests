@@ -4,7 +4,7 @@ import ./rules/contract { Contract, Term, Topic }
 import ./rules/moves { Move }
 import ./steps {
   bargain, click_each, expect_the_bargains_album, game_after, not_done, open_saved, open_talks,
-  propose, sign, skip_anniversaries,
+  propose, refused, sign, skip_anniversaries,
 }
 
 with test_tabs
@@ -56,9 +56,8 @@ test "on an upright phone or an unzoomed laptop, the footer stays in view among 
 // long.
 fn refusals(count: Int) -> List<Move> {
   var made: List<Move> = [:begin(7), :mark(:rain, true)]
-  for i in 0..count {
-    terms = [Term.all[i % 4], :larkmoor, :even, :larkmoor, Term.all[i / 4], :even]
-    made.extend([:redraft(Contract { terms }), :propose])
+  for exchange in 0..count {
+    made.extend([:redraft(Contract { terms: refused(exchange) }), :propose])
   }
 
   made + [Move.redraft(Contract.all(:vague))]

@@ -47,12 +47,14 @@ pub fn game_after(made: [Move]) -> Game {
   game
 }
 
-pub fn open_saved(game: Game) -> BrowserTab {
+pub fn open_saved_text(text: Str) -> BrowserTab {
   tab = open_blank_tab()
-  tab.store(:local, "game", json.encode(game))
+  tab.store(:local, "game", text)
   tab.visit("/")
   tab
 }
+
+pub fn open_saved(game: Game) -> BrowserTab { open_saved_text(json.encode(game)) }
 
 pub fn draft(tab: BrowserTab, terms: [Term; 6]) {
   for i, topic in Topic.all {
@@ -74,6 +76,12 @@ pub fn marked(tab: BrowserTab) -> List<Topic> {
 
 pub fn copy_from_minutes(tab: BrowserTab, name: Str) {
   for step in ["Read", "Copy to draft"] { tab.click("{step}: {name}") }
+}
+
+// The words in that part of each exchange's row of the minutes, oldest first.
+pub fn minuted(tab: BrowserTab, part: Str) -> List<List<Text>> {
+  rows = tab.count(css(".minutes li"))
+  List.filled_by(rows, i => tab.texts(css(".minutes li:nth-last-child({i + 1}) {part}")))
 }
 
 pub fn drafted(tab: BrowserTab) -> List<Text> { tab.texts(css(".choice:has(:checked) span")) }
@@ -118,14 +126,13 @@ pub fn expect_the_bargains_album(tab: BrowserTab) {
   expect tab.has_text(css(".finale figcaption"), "You found the best bargain")
 }
 
-// She refuses each of these, since they ask for the rain.
+// A different package for each of the twelve exchanges. She refuses all, as they ask for the rain.
+pub fn refused(exchange: Int) -> [Term; 6] {
+  [Term.all[exchange % 4], :larkmoor, :even, :even, Term.all[exchange / 4], :even]
+}
+
 pub fn waste_exchanges(tab: BrowserTab, count: Int) {
-  draft(tab, [:even, :larkmoor, :even, :even, :even, :even])
-  for exchange in 0..count {
-    tab.click(css(".topic-altitude .term-{Term.all[exchange % 4].name} input"))
-    tab.click(css(".topic-moorings .term-{Term.all[exchange / 4].name} input"))
-    tab.click("Propose these terms")
-  }
+  for exchange in 0..count { propose(tab, refused(exchange)) }
 }
 
 pub fn expect_deed(tab: BrowserTab, terms: [Term; 6]) {

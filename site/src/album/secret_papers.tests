@@ -1,12 +1,12 @@
-import json
 import random
-import test_tabs { BrowserTab, css, open_blank_tab }
+import test_tabs { BrowserTab, css }
 import ../rules/betrothal { Number }
 import ../rules/contract { Contract, Term }
 import ../rules/game { Game }
+import ../rules/samples { propose_at_random }
 import ../steps {
-  bargain, click_each, elope, open_album_with_codicils, open_talks, propose, send_for_envoy, sign,
-  skip_anniversaries,
+  bargain, click_each, elope, open_album_with_codicils, open_saved, open_talks, propose,
+  send_for_envoy, sign, skip_anniversaries,
 }
 
 with test_tabs
@@ -126,19 +126,10 @@ test "after any talks, her papers alone are enough to check every answer" {
   // An album is slow to draw, so this draws a few long talks in place of many short ones.
   number: Number = each(1..=6)
   var played = Game(number), rng = random.new(number)
-  for _ in 0..12 {
-    for topic in Topic.all {
-      played.redraft(played.draft.amended(topic, Term.all[rng.below(5)]))
-    }
-
-    played.propose()
-  }
-
+  propose_at_random(edit played, edit rng, 12)
   played.wed(is_signed: true)
   played.skip_anniversaries()
-  tab = open_blank_tab()
-  tab.store(:local, "game", json.encode(played))
-  tab.visit("/")
+  tab = open_saved(played)
   tab.click("Her secrets")
 
   allowance = tab.texts(css(".orders b"))[1].to_int() else panic("her limit isn't a number")

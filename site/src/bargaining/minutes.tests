@@ -1,11 +1,11 @@
 import random
-import test_tabs { BrowserTab, css, open_blank_tab }
+import test_tabs { css, open_blank_tab }
 import ../rules/contract { Term }
 import ../rules/game { Game }
-import ../rules/samples { random_package }
+import ../rules/samples { propose_at_random, random_package }
 import ../steps {
-  bargain, begin, copy_from_minutes, draft, drafted, marked, open_saved, open_talks, propose,
-  toggle_mark,
+  bargain, begin, copy_from_minutes, draft, drafted, marked, minuted, open_saved, open_talks,
+  propose, toggle_mark,
 }
 
 with test_tabs
@@ -82,11 +82,7 @@ test "however anything in the minutes is pressed, it's read out and the game sta
     each((1, "click"), (7, "double click"), (14, "tap"), (99, "enter"), (2026, "space"))
   var played = Game(number), rng = random.new(number)
   played.mark(Topic.all[rng.below(6)], true)
-  for _ in 0..12 {
-    played.redraft(random_package(edit rng))
-    played.propose()
-  }
-
+  propose_at_random(edit played, edit rng, 12)
   played.redraft(random_package(edit rng))
   tab = open_saved(played)
   (saved, shown) = (tab.stored(:local, "game"), tab.screen())
@@ -120,12 +116,6 @@ test "however anything in the minutes is pressed, it's read out and the game sta
   expect pressed == tab.count(css(".minutes button")) and tab.screen() == shown
 }
 
-// The hints in each exchange's row, oldest first.
-fn minuted_hints(tab: BrowserTab) -> List<List<Text>> {
-  rows = tab.count(css(".minutes li"))
-  List.filled_by(rows, i => tab.texts(css(".minutes li:nth-last-child({i + 1}) .hint")))
-}
-
 test "each refusal keeps its hint, and an acceptance has none" {
   tab = open_talks()
   propose(tab, [Term.even; 6])
@@ -135,7 +125,7 @@ test "each refusal keeps its hint, and an acceptance has none" {
   propose(tab, bargain)
   if each(false, true) { tab.reload() }
   expect tab.texts(css(".verdict")) == ["Accepted, just", "Refused", "Refused"]
-  expect minuted_hints(tab) == [
+  expect minuted(tab, ".hint") == [
     ["She said that the rain pained her most."],
     ["To her, vague words on inheritance are as bad as giving in."],
     [],
@@ -167,12 +157,12 @@ test "after every exchange of any talks, the minutes have just the hints that sh
   for _ in 0..12 {
     propose(tab, random_package(edit rng).terms)
     heard.push(hints_heard(tab.texts(css(".speech"))[0]))
-    expect minuted_hints(tab) == heard
+    expect minuted(tab, ".hint") == heard
   }
 
   expect heard.sum(it => it.size) == tab.count(css(".verdict:not(.yes)"))
   tab.reload()
-  expect minuted_hints(tab) == heard
+  expect minuted(tab, ".hint") == heard
 }
 
 test "on a small phone, the longer kind of hint fits beneath its packages" {

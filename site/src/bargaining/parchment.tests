@@ -1,5 +1,5 @@
 import test_tabs { css }
-import ../steps { bargain, draft, elope, fudged, open_talks, open_wedding, send_for_envoy }
+import ../steps { bargain, draft, elope, fudged, open_talks, open_wedding, refused, send_for_envoy }
 
 with test_tabs
 
@@ -74,11 +74,9 @@ test "after an answer, the exchanges left show as well as the advice" {
 test "the exchanges left show before and after each of the twelve" {
   set_time_limit(120s)
   tab = open_talks()
-  tab.click("Mostly ours")
   var shown = List<Text>()
   for exchange in 0..12 {
-    tab.click(css(".topic-altitude .term-{Term.all[exchange % 4].name} input"))
-    tab.click(css(".topic-moorings .term-{Term.all[exchange / 4].name} input"))
+    draft(tab, refused(exchange))
     shown.push(tab.texts(css(".proposal small")).join(". "))
     tab.click("Propose these terms")
     shown.push(tab.texts(css(".proposal small")).join(". "))

@@ -3,8 +3,8 @@ import test_tabs { css, open_tab }
 import ../rules/contract { Contract, Term }
 import ../rules/game { Game }
 import ../steps {
-  bargain, expect_deed, fudged, mended, not_done, offered, open_talks, open_wedding, propose,
-  send_for_envoy, sign, skip_anniversaries, struck,
+  bargain, draft, expect_deed, fudged, mended, not_done, offered, open_talks, open_wedding, propose,
+  refused, send_for_envoy, sign, skip_anniversaries, struck,
 }
 
 with test_tabs
@@ -42,10 +42,8 @@ test "marrying with no contract leaves no deed, and every article open to two re
 
 test "after twelve exchanges there is only her last offer to sign" {
   tab = open_talks()
-  tab.click("Mostly ours")
   for exchange in 0..12 {
-    tab.click(css(".topic-altitude .term-{Term.all[exchange % 4].name} input"))
-    tab.click(css(".topic-moorings .term-{Term.all[exchange / 4].name} input"))
+    draft(tab, refused(exchange))
     expect tab.is_visible("Last one! A no may cost you her present offer.") == (exchange == 11)
     tab.click("Propose these terms")
   }

@@ -2,9 +2,9 @@
 import test_tabs { BrowserTab, css }
 import ../rules/contract { Term, Topic }
 import ../steps {
-  bargain, click_each, copy_from_minutes, expect_deed, marked, offered, open_talks, open_wedding,
-  propose, send_for_envoy, sign, skip_anniversaries, to_leave, to_negotiate_again, toggle_mark,
-  waste_exchanges,
+  bargain, click_each, copy_from_minutes, expect_deed, marked, minuted, offered, open_talks,
+  open_wedding, propose, send_for_envoy, sign, skip_anniversaries, to_leave, to_negotiate_again,
+  toggle_mark, waste_exchanges,
 }
 
 with test_tabs
@@ -16,12 +16,6 @@ fn offer(tab: BrowserTab) -> Text { offered(tab).join(", ") }
 
 fn expect_answer(tab: BrowserTab, heading: Str, hint: Str) {
   expect tab.texts(css(".answer h2")) == [heading] and tab.has_text(css(".speech"), hint)
-}
-
-// What each exchange's row says of its marks, oldest first.
-fn minuted_marks(tab: BrowserTab) -> List<List<Text>> {
-  rows = tab.count(css(".minutes li"))
-  List.filled_by(rows, i => tab.texts(css(".minutes li:nth-last-child({i + 1}) .marks")))
 }
 
 test "with nothing marked she takes back the shadow, and so she did in an older save" {
@@ -41,7 +35,7 @@ test "with nothing marked she takes back the shadow, and so she did in an older 
   expect_answer(tab, "Exchange 1 · Refused outright", "the shadow pains me most")
   expect offer(tab)
     == "They ride high, Mostly theirs, Joint heirs, They get sun, Split the bill, Take turns"
-  expect marked(tab).is_empty() and minuted_marks(tab) == [[]]
+  expect marked(tab).is_empty() and minuted(tab, ".marks") == [[]]
 }
 
 test "she leaves a marked article alone, and later marks don't change that offer" {
@@ -56,7 +50,7 @@ test "she leaves a marked article alone, and later marks don't change that offer
   tab.reload()
   expect marked(tab) == [:rain] and tab.is_visible("11 exchanges left")
   expect tab.is_disabled("Propose these terms") and tab.is_visible("She has refused these terms.")
-  expect offer(tab) == countered and minuted_marks(tab) == [["You stood firm on the shadow."]]
+  expect offer(tab) == countered and minuted(tab, ".marks") == [["You stood firm on the shadow."]]
 
   sign(tab)
   expect_deed(tab, [:brume, :brume, :brume, :larkmoor, :even, :brume])
@@ -86,7 +80,7 @@ test "two articles can be marked but not a third, and the marks outlast copying"
   propose(tab, bargain)
   expect tab.texts(css(".answer h2")) == ["Exchange 2 · Accepted, just"]
   both = "You stood firm on altitude and the shadow."
-  expect minuted_marks(tab) == [[both], [both]]
+  expect minuted(tab, ".marks") == [[both], [both]]
 }
 
 test "she suggests vague words only on an unmarked article" {
@@ -122,7 +116,7 @@ test "if she can't afford both marked articles, she keeps the cheaper, and says 
   )
   expect offer(tab)
     == "They ride high, Mostly theirs, Their heirs, We get sun, Split the bill, They steer"
-  expect minuted_marks(tab) == [
+  expect minuted(tab, ".marks") == [
     ["You stood firm on the rain and the shadow. She couldn’t afford both, and amended the rain."],
   ]
 }
@@ -156,7 +150,7 @@ test "an anniversary's talks start with nothing marked, and new marks leave the 
   propose(tab, [:larkmoor, :even, :vague, :larkmoor, :even, :brume])
   expect_answer(tab, "Exchange 3 · Refused", "Vague words on inheritance")
   expect offer(tab) == "Level, Mostly theirs, Their heirs, We get sun, Split the bill, They steer"
-  expect minuted_marks(tab)
+  expect minuted(tab, ".marks")
     == [[], ["You stood firm on altitude."], ["You stood firm on the shadow."]]
   sign(tab)
   tab.reload()

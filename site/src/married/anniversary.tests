@@ -1,7 +1,7 @@
-import test_tabs { BrowserTab, css, open_blank_tab, open_tab, wait }
+import test_tabs { BrowserTab, css, open_tab, wait }
 import ../steps {
-  bargain, elope, expect_the_bargains_album, open_talks, open_wedding, skip_anniversaries, turn_to,
-  year,
+  bargain, elope, expect_the_bargains_album, open_saved_text, open_talks, open_wedding,
+  skip_anniversaries, turn_to, year,
 }
 
 with test_tabs
@@ -61,10 +61,7 @@ fn open_older_save(stage: Str, events_read: Int) -> BrowserTab {
     \{"number":7,"stage":"{stage}","draft":{terms},"proposals":[{terms}],
     "has_eloped":false,"pages_turned":{events_read}}
     """
-  tab = open_blank_tab()
-  tab.store(:local, "game", text)
-  tab.visit("/")
-  tab
+  open_saved_text(text)
 }
 
 test "an older save has let stand the anniversaries behind it, and no others" {

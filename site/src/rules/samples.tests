@@ -2,6 +2,7 @@
 import random { Rng }
 import ./contract { Contract, Term, Topic }
 import ./envoy { Envoy }
+import ./game { Game }
 import ./marks { Marks, no_marks }
 import ./stakes { Stakes }
 
@@ -14,6 +15,13 @@ pub fn random_package(edit rng: Rng) -> Contract {
   var package = Contract.all(:even)
   for topic in Topic.all { package = package.amended(topic, Term.all[rng.below(5)]) }
   package
+}
+
+pub fn propose_at_random(edit game: Game, edit rng: Rng, count: Int) {
+  for _ in 0..count {
+    game.redraft(random_package(edit rng))
+    game.propose()
+  }
 }
 
 pub fn marks_on(topics: [Topic]) -> Marks {
