@@ -6,9 +6,9 @@ import ./rules/game { Game }
 import ./rules/samples { propose_at_random, random_package, tells_of_a_contract }
 import ./rules/wording { clause }
 import ./steps {
-  bargain, begin, click_each, draft, elope, leave_betrothal, mended, negotiate_again, not_done,
-  open_album, open_saved, open_talks, open_wedding, propose, sign, skip_anniversaries, struck,
-  to_elope, to_leave, to_sign, to_skip_anniversaries, turn_to,
+  bargain, click_each, draft, elope, leave_betrothal, mended, negotiate_again, open_album,
+  open_saved, open_talks, open_wedding, propose, sign, skip_anniversaries, struck, to_elope,
+  to_leave, to_sign, to_skip_anniversaries, turn_to,
 }
 
 with test_tabs
@@ -173,55 +173,6 @@ test "nor does clicking at random from an anniversary" {
   tab.click("Send for the envoy")
   propose(tab, mended)
   tab.run_random_steps(80)
-}
-
-test "a question left open in one tab can't undo a betrothal that another has begun since" {
-  (asking, yes): (List<Text>, Text) = each(
-    (["New betrothal"], "Leave it"),
-    (["Sign her offer", "Marry with no contract"], "Tear it up"),
-    (to_sign + to_skip_anniversaries + ["Negotiate again"], "Turn back"),
-  )
-  first = open_talks()
-  click_each(first, asking)
-  second = open_tab("/")
-  leave_betrothal(second)
-  begin(second, 2026)
-  second.click("Propose these terms")
-  first.click(yes)
-  expect second.is_visible("Betrothal no. 2026") and second.count(css(".verdict")) == 1
-}
-
-test "turning back the years in two tabs starts the talks only once" {
-  first = open_album(bargain)
-  first.click("Negotiate again")
-  second = open_tab("/")
-  negotiate_again(second)
-  second.click("Propose these terms")
-  first.click("Turn back")
-  expect second.count(css(".verdict")) == 1
-}
-
-test "a question left open can't undo a second try at the same betrothal" {
-  (asking, yes, meanwhile): (List<Text>, Text, List<Text>) = each(
-    (["New betrothal"], "Leave it", []),
-    (["Sign her offer", "Marry with no contract"], "Tear it up", []),
-    (
-      to_sign + to_skip_anniversaries + ["Negotiate again"],
-      "Turn back",
-      to_sign + to_skip_anniversaries,
-    ),
-  )
-  first = open_talks()
-  click_each(first, asking)
-  second = open_tab("/")
-  leave_betrothal(second)
-  begin(second, 7)
-  second.click("Propose these terms")
-  click_each(second, meanwhile)
-  second_try = second.stored(:local, "game")
-  first.click(yes)
-  expect second.stored(:local, "game") == second_try
-  expect first.is_visible(not_done)
 }
 
 test "a yes still counts if Play has only turned pages since the question" {

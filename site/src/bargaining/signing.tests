@@ -1,11 +1,5 @@
-import json
-import test_tabs { css, open_tab }
-import ../rules/contract { Contract, Term }
-import ../rules/game { Game }
-import ../steps {
-  bargain, draft, expect_deed, fudged, mended, not_done, offered, open_talks, open_wedding, propose,
-  refused, send_for_envoy, sign, skip_anniversaries, struck,
-}
+import test_tabs { css }
+import ../steps { draft, open_talks, refused, sign, skip_anniversaries }
 
 with test_tabs
 
@@ -53,70 +47,6 @@ test "after twelve exchanges there is only her last offer to sign" {
   expect tab.has_text(css(".speech"), "we have run out of sky")
   sign(tab)
   expect tab.is_visible("With a Slight Bump")
-}
-
-test "two tabs share one game, and it's signed only once" {
-  first = open_talks()
-  second = open_tab("/")
-  second.click("Propose these terms")
-  expect first.texts(css(".verdict")) == ["Refused"]
-  first.click("Sign her offer")
-  second.click("Sign her offer")
-  second.click("Marry with no contract")
-  first.click("Sign and seal")
-  signed = first.texts(css(".deed dd"))
-  second.click("Tear it up")
-  expect not signed.has("(Left out.)") and second.texts(css(".deed dd")) == signed
-}
-
-test "an offer that another tab has replaced isn't signed until it has been opened again" {
-  first = open_talks()
-  propose(first, bargain)
-  first.click("Sign her offer")
-  propose(open_tab("/"), [Term.larkmoor; 6])
-  first.click("Sign and seal")
-  expect first.is_visible(not_done) and first.count(css("dialog")) == 0
-  expect first.is_visible("10 exchanges left")
-  expect offered(first)
-    == ["We ride high", "Vague", "Our heirs", "They get sun", "We pay", "They steer"]
-
-  sign(first)
-  expect_deed(first, [:larkmoor, :vague, :larkmoor, :brume, :brume, :brume])
-  skip_anniversaries(first)
-  first.click("Her secrets")
-  expect first.texts(css(".signings td:not(:has(.tag))")) == ["Wedding contract", "22"]
-}
-
-test "nor is a codicil that another tab has replaced" {
-  first = open_wedding(fudged)
-  send_for_envoy(first, 13)
-  propose(first, mended)
-  first.click("Sign her offer")
-  second = open_tab("/")
-  propose(second, struck)
-  expect second.has_text(css(".answer h2"), "Exchange 3 · Accepted")
-  first.click("Sign and seal")
-  expect first.is_visible(not_done) and first.count(css("dialog")) == 0
-  expect first.is_visible("Codicil of Year 13") and first.is_visible("9 exchanges left")
-  expect first.texts(css(".choice .in-force"))
-    == ["Vague", "Vague", "Joint heirs", "Vague", "Vague", "Vague"]
-}
-
-test "a tab that slept through an exchange doesn't sign an offer that it never showed" {
-  tab = open_talks()
-  tab.click("Sign her offer")
-  var newer = Game(7)
-  newer.redraft(Contract.all(:brume))
-  newer.propose()
-  tab.store(:local, "game", json.encode(newer), is_heard: false)
-  tab.click("Sign and seal")
-  expect tab.is_visible(not_done) and tab.is_visible("11 exchanges left")
-
-  tab.click("Sign her offer")
-  shown = tab.texts(css(".deed dd"))
-  expect shown[0] == "Brume shall ride one hundred fathoms above Larkmoor, in every season."
-  tab.click("Sign and seal")
-  expect tab.is_visible("With a Slight Bump") and tab.texts(css(".deed dd")) == shown
 }
 
 test "on a small phone, the offer to be signed opens at its first article" {

@@ -1,4 +1,4 @@
-import test_tabs { BrowserTab, css, open_tab, wait }
+import test_tabs { BrowserTab, css }
 import ../steps {
   bargain, elope, expect_the_bargains_album, open_saved_text, open_talks, open_wedding,
   skip_anniversaries, turn_to, year,
@@ -32,16 +32,6 @@ test "an anniversary has to be settled before the page turns, and can't be reope
   turn_to(tab, 12, button: "Back")
   tab.click("Turn the page")
   expect tab.is_visible("You let things stand.") and tab.count(css(".choice")) == 0
-}
-
-test "a page turned back in another tab doesn't stop this one from settling" {
-  first = open_wedding(bargain)
-  turn_to(first, 12)
-  turned_back = first.stored(:local, "game")
-  first.click("Turn the page")
-  first.store(:local, "game", turned_back, is_heard: false)
-  first.click("Let things stand")
-  expect open_tab("/").is_visible("You let things stand.")
 }
 
 test "no anniversary follows an undocking, so there's nothing to ask before skipping" {

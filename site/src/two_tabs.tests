@@ -1,14 +1,114 @@
+// Tabs share one saved game, so a move may be made on a game that has since moved on.
 import json
 import test_tabs { BrowserTab, css, open_tab }
-import ./rules/contract { Contract, Topic }
+import ./rules/contract { Contract, Term, Topic }
+import ./rules/game { Game }
+import ./rules/moves { Move }
 import ./rules/wording { clause }
 import ./steps {
-  click_each, fudged, game_after, marked, mended, not_done, open_saved, open_talks, open_wedding,
-  propose, send_for_envoy, sign, to_elope, to_leave, to_negotiate_again, to_sign,
+  bargain, begin, click_each, expect_deed, fudged, game_after, leave_betrothal, marked, mended,
+  negotiate_again, not_done, offered, open_album, open_saved, open_talks, open_wedding, propose,
+  send_for_envoy, sign, skip_anniversaries, struck, to_elope, to_leave, to_negotiate_again, to_sign,
   to_skip_anniversaries, toggle_mark, turn_to,
 }
 
 with test_tabs
+
+test "two tabs share one game, and it's signed only once" {
+  first = open_talks()
+  second = open_tab("/")
+  second.click("Propose these terms")
+  expect first.texts(css(".verdict")) == ["Refused"]
+  first.click("Sign her offer")
+  second.click("Sign her offer")
+  second.click("Marry with no contract")
+  first.click("Sign and seal")
+  signed = first.texts(css(".deed dd"))
+  second.click("Tear it up")
+  expect not signed.has("(Left out.)") and second.texts(css(".deed dd")) == signed
+}
+
+test "an offer that another tab has replaced isn't signed until it has been opened again" {
+  first = open_talks()
+  propose(first, bargain)
+  first.click("Sign her offer")
+  propose(open_tab("/"), [Term.larkmoor; 6])
+  first.click("Sign and seal")
+  expect first.is_visible(not_done) and first.count(css("dialog")) == 0
+  expect first.is_visible("10 exchanges left")
+  expect offered(first)
+    == ["We ride high", "Vague", "Our heirs", "They get sun", "We pay", "They steer"]
+
+  sign(first)
+  expect_deed(first, [:larkmoor, :vague, :larkmoor, :brume, :brume, :brume])
+  skip_anniversaries(first)
+  first.click("Her secrets")
+  expect first.texts(css(".signings td:not(:has(.tag))")) == ["Wedding contract", "22"]
+}
+
+test "a codicil that another tab has replaced isn't signed" {
+  first = open_wedding(fudged)
+  send_for_envoy(first, 13)
+  propose(first, mended)
+  first.click("Sign her offer")
+  second = open_tab("/")
+  propose(second, struck)
+  expect second.has_text(css(".answer h2"), "Exchange 3 · Accepted")
+  first.click("Sign and seal")
+  expect first.is_visible(not_done) and first.count(css("dialog")) == 0
+  expect first.is_visible("Codicil of Year 13") and first.is_visible("9 exchanges left")
+  expect first.texts(css(".choice .in-force"))
+    == ["Vague", "Vague", "Joint heirs", "Vague", "Vague", "Vague"]
+}
+
+test "a question left open in one tab can't undo a betrothal that another has begun since" {
+  (asking, yes): (List<Text>, Text) = each(
+    (["New betrothal"], "Leave it"),
+    (["Sign her offer", "Marry with no contract"], "Tear it up"),
+    (to_sign + to_skip_anniversaries + ["Negotiate again"], "Turn back"),
+  )
+  first = open_talks()
+  click_each(first, asking)
+  second = open_tab("/")
+  leave_betrothal(second)
+  begin(second, 2026)
+  second.click("Propose these terms")
+  first.click(yes)
+  expect second.is_visible("Betrothal no. 2026") and second.count(css(".verdict")) == 1
+}
+
+test "turning back the years in two tabs starts the talks only once" {
+  first = open_album(bargain)
+  first.click("Negotiate again")
+  second = open_tab("/")
+  negotiate_again(second)
+  second.click("Propose these terms")
+  first.click("Turn back")
+  expect second.count(css(".verdict")) == 1
+}
+
+test "a question left open can't undo a second try at the same betrothal" {
+  (asking, yes, meanwhile): (List<Text>, Text, List<Text>) = each(
+    (["New betrothal"], "Leave it", []),
+    (["Sign her offer", "Marry with no contract"], "Tear it up", []),
+    (
+      to_sign + to_skip_anniversaries + ["Negotiate again"],
+      "Turn back",
+      to_sign + to_skip_anniversaries,
+    ),
+  )
+  first = open_talks()
+  click_each(first, asking)
+  second = open_tab("/")
+  leave_betrothal(second)
+  begin(second, 7)
+  second.click("Propose these terms")
+  click_each(second, meanwhile)
+  second_try = second.stored(:local, "game")
+  first.click(yes)
+  expect second.stored(:local, "game") == second_try
+  expect first.is_visible(not_done)
+}
 
 // A frozen tab misses what the others do meanwhile. A test can't freeze one, so this takes their
 // change back, and makes it again unheard.
@@ -65,6 +165,33 @@ test "a frozen tab can't sign at an anniversary that another has let stand" {
 
   turn_to(first, 16)
   for tab in [first, second] { expect tab.texts(css(".stamp")) == ["Quarrel −9"] }
+}
+
+test "a tab that slept through an exchange doesn't sign an offer that it never showed" {
+  tab = open_talks()
+  tab.click("Sign her offer")
+  var newer = Game(7)
+  newer.redraft(Contract.all(:brume))
+  newer.propose()
+  tab.store(:local, "game", json.encode(newer), is_heard: false)
+  tab.click("Sign and seal")
+  expect tab.is_visible(not_done) and tab.is_visible("11 exchanges left")
+
+  tab.click("Sign her offer")
+  shown = tab.texts(css(".deed dd"))
+  expect shown[0] == "Brume shall ride one hundred fathoms above Larkmoor, in every season."
+  tab.click("Sign and seal")
+  expect tab.is_visible("With a Slight Bump") and tab.texts(css(".deed dd")) == shown
+}
+
+test "a page turned back in another tab doesn't stop this one from settling" {
+  first = open_wedding(bargain)
+  turn_to(first, 12)
+  turned_back = first.stored(:local, "game")
+  first.click("Turn the page")
+  first.store(:local, "game", turned_back, is_heard: false)
+  first.click("Let things stand")
+  expect open_tab("/").is_visible("You let things stand.")
 }
 
 test "a stale move of any kind is refused, and leaves the save as it was" {
