@@ -7,8 +7,8 @@ import ./rules/samples { propose_at_random, random_package, tells_of_a_contract 
 import ./rules/wording { clause }
 import ./steps {
   bargain, click_each, draft, elope, leave_betrothal, mended, negotiate_again, open_album,
-  open_saved, open_talks, open_wedding, propose, sign, skip_anniversaries, struck, to_elope,
-  to_leave, to_sign, to_skip_anniversaries, turn_to,
+  open_saved, open_talks, open_wedding, propose, sign, skip_anniversaries, to_elope, to_sign,
+  to_skip_anniversaries, tour, turn_to,
 }
 
 with test_tabs
@@ -88,68 +88,6 @@ test "a save that can't be read leads to the title screen" {
   tab.store(:local, "game", each("nonsense", `{"number":0,"stage":"talks"}`))
   tab.reload()
   expect tab.is_visible("Receive the envoy")
-}
-
-// These presses visit every screen.
-const tour = ["Receive the envoy", "Propose these terms"]
-  + to_sign
-  + ["Turn the page"]
-  + to_skip_anniversaries
-  + ["Her secrets"]
-  + to_leave
-
-test "every screen fits a phone" {
-  set_time_limit(120s)
-  tab = open_tab("/")
-  tab.resize(360, 740)
-  for step in tour {
-    tab.click(step)
-    expect not tab.overflows_horizontally(css("html"))
-  }
-}
-
-test "on a small phone, each screen of the anniversaries fits, and opens at its top" {
-  set_time_limit(240s)
-  tab = open_talks()
-  tab.set_reduced_motion(true)
-  tab.resize(320, 400)
-  elope(tab)
-  for (anniversary, terms) in [(13, mended), (26, struck)] {
-    turn_to(tab, anniversary)
-    expect_fits_from_the_top(tab)
-    tab.click("Send for the envoy")
-    expect_fits_from_the_top(tab)
-    propose(tab, terms)
-    sign(tab)
-    expect_fits_from_the_top(tab)
-    expect not tab.overflows_horizontally(css(".ledger"))
-  }
-
-  for step in ["Skip to the album", "The contract", "Her secrets"] {
-    tab.click(step)
-    expect not tab.overflows_horizontally(css("html"))
-  }
-}
-
-fn expect_fits_from_the_top(tab: BrowserTab) {
-  expect not tab.overflows_horizontally(css("html")) and tab.bounding_box(css("h1")).y >= 0.0
-
-  // Nothing pushes a sheet, or what's written on it, into its right margin.
-  for box in tab.bounding_boxes(css(".paper, .page")) { expect box.x + box.width <= 321.0 - box.x }
-}
-
-test "in a short window, every screen and every dialog opens at its top" {
-  set_time_limit(120s)
-  (width, height) = each((375, 553), (844, 340), (1200, 400))
-  tab = open_tab("/")
-  tab.set_reduced_motion(true)
-  tab.resize(width, height)
-  for step in tour {
-    tab.click(step)
-    if step == "Propose these terms" or step == "Her secrets" { continue }  // These open nothing.
-    heading = if tab.count(css("dialog")) > 0 { "dialog h2" } else { "h1" }
-    expect tab.bounding_box(css(heading)).y >= 0.0
-  }
 }
 
 // The album's tests check that what the dots say is also written out.

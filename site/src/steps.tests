@@ -163,3 +163,11 @@ pub fn open_album_with_codicils() -> BrowserTab {
   tab.click("Skip to the album")
   tab
 }
+
+// These presses visit every screen.
+pub const tour = ["Receive the envoy", "Propose these terms"]
+  + to_sign
+  + ["Turn the page"]
+  + to_skip_anniversaries
+  + ["Her secrets"]
+  + to_leave

@@ -164,13 +164,3 @@ test "after every exchange of any talks, the minutes have just the hints that sh
   tab.reload()
   expect minuted(tab, ".hint") == heard
 }
-
-test "on a small phone, the longer kind of hint fits beneath its packages" {
-  set_time_limit(120s)
-  tab = open_talks()
-  tab.resize(320, 740)
-  propose(tab, [:larkmoor, :larkmoor, :vague, :larkmoor, :even, :brume])
-  hint = tab.bounding_box(css(".hint"))
-  for package in tab.bounding_boxes(css(".package")) { expect package.y + package.height <= hint.y }
-  for part in ["html", ".minutes", ".hint"] { expect not tab.overflows_horizontally(css(part)) }
-}

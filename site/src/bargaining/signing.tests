@@ -49,13 +49,6 @@ test "after twelve exchanges there is only her last offer to sign" {
   expect tab.is_visible("With a Slight Bump")
 }
 
-test "on a small phone, the offer to be signed opens at its first article" {
-  tab = open_talks()
-  tab.resize(375, 553)
-  tab.click("Sign her offer")
-  expect tab.bounding_box(css(".deed div:first-child")).y >= 0.0
-}
-
 test "a second Enter doesn't sign, and Tab reaches the button that does" {
   tab = open_talks()
   tab.press_in("Sign her offer", "enter")

@@ -3,8 +3,7 @@ import test_tabs { BrowserTab, css }
 import ../rules/contract { Term, Topic }
 import ../steps {
   bargain, click_each, copy_from_minutes, expect_deed, marked, minuted, offered, open_talks,
-  open_wedding, propose, send_for_envoy, sign, skip_anniversaries, to_leave, to_negotiate_again,
-  toggle_mark, waste_exchanges,
+  propose, send_for_envoy, sign, skip_anniversaries, to_leave, to_negotiate_again, toggle_mark,
 }
 
 with test_tabs
@@ -121,19 +120,6 @@ test "if she can't afford both marked articles, she keeps the cheaper, and says 
   ]
 }
 
-test "on a small phone, the marks, the ledger's figures and the minutes all fit" {
-  set_time_limit(120s)
-  tab = open_wedding(bargain)
-  tab.resize(320, 740)
-  send_for_envoy(tab, 13)
-  for topic in [Topic.rain, Topic.inheritance] { toggle_mark(tab, topic) }
-  propose(tab, [Term.larkmoor; 6])
-  expect tab.has_text(css(".marks"), "She couldn’t afford both")
-  for part in ["html", ".minutes", ".marks", ".topic-inheritance", ".topic-moorings"] {
-    expect not tab.overflows_horizontally(css(part))
-  }
-}
-
 test "an anniversary's talks start with nothing marked, and new marks leave the deed alone" {
   set_time_limit(120s)
   tab = open_talks()
@@ -176,16 +162,4 @@ test "the keyboard can mark and release, and keeps its place" {
   expect marked(tab) == [:rain] and tab.is_focused("Stand firm on the rain")
   tab.press("space")
   expect marked(tab).is_empty() and tab.is_visible("12 exchanges left")
-}
-
-test "in a laptop's window, the last mark scrolls clear of the footer beside long minutes" {
-  set_time_limit(120s)
-  tab = open_talks()
-  tab.set_reduced_motion(true)
-  tab.resize(1280, 720)
-  toggle_mark(tab, :rain)
-  waste_exchanges(tab, 12)
-  tab.scroll_by(css(".window"), 0, 300)
-  mark = tab.bounding_box(css(".topic-helm .mark"))
-  expect mark.y + mark.height <= tab.bounding_box(css(".parchment footer")).y
 }

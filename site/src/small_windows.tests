@@ -3,11 +3,108 @@ import test_tabs { BrowserTab, css, open_tab }
 import ./rules/contract { Contract, Term, Topic }
 import ./rules/moves { Move }
 import ./steps {
-  bargain, click_each, expect_the_bargains_album, game_after, not_done, open_saved, open_talks,
-  propose, refused, sign, skip_anniversaries,
+  bargain, click_each, elope, expect_the_bargains_album, game_after, mended, not_done, open_saved,
+  open_talks, open_wedding, propose, refused, send_for_envoy, sign, skip_anniversaries, struck,
+  toggle_mark, tour, turn_to, waste_exchanges,
 }
 
 with test_tabs
+
+test "every screen fits a phone" {
+  set_time_limit(120s)
+  tab = open_tab("/")
+  tab.resize(360, 740)
+  for step in tour {
+    tab.click(step)
+    expect not tab.overflows_horizontally(css("html"))
+  }
+}
+
+test "on a small phone, each screen of the anniversaries fits, and opens at its top" {
+  set_time_limit(240s)
+  tab = open_talks()
+  tab.set_reduced_motion(true)
+  tab.resize(320, 400)
+  elope(tab)
+  for (anniversary, terms) in [(13, mended), (26, struck)] {
+    turn_to(tab, anniversary)
+    expect_fits_from_the_top(tab)
+    tab.click("Send for the envoy")
+    expect_fits_from_the_top(tab)
+    propose(tab, terms)
+    sign(tab)
+    expect_fits_from_the_top(tab)
+    expect not tab.overflows_horizontally(css(".ledger"))
+  }
+
+  for step in ["Skip to the album", "The contract", "Her secrets"] {
+    tab.click(step)
+    expect not tab.overflows_horizontally(css("html"))
+  }
+}
+
+fn expect_fits_from_the_top(tab: BrowserTab) {
+  expect not tab.overflows_horizontally(css("html")) and tab.bounding_box(css("h1")).y >= 0.0
+
+  // Nothing pushes a sheet, or what's written on it, into its right margin.
+  for box in tab.bounding_boxes(css(".paper, .page")) { expect box.x + box.width <= 321.0 - box.x }
+}
+
+test "in a short window, every screen and every dialog opens at its top" {
+  set_time_limit(120s)
+  (width, height) = each((375, 553), (844, 340), (1200, 400))
+  tab = open_tab("/")
+  tab.set_reduced_motion(true)
+  tab.resize(width, height)
+  for step in tour {
+    tab.click(step)
+    if step == "Propose these terms" or step == "Her secrets" { continue }  // These open nothing.
+    heading = if tab.count(css("dialog")) > 0 { "dialog h2" } else { "h1" }
+    expect tab.bounding_box(css(heading)).y >= 0.0
+  }
+}
+
+test "on a small phone, the offer to be signed opens at its first article" {
+  tab = open_talks()
+  tab.resize(375, 553)
+  tab.click("Sign her offer")
+  expect tab.bounding_box(css(".deed div:first-child")).y >= 0.0
+}
+
+test "on a small phone, the longer kind of hint fits beneath its packages" {
+  set_time_limit(120s)
+  tab = open_talks()
+  tab.resize(320, 740)
+  propose(tab, [:larkmoor, :larkmoor, :vague, :larkmoor, :even, :brume])
+  hint = tab.bounding_box(css(".hint"))
+  for package in tab.bounding_boxes(css(".package")) { expect package.y + package.height <= hint.y }
+  for part in ["html", ".minutes", ".hint"] { expect not tab.overflows_horizontally(css(part)) }
+}
+
+test "on a small phone, the marks, the ledger's figures and the minutes all fit" {
+  set_time_limit(120s)
+  tab = open_wedding(bargain)
+  tab.resize(320, 740)
+  send_for_envoy(tab, 13)
+  for topic in [Topic.rain, Topic.inheritance] { toggle_mark(tab, topic) }
+  propose(tab, [Term.larkmoor; 6])
+  expect tab.has_text(css(".marks"), "She couldn’t afford both")
+  for part in ["html", ".minutes", ".marks", ".topic-inheritance", ".topic-moorings"] {
+    expect not tab.overflows_horizontally(css(part))
+  }
+}
+
+test "in a laptop's window, the last mark scrolls clear of the footer beside long minutes" {
+  set_time_limit(120s)
+  tab = open_talks()
+  tab.set_reduced_motion(true)
+  tab.resize(1280, 720)
+  toggle_mark(tab, :rain)
+  waste_exchanges(tab, 12)
+  tab.scroll_by(css(".window"), 0, 300)
+  mark = tab.bounding_box(css(".topic-helm .mark"))
+  expect mark.y + mark.height <= tab.bounding_box(css(".parchment footer")).y
+}
 
 fn expect_in_window(tab: BrowserTab, target: Str, width: Int, height: Int) {
   box = tab.bounding_box(target)
@@ -107,7 +204,7 @@ test "on every screen, in any window, Tab and Shift+Tab never put the focus out 
   for key in ["tab", "shift+tab"] { expect walk_the_focus(tab, key, stops, width, height) >= 2 }
 }
 
-test "nor does the notice that a signing was refused" {
+test "the notice that a signing was refused doesn't hide the focus" {
   set_time_limit(120s)
   tab = open_talks()
   tab.set_reduced_motion(true)
@@ -119,7 +216,7 @@ test "nor does the notice that a signing was refused" {
   expect walk_the_focus(tab, "tab", 4, 320, 150) == 4 and tab.is_visible(not_done)
 }
 
-test "nor does Shift+Tab, when the parchment has stuck beside long minutes" {
+test "Shift+Tab keeps the focus in sight when the parchment has stuck beside long minutes" {
   set_time_limit(120s)
   tab = open_saved(game_after(refusals(12)))
   tab.set_reduced_motion(true)
