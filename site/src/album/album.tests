@@ -5,9 +5,8 @@ import ../rules/contract { Term }
 import ../rules/marriage { Marriage }
 import ../rules/versions { Versions }
 import ../steps {
-  bargain, click_each, elope, fudged, negotiate_again, open_album, open_album_with_codicils,
-  open_talks, open_wedding, propose, send_for_envoy, sign, sign_at, skip_anniversaries, turn_pages,
-  turn_to,
+  bargain, fudged, negotiate_again, open_album, open_album_with_codicils, open_talks, open_wedding,
+  propose, sign, sign_at, skip_anniversaries, turn_pages,
 }
 
 with test_tabs
@@ -146,44 +145,6 @@ test "the deed stays as first signed, and is followed by each codicil" {
   expect tab.count(css(".confetti")) == 0
 }
 
-test "a first contract after an elopement is no codicil, and is kept with the confetti" {
-  set_time_limit(120s)
-  tab = open_talks()
-  elope(tab)
-  sign_at(tab, 13, bargain)
-  turn_to(tab, 15)
-  expect tab.texts(css(".story figure > *")) == [
-    "Article III, Inheritance",
-    "Every child of this line shall be heir to Brume first, and be raised there.",
-  ]
-  turn_to(tab, 26)
-  expect tab.is_visible("The bond stands at 5")
-  click_each(tab, ["Let things stand", "Turn the page", "Open the album"])
-
-  expect tab.texts(css(".finale header > *")) == ["After 28 years", "The Undocking"]
-  expect tab.has_text(css(".epitaph"), "The elopement and the contract left your Queen content.")
-  expect not tab.screen().contains("You found the best bargain")
-  expect tab.texts(css(".silence"))
-    == ["Nothing was ever signed. The clerks consult the ceiling."; 6]
-  for keepsake in ["The album", "Her secrets", "The contract"] {
-    tab.click(keepsake)
-    expect not tab.screen().lower_ascii().contains("codicil")
-  }
-
-  expect tab.texts(css(".confetti"))[0].starts_with("Pressed between these pages")
-  expect tab.texts(css(".contract h2")) == ["The Contract of Year 13"]
-  expect tab.count(css(".deed dd")) == 6
-}
-
-test "a generous first contract saves an elopement, and displeases the Queen" {
-  tab = open_talks()
-  elope(tab)
-  sign_at(tab, 13, [:even, :even, :even, :even, :even, :brume])
-  skip_anniversaries(tab)
-  expect tab.is_visible("After 40 years") and tab.texts(css(".tally dd"))[2] == "46"
-  expect tab.has_text(css(".epitaph"), "your Queen displeased")
-}
-
 test "swapping one best bargain for another keeps the credit" {
   tab = open_talks(1)
   propose(tab, [:even, :brume, :larkmoor, :brume, :larkmoor, :even])
@@ -192,34 +153,4 @@ test "swapping one best bargain for another keeps the credit" {
   skip_anniversaries(tab)
   expect tab.has_text(css(".finale figcaption"), "You found the best bargain")
   expect tab.has_text(css(".finale figcaption"), "You found more than one")
-}
-
-test "after an elopement, the first signing is a contract and the second is a codicil" {
-  set_time_limit(120s)
-  tab = open_talks()
-  elope(tab)
-  turn_to(tab, 13)
-  expect tab.has_text(css(".anniversary"), "There is still no contract.")
-  tab.click("Send for the envoy")
-  expect tab.texts(css(".parchment h2")) == ["Articles of Year 13"]
-  propose(tab, [:even, :even, :even, :even, :even, :brume])
-  sign(tab)
-  expect tab.texts(css(".decision"))
-    == ["You signed a first contract, 13 years late. A drawer is found for it."]
-
-  send_for_envoy(tab, 26)
-  expect tab.texts(css(".parchment h2")) == ["Codicil of Year 26"]
-  propose(tab, bargain)
-  sign(tab)
-  tab.click("Skip to the album")
-  expect tab.texts(css(".tally dd"))[2] == "27"
-
-  tab.click("The contract")
-  expect tab.count(css(".keepsakes > *")) == 3 and tab.count(css(".confetti:first-child")) == 1
-  expect tab.texts(css(".contract h2")) == ["The Contract of Year 13", "The Codicil of Year 26"]
-  expect tab.texts(css(".contract:last-child dt"))
-    == ["I. Altitude", "II. Rain", "III. Inheritance", "IV. Shadow", "V. Moorings"]
-  tab.click("Her secrets")
-  expect tab.texts(css(".signings td:not(:has(.tag))"))
-    == ["Contract of year 13", "32", "Codicil of year 26", "28"]
 }

@@ -30,7 +30,7 @@ test "after an elopement, it's the draft that says nothing" {
   expect tab.texts(css(".wording")) == ["(The draft says nothing of this.)"; 6]
 }
 
-test "so it is when the draft leaves out an article that the contract has" {
+test "when the draft leaves out an article that's in force, it's the draft that says nothing" {
   tab = open_wedding(fudged)
   send_for_envoy(tab, 13)
   tab.click(css(".topic-shadow .term-missing input"))
@@ -93,4 +93,8 @@ test "the exchanges left show before and after each of the twelve" {
     "1 exchange left. Last one! A no may cost you her present offer.",
     "0 exchanges left. Time is up. Sign her offer.",
   ]
+}
+
+test "the first talks say that the exchanges last a lifetime" {
+  expect open_talks().has_text(css(".parchment"), "Your twelve exchanges must last a lifetime.")
 }

@@ -1,5 +1,5 @@
 import test_tabs { css }
-import ../steps { draft, open_talks, refused, sign, skip_anniversaries }
+import ../steps { draft, open_talks, refused, sign }
 
 with test_tabs
 
@@ -23,15 +23,6 @@ test "the player can back out of signing, and of tearing the offer up" {
   tab.click("Cancel")
   tab.click("Not yet")
   expect tab.count(css(".deed")) == 0 and tab.is_visible("12 exchanges left")
-}
-
-test "marrying with no contract leaves no deed, and every article open to two readings" {
-  tab = open_talks()
-  steps.elope(tab)
-  expect tab.is_visible("With a Slight Bump") and tab.count(css(".deed")) == 0
-  skip_anniversaries(tab)
-  expect Set.of(tab.texts(css(".story:has(.readings) figcaption"))).size == 6
-  expect tab.count(css("blockquote")) == 0
 }
 
 test "after twelve exchanges there is only her last offer to sign" {

@@ -9,6 +9,34 @@ import ../steps {
 
 with test_tabs
 
+test "a plain clause is quoted, and has no rival readings even in a quarrel" {
+  tab = open_wedding(bargain)
+  turn_pages(tab, 4)
+  expect tab.texts(css(".story h2")) == ["The New Spires"]
+  expect tab.texts(css("figcaption")) == ["Article IV, Shadow"]
+  expect tab.texts(css("blockquote"))
+    == ["Whenever one island must lie in the other’s shadow, it shall be Brume."]
+  expect tab.count(css(".readings")) == 0
+  expect tab.has_text(css(".outcome"), "The shade falls on Brume")
+  expect tab.texts(css(".story footer > *"))
+    == ["Quarrel −5", "The words are plain, and Brume resents them."]
+}
+
+test "a vague clause is quoted and a missing one isn't, and both are read two ways" {
+  tab = open_wedding([:vague, :brume, :missing, :larkmoor, :larkmoor, :brume])
+  turn_pages(tab, 1)
+  expect tab.texts(css("blockquote"))
+    == ["Each island shall keep such height as befits its dignity."]
+  expect tab.texts(css(".readings p")) == [
+    "Larkmoor’s reading Dignity comes with age, and ours is the older crown.",
+    "Brume’s reading Dignity is a matter of bearing, and they have a pig in their coat of arms.",
+  ]
+  expect tab.texts(css(".stamp")) == ["Accommodation +3"]
+  turn_pages(tab, 1)
+  expect tab.count(css("blockquote")) == 0 and tab.count(css(".silence")) == 1
+  expect tab.count(css(".readings p")) == 2
+}
+
 // The moral has to name the right realm.
 fn expected_moral(episode: Episode) -> Text {
   if episode.dispute.way == :even {

@@ -141,6 +141,6 @@ test "any marriage agrees with a plain model" (number: Number, signed: Contract)
   expect_as_modeled(number, Versions.unamended(signed))
 }
 
-test "any marriage with codicils agrees with it too" (number: Number, versions: Versions) {
+test "any marriage with codicils agrees with a plain model" (number: Number, versions: Versions) {
   expect_as_modeled(number, versions)
 }

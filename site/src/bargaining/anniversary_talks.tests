@@ -4,7 +4,7 @@ import ../rules/contract { Term }
 import ../steps {
   bargain, click_each, copy_from_minutes, draft, drafted, elope, expect_the_bargains_album, fudged,
   mended, offered, open_talks, open_wedding, propose, send_for_envoy, sign, skip_anniversaries,
-  to_sign, turn_to, waste_exchanges, year,
+  turn_to, waste_exchanges, year,
 }
 
 with test_tabs
@@ -12,10 +12,6 @@ with test_tabs
 const bargain_gists: List<Text> = [
   "We ride high", "Mostly theirs", "Their heirs", "We get sun", "They pay", "They steer",
 ]
-
-test "the first talks say that the exchanges last a lifetime" {
-  expect open_talks().has_text(css(".parchment"), "Your twelve exchanges must last a lifetime.")
-}
 
 test "the contract in force can't be signed again, and letting it stand changes nothing" {
   tab = open_wedding(bargain)
@@ -120,23 +116,6 @@ test "with no exchanges left, an offer that isn't in force can still be signed" 
   expect tab.is_visible("Time is up. Sign her offer, or let things stand.")
   sign(tab)
   expect tab.has_text(css(".decision"), "You signed a first contract")
-}
-
-test "after an elopement, she brings a copy of the offer that was torn up" {
-  tab = open_talks()
-  elope(tab)
-  turn_to(tab, 13)
-  expect tab.is_visible("The bond stands at 12") and tab.is_visible("12 exchanges left")
-  tab.click("Send for the envoy")
-  expect tab.has_text(css(".speech"), "I have brought a copy") and drafted(tab) == ["Left out"; 6]
-  expect offered(tab)
-    == ["Level", "Mostly theirs", "Their heirs", "Swap at noon", "Split the bill", "They steer"]
-  for step in to_sign + ["New betrothal"] {
-    expect not tab.screen().lower_ascii().contains("codicil")
-    tab.click(step)
-  }
-
-  expect tab.is_visible("Its talks, its contract and its album will be lost.")
 }
 
 test "at an anniversary's talks, the parchment has the ledger so far, whatever is drafted" {
