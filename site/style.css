@@ -41,6 +41,11 @@ h1, h2, h3, p { margin: 0 }
 .paper :is(div:has(> table), table, thead, tr, th, td) { background: none }
 .paper .ledger :is(th, td) { padding-block: 0.3em; white-space: normal }
 
+/* Most headings are in a light italic. A page's title grows with the text of its page. */
+.headline, .sheet-title, .page-title { font-style: italic; font-weight: 400 }
+.sheet-title { font-size: 1.5rem }
+.page-title { font-size: 1.6em; line-height: 1.1 }
+
 .eyebrow {
   color: var(--faded-ink);
   font-size: 0.75rem;
@@ -48,6 +53,9 @@ h1, h2, h3, p { margin: 0 }
   letter-spacing: 0.12em;
   text-transform: uppercase;
 }
+
+/* The frame for a picture of the islands, in the shape of the view box in art/sky.stet. */
+.window { aspect-ratio: 800 / 440; overflow: hidden; border-radius: var(--radius) }
 
 /* In a short window, a long tooltip scrolls instead of covering what it's about. */
 [role=tooltip] { max-height: 30dvh; overflow-y: auto }

@@ -65,7 +65,7 @@ view Page() {
 view Frame(children: view()) {
   <div class="frame">
     <header>
-      <h1>"The Marriage of Two Islands"</h1>
+      <h1 class="headline">"The Marriage of Two Islands"</h1>
       <span>"Betrothal no. {play.number}"</span>
       <button class="link" on.click={await leave()}>"New betrothal"</button>
     </header>

@@ -8,4 +8,3 @@ main { display: grid; grid-template-columns: minmax(0, 1fr); gap: 1.1rem }
 .photograph { aspect-ratio: 800 / 460; border: 7px solid white; box-shadow: 0 2px 6px #3a280f66; rotate: -1.2deg }
 .paper:nth-child(even) .photograph { rotate: 1deg }
 .caption { text-align: right }
-h2 { font-size: 1.6em; font-style: italic; font-weight: 400; line-height: 1.1 }

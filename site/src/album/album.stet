@@ -65,10 +65,12 @@ view Version(age: Age) {
 
   <section class="paper contract">
     if play.versions.is_first_contract(age) {
-      if age > 0 { <h2>"The Contract of Year {opening_year(age)}"</h2> }
+      if age > 0 {
+        <h2 class="page-title">"The Contract of Year {opening_year(age)}"</h2>
+      }
       <Deed terms={terms}/>
     } else {
-      <h2>"The Codicil of Year {opening_year(age)}"</h2>
+      <h2 class="page-title">"The Codicil of Year {opening_year(age)}"</h2>
       <Codicil terms={terms} changed={play.versions.amended_in(age)}/>
     }
   </section>
@@ -105,7 +107,7 @@ view Photograph(page: Page, year: Int) {
 
 view FinalLedger() {
   <section class="paper final">
-    <h2>"The Final Ledger"</h2>
+    <h2 class="page-title">"The Final Ledger"</h2>
     <p>
       "The clerks total what each article did to the bond, rule two lines under it, and go home."
     </p>

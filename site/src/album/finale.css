@@ -1,5 +1,4 @@
 .finale { display: grid; grid-template-columns: minmax(0, 7fr) minmax(0, 5fr); gap: 0.8rem 1.1rem }
-.window { aspect-ratio: 800 / 440; overflow: hidden; border-radius: var(--radius) }
 
 section {
   display: grid;
@@ -14,7 +13,7 @@ section {
   text-align: center;
 }
 
-h2 { color: var(--wax); font-size: 2.3em; font-style: italic; font-weight: 400; line-height: 1.15 }
+h2 { color: var(--wax); font-size: 2.3em; line-height: 1.15 }
 .epitaph { font-style: italic }
 footer { display: grid; gap: 0.3rem; justify-items: center; color: var(--faded-ink) }
 

@@ -26,7 +26,7 @@ pub view Finale() {
     <section class="paper">
       <header>
         <p class="eyebrow">"After {play.life.years()} years"</p>
-        <h2>{verdict.title(@ending)}</h2>
+        <h2 class="headline">{verdict.title(@ending)}</h2>
       </header>
       <p>{verdict.closing(@ending)}</p>
       <Tally/>

@@ -22,7 +22,7 @@ pub view SecretPapers() {
   live envoy = play.parties.envoy
 
   <section class="paper">
-    <h2>"Found in the envoy’s hat"</h2>
+    <h2 class="headline">"Found in the envoy’s hat"</h2>
     <p class="orders">
       "“Murk: for each article, multiply how much we care by 4 if they get their way, by 2 if it is halved, and by 1 if it is vague or left out. "
       "But vague words on " <b>{@envoy.sticking_point.noun}</b> " count as 4. "
@@ -30,10 +30,10 @@ pub view SecretPapers() {
     </p>
     <Priorities/>
     if play.game.has_signed() {
-      <h3>"What each signing cost her"</h3>
+      <h3 class="headline">"What each signing cost her"</h3>
       <Signings/>
     }
-    <h3>"How she judged your proposals"</h3>
+    <h3 class="headline">"How she judged your proposals"</h3>
     <Judgments/>
   </section>
 }

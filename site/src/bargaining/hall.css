@@ -6,7 +6,7 @@ main {
   align-items: start;
 }
 
-.window { position: relative; aspect-ratio: 800 / 440; overflow: hidden; border-radius: var(--radius) }
+.window { position: relative }
 .window p { position: absolute; inset: auto 0.7rem 0.2rem; display: flex; justify-content: space-between; color: var(--ink); font-size: 0.85rem; font-style: italic }
 
 /* In a window that's shorter than the parchment, it scrolls to its last article before it sticks. */

@@ -29,7 +29,7 @@ li { display: grid; grid-template-columns: auto auto 1fr auto; gap: 0.25rem 0.5r
 .tile.term-missing { background: none; color: #ffffff70 }
 
 .in-words { width: min(22rem, 100vw - 2rem) }
-.in-words h2 { font-size: 1.5rem; font-style: italic; font-weight: 400; outline: none }
+.in-words h2 { outline: none }
 dl { display: grid; grid-template-columns: auto 1fr; gap: 0.4rem 1rem; align-items: center; margin: 1rem 0 }
 dt { display: flex; gap: 0.5rem; align-items: center; color: var(--faded-ink) }
 dt .tile { width: 1.35rem }

@@ -96,7 +96,7 @@ view InWords(entry: Entry, on.close) {
 
   <dialog.Dialog class="paper in-words" aria-label={entry.name} on.close={on.close()}>
     // The focus starts on neither button, so a second Enter copies nothing.
-    <h2 tabindex="-1" autofocus>{entry.name}</h2>
+    <h2 class="sheet-title" tabindex="-1" autofocus>{entry.name}</h2>
     <dl>
       for topic in Topic.all {
         term = entry.package.term(topic)

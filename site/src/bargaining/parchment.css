@@ -1,7 +1,6 @@
 .parchment { padding-bottom: 0 }
 
 header { display: flex; flex-wrap: wrap; gap: 0 1rem; align-items: baseline; justify-content: space-between; padding-bottom: 0.5rem }
-h2 { font-size: 1.5rem; font-style: italic; font-weight: 400 }
 header p { color: var(--faded-ink); font-size: 0.85rem }
 header .seal { margin-left: 0.6rem; vertical-align: -2px }
 .diamond { color: #b5621b }

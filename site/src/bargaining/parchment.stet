@@ -13,7 +13,7 @@ import ./favor_meter { FavorMeter }
 pub view Parchment() {
   <section class="paper parchment" aria-label="Your draft">
     <header>
-      <h2>{heading()}</h2>
+      <h2 class="sheet-title">{heading()}</h2>
       <p>
         <span class="diamond">"◆"</span>
         " what your Queen cares about "

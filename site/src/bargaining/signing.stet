@@ -24,7 +24,7 @@ pub view Signing() {
 
   <dialog.Dialog class="paper" aria-label="Sign the contract" on.close={close()}>
     // If the focus began on a button, a short window would open scrolled down to it.
-    <h2 tabindex="-1" autofocus>"Read it before you sign"</h2>
+    <h2 class="sheet-title" tabindex="-1" autofocus>"Read it before you sign"</h2>
     <Deed terms={offer}/>
     <p class="caution">
       if seen.draft != offer { <b>"This is her offer, and not your draft. "</b> }

@@ -1,5 +1,4 @@
 .anniversary { display: flex; flex: 1; flex-direction: column; gap: 0.8em; line-height: 1.35 }
-h2 { font-size: 1.6em; font-style: italic; font-weight: 400; line-height: 1.1 }
 
 .choice { display: flex; flex-wrap: wrap; gap: 0.4rem 0.5rem; outline: none }
 .choice button { flex: 1 1 auto; scroll-margin-bottom: 4rem } /* The focus stops short of the bar that turns the pages. */

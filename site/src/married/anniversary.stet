@@ -7,7 +7,7 @@ pub view Anniversary(age: Age) {
   <article class="anniversary">
     <header>
       <p class="eyebrow">"Year {opening_year(age)}"</p>
-      <h2>{title(age)}</h2>
+      <h2 class="page-title">{title(age)}</h2>
     </header>
     <p>
       {festivities(age)}

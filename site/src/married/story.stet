@@ -12,7 +12,7 @@ pub view Story(episode: Episode) {
   <article class="story" class.quarrel={episode.temper.is_quarrel}>
     <header>
       <p class="eyebrow">"Year {dispute.event.year}"</p>
-      <h2>{dispute.event.incident.title}</h2>
+      <h2 class="page-title">{dispute.event.incident.title}</h2>
     </header>
     <p>{dispute.event.incident.trouble}</p>
     <Citation dispute={dispute}/>

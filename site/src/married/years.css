@@ -5,11 +5,10 @@ main {
   gap: 0.8rem 1.1rem;
 }
 
-.window { aspect-ratio: 800 / 440; overflow: hidden; border-radius: var(--radius) }
 .paper { display: grid; grid-area: 1 / 2 / span 3; padding: 1.4rem 1.6rem }
 .page { display: flex; flex-direction: column; font-size: 1.12rem; animation: turn 0.5s }
 .drawer { font-size: 0.92rem }
-h2 { margin-bottom: 0.5em; font-size: 1.6em; font-style: italic; font-weight: 400; line-height: 1.1 }
+h2 { margin-bottom: 0.5em }
 h2 + p { line-height: 1.35 }
 section .eyebrow { margin: 0.3rem 0; color: var(--gold) }
 

@@ -37,7 +37,7 @@ pub view Years() {
 
 view Wedding() {
   <p class="eyebrow">"The wedding day"</p>
-  <h2>"With a Slight Bump"</h2>
+  <h2 class="page-title">"With a Slight Bump"</h2>
   if play.versions.in_force(0) is some(terms) {
     <p>
       "The islands touch, and Wren and Osric are married on the new bridge. The contract goes in a drawer, where everyone hopes that it will stay."
