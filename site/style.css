@@ -10,13 +10,19 @@
 
   --night: #1f2440;
   --moonlight: #f3ead6;
+  --faded-moonlight: #b9bbd4;
+  --fair-cloud: #fffaf2;
   --paper: #fbf3df;
+  --fresh-paper: #fffcf3;
   --paper-edge: #dcc9a0;
   --ink: #33281f;
   --faded-ink: #6d5c48;
+  --brume-ink: #24427c;
   --wax: #9c2f35;
   --leaf: #35703f;
+  --pale-leaf: #a9dd9b;
   --gold: #e3b04b;
+  --amber: #b5621b;
 }
 
 .storybook {
@@ -62,7 +68,9 @@ h1, h2, h3, p { margin: 0 }
 
 .toast { color: var(--ink) }
 
-/* In a short window, a notice keeps to the bottom edge, and the focus stops short of it. */
+/* In a short window, a notice keeps to the bottom edge, and the focus stops short of it. A window is
+   short below 24em, here and for the footer in bargaining/parchment.css. A media query can't read a
+   variable, so change the two together. */
 @media (max-height: 24em) {
   .toasts { --toasts-inset: auto 0 0 auto }
   .toast { padding-block: 0.2rem; font-size: 0.85rem; line-height: 1.15 }

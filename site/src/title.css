@@ -1,5 +1,5 @@
 /* The page goes on in the color of the nearest clouds. */
-.title { min-height: 100dvh; padding-bottom: 2rem; background: #fffaf2 }
+.title { min-height: 100dvh; padding-bottom: 2rem; background: var(--fair-cloud) }
 
 .vista { position: relative; height: clamp(17rem, min(64vh, 75vw), 44rem) }
 

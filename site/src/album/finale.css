@@ -23,7 +23,7 @@ dt { color: var(--faded-ink); font-size: 0.85rem }
 dd { margin: 0; font-size: 2rem; line-height: 1 }
 
 figure { margin: 0 }
-figcaption { color: #b9bbd4; font-size: 0.9rem; font-style: italic; text-align: center }
+figcaption { color: var(--faded-moonlight); font-size: 0.9rem; font-style: italic; text-align: center }
 
 @media (max-width: 900px) {
   .finale { grid-template-columns: minmax(0, 1fr); max-width: 40rem; margin: auto }

@@ -16,7 +16,7 @@
 
 .berth { transition: translate 1.2s ease-in-out }
 .shaded { --shade: 38% }
-.cloud-sea { fill: var(--cloud, #fffaf2); animation: roll ease-in-out infinite alternate }
+.cloud-sea { fill: var(--cloud, var(--fair-cloud)); animation: roll ease-in-out infinite alternate }
 .afloat { animation: bob 5s ease-in-out infinite alternate }
 
 @keyframes bob { from { translate: 0 -2px } to { translate: 0 3px } }

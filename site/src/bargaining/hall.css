@@ -9,10 +9,14 @@ main {
 .window { position: relative }
 .window p { position: absolute; inset: auto 0.7rem 0.2rem; display: flex; justify-content: space-between; color: var(--ink); font-size: 0.85rem; font-style: italic }
 
-/* In a window that's shorter than the parchment, it scrolls to its last article before it sticks. */
+/* In a window that's shorter than the parchment, it scrolls to its last article before it sticks.
+   54rem is the parchment's height on a laptop, which is about 51rem, with some to spare for words
+   that wrap. If the parchment grows, so must this and the 58em below. */
 .draft { position: sticky; top: min(0.5rem, 100dvh - 54rem); grid-area: 1 / 2 / span 3 }
 
-/* The browser can't scroll to the part that has stuck above such a window, so the keyboard frees it. */
+/* The browser can't scroll to the part that has stuck above such a window, so the keyboard frees it.
+   58em is just over the parchment at its tallest, which is about 57rem at the narrowest width that
+   has two columns. */
 @media (max-height: 58em) {
   .draft:has(:global(:focus-visible)) { position: static }
 }

@@ -7,7 +7,7 @@ ol { margin: 0; padding: 0; list-style: none }
 li { display: grid; grid-template-columns: auto auto 1fr auto; gap: 0.25rem 0.5rem; align-items: center; margin: 0; padding: 0.25rem 0; border-top: 1px solid #ffffff1a }
 .count { min-width: 1.1rem; color: var(--gold) }
 .verdict { line-height: 1 }
-.yes { grid-column: span 2; color: #a9dd9b }
+.yes { grid-column: span 2; color: var(--pale-leaf) }
 .marks, .hint { grid-column: 2 / -1; line-height: 1.15 }
 .marks { color: var(--gold) }
 

@@ -3,7 +3,7 @@
 header { display: flex; flex-wrap: wrap; gap: 0 1rem; align-items: baseline; justify-content: space-between; padding-bottom: 0.5rem }
 header p { color: var(--faded-ink); font-size: 0.85rem }
 header .seal { margin-left: 0.6rem; vertical-align: -2px }
-.diamond { color: #b5621b }
+.diamond { color: var(--amber) }
 .lifetime, .firmness { flex-basis: 100%; font-style: italic; line-height: 1.25 }
 .in-force { text-decoration: underline; text-underline-offset: 0.15em }
 header .in-force { margin-left: 0.6rem; white-space: nowrap }
@@ -33,7 +33,7 @@ h3 span { margin-right: 0.4rem; color: var(--wax) }
   padding: 0.1rem 0.2rem;
   border: 1px solid var(--paper-edge);
   border-radius: var(--radius);
-  background: #fffcf3;
+  background: var(--fresh-paper);
   color: var(--term);
   font-size: 0.88rem;
   line-height: 1.05;
@@ -53,8 +53,8 @@ h3 span { margin-right: 0.4rem; color: var(--wax) }
   height: 15px;
   border: 4px double #dbe7fa;
   border-radius: 50%;
-  background: #24427c;
-  box-shadow: 0 0 0 1px #24427c;
+  background: var(--brume-ink);
+  box-shadow: 0 0 0 1px var(--brume-ink);
 }
 
 .choice .seal { position: absolute; top: -9px; right: -3px; pointer-events: none }
@@ -78,7 +78,8 @@ footer {
   background: #f4e8ca;
 }
 
-/* The footer stays in view if that leaves room for the articles, and the focus stops short of it. */
+/* The footer stays in view if that leaves room for the articles, and the focus stops short of it.
+   This 24em is the threshold for a short window in style.css, so change the two together. */
 @media (min-height: 24em) {
   footer { position: sticky; bottom: 0 }
   .article input { scroll-margin-bottom: 12rem }

@@ -4,4 +4,4 @@
 .choice button { flex: 1 1 auto; scroll-margin-bottom: 4rem } /* The focus stops short of the bar that turns the pages. */
 .choice small { flex-basis: 100%; color: var(--faded-ink); text-align: center }
 
-.decision { padding: 0.5em 0.8em; border-left: 3px solid var(--gold); background: #fffcf3; box-shadow: 0 1px 3px #6b4a1f33 }
+.decision { padding: 0.5em 0.8em; border-left: 3px solid var(--gold); background: var(--fresh-paper); box-shadow: 0 1px 3px #6b4a1f33 }

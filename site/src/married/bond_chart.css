@@ -1,15 +1,15 @@
 .chart { display: block; width: 100%; overflow: visible }
 
-text { fill: #b9bbd4; font-size: 12px }
+text { fill: var(--faded-moonlight); font-size: 12px }
 .rule { stroke: #ffffff1f }
 .brink { stroke: #f08a8a; stroke-dasharray: 2 4 }
 .warning-label { fill: #f0a3a3; font-style: italic }
 
 polyline { fill: none; stroke-linejoin: round }
 .bond { stroke: var(--gold); stroke-width: 2.5 }
-.rival { stroke: #b9bbd4; stroke-width: 1.5; stroke-dasharray: 4 4 }
+.rival { stroke: var(--faded-moonlight); stroke-width: 1.5; stroke-dasharray: 4 4 }
 
-circle { fill: #a9dd9b; stroke: var(--night); stroke-width: 1.5 }
+circle { fill: var(--pale-leaf); stroke: var(--night); stroke-width: 1.5 }
 .wedding { fill: var(--gold) }
 .quarrel { fill: var(--night); stroke: #f57f7f; stroke-width: 2.5 }
 

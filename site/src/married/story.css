@@ -1,7 +1,7 @@
 .story { --verdict: var(--leaf); display: flex; flex: 1; flex-direction: column; gap: 0.8em; line-height: 1.35 }
 .quarrel { --verdict: var(--wax) }
 
-figure { margin: 0; padding: 0.5em 0.8em; border-left: 3px solid var(--term); background: #fffcf3; box-shadow: 0 1px 3px #6b4a1f33 }
+figure { margin: 0; padding: 0.5em 0.8em; border-left: 3px solid var(--term); background: var(--fresh-paper); box-shadow: 0 1px 3px #6b4a1f33 }
 figcaption { margin: 0; color: var(--term); font-size: 0.8em; font-weight: 700 }
 blockquote { margin: 0; padding: 0; border: 0; color: inherit; font-style: italic }
 blockquote::before { content: "“" }
