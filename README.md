@@ -1,179 +1,159 @@
 # The Marriage of Two Islands
 
-Two floating kingdoms are drifting together. Negotiate their wedding contract, and then watch forty years of storms and births test every clause that you traded away or left vague.
+Two floating kingdoms, Larkmoor and Brume, are drifting together. You speak for the Queen of Larkmoor, and negotiate their wedding contract with Brume's envoy, whose priorities are secret. Then you watch forty years of storms and births test every clause that you traded away or left vague. The aim is to please your Queen and still keep the islands together.
 
-It's a page of HTML and SVG, written in Stet, whose pages are experimental. Run `stet run --watch`, and open the address that it prints.
+The game is a web page of HTML and SVG, written in Stet, whose pages are experimental. To start it, run `stet run --watch`, and open the address that it prints.
 
 ## How to play
 
-1. **Bargain.** You speak for Larkmoor. Each of six articles can go your way, go Brume's way, be halved, be vague or be left out. You know what your Queen cares about, and have twelve proposals, for the whole game, in which to learn what Brume's envoy does. A package that she accepts becomes her standing offer. One that she refuses gets a counteroffer, which replaces it, and a hint, which the minutes keep. Stand firm on an article or two, and her counteroffer looks elsewhere.
-2. **Sign** her standing offer whenever you like, or tear it up and marry with no contract. Vague words please both sides, since each expects them to be read its own way.
-3. **Live with it.** Up to eighteen events put the contract to work. Accommodations strengthen the bond between the islands, and quarrels weaken it. At zero, they undock.
-4. **Bargain again** at the anniversaries of years 13 and 26, with the exchanges that you saved. A codicil changes the terms for the years to come.
-5. **Open the album,** which also has the envoy's secret orders and your proposals, so that you can check every answer she gave.
+A game is called a **betrothal**. Its number decides what the Queen and the envoy want, and what the years will bring, so you can try one again or give it to a friend.
 
-A betrothal's number decides the Queen, the envoy and the weather, so you can try one again or give it to a friend. The browser keeps one game, which its tabs share.
+**First you bargain** over six **articles**, which are altitude, rain, inheritance, shadow, moorings and helm. Each article takes one of five **terms**. It can go your way, be halved or go Brume's way, and those three terms are **plain**. It can also be vague, or be left out. A term's full words are its **clause**.
+
+A **package** is a term for each article, and your **draft** is the package that you are editing on the parchment. A meter shows how much **favor** it would win from your Queen, and whether her **mood** would be displeased, content or delighted. Proposing your draft spends one of your twelve **exchanges**. If the envoy refuses, she gives a **hint** as to why, and answers with a package of her own, which is her **counteroffer**. You can put a **mark** on an article, with "Stand firm", to have her leave it alone. The **minutes** record each exchange.
+
+**Then you marry.** The envoy always has a **standing offer**, which is a package that she will sign. Signing it makes it the **contract**. If you tear it up and marry with no contract, that is an **elopement**.
+
+**Then you live with it,** a page at a time. Each of up to eighteen **events** brings a dispute about one article. It ends in an **accommodation** or a **quarrel**, which moves the **bond** between the islands. At the **anniversaries** of years 13 and 26, you can send for the envoy and bargain again. What you sign there to amend a contract is a **codicil**, and the latest terms that you signed are **in force**. The wedding and the anniversaries each open one of the marriage's three **ages**. The game ends with the **album**, which tells the whole story and gives away the envoy's secrets.
+
+### A short game
+
+1. Enter betrothal 7, and press "Receive the envoy". Your draft halves everything, which wins 42 favor and would leave your Queen displeased.
+2. Press "Propose these terms". The envoy refuses, and says, "What you ask on the rain pains me most." Her counteroffer takes the rain and the helm.
+3. Give her those two and the heirs, and take the rest. Choose We ride high, Mostly theirs, Their heirs, We get sun, They pay and They steer. That wins 52 favor, which would delight your Queen. Propose it, and the answer is "Accepted, just".
+4. Press "Sign her offer" and "Sign and seal", and turn the pages. In year 8, "The New Spires" brings a quarrel over the shadow, which costs the bond 5.
+5. In year 13, the bond stands at 65, and you have 10 exchanges left. Press "Send for the envoy", change the shadow to Swap at noon, and propose that. She accepts gladly, so sign it as before.
+6. Press "Skip to the album" and "Let them stand". The ending is "One Country", with 15 accommodations, 3 quarrels and a bond of 78. Your Queen is content, and a very good pear is named after you.
+
+## The rules
+
+A rule that ends in *(Proved.)* is proved, as far as [Checks](#checks) explains. Every other rule is only tested.
+
+### The envoy
+
+- A game meets its own betrothal's envoy and events. She hears your saved proposals in order, each with the marks that were saved with it. *(Proved.)*
+- She cares about each article from 1 to 6, and that never changes. An article costs her that much times 4 if it goes your way, times 2 if it is halved, times 1 if it is vague or left out, and nothing if it goes her way. On one article, her **sticking point**, vague words count 4 times. She accepts a package exactly when its total cost is within her **allowance**. *(Proved.)*
+- Her yes or no, her manner and her hint depend on the package alone, and never on its marks or on when you propose it. Giving her an article never turns a yes into a no, and a cheaper package is never taken worse. *(Proved.)*
+- A package that she accepts becomes her standing offer. When she refuses, she always finds a counteroffer, and that becomes her standing offer. She never rejects an offer of her own, even one from an earlier exchange. *(Proved.)*
+- Every refusal has a hint, which never changes, and no acceptance has one. It names her sticking point if you left that vague, and otherwise an article that cost her most. *(Proved.)*
+- Her counteroffer starts from your proposal, and tries to keep one point of her allowance in reserve for each exchange that is left. In exchanges 2, 5, 8, 10, 11 and 12, she first makes vague the article where that saves her most, if any does. Then she moves one article at a time toward Brume. She takes the mildest change that is enough, or if none is, the one that saves her most.
+
+### Exchanges and marks
+
+- She answers twelve proposals in a whole game, and no more. While exchanges are left, you can propose any draft except her standing offer and those that she has refused, however it is marked. *(Proved.)*
+- The number of exchanges left shows throughout the talks. The last one is meant to be a gamble, since a refusal replaces her offer, and the parchment warns of that.
+- You can mark any two articles, but not a third. Marking or releasing one spends no exchange, and changes no other mark, no earlier answer and nothing that is signed. *(Proved.)*
+- Nothing is marked when a betrothal begins, or when you send for the envoy. Otherwise a mark stays until you release it or leave the betrothal. *(Proved.)*
+- Her counteroffer leaves the marked articles as you proposed them, unless she would reject every package that did. Even then she leaves the one that costs her less, so a lone mark always holds. *(Proved.)*
+- She takes what she needs from the unmarked articles, and if that leaves her short of her reserve, she makes do. When she can't afford both marks, she says so.
+- The minutes show each exchange's packages as six tiles, its marks, any mark that she couldn't afford, and just the hint that she spoke. Pressing a package gives it in words, and changes nothing. Only "Copy to draft" replaces your draft.
+
+### Signing
+
+- Whatever you sign is her standing offer, and isn't the contract already in force. *(Proved.)*
+- Unless it is in force, you can sign her standing offer at any point in the talks, even with no exchanges left, and signing spends none. You sign the very words that the dialog opened with.
+- Only signing makes a contract, and a signed contract counts even if every article is left out. *(Proved.)*
+- The wedding or an anniversary is **settled** once you sign there, or go on without signing. What was or wasn't signed there then never changes, unless you throw the whole game away. *(Proved.)*
+- An elopement goes as a contract with all six articles left out would, but has words of its own. From the wedding on, a screen tells of a signed contract exactly when you had signed one by then. An article that your draft leaves out always reads "(The draft says nothing of this.)".
+- After an elopement, the envoy brings a copy of the offer that you tore up. The first thing that you sign is a contract, and not a codicil.
+
+### The marriage
+
+- Each age has six events, one for each article.
+- Each dispute cites, word for word, the clause that is in force in its year, and records the codicil that last changed it, if any. Only a clause that was left out has nothing to cite. *(Proved.)*
+- A clause that a codicil strikes out counts as left out, but is told as struck out.
+- A one-sided clause has the phrase that gives the advantage to the realm that won it, such as "Larkmoor’s pilot shall set the course". Under a plain clause, a dispute goes the way that was agreed, and its story ends that way. *(Proved.)*
+- A dispute has two different **readings**, one from each realm, exactly when its clause is vague or missing. On the moorings, each realm's reading names only the other realm. *(Proved.)*
+- Each such clause has its own pair of readings in each age. A plain clause can still cause a quarrel, if it takes something that the loser cares about. Earlier quarrels count against their article, even after a codicil.
+- The bond starts at 60, and is full at 100. Every quarrel weakens it, nothing else does, and equal shares never cause a quarrel. It moves by just the amount that each event gives, which is zero only if it is full. *(Proved.)*
+- If the bond falls to zero, the islands **undock**. Nothing else cuts the story short, and it can't happen before the sixth event. *(Proved.)*
+- An accommodation that adds nothing says that the bond is full. Each picture shows the terms of its own year.
+
+### The anniversaries, and turning pages
+
+- Each anniversary has a page between the events, unless the islands have undocked. It shows the terms in force, and a **ledger** of what each article has done to the bond so far. You send for the envoy, or let things stand.
+- Sending for the envoy starts your draft as the terms in force, and leaves her standing offer, the minutes and the exchanges as they were. After the wedding, nothing can be proposed unless she is there. *(Proved.)*
+- In those talks, the parchment shows each article's figure from the ledger. You can still let things stand, but spent exchanges stay spent. Signing doesn't move the bond.
+- What is signed at an anniversary changes no earlier event's citation, readings, outcome or bond. *(Proved.)*
+- Pages turn one at a time, forward or back, and turning past the last opens the album. No page after an unsettled anniversary can be open. Unless you agree to skip them, you can settle only the anniversary that you are looking at, and can't reach the album while one is left. *(Proved.)*
+- Skipping lets stand the anniversaries that are left, and doesn't ask about one that the islands won't reach. A settled anniversary stays open until you turn the page, and shows what was decided. The pages before it read and look as they did.
+- Play turns a page every fourteen seconds. It waits at an unsettled anniversary, and goes on if you let things stand there. Sending for the envoy turns it off.
+
+### The Queen, and the album
+
+- The parchment shows how much the Queen cares about each article. Vague words tempt her, as they do the envoy, since each expects them to be read her own way.
+- Her favor for a whole marriage is the average, rounded down, of her favor in its three ages. *(Proved.)*
+- After an undocking, the last terms count for the ages that are left. At an anniversary, each favor and mood is what she would end with if those terms lasted.
+- Every betrothal has a **best plain bargain**. Of the plain packages that the envoy accepts, none wins more favor. It delights the Queen, since her hopes are set by it. A marriage counts as the best bargain exactly when it had one that good in all three ages. *(Proved.)*
+- That bargain always lasts the forty years. The dashed line on the album's chart is the bond under it, never amended.
+- The album has the events and the anniversaries in order, and the final ledger. An anniversary counts as neither an accommodation nor a quarrel. The contract is kept as first signed, followed by each codicil's year and changed clauses, and an elopement keeps the torn-up offer as confetti.
+- "Her secrets" gives the envoy's orders, when each proposal was made, and what each proposal and signing cost her, so that you can check every answer that she gave.
+
+### Saves, tabs and questions
+
+- The browser keeps one game, which its tabs share. A reload keeps it, even in the middle of talks.
+- A save from an earlier version reopens on the same event or album, with the same figures. If it dates from before there were marks, it has none. If it dates from before there were anniversaries, those behind it were let stand.
+- A move drops a betrothal or a proposal, tears up an offer, undoes a wedding or skips an anniversary only after you have said yes to a question that says what will be lost. *(Proved.)*
+- A no changes nothing, and a dialog keeps its words until you answer it.
+- A move changes nothing if another tab has changed the betrothal, the draft, the marks, the proposals, the wedding or an anniversary, and this tab hasn't caught up. *(Proved.)*
+- The same goes for a yes or a signing, if the game has changed since its dialog opened. The screen then says so, and shows the game as it now is. Turning pages doesn't count as a change.
+
+### Seeing and reaching everything
+
+- Every screen fits a phone, and opens at its top. The game can be played by keyboard, and no tooltip is for the mouse alone.
+- In a window down to 320 by 150, every term, mark and button can be seen and pressed, and nothing hides the focus. The parchment's footer stays in view if the window is at least 384 pixels high, at the usual size of text, and otherwise scrolls.
+- In a contrast theme, dark or light, every screen tells all that it does in the usual colors, and only the pictures keep their own. A tile in the minutes is then solid if its article goes your way, partly filled if it is halved, hollow if it goes Brume's way, round if it is vague, and bare if it is left out.
 
 ## Limits
 
-- When she can't afford both marked articles, she keeps the one that costs her less, and says so. In betrothal 7, Mostly ours and We get sun cost her 40 on their own, and she may concede 32.
-- A new betrothal replaces a save that can't be read, without asking.
+- Betrothals are numbered from 1 to 9999. Any other number is refused, whether it is typed or saved.
+- Two marks can cost more than the envoy can afford. In betrothal 7, Mostly ours and We get sun cost her 40, and her allowance is 32.
+- A save that can't be read counts as no game, so a new betrothal replaces it without asking. That includes a save from a later version, one with three marks at once, and one whose signings don't fit its stage or its proposals.
+- A save's proposals after the twelfth are ignored. One that has turned past the last page, or past an unsettled anniversary, opens there.
 - A browser that crashes may forget the last moves, even a signing.
 
-## The rules it keeps
+## Checks
 
-The rules are in `site/src/rules`, which has no vars or views. These are **proved**, within the limits that follow the tables.
+```sh
+stet prove --thorough             # This proves the claims, in about a minute.
+stet test --thorough --scripts    # This runs every test, in about five, and needs Chromium and node.
+stet test site/src/saving.tests   # This runs one file's tests.
+```
 
-| The envoy | Where |
-|-|-|
-| A game meets its own betrothal's envoy and weather. She hears your saved proposals in order, each with the marks that were saved with it. | `game.stet` |
-| Her priorities never change. She says yes exactly when the sum in her secret orders allows a package. | `talks.stet`, `envoy.stet` |
-| Her yes or no, her reaction and her hint depend on the package alone, and never on its marks or on when you propose it. | `talks.stet` |
-| She never rejects her standing offer, or one that she made in an earlier exchange. After a yes, her standing offer is your proposal, and after a no, it's her counteroffer. | `talks.stet` |
-| Every refusal has a hint, no acceptance has one, and later exchanges don't change it. It names the article on which she can't bear vague words, if you left that vague, and otherwise one that cost her most. | `talks.stet`, `envoy.stet` |
-| Giving her an article never turns a yes into a no, and a package that costs her less never gets a worse reaction. | `envoy.stet` |
-| She answers twelve proposals, and no more. She always finds an offer or a counteroffer that she would accept. | `talks.stet`, `counteroffer.stet` |
-| While exchanges are left, you can propose any draft except her standing offer and those that she has refused. Marks make no difference to that. | `game.stet` |
+### What is proved
 
-| The marks | Where |
-|-|-|
-| Her answer leaves the marked articles as you proposed them, unless she would reject every package that did. Even then she leaves the one that costs her less, so a lone mark always holds. How she chooses among the other articles is only tested. | `counteroffer.stet`, `talks.stet`, `betrothal.stet` |
-| You can mark any two articles, but not a third. Marking or releasing one changes no other mark, spends no exchange, and changes no earlier answer and nothing that's signed. | `marks.stet`, `game.stet`, `moves.stet` |
-| Nothing is marked when a betrothal begins, or when you send for the envoy. Otherwise a mark stays until you release it or leave the betrothal. | `game.stet`, `moves.stet` |
-
-| Signing, and the anniversaries | Where |
-|-|-|
-| Whatever you sign is her standing offer, and isn't the contract already in force. | `moves.stet` |
-| Only signing makes a contract, so an elopement has none until you sign one. A signed contract counts even if every article is left out. | `moves.stet` |
-| Once the wedding or an anniversary is settled, what was or wasn't signed there never changes, unless you throw the whole game away. | `game.stet`, `moves.stet` |
-| What's signed at an anniversary changes no earlier event's citation, readings, outcome or bond. | `marriage.stet` |
-| Sending for the envoy starts your draft as the terms in force, and leaves the talks as they were. After the wedding, nothing can be proposed unless she's there. | `game.stet` |
-| No page after an unsettled anniversary can be open. Unless you agree to skip them, you can settle only the anniversary that you're looking at, and can't reach the album while one is left. | `game.stet`, `moves.stet` |
-| Pages turn one at a time, forward or back. Turning past the last opens the album. | `game.stet` |
-
-| The marriage | Where |
-|-|-|
-| Each dispute cites, word for word, the clause on its topic that's in force in its year. Only a clause that was left out or struck out has nothing to cite. | `marriage.stet`, `dispute.stet`, `versions.stet`, `wording.stet` |
-| A dispute records the codicil that last changed its clause, if any. A first contract doesn't count as a codicil. | `dispute.stet`, `versions.stet` |
-| Each one-sided clause has the phrase that gives the advantage to the realm that won it, such as "Larkmoor’s pilot shall set the course". | `wording.stet` |
-| A dispute has two different readings exactly when its clause is vague or missing. On the moorings, each realm's reading names only the other realm. That each clause and age gets its own pair is only tested. | `marriage.stet`, `dispute.stet`, `readings.stet` |
-| Under a plain clause, a dispute goes the way that was agreed, and its story ends that way. | `marriage.stet`, `dispute.stet` |
-| Equal shares never cause a quarrel. Every quarrel weakens the bond, and nothing else does. The bond moves by just the amount on each page, which is zero only if the bond is full. | `marriage.stet` |
-| Only an undocking cuts the story short, and it can't come before the sixth event. | `marriage.stet` |
-| The Queen's favor for a whole marriage is the average, rounded down, of her favor in its three ages, which begin at the wedding, in year 13 and in year 26. | `queen.stet` |
-| Every betrothal has a best plain bargain: of the plain contracts that the envoy accepts, none wins more favor. It delights the Queen, since her hopes are set by it. A marriage counts as the best bargain exactly when it had one that good in all three ages. | `betrothal.stet`, `queen.stet` |
-
-| The save | Where |
-|-|-|
-| A move changes nothing if another tab has changed the betrothal, the draft, the marks, the proposals, the wedding or an anniversary, and this tab hasn't caught up. | `moves.stet` |
-| A move drops a betrothal or a proposal, tears up an offer or undoes a wedding only after you've said yes to a question that says what will be lost. A save that can't be read counts as no game, so a new betrothal replaces it without asking. | `moves.stet`, `site/src/app.stet` |
-
-**Where the proofs stop:**
+The rules that are marked as proved are claims in `site/src/rules`, and the one about asking first is also in `site/src/app.stet`. The proofs stop in these places:
 
 - They can't read English. They say which text is used, and not what it means.
-- They say nothing of what the page draws, or of which game, age or terms it asks the rules about.
-- They cover each rule, but not all the steps that lead to it. These are only tested:
-  - that each button makes the right move, and that the move applies the right rule
-  - that a proposal is saved with the draft and the marks that you had chosen
-  - that you can sign a codicil whenever her offer differs from the contract in force
-  - which page is open, where the anniversaries fall among the events, and whether one is open or still to come
-- They take it that drawing a betrothal and its weather finishes, and say nothing of a call that panics.
-- The rule about asking first rests on Stet's experimental model of a page. It's proved that only the one-line function `make_and_save` saves, but not that it saves nothing except the move.
+- They say nothing of what the screen draws, or of which game, age or terms it asks the rules about.
+- They don't cover every step that leads to a rule. It is only tested that each button makes the right move, that the move applies the right rule, and that a proposal is saved with the draft and the marks that you chose. So is which page is open, where the anniversaries fall among the events, and whether one is open or still to come.
+- They take it that drawing a betrothal and its events finishes, and say nothing of a call that panics. Any index or sum that the compiler couldn't prove safe is checked as the game runs.
+- The rule about asking first rests on Stet's experimental model of a page. It is proved that only the one-line function `make_and_save` saves, but not that it saves nothing except the move.
 
-These are **only tested, in every case:**
+### What is only tested
 
-- That all 26 stories test their own articles and go the way that their clauses say, and that all 72 readings differ, and argue their own realm's side. Each is checked by a key phrase, and a new story fails until it has one. So are the envoy's remarks and the epitaphs. The rest of that prose was only read.
-- That each of the 24 clauses has the exact words that its button promises, on the parchment, in the deed and in the album.
-- That each of the 9,999 betrothals can be drawn, that the six events before, between and after its anniversaries each cover all six articles, and that its best plain bargain lasts the forty years.
-- That in none of the 9,999 elopements do the stories, the readings or the verdict tell of a contract. That goes by a list of telltale words.
-- That each number keeps the realms and the weather that it had in the first version, by a checksum.
+- **The prose is tested in every case, mostly by key phrases.** All 26 stories test their own articles and go the way that their clauses say, and all 72 readings differ and argue their own realm's side. A new story fails until it has such a phrase. The envoy's remarks and the epitaphs are checked in the same way, and the 24 clauses word for word. The rest was only read.
+- **All 9,999 betrothals are drawn,** to check their events, that the best plain bargain lasts, and that no elopement's stories or verdict have a telltale word about a contract.
+- **Plain models** check her counteroffers, on sample drafts in every betrothal, and the bond and who wins each quarrel, on generated marriages. The sums behind the Queen's favor are tested on examples. Eighty games of random moves check that resumed talks answer as unbroken ones would.
+- **The screens are read back,** mostly in betrothal 7, and that includes the short game above. In a few others, her answers are worked out again from "Her secrets" alone. Saves, two tabs, the keyboard and small windows are tested on examples.
+- **Contrast themes** are tested by `test/contrast_themes.mjs`, which drives Chromium and reads its pixels, since Stet's page tests can't turn them on. No other browser has been tried.
 
-These are **only tested, on examples or generated games:**
+## Changing the game
 
-- That the page shows what the rules worked out: the stories, the figures, the chart and the pictures. Most of those tests play betrothal 7. In three others, the events are read back, and the envoy's answers are worked out again from her published papers. So are those of six generated talks.
-- The ledgers and their figures on the parchment, the Queen's favor after an undocking, and that the earlier screens and pictures look the same after a signing.
-- That the resumed talks answer as unbroken ones would, in 80 games of random moves.
-- Saving, opening an older save, two tabs at once, fitting a phone, marking by keyboard, opening each screen at its top, and that no tooltip is for the mouse alone.
-- That each kind of move, made in a stale tab, leaves the save as it was. So does a no to each question.
-- That each dialog keeps its words whatever another tab does, and hands the rules the game that it opened on. That you sign the very words that you read rests on this test.
-- That each screen from the wedding on tells of a contract exactly when one was signed, by the same telltale words. That includes an anniversary's talks, apart from the terms that are being drafted.
-- That a saved game replays to the same talks, and that her answers, hints and counteroffers and the bond haven't changed, by checksums over sample talks in every betrothal. Those with nothing marked date from before there were marks, and show that she still answers as she did.
-- Which unmarked articles she takes, against a plain model in every betrothal. Also that the minutes name each exchange's marks, and that she and they say when she couldn't afford both.
-- That she speaks the hint that's recorded, and that the minutes show the one that she spoke.
-- That in Chromium's two contrast themes, the words on each screen can be read, each kind of shape shows, and shapes or buttons that differ only by color still look different. Page tests can't turn those themes on, so `test/contrast_themes.mjs` drives the browser and reads its pixels.
-- That Tab and Shift+Tab keep the focus in sight, in five windows from 320 by 150 to a laptop's, and that each term and mark can be pressed in the smallest.
-- That each package in the minutes gives its own terms in words, by mouse, touch or keyboard, and that reading it leaves the save as it was.
-- That the page shows the exchanges left, and says when the bond is full.
-- The sums behind the Queen's favor, and how far each dispute moves the bond. That's compared with a plain model, along with who wins each quarrel.
+**A save holds only the player's choices,** and not the terms that were signed. Everything else is worked out again from them, and a saved game must always reopen with the same answers, contract, codicils, events and bond. So what each number draws, and the envoy's counteroffers with marks or without, must never change. The checksums in `site/src/rules/game/saves.tests` pin them, over sample talks in every betrothal. If one fails, you have rewritten games that people already have.
 
-These are **checked at run time:** a betrothal number that's out of range is refused, whether it's typed or saved. A save's proposals after the twelfth are ignored, and a place past the last page, or past an unsettled anniversary, is taken as that page. A save isn't read if its settlements don't fit its stage or its proposals, or if it has three marks at once. Any index or sum that the compiler couldn't prove safe has a guard.
+| Where | What is there |
+|-|-|
+| `site/src/rules` | The rules have no vars or views. Start with `game.stet` and `moves.stet`. The code calls an article a `Topic`, any package a `Contract`, and an event as it was lived an `Episode`. |
+| `site/src/app.stet`, `play.stet` | The first chooses the screen, and the second holds the saved game. |
+| `site/src/bargaining`, `married`, `album` | These are the screens, and the drawings are beside them in `art`. |
+| `site/style.css` | This has the palette and the shared styles. A view's own styles are beside it. |
+| `site/src/**/*.tests` | Tests are beside what they test, or are named for their subject. They share `steps.tests` and `rules/samples.tests`. |
 
-## What the owner has settled
+The page uses Stet's look, its icons, its dialog, tabs, toasts and tooltips widgets, and extra/data_table for the ledgers and the envoy's papers. It leaves out these parts:
 
-These must always hold. The lists above say how far each is proved or tested.
-
-- Only her standing offer can be signed. The twelfth proposal is meant to be a gamble, and the page warns of it.
-- What you sign is the offer that you were shown when you opened the dialog.
-- The envoy answers twelve proposals at most in a whole game, all by the same priorities.
-- Nothing that you do at an anniversary changes an earlier page, or anything that you signed before.
-- Each dispute cites the clause in force in its year, and has rival readings exactly when that's vague or missing.
-- A signed contract must outlast later versions of the page, and a saved game reopens with the same answers, contract, codicils, events and bond. A save doesn't hold the terms, so the draws and her counteroffers in the twelve exchanges are fixed for good. Keep the tests in `rules/game/saves.tests` that pin them.
-- With nothing marked, she answers exactly as she did before there were marks.
-- A mark never changes her yes or no, her manner or her hint.
-- Marking or releasing never changes an answer that she has already given, or anything that you've signed.
-- A page tells of a signed contract exactly when you had signed one by then. Until you do, an elopement has its own words at the wedding, at each dispute and anniversary, in the finale and in the keepsakes, and has no deed. Its events, readings, bond, ending and Queen's mood are then those of a contract with all six articles left out. If you sign such a contract, it's still told as one.
-- The minutes give each refusal the hint that she spoke then, and it never changes. It shows without hovering, and tells nothing that she didn't say. An acceptance has none.
-- The number of exchanges left shows throughout the talks, as well as any advice.
-- An accommodation that adds nothing says that the bond is full.
-- Reading the minutes never changes your draft, your marks or anything else that's saved.
-- A move that's refused as stale changes nothing.
-- Each of the four questions that throw something away says what will be lost, and a no changes nothing. "New betrothal" names a contract only if you've signed one.
-
-## Standing firm
-
-- **The marks.** Each article on the parchment has a "Stand firm" mark, before the wedding and at the anniversaries. Two at most can be marked, and the others then say why they can't be. Marking and releasing cost no exchange.
-- **A mark stays on its article** when you change the term, propose, copy a package to your draft or reload. Nothing is marked when a betrothal begins, or when you send for the envoy.
-- **Her counteroffer** leaves the marked articles as you proposed them, and doesn't blur them either. She takes what she needs from the others, choosing among them as she does with no marks. If that leaves her less in reserve than she'd like, she takes all the others and makes do.
-- **If the two marked articles alone cost more than she may concede,** no offer of hers can leave both. She keeps the one that costs her less, and amends the other. She says so, and so do the minutes.
-- **A package that she has refused** can't be proposed again, however it's marked.
-- **The minutes** name the articles that were marked in each exchange, even one that she accepted.
-- **Saves.** Each proposal is saved with the marks that it had. An older save has none. An earlier version of the page can't read a newer save, and shows the title screen.
-
-## The anniversaries
-
-- **The pages.** Years 13 and 26 each have a page between the events, unless the islands have undocked. It shows the terms in force, and a ledger of each article's net change to the bond so far. You send for the envoy, or let things stand.
-- **The talks resume.** The twelve exchanges last a lifetime. Her priorities, standing offer, minutes and exchange numbers carry on, and she answers as she would have before the wedding. Your draft starts as the terms in force, and the parchment shows each article's figure from the ledger. You can sign her standing offer, even with no exchanges left, unless it's the contract in force. Or you can still let things stand, and spent exchanges stay spent.
-- **Settling.** Signing, or letting things stand, settles an anniversary for good. Back shows what was decided. Neither turning pages nor Play passes an unsettled one. While one is unsettled or still to come, "Skip to the album" asks first, and a yes lets them stand. It doesn't ask about one that the islands won't reach.
-- **A codicil** governs later events only. Signing doesn't move the bond, and earlier quarrels still count against their article. A dispute names the codicil that last changed its clause. A clause that's struck out is told as that, and counts as left out. Each picture shows the terms of its own year.
-- **After an elopement,** she brings a copy of the offer that you tore up. What you sign then is a first contract, and not a codicil. The keepsakes have both confetti and deed.
-- **The Queen** judges the whole marriage, by the average, rounded down, of her favor for the terms in force from the wedding, from year 13 and from year 26. After an undocking, the last terms count for what's left. At an anniversary, each favor and mood is what she'd end with if those terms lasted.
-- **The album** has the anniversaries in their places, and the final ledger. They aren't accommodations or quarrels. The deed stays as first signed, followed by each codicil's year and changed clauses. Her secrets say when each proposal was made, and what each signed version cost her. The dashed line is still the best plain bargain, never amended. "You found the best bargain" needs such a bargain in force throughout, though a codicil may swap it for one that ties with it.
-- **Readings.** Each article's first, second and third events have their own pairs of rival readings.
-- **Saves.** A reload keeps all this, even in mid-talks. An older save reopens on the same event, or album, with the same figures, and the anniversaries behind it were let stand.
-
-## Seeing and reaching everything
-
-- **In a contrast theme,** dark or light, every screen tells all that it does in the usual colors. Only the pictures keep their own. In the minutes, an article's tile is then solid if it goes your way, partly filled if it's halved, hollow if it goes Brume's way, round if it's vague, and bare if it's left out.
-- **On the parchment,** an article that's left out reads "(The draft says nothing of this.)", whatever has been signed.
-- **The minutes** show each package as six tiles, beside its marks and its hint. Press one to read it in words, article by article. Only the "Copy to draft" button there replaces your draft, and it leaves your marks.
-- **In a window down to 320 by 150,** every term, mark and button can be seen and pressed, and nothing hides the focus. The parchment's footer stays in view if the window is at least 384 pixels high, at the usual size of text, and otherwise scrolls with the page.
-
-## Where the brief was silent
-
-- Besides altitude, rain, inheritance and shadow, there are articles on the moorings and the helm, which leave more to trade.
-- Signing doesn't use up an exchange. The page won't spend one on her standing offer, or on a package that she has already refused.
-- A plain clause can still cause a quarrel, if it takes something that the loser cares about. That quarrel has no rival readings.
-- A settled anniversary stays open until you turn the page. Play waits at an unsettled one, and goes on if you let things stand there. Sending for the envoy turns Play off.
-- If another tab changes the game while a question or "Read it before you sign" is open, or while this tab is frozen, your yes, your signing or your next move isn't carried out. Until you answer, the dialog stays as it was. The page then says so, and shows the game as it now is. Turning pages doesn't count as a change.
-
-## Stet's parts
-
-The page uses the starter's look, icons, the dialog, tabs, toasts and tooltips widgets, and extra/data_table for the ledgers and the envoy's papers. It leaves out:
-
-- **extra/data_table, for the minutes,** which are a short log of buttons whose order must stay as it is.
-- **widgets/menus' popover, for reading a package,** since the tap that dismissed it could land on a term and change the draft. It's a dialog instead.
-- **extra/diff_view,** since a counteroffer swaps whole clauses, and a diff of their words would only be noise.
-- **widgets/toasts, for the envoy's answer,** which has to stay on the screen.
-- **widgets/shortcuts,** since each screen has only a few buttons, and Enter already turns the page.
-
-The drawings are in `site/src/art`, and the screens in `bargaining`, `married` and `album` beside it.
+- The minutes don't use extra/data_table, since they are a short log of buttons whose order must stay as it is.
+- A package is read in a dialog and not in widgets/menus' popover, since the tap that dismissed one could land on a term and change the draft.
+- A counteroffer doesn't use extra/diff_view, since it swaps whole clauses, and a diff of their words would only be noise.
+- The envoy's answer isn't a toast, since it has to stay on the screen.
+- There is no widgets/shortcuts, since each screen has only a few buttons, and Enter already turns the page.
