@@ -1,8 +1,8 @@
 // What a picture of the islands shows, and where its parts go.
 import ../rules/contract { Contract, Term, Topic }
 import ../rules/incident { Way, Weather }
-import ../rules/pages { Page }
 import ../rules/marriage { Ending, Episode }
+import ../rules/pages { Page }
 import ../rules/versions { Versions }
 
 // How far each island's middle is from the middle of the picture, once they've docked.

@@ -3,8 +3,8 @@ import ../art/scene
 import ../art/sky { Sky }
 import ../deed { Deed }
 import ../play
-import ../rules/pages
 import ../rules/marriage { wedding_bond }
+import ../rules/pages
 import ./anniversary { Anniversary }
 import ./bond_chart { BondChart }
 import ./controls { Controls }

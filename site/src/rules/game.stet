@@ -4,9 +4,9 @@ import json { Json }
 import ./almanac { Age, forty_years }
 import ./betrothal { Betrothal, Number }
 import ./contract { Contract, Topic }
-import ./pages
 import ./marks { Marks, no_marks }
 import ./marriage { Marriage }
+import ./pages
 import ./talks { Talks }
 import ./versions { Versions }
 
